@@ -1,0 +1,22 @@
+// The letters, and the built-in list of words.
+
+pub const longest_word = 9
+
+// The file has one word on each line, in capitals and in alphabetical order.
+const word_file: Str = embed "words.txt"
+
+pub const all_words = word_file.lines()
+
+pub type Letter = u8 where 'A' <= it <= 'Z'
+
+// Y always counts as a consonant, which makes MYTH a watertight wall.
+pub fn is_vowel(letter: u8) -> Bool { letter is 'A' | 'E' | 'I' | 'O' | 'U' }
+
+pub fn is_word(letters: [u8]) -> Bool {
+  claim if result {
+    any word in all_words { word.bytes == letters }
+  }
+
+  at = all_words.partition_point(word => word.bytes < letters)
+  at < all_words.size and all_words[at].bytes == letters
+}
