@@ -1,0 +1,56 @@
+// The squares of the beach, and a value for each of them. Row 0 is nearest the sea.
+
+pub const columns = 13
+pub const rows = 10
+
+pub type Column = Int where 0 <= it < columns
+pub type Row = Int where 0 <= it < rows
+pub type Direction = across | down
+
+pub data Square { column: Column, row: Row }
+
+pub fn Direction.turned(self) -> Direction {
+  if self == :across { :down } else { :across }
+}
+
+// Returns none if that's off the edge.
+pub fn square_at(column: Int, row: Int) -> Square? {
+  Square { column: try Column.of(column), row: try Row.of(row) }
+}
+
+pub fn Square.moved(self, direction: Direction, steps: Int) -> Square? {
+  match direction {
+    :across => square_at(@column + steps, @row)
+    :down => square_at(@column, @row + steps)
+  }
+}
+
+// Whether two squares share a side. Those that meet only at a corner don't.
+pub fn are_beside(a: Square, b: Square) -> Bool {
+  (a.column - b.column).abs() + (a.row - b.row).abs() == 1
+}
+
+pub fn Square.neighbors(self) -> List<Square> {
+  claim every other: Square { result.has(other) == are_beside(self, other) }
+
+  var found = List<Square>()
+  if @row > 0 { found.push(Square { column: @column, row: @row - 1 }) }
+  if @column > 0 { found.push(Square { column: @column - 1, row: @row }) }
+  if @column < columns - 1 { found.push(Square { column: @column + 1, row: @row }) }
+  if @row < rows - 1 { found.push(Square { column: @column, row: @row + 1 }) }
+  found
+}
+
+// Every square, in reading order.
+pub const all_squares =
+  List.filled_by(columns * rows, at => Square { column: at % columns, row: at / columns })
+
+pub data Grid<T> { cells: [[T; columns]; rows] }
+
+pub fn Grid.filled<T: Copy>(value: T) -> Grid<T> { Grid { cells: [[value; columns]; rows] } }
+
+pub fn Grid.at<T: Copy>(self, square: Square) -> T { @cells[square.row][square.column] }
+
+pub fn Grid.set(edit self, square: Square, take value: T) {
+  @cells[square.row][square.column] = value
+}
