@@ -1,5 +1,7 @@
 import ./beach
 import ./grid { Square }
+import ./wall { Placement, Wall }
+import ./words { Letter }
 
 pub fn at(column: Int, row: Int) -> Square { Square { column, row } }
 
@@ -17,3 +19,20 @@ pub const test_cove = beach.from_chart("""
   5  5  5  5  5  5  5  5  5  5  5  5  5
   5  5  5  5  5  5  5  5  5  5  5  5  5
   """)
+
+pub fn letters_of(word: Str) -> List<Letter> { word.bytes.filter_map(byte => Letter.of(byte)) }
+
+pub fn across(column: Int, row: Int, word: Str) -> Placement {
+  Placement { start: at(column, row), direction: :across, word: letters_of(word) }
+}
+
+pub fn down(column: Int, row: Int, word: Str) -> Placement {
+  Placement { start: at(column, row), direction: :down, word: letters_of(word) }
+}
+
+// Builds a wall in the test cove.
+pub fn wall_of(placements: [Placement]) -> Wall {
+  var built = Wall()
+  for placement in placements { built = built.with_word(placement, test_cove) }
+  built
+}

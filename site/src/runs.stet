@@ -1,0 +1,80 @@
+// The crossword rule: every run of adjacent letters, across or down, is a word.
+import ./grid { Column, Grid, columns, rows }
+import ./words { is_word }
+
+// What a square with no letter holds.
+pub const blank: u8 = ' '
+
+// Whether `line[from..to]` is two or more letters with no gap, and no letter just beyond either
+// end.
+spec fn is_run(line: [u8], from: Int, to: Int) -> Bool {
+  0 <= from
+    and from + 2 <= to <= line.size
+    and (from == 0 or line[from - 1] == blank)
+    and (to == line.size or line[to] == blank)
+    and every at in from..to { line[at] != blank }
+}
+
+spec fn has_only_words(line: [u8]) -> Bool {
+  opaque
+
+  every from in 0..line.size {
+    every to in 0..=line.size {
+      if is_run(line, from, to) { is_word(line[from..to]) }
+    }
+  }
+}
+
+pub spec fn is_crossword(letters: Grid<u8>) -> Bool {
+  (every row in 0..rows { has_only_words(letters.cells[row]) })
+    and every column in 0..columns { has_only_words(column_of(letters, column)) }
+}
+
+fn column_of(letters: Grid<u8>, column: Column) -> List<u8> {
+  claim result.size == rows and every row in 0..rows { result[row] == letters.cells[row][column] }
+
+  letters.cells.map(row => row[column])
+}
+
+// Finds a run that isn't a word.
+pub fn find_misspelling(letters: Grid<u8>) -> Text? {
+  claim (result is none) == is_crossword(letters)
+
+  for row in 0..rows {
+    if misspelling_in(letters.cells[row]) is some(run) { return run }
+  }
+
+  for column in 0..columns {
+    if misspelling_in(column_of(letters, column)) is some(run) { return run }
+  }
+
+  none
+}
+
+fn misspelling_in(line: [u8]) -> Text? {
+  claim (result is none) == has_only_words(line)
+
+  for from in 0..line.size {
+    invariant every start in 0..from {
+      every end in 0..=line.size {
+        if is_run(line, start, end) { is_word(line[start..end]) }
+      }
+    }
+
+    if from > 0 and line[from - 1] != blank { continue }
+    to = end_of_run(line, from)
+    if to - from >= 2 and not is_word(line[from..to]) { return line[from..to].utf8_lossy() }
+  }
+
+  none
+}
+
+fn end_of_run(line: [u8], from: Size) -> Size {
+  require from <= line.size
+  claim from <= result <= line.size and (result == line.size or line[result] == blank)
+  claim every at in from..result { line[at] != blank }
+
+  var to = from
+  while to < line.size and line[to] != blank { to += 1 }
+  to
+}
