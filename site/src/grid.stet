@@ -45,6 +45,12 @@ pub fn Square.neighbors(self) -> List<Square> {
 pub const all_squares =
   List.filled_by(columns * rows, at => Square { column: at % columns, row: at / columns })
 
+pub proof fn lists_every_square() {
+  claim every square: Square { all_squares.has(square) }
+
+  prove every square: Square { all_squares[square.row * columns + square.column] == square }
+}
+
 pub data Grid<T> { cells: [[T; columns]; rows] }
 
 pub fn Grid.filled<T: Copy>(value: T) -> Grid<T> { Grid { cells: [[value; columns]; rows] } }

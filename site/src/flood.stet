@@ -1,0 +1,111 @@
+// Where the water goes.
+import ./beach { Beach, Tide }
+import ./grid { Grid, Square, all_squares, are_beside, lists_every_square }
+import ./wall { Wall }
+import ./words { is_vowel }
+
+part proofs/flood
+
+// All that decides a flood.
+pub data Shore { beach: Beach, wall: Wall, tide: Tide }
+
+// How many steps the water takes from the sea to each square, or none where it stays dry.
+pub data Flood { steps: Grid<Size?> }
+
+pub fn Flood.is_wet(self, square: Square) -> Bool { @steps.at(square) is not none }
+
+pub spec fn is_low_ground_or_vowel(shore: Shore, square: Square) -> Bool {
+  letter = shore.wall.letters.at(square)
+  is_bare = letter == ' ' and not shore.beach.rocks.at(square)
+  (is_bare and shore.beach.heights.at(square) <= shore.tide)
+    or letter is 'A' | 'E' | 'I' | 'O' | 'U'
+}
+
+// Whether the sea can get here in just this many steps, each of them across the side of a square.
+pub spec fn is_reached_in(shore: Shore, square: Square, steps: Int) -> Bool {
+  if steps <= 0 { return shore.beach.heights.at(square) == 0 }
+  is_low_ground_or_vowel(shore, square) and any other: Square {
+    are_beside(other, square) and is_reached_in(shore, other, steps - 1)
+  }
+}
+
+pub spec fn is_joined_to_sea(shore: Shore, square: Square) -> Bool {
+  any steps: Int { is_reached_in(shore, square, steps) }
+}
+
+// A vowel soaks up water however high it lies.
+pub fn Shore.lets_water_in(self, square: Square) -> Bool {
+  claim result == is_low_ground_or_vowel(self, square)
+
+  if @wall.has_letter(square) { return is_vowel(@wall.letters.at(square)) }
+  @beach.heights.at(square) <= @tide and not @beach.rocks.at(square)
+}
+
+pub fn Shore.flood(self) -> Flood {
+  claim every square: Square { result.is_wet(square) == is_joined_to_sea(self, square) }
+
+  flood = spread(self)
+  proof is_exact(self, flood)
+  flood
+}
+
+fn spread(shore: Shore) -> Flood {
+  claim is_earned(shore, result) and is_settled(shore, result)
+
+  var flood = Flood { steps: Grid.filled(none) }
+  var queue = all_squares.filter(square => shore.beach.is_sea(square))
+  proof lists_every_square()
+  for at, square in queue {
+    invariant is_earned(shore, flood)
+    invariant every other: Square { flood.is_wet(other) == queue[..at].has(other) }
+
+    flood.steps.set(square, 0)
+  }
+
+  var next = 0
+  while next < queue.size {
+    invariant is_earned(shore, flood) and covers_the_sea(shore, flood)
+    invariant every square: Square {
+      if flood.is_wet(square) { queue.has(square) }
+    }
+
+    invariant every at in 0..next { has_spilled_over(shore, flood, queue[at]) }
+
+    queue.append(flood.spill_from(queue[next], shore))
+    next += 1
+  }
+
+  flood
+}
+
+// Returns the squares that have just become wet.
+fn Flood.spill_from(edit self, from: Square, shore: Shore) -> List<Square> {
+  proved require is_earned(shore, self)
+  claim is_earned(shore, self) and has_spilled_over(shore, self, from)
+  claim every square: Square {
+    @is_wet(square) == ((old self).is_wet(square) or result.has(square))
+  }
+
+  steps = @steps.at(from) else panic("water can't spill from a dry square")
+  reached = from.neighbors().filter(square => shore.lets_water_in(square) and not @is_wet(square))
+  for at, square in reached {
+    invariant is_earned(shore, self)
+    invariant every other: Square {
+      @is_wet(other) == ((old self).is_wet(other) or reached[..at].has(other))
+    }
+
+    prove are_beside(from, square) and is_reached_in(shore, from, steps)
+    prove is_reached_in(shore, square, steps + 1)
+    @steps.set(square, steps + 1)
+  }
+
+  reached
+}
+
+// A shortest way for the water to reach a square, beginning in the sea. It's empty for a dry one.
+pub fn Flood.route_to(self, square: Square) -> List<Square> {
+  steps = @steps.at(square) else return []
+  before =
+    square.neighbors().first_where(other => @steps.at(other) == steps - 1) else return [square]
+  @route_to(before) + [square]
+}
