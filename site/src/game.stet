@@ -1,0 +1,130 @@
+// One night on a beach: words are laid, and the tide comes in after every third.
+import ./beach { Beach, Tide, last_tide }
+import ./flood { Flood, Shore }
+import ./grid { Square }
+import ./rack { Rack }
+import ./wall { Misfit, Placement, Wall }
+import ./words { Letter }
+
+pub const words_per_tide = 3
+pub const swaps_per_night = 3
+
+pub type Move = lay(Placement) | swap | turn_in
+pub type Refusal = misfit(Misfit) | not_on_rack(Letter) | no_swaps_left | night_is_over
+
+pub type Game {
+  pub readonly beach: Beach,
+  pub readonly wall: Wall = Wall(),
+  pub readonly rack: Rack,
+  pub readonly words_laid: Size = 0,
+  pub readonly swaps_left: Size = swaps_per_night,
+
+  // One for each tide that has come in.
+  pub readonly floods: List<Flood> = [],
+  has_turned_in: Bool = false,
+}
+  claim @floods.size <= last_tide
+  claim @floods.size == if @has_turned_in { last_tide } else { @words_laid / 3 }
+
+pub fn Game.new(beach: Beach, rack: Rack) -> Game { Game { beach, rack } }
+
+// Returns none once the night is over.
+pub fn Game.next_tide(self) -> Tide? { Tide.of(@floods.size + 1) }
+
+pub fn Game.is_over(self) -> Bool { @next_tide() is none }
+
+pub fn Game.words_until_tide(self) -> Int { words_per_tide - @words_laid % words_per_tide }
+
+// The wall as it would be with this word in it.
+fn Game.wall_with(self, placement: Placement) -> Wall {
+  if @rack.first_missing(@letters_needed(placement)) is some(letter) {
+    fail Refusal.not_on_rack(letter)
+  }
+
+  @wall.with_word(placement, @beach) catch misfit { fail Refusal.misfit(misfit) }
+}
+
+pub fn Game.letters_needed(self, placement: Placement) -> List<Letter> {
+  @wall.new_tiles(placement).map(tile => tile.letter)
+}
+
+pub fn Game.objection_to(self, placement: Placement) -> Refusal? {
+  _ = @wall_with(placement) catch refusal { return refusal }
+  none
+}
+
+// What a tide would flood if the draft were laid. A draft that can't be laid counts for nothing.
+pub fn Game.preview(self, draft: Placement, tide: Tide) -> Flood {
+  wall = @wall_with(draft) catch _ { return @forecast(tide) }
+  Shore { beach: @beach, wall, tide }.flood()
+}
+
+// What a tide would flood if the wall stayed as it is.
+pub fn Game.forecast(self, tide: Tide) -> Flood {
+  Shore { beach: @beach, wall: @wall, tide }.flood()
+}
+
+pub fn Game.play(edit self, move: Move) {
+  claim if fails { identical(self, old self) }
+
+  // No move dries out a tent that has been flooded.
+  claim @floods.size >= old @floods.size and every at, flood in old @floods { @floods[at] == flood }
+
+  tide = @next_tide() else fail Refusal.night_is_over
+  match move {
+    :lay(placement) => @lay(placement, tide)
+    :swap => @swap()
+    :turn_in => @turn_in()
+  }
+}
+
+fn Game.lay(edit self, placement: Placement, tide: Tide) {
+  proved require @next_tide() == tide
+  claim if fails { identical(self, old self) } else { @words_laid == old @words_laid + 1 }
+
+  // The flood that arrives is the one that was previewed, and it meets the wall that now stands.
+  claim if succeeds and @words_laid % 3 == 0 {
+    @floods == old @floods + [(old self).preview(placement, tide)]
+      and @floods[tide - 1] == @forecast(tide)
+  } else {
+    @floods == old @floods
+  }
+
+  wall = @wall_with(placement)
+  used = @letters_needed(placement)
+  @rack.spend(used)
+  @wall = wall
+  if @words_until_tide() == 1 { @floods.push(@forecast(tide)) }
+  @words_laid += 1
+}
+
+fn Game.swap(edit self) {
+  if @swaps_left == 0 { fail Refusal.no_swaps_left }
+  @swaps_left -= 1
+  @rack.swap_all()
+}
+
+// Lays no more words, and lets the remaining tides come.
+fn Game.turn_in(edit self) {
+  claim @floods.size == last_tide
+  claim every tide: Tide {
+    @floods[tide - 1]
+      == if tide <= old @floods.size { (old @floods)[tide - 1] } else { (old self).forecast(tide) }
+  }
+
+  var floods = @floods
+  while floods.size < last_tide { floods.push(@forecast(floods.size + 1)) }
+  @floods = floods
+  @has_turned_in = true
+}
+
+// The first tide that got into a tent, or none if it has stayed dry.
+pub fn soaked_by(floods: [Flood], tent: Square) -> Int? {
+  claim (result is none) == every flood in floods { not flood.is_wet(tent) }
+
+  floods.find_where(flood => flood.is_wet(tent)).map(at => at + 1)
+}
+
+pub fn Game.dry_tents(self) -> List<Square> {
+  @beach.tents.filter(tent => soaked_by(@floods, tent) is none)
+}

@@ -1,0 +1,60 @@
+import ./helpers { across, at, down, test_cove }
+import ./rack { rack_of }
+
+// Lays a word, after slipping its letters onto the rack.
+fn Game.conjure(edit self, placement: Placement) {
+  @rack = rack_of(placement.word.map(letter => u8(letter)).utf8_lossy())
+  @play(:lay(placement))
+}
+
+fn new_game() -> Game { Game(test_cove, rack_of("DMTHRYSAEO")) }
+
+test "the tide comes in after every third word, and the fourth tide ends the night" {
+  var game = new_game()
+  var tides = List<Int>()
+  for placement in [
+    across(0, 8, "AT"), across(0, 8, "ATE"), down(2, 7, "BE"), down(2, 7, "BET"),
+    across(2, 9, "TO"), across(2, 9, "TON"), across(2, 9, "TONE"), across(2, 9, "TONER"),
+    across(2, 9, "TONERS"), across(2, 7, "BY"), down(7, 8, "IS"), down(0, 7, "MA"),
+  ] {
+    game.conjure(placement)
+    tides.push(game.floods.size)
+  }
+
+  expect tides == [0, 0, 1, 1, 1, 2, 2, 2, 3, 3, 3, 4]
+  expect test_cove.tents.map(tent => soaked_by(game.floods, tent)) == [some(1), some(3), none]
+  expect game.play(:swap) fails Refusal.night_is_over
+}
+
+test "a tent that was flooded stays soaked, though the leak is plugged afterward" {
+  var game = new_game()
+  for placement in [across(4, 2, "DAM"), down(6, 2, "ME"), down(6, 2, "MET"), down(5, 1, "HA")] {
+    game.conjure(placement)
+  }
+
+  game.play(:turn_in)
+  expect not game.floods[3].is_wet(at(4, 4))
+  expect game.is_over() and game.dry_tents() == [at(5, 5), at(8, 6)]
+}
+
+test "a preview counts a draft only if it can be laid" {
+  game = new_game()
+  expect not game.preview(across(4, 2, "DRY"), 1).is_wet(at(4, 4))
+  expect game.preview(across(4, 2, each("DRT", "CRY")), 1).is_wet(at(4, 4))
+  expect game.objection_to(across(4, 2, "CRY")) == :not_on_rack('C')
+}
+
+test "a crossing letter needn't be on the rack" {
+  var game = new_game()
+  game.conjure(across(4, 2, "GUM"))
+  game.rack = rack_of("P")
+  game.play(:lay(down(5, 2, "UP")))
+  expect game.words_laid == 2
+}
+
+test "there are three swaps, and they don't bring the tide nearer" {
+  var game = new_game()
+  for _ in 0..3 { game.play(:swap) }
+  expect game.rack.letters != new_game().rack.letters and game.words_until_tide() == 3
+  expect game.play(:swap) fails Refusal.no_swaps_left
+}
