@@ -1,9 +1,10 @@
 import ./helpers { across, at, down, test_cove }
 import ./rack { rack_of }
+import ./words { text_of }
 
 // Lays a word, after slipping its letters onto the rack.
 fn Game.conjure(edit self, placement: Placement) {
-  @rack = rack_of(placement.word.map(letter => u8(letter)).utf8_lossy())
+  @rack = rack_of(text_of(placement.word))
   @play(:lay(placement))
 }
 

@@ -1,7 +1,7 @@
 import ./beach
 import ./grid { Square }
 import ./wall { Placement, Wall }
-import ./words { Letter }
+import ./words { letters_of }
 
 pub fn at(column: Int, row: Int) -> Square { Square { column, row } }
 
@@ -19,8 +19,6 @@ pub const test_cove = beach.from_chart("""
   5  5  5  5  5  5  5  5  5  5  5  5  5
   5  5  5  5  5  5  5  5  5  5  5  5  5
   """)
-
-pub fn letters_of(word: Str) -> List<Letter> { word.bytes.filter_map(byte => Letter.of(byte)) }
 
 pub fn across(column: Int, row: Int, word: Str) -> Placement {
   Placement { start: at(column, row), direction: :across, word: letters_of(word) }

@@ -1,4 +1,4 @@
-import ./helpers { letters_of }
+import ./words { letters_of }
 
 pub fn rack_of(letters: Str) -> Rack { Rack { letters: letters_of(letters), dice: random.new(0) } }
 

@@ -82,3 +82,14 @@ fn Wall.check_interlocks(self, added: [Tile]) {
 pub fn Wall.touches(self, square: Square) -> Bool {
   square.neighbors().any(neighbor => @has_letter(neighbor))
 }
+
+// The unbroken letters next to a square, nearest first. `step` is 1 for those after it, or -1.
+pub fn Wall.letters_beyond(self, square: Square, direction: Direction, step: Int) -> List<u8> {
+  var letters = List<u8>(), last = square
+  while last.moved(direction, step) is some(next) and @has_letter(next) {
+    letters.push(@letters.at(next))
+    last = next
+  }
+
+  letters
+}

@@ -20,3 +20,8 @@ pub fn is_word(letters: [u8]) -> Bool {
   at = all_words.partition_point(word => word.bytes < letters)
   at < all_words.size and all_words[at].bytes == letters
 }
+
+// Leaves out anything that isn't a capital letter.
+pub fn letters_of(text: Str) -> List<Letter> { text.bytes.filter_map(byte => Letter.of(byte)) }
+
+pub fn text_of(letters: [Letter]) -> Text { letters.map(letter => "{Char(letter)}").join("") }
