@@ -1,6 +1,6 @@
 // The squares of the beach, and a value for each of them. Row 0 is nearest the sea.
 
-pub const columns = 13
+pub const columns = 15
 pub const rows = 10
 
 pub type Column = Int where 0 <= it < columns
@@ -59,4 +59,10 @@ pub fn Grid.at<T: Copy>(self, square: Square) -> T { @cells[square.row][square.c
 
 pub fn Grid.set(edit self, square: Square, take value: T) {
   @cells[square.row][square.column] = value
+}
+
+pub fn region_where(is_marked: fn(Square) -> Bool) -> Grid<Bool> {
+  var marks = Grid.filled(false)
+  for square in all_squares { marks.set(square, is_marked(square)) }
+  marks
 }

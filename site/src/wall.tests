@@ -19,11 +19,11 @@ test "every run that a word makes has to be a word" {
   expect after_sand(across(3, 9, "TO")) fails Misfit.not_a_word("DT")
   expect after_sand(down(4, 7, "AT")) fails Misfit.not_a_word("SANDT")
   expect after_sand(across(4, 8, "CAT")) fails Misfit.not_a_word("SANDCAT")
-  expect wall_of([down(12, 8, "XZ")]) fails Misfit.not_a_word("XZ")
+  expect wall_of([down(14, 8, "XZ")]) fails Misfit.not_a_word("XZ")
 }
 
 test "a word stays on open sand" {
-  expect wall_of([each(across(10, 8, "SAND"), down(0, 7, "SAND"))]) fails Misfit.off_the_beach
+  expect wall_of([each(across(12, 8, "SAND"), down(0, 7, "SAND"))]) fails Misfit.off_the_beach
   expect wall_of([
     each(down(0, 0, "AT"), across(2, 2, "AT"), across(4, 4, "AT")),
   ]) fails Misfit.not_sand(_)

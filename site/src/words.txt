@@ -2010,7 +2010,6 @@ AROUSES
 AROUSING
 ARPEGGIO
 ARPEGGIOS
-ARR
 ARRAIGN
 ARRAIGNED
 ARRAIGNS
@@ -4478,7 +4477,6 @@ BLESSEDLY
 BLESSES
 BLESSING
 BLESSINGS
-BLETCH
 BLEW
 BLIGHT
 BLIGHTED
@@ -8878,7 +8876,6 @@ COLLOCATE
 COLLOID
 COLLOIDAL
 COLLOIDS
-COLLOQ
 COLLOQUY
 COLLUDE
 COLLUDED
@@ -9453,7 +9450,6 @@ CONTAIN
 CONTAINED
 CONTAINER
 CONTAINS
-CONTD
 CONTEMN
 CONTEMNED
 CONTEMNS
@@ -11762,7 +11758,6 @@ DELIMITED
 DELIMITER
 DELIMITS
 DELINEATE
-DELINT
 DELINTED
 DELINTING
 DELIRIOUS
@@ -23444,7 +23439,6 @@ INSTILLS
 INSTINCT
 INSTINCTS
 INSTITUTE
-INSTR
 INSTRUCT
 INSTRUCTS
 INSULAR
@@ -27678,7 +27672,6 @@ MECHANICS
 MECHANISE
 MECHANISM
 MECHANIZE
-MED
 MEDAL
 MEDALIST
 MEDALISTS
@@ -30751,7 +30744,6 @@ ODOUR
 ODOURED
 ODOURLESS
 ODOURS
-ODS
 ODYSSEY
 ODYSSEYS
 OECUS

@@ -1,0 +1,20 @@
+// Paints one frame, from the back to the front.
+import browser
+import ../beach { Beach }
+import ../layout { height, width }
+import ./ground { paint_rocks }
+import ./shapes { Pen }
+import ./sky { darkness, paint_light, paint_sky }
+import ./tents { Pitch, paint_pitch }
+import ./water { paint_sea }
+
+pub data Scene { beach: Beach, pitches: List<Pitch> }
+
+pub fn paint_scene(pen: Pen, ground: HTMLCanvasElement, scene: Scene, hour: F64, seconds: F64) {
+  pen.draw_image(ground, 0, 0, width, height)
+  paint_sea(pen, scene.beach, seconds)
+  paint_rocks(pen, scene.beach)
+  paint_light(pen, hour)
+  paint_sky(pen, hour, seconds)
+  for pitch in scene.pitches { paint_pitch(pen, pitch, darkness(hour), seconds) }
+}

@@ -1,0 +1,61 @@
+// The canvas, and the loop that keeps it painted.
+import browser
+import ./beach { Beach }
+import ./layout { height, width }
+import ./paint/ground { paint_ground }
+import ./paint/scene { Scene, paint_scene }
+import ./paint/shapes { Pen }
+import ./paint/tents { Pitch }
+import ./campers { camper_in }
+import ./coast { sites }
+
+live scene = Scene {
+  beach: sites[0].beach,
+  pitches: List.filled_by(sites[0].beach.tents.size, number => Pitch {
+    square: sites[0].beach.tents[number],
+    camper: camper_in(number),
+    mood: :asleep,
+  }),
+}
+
+// Sizes a canvas, which wipes it, and scales its pen to the picture's units.
+fn resize(pen: Pen, pixels: Int) {
+  scale = F64(pixels) / width
+  pen.canvas.width = pixels
+  pen.canvas.height = (height * scale).to_int_clamped(1, 4000)
+  pen.scale(scale, scale)
+}
+
+fn animate(canvas: HTMLCanvasElement) {
+  pen = canvas.get_context("2d") else return
+
+  // The ground has thousands of grains, so it's painted only when the beach or the size changes.
+  ground = document.create_element("canvas")
+  ground_pen = ground.get_context("2d") else return
+  var painted: (Beach, Int)? = none
+
+  loop {
+    now = await Window.next_frame()
+    pixels =
+      (F64(canvas.client_width) * min(window.device_pixel_ratio, 2.0)).to_int_clamped(300, 2400)
+    if painted != (@scene.beach, pixels) {
+      resize(pen, pixels)
+      resize(ground_pen, pixels)
+      paint_ground(ground_pen, @scene.beach)
+      painted = (@scene.beach, pixels)
+    }
+
+    paint_scene(pen, ground, @scene, 0.0, now / 1000.0)
+  }
+}
+
+pub view Picture() {
+  <canvas
+    id="beach"
+    width="900"
+    height="678"
+    role="img"
+    aria-label="The beach"
+    on.mount={await animate(element)}
+  ></canvas>
+}
