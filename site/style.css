@@ -1,5 +1,88 @@
 @import "stet/look";
 
-/* The build works out the page's colors from this one. `stet doc PAGE-PARTS.look` has the other settings, and the classes. */
-@palette { color: #2a5bd7 }
-canvas { width: 900px }
+@palette { color: #ffc94d; gray: cool }
+
+:root {
+  --font-heading: Rockwell, "Roboto Slab", Georgia, "DejaVu Serif", serif;
+  --night: #0d1728;
+  --panel: #17253c;
+  --water: #6fd3f5;
+  --safe: #8be8ae;
+  --alarm: #ff9a8c;
+}
+
+body { background: radial-gradient(120% 70% at 40% 0%, #1c2f52, var(--night)) no-repeat var(--night) }
+
+/* The beach is as wide as it can be while the rack still fits in the window. */
+main {
+  display: grid;
+  grid-template: "table title" auto "table side" 1fr
+    / minmax(0, max(30rem, (100dvh - 9rem) * 900 / 678)) 20rem;
+  gap: 0.9rem 1.5rem;
+  justify-content: center;
+  padding: 1rem;
+  background: none;
+}
+
+main > header { grid-area: title }
+main > header p { margin-top: 0.4rem; color: #c3cfe2 }
+main > aside { display: flex; flex-direction: column; grid-area: side; gap: 0.7rem }
+.table { grid-area: table }
+
+h1, h2, h3, p { margin: 0 }
+h1 { font-size: 2.1rem; line-height: 1.05; color: #fff1d6 }
+h1 i { font-style: normal; color: var(--water) }
+h2 { font-size: 1.1rem }
+
+aside section {
+  display: grid;
+  gap: 0.5rem;
+  padding: 0.8rem 0.9rem;
+  border-radius: 12px;
+  background: var(--panel);
+}
+
+canvas {
+  display: block;
+  width: 100%;
+  height: auto;
+  aspect-ratio: 900 / 678;
+  border-radius: 14px;
+  box-shadow: 0 10px 40px rgb(0 0 0 / 0.45);
+  cursor: pointer;
+  touch-action: pinch-zoom;
+}
+
+canvas:focus-visible { outline: 2px solid rgb(255 255 255 / 0.25); outline-offset: 2px }
+
+.remark { display: grid; place-items: center; min-height: 2.9rem; font-size: 1rem; text-align: center }
+
+.tile {
+  display: inline-grid;
+  place-items: center;
+  place-content: center;
+  padding: 0;
+  border-radius: 7px;
+  background: linear-gradient(#8d6540, #55391f);
+  box-shadow: 0 3px 0 #2c1b0b;
+  color: #fff4dc;
+  font-family: var(--font-heading);
+  font-weight: bold;
+}
+
+.tile.vowel {
+  background:
+    radial-gradient(circle at 18% 20%, #d9a21f 3px, transparent 4px),
+    radial-gradient(circle at 84% 26%, #d9a21f 2px, transparent 3px),
+    radial-gradient(circle at 78% 84%, #d9a21f 3px, transparent 4px),
+    #ffd957;
+  box-shadow: 0 3px 0 #a87a12;
+  color: #1d2a3c;
+}
+
+@media (max-width: 54rem) {
+  main { grid-template: "title" "table" "side" / minmax(0, 1fr); padding: 0.75rem 0.4rem }
+  main > header { text-align: center }
+  h1 { font-size: 1.5rem }
+  .remark { min-height: 3.5rem; font-size: 0.95rem }
+}

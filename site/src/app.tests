@@ -1,9 +1,81 @@
-import test_tabs { css, open_tab, wait }
+import test_tabs { css }
+import ./helpers { across, at, down }
+import ./player {
+  click_square, color_of, draft, lay, next_frame, open_game, point_at, position, rack, remark,
+  spell, spot,
+}
 
-test "the sea is blue, and the sand isn't" with test_tabs {
-  tab = open_tab("/")
-  wait(100ms)
-  sea = tab.color_at(css("canvas"), 450.0, 100.0)
-  sand = tab.color_at(css("canvas"), 450.0, 600.0)
-  expect sea.b > sea.r and sand.r > sand.b
+with test_tabs
+
+test "a typed word takes its letters from the rack, and is painted where it's laid" {
+  tab = open_game()
+  expect rack(tab) == "SDTRSNLEOA" and tab.is_disabled("Lay word")
+  draft(tab, across(5, 8, "SAND"))
+  expect rack(tab) == "TRSLEO" and remark(tab).starts_with("SAND fits.")
+  tab.press("enter")
+  expect rack(tab).size == 10 and tab.is_disabled("Lay word")
+
+  next_frame()
+  (sand, sandbag, sponge) =
+    (color_of(tab, at(4, 8)), color_of(tab, at(5, 8)), color_of(tab, at(6, 8)))
+  expect sand.r > 180 and sand.b > 120 and sandbag.r < 140 and sponge.r > 200 and sponge.b < 100
+}
+
+test "a word can be laid with the buttons, and Enter doesn't press the last one again" {
+  tab = open_game()
+  for name in ["D", "O", "N", "Erase a letter", "T", "Across"] { tab.click(name) }
+  expect position(tab) == "down from column 5, row 5." and remark(tab).starts_with("DOT fits.")
+  tab.press("enter")
+  expect rack(tab).size == 10
+}
+
+test "each mistake is explained, and can't be laid" {
+  set_time_limit(120s)
+  tab = open_game()
+  lay(tab, [across(4, 4, "SLANTS")])
+  for (placement, reason) in [
+    (across(0, 8, "ZOO"), "You have no Z to spare."),
+    (across(0, 8, "RED"), "It has to touch a word that's already there."),
+    (across(13, 8, "RED"), "That runs off the edge of the beach."),
+    (across(5, 6, "RED"), "Letters can't go on a tent, on a rock or in the sea."),
+    (across(9, 5, "RED"), "SR isn't in the word list."),
+  ] {
+    lay(tab, [placement])
+    expect remark(tab) == reason and tab.is_disabled("Lay word")
+    tab.press("escape")
+  }
+
+  draft(tab, down(3, 3, "RED"))
+  tab.press("right")
+  expect remark(tab) == "Your E is on top of a different letter."
+}
+
+test "a draft is dragged by any letter, nudged by the arrows and turned by a tap" {
+  tab = open_game()
+  spell(tab, "SAND")
+  point_at(tab, at(6, 4))
+  tab.pointer_down()
+  point_at(tab, at(9, 2))
+  tab.pointer_up()
+  point_at(tab, at(5, 5))
+  expect position(tab) == "across from column 8, row 3."
+  tab.press("left")
+  tab.press("down")
+  click_square(tab, at(8, 3))
+  expect position(tab) == "down from column 7, row 4."
+}
+
+test "an interrupted touch doesn't turn the draft" {
+  tab = open_game()
+  (x, y) = spot(tab, at(4, 4))
+  tab.finger_down(css("#beach"), x, y)
+  tab.cancel_touch()
+  point_at(tab, at(9, 2))
+  expect position(tab) == "across from column 5, row 5."
+}
+
+test "the browser's shortcuts and other keys aren't taken for letters" {
+  tab = open_game()
+  for key in ["ctrl+a", "1", "f2", "backspace"] { tab.press(key) }
+  expect remark(tab) == "Pick a square, then type a word or tap its letters."
 }

@@ -1,22 +1,14 @@
 // The canvas, and the loop that keeps it painted.
 import browser
 import ./beach { Beach }
+import ./input
+import ./session
+import ./staging
+import ./wording
 import ./layout { height, width }
 import ./paint/ground { paint_ground }
 import ./paint/scene { Scene, paint_scene }
 import ./paint/shapes { Pen }
-import ./paint/tents { Pitch }
-import ./campers { camper_in }
-import ./coast { sites }
-
-live scene = Scene {
-  beach: sites[0].beach,
-  pitches: List.filled_by(sites[0].beach.tents.size, number => Pitch {
-    square: sites[0].beach.tents[number],
-    camper: camper_in(number),
-    mood: :asleep,
-  }),
-}
 
 // Sizes a canvas, which wipes it, and scales its pen to the picture's units.
 fn resize(pen: Pen, pixels: Int) {
@@ -38,14 +30,14 @@ fn animate(canvas: HTMLCanvasElement) {
     now = await Window.next_frame()
     pixels =
       (F64(canvas.client_width) * min(window.device_pixel_ratio, 2.0)).to_int_clamped(300, 2400)
-    if painted != (@scene.beach, pixels) {
+    if painted != (staging.scene.beach, pixels) {
       resize(pen, pixels)
       resize(ground_pen, pixels)
-      paint_ground(ground_pen, @scene.beach)
-      painted = (@scene.beach, pixels)
+      paint_ground(ground_pen, staging.scene.beach)
+      painted = (staging.scene.beach, pixels)
     }
 
-    paint_scene(pen, ground, @scene, 0.0, now / 1000.0)
+    paint_scene(pen, ground, staging.scene, 0.0, now / 1000.0)
   }
 }
 
@@ -54,8 +46,14 @@ pub view Picture() {
     id="beach"
     width="900"
     height="678"
-    role="img"
-    aria-label="The beach"
+    role="application"
+    tabindex="0"
+    aria-label="The beach. {wording.about_position(session.draft)}"
+    on.pointerdown={input.press(event)}
+    on.pointermove={input.drag(event)}
+    on.pointerup={input.release(event)}
+    on.pointercancel={input.let_go()}
+    on.keydown={input.press_on_beach(event)}
     on.mount={await animate(element)}
   ></canvas>
 }

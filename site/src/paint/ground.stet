@@ -17,7 +17,7 @@ pub fn paint_ground(pen: Pen, beach: Beach) {
   paint_high_water_line(pen, beach)
 
   for square in all_squares {
-    if beach.is_sea(square) { continue }
+    if beach.is_sea(square) or beach.rocks.at(square) { continue }
     on_square(pen, square, () => paint_details(pen, beach, square))
   }
 }

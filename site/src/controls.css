@@ -1,0 +1,29 @@
+.hand {
+  display: flex;
+  flex-wrap: wrap;
+  gap: 0.6rem 1rem;
+  align-items: center;
+}
+
+.rack {
+  display: grid;
+  flex: 20 1 26rem;
+  grid-template-columns: repeat(10, minmax(0, 1fr));
+  gap: clamp(3px, 0.5vw, 6px);
+}
+
+.rack button {
+  width: 100%;
+  height: 3.1rem;
+  font-size: 1.55rem;
+  touch-action: manipulation;
+  transition: translate 0.12s, opacity 0.12s;
+}
+
+.rack button:enabled:hover { translate: 0 -3px }
+.rack button:disabled { opacity: 0.25 }
+
+.actions { display: flex; flex: 1 0 auto; gap: 0.4rem }
+.actions button { min-width: 2.75rem; height: 2.75rem; touch-action: manipulation }
+.actions .turn { width: 6.4rem }
+.actions .primary { flex: 1 }

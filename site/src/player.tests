@@ -1,0 +1,61 @@
+// The steps and questions that the page tests share.
+import test_tabs { BrowserTab, TestColor, css, open_tab, wait }
+import ./grid { Square }
+import ./wall { Placement }
+import ./words { text_of }
+
+pub fn open_game() -> BrowserTab {
+  tab = open_tab("/")
+  tab.set_frame_rate(4)
+  tab
+}
+
+// Where a point of a square is on the canvas. (0.5, 0.5) is the square's middle.
+pub fn spot(tab: BrowserTab, square: Square, x: F64 = 0.5, y: F64 = 0.5) -> (F64, F64) {
+  side = tab.bounding_box(css("#beach")).width / 15.0
+  ((F64(square.column) + x) * side, (F64(square.row) + 1.3 + y) * side)
+}
+
+pub fn point_at(tab: BrowserTab, square: Square) {
+  (x, y) = spot(tab, square)
+  tab.point_at(css("#beach"), x, y)
+}
+
+pub fn click_square(tab: BrowserTab, square: Square) {
+  point_at(tab, square)
+  tab.pointer_down()
+  tab.pointer_up()
+}
+
+pub fn spell(tab: BrowserTab, word: Str) {
+  for letter in word.lower_ascii().chars { tab.press("{letter}") }
+}
+
+pub fn draft(tab: BrowserTab, placement: Placement) {
+  click_square(tab, placement.start)
+  if not position(tab).starts_with(placement.direction.name) { tab.press("space") }
+  spell(tab, text_of(placement.word))
+}
+
+pub fn lay(tab: BrowserTab, placements: [Placement]) {
+  for placement in placements {
+    draft(tab, placement)
+    tab.press("enter")
+  }
+}
+
+pub fn position(tab: BrowserTab) -> Text {
+  tab.name_of(css("#beach")).replace("The beach. Your word runs ", "")
+}
+
+pub fn remark(tab: BrowserTab) -> Text { tab.texts(css(".remark")).join("") }
+
+pub fn rack(tab: BrowserTab) -> Text { tab.texts(css(".rack button:enabled")).join("") }
+
+// Looks near the bottom right corner, which is clear of the letter and of any trickle.
+pub fn color_of(tab: BrowserTab, square: Square) -> TestColor {
+  (x, y) = spot(tab, square, x: 0.68, y: 0.8)
+  tab.color_at(css("#beach"), x, y)
+}
+
+pub fn next_frame() { wait(250ms) }

@@ -1,0 +1,31 @@
+// The sentences that the page works out.
+import ./game { Refusal }
+import ./wall { Misfit, Placement }
+import ./words { text_of }
+
+pub fn about_draft(draft: Placement, objection: Refusal?) -> Text {
+  if draft.word.is_empty() { return "Pick a square, then type a word or tap its letters." }
+  match objection {
+    none => "{text_of(draft.word)} fits."
+    some(:misfit(misfit)) => about_misfit(misfit)
+    some(:not_on_rack(letter)) => "You have no {Char(letter)} to spare."
+    some(:no_swaps_left) => "You have no swaps left."
+    some(:night_is_over) => "The night is over."
+  }
+}
+
+fn about_misfit(misfit: Misfit) -> Text {
+  match misfit {
+    :off_the_beach => "That runs off the edge of the beach."
+    :not_sand(_) => "Letters can't go on a tent, on a rock or in the sea."
+    :clash(tile) => "Your {Char(tile.letter)} is on top of a different letter."
+    :nothing_new => "Add a letter of your own."
+    :too_short => "A word needs at least two letters."
+    :not_joined => "It has to touch a word that's already there."
+    :not_a_word(run) => "{run} isn't in the word list."
+  }
+}
+
+pub fn about_position(draft: Placement) -> Text {
+  "Your word runs {draft.direction.name} from column {draft.start.column + 1}, row {draft.start.row + 1}."
+}
