@@ -9,7 +9,16 @@
   --water: #6fd3f5;
   --safe: #8be8ae;
   --alarm: #ff9a8c;
+  background: var(--night);
 }
+
+.dark {
+  --muted-foreground: #a5b4cc;
+  --popover: var(--panel);
+}
+
+button:not(.primary, .plain, .ghost) { border-color: transparent; background: #263a5a }
+button:not(.primary, .plain):enabled:hover { background: #324c76 }
 
 body { background: radial-gradient(120% 70% at 40% 0%, #1c2f52, var(--night)) no-repeat var(--night) }
 

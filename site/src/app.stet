@@ -2,6 +2,7 @@ import site
 import widgets/tooltips
 import ./controls { Hand }
 import ./input
+import ./panels { Campers, TideTable }
 import ./picture { Picture }
 import ./session
 import ./wording
@@ -26,9 +27,11 @@ view Page() {
       <Hand/>
     </div>
     <aside>
+      <TideTable/>
       <section>
         <h2>{session.site.name}</h2>
         <p class="muted">{session.site.notice}</p>
+        <Campers/>
       </section>
     </aside>
     <tooltips.Tooltips/>

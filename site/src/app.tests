@@ -1,8 +1,8 @@
 import test_tabs { css }
 import ./helpers { across, at, down }
 import ./player {
-  click_square, color_of, draft, lay, next_frame, open_game, point_at, position, rack, remark,
-  spell, spot,
+  campers, water_in_row, click_square, color_of, draft, lay, next_frame, open_game, point_at,
+  position, rack, remark, spell, spot,
 }
 
 with test_tabs
@@ -78,4 +78,35 @@ test "the browser's shortcuts and other keys aren't taken for letters" {
   tab = open_game()
   for key in ["ctrl+a", "1", "f2", "backspace"] { tab.press(key) }
   expect remark(tab) == "Pick a square, then type a word or tap its letters."
+}
+
+test "the preview paints the next tide, or a later one that's picked" {
+  set_time_limit(120s)
+  tab = open_game()
+  expect campers(tab)
+    == ["Mabel floods at tide 2", "Otto floods at tide 3", "Priya floods at tide 4"]
+  next_frame()
+  expect water_in_row(tab, 4) == ".....~~~~......"
+  tab.click("Tide 2")
+  next_frame()
+  expect water_in_row(tab, 4) == "...~~~~~~~~...."
+  tab.press("4")
+  next_frame()
+  expect water_in_row(tab, 4) == "~~.~~~~~~~~~~.~"
+}
+
+test "the preview follows the draft, as soon as it's a word" {
+  set_time_limit(120s)
+  tab = open_game()
+  lay(tab, [across(4, 5, "STRAND")])
+  expect tab.texts(css("#countdown")) == ["Tide 1 in 2 words"] and tab.count(css(".laid")) == 1
+  tab.click("Tide 2")
+  draft(tab, down(7, 5, "A"))
+  next_frame()
+  expect [water_in_row(tab, 5), water_in_row(tab, 6)] == [".......~.......", ".....~.~~......"]
+
+  spell(tab, "S")
+  next_frame()
+  expect [water_in_row(tab, 5), water_in_row(tab, 6)] == [".......~.......", "..............."]
+  expect campers(tab)[0] == "Mabel floods at tide 3"
 }

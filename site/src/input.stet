@@ -55,6 +55,7 @@ pub fn press_anywhere(event: KeyEvent) {
     "ArrowUp" => session.nudge_draft(:down, -1)
     "ArrowDown" => session.nudge_draft(:down, 1)
     "Backspace" => session.erase_letter()
+    "1" | "2" | "3" | "4" => session.look_at(Int(event.key[0] - '0'))
     "Escape" => session.clear_draft()
     else => {
       if event.key.size != 1 { return }

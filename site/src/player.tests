@@ -59,3 +59,11 @@ pub fn color_of(tab: BrowserTab, square: Square) -> TestColor {
 }
 
 pub fn next_frame() { wait(250ms) }
+
+pub fn campers(tab: BrowserTab) -> List<Text> { tab.texts(css(".campers li")) }
+
+// Reads a row off the canvas, with ~ for each square that's painted blue.
+pub fn water_in_row(tab: BrowserTab, row: Int) -> Text {
+  colors = List.filled_by(15, column => color_of(tab, Square { column, row }))
+  colors.map(color => if color.b > max(color.r + 30, color.g) { "~" } else { "." }).join("")
+}

@@ -1,16 +1,30 @@
 // Turns the state of play into a scene to paint.
 import ./campers { camper_in }
 import ./draft { cursor }
-import ./grid { all_squares }
+import ./grid { Square, all_squares }
 import ./paint/scene { Scene }
-import ./paint/tents { Pitch }
+import ./paint/tents { Mood, Pitch }
+import ./flood { Flood }
+import ./paint/water { Leak }
 import ./paint/tiles { Piece, Standing }
 import ./session
 import ./wall { Tile }
 
+live preview: Flood? = if session.can_play {
+  session.outlook.floods[session.tide_shown - 1]
+} else {
+  none
+}
+
 pub live scene = Scene {
   beach: session.game.beach,
   pitches: List.filled_by(session.game.beach.tents.size, number => pitch(number)),
+  preview: @preview,
+  leaks: if session.can_play {
+    session.game.beach.tents.filter_map(tent => leak_to(tent))
+  } else {
+    []
+  },
   laid: laid_pieces(),
   in_hand: if session.can_play { pieces_in_hand() } else { [] },
   cursor: if session.can_play { cursor(session.draft) } else { none },
@@ -18,10 +32,25 @@ pub live scene = Scene {
 }
 
 fn pitch(number: Int) -> Pitch {
-  Pitch { square: session.game.beach.tents[number], camper: camper_in(number), mood: :asleep }
+  square = session.game.beach.tents[number]
+  Pitch { square, camper: camper_in(number), mood: mood_in(square) }
 }
 
-fn piece(tile: Tile, standing: Standing) -> Piece { Piece { tile, standing } }
+fn looks_wet(square: Square) -> Bool { @preview?.is_wet(square) else false }
+
+fn mood_in(tent: Square) -> Mood {
+  if session.outlook.fate_of(tent) is :soaked(_) { return :soaked }
+  if looks_wet(tent) { :threatened } else { :asleep }
+}
+
+fn leak_to(tent: Square) -> Leak? {
+  :threatened(tide) = session.outlook.fate_of(tent) else return none
+  Leak { route: session.outlook.floods[tide - 1].route_to(tent), is_urgent: looks_wet(tent) }
+}
+
+fn piece(tile: Tile, standing: Standing) -> Piece {
+  Piece { tile, standing, is_wet: looks_wet(tile.square) }
+}
 
 fn laid_pieces() -> List<Piece> {
   all_squares.filter_map(

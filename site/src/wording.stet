@@ -1,5 +1,6 @@
 // The sentences that the page works out.
-import ./game { Refusal }
+import ./game { Game, Refusal }
+import ./outlook { Fate }
 import ./wall { Misfit, Placement }
 import ./words { text_of }
 
@@ -28,4 +29,18 @@ fn about_misfit(misfit: Misfit) -> Text {
 
 pub fn about_position(draft: Placement) -> Text {
   "Your word runs {draft.direction.name} from column {draft.start.column + 1}, row {draft.start.row + 1}."
+}
+
+pub fn countdown(game: Game) -> Text {
+  tide = game.next_tide() else return "The night is over"
+  words = game.words_until_tide()
+  if words == 1 { "Tide {tide} after this word" } else { "Tide {tide} in {words} words" }
+}
+
+pub fn about_fate(fate: Fate) -> Text {
+  match fate {
+    :safe => "safe all night"
+    :threatened(tide) => "floods at tide {tide}"
+    :soaked(tide) => "soaked by tide {tide}"
+  }
 }

@@ -53,7 +53,7 @@ fn paint_details(pen: Pen, beach: Beach, square: Square) {
   y = 16.0 * scatter(seed, 21) + 4.0
   if beach.heights.at(square) == dune_height { return paint_grass(pen, x, y) }
   if scatter(seed, 22) < 0.05 { paint_starfish(pen, x, y) }
-  label(pen, "{beach.heights.at(square)}", "600 13px {sans}", "rgb(55 35 15 / 0.6)", -18.0, -17.0)
+  label(pen, "{beach.heights.at(square)}", "600 13px {sans}", "rgb(40 25 10 / 0.75)", -18.0, -17.0)
 }
 
 fn paint_grass(pen: Pen, x: F64, y: F64) {

@@ -1,9 +1,39 @@
 // The sea, and the water that comes up the beach.
 import browser
 import ../beach { Beach }
-import ../grid { Grid, all_squares, region_where }
-import ../layout { height, sky_height }
-import ./shapes { Pen, on_square, scatter, stroke, trace_region }
+import ../flood { Flood }
+import ../grid { Grid, Square, all_squares, region_where }
+import ../layout { center_of, height, sky_height }
+import ./shapes { Pen, line, on_square, scatter, stroke, trace_region }
+
+// The way that the water will take to a tent. It's urgent if it's part of the flood that's shown.
+pub data Leak { route: List<Square>, is_urgent: Bool }
+
+pub fn paint_preview(pen: Pen, flood: Flood, seconds: F64) {
+  trace_region(pen, region_where(square => flood.is_wet(square)))
+  pen.fill_style = "rgb(30 170 255 / 0.66)"
+  pen.fill()
+  pen.save()
+  pen.set_line_dash([10, 9])
+  pen.line_dash_offset = 8.0 * seconds
+  stroke(pen, "#effbff", 2.5)
+  pen.restore()
+}
+
+pub fn paint_leak(pen: Pen, leak: Leak, seconds: F64) {
+  points = leak.route.map(center_of).map(point => (point.x, point.y))
+  pen.save()
+  pen.set_line_dash([0, 15])
+  pen.line_dash_offset = -22.0 * seconds
+  if leak.is_urgent {
+    line(pen, "#fff", 9.0, points)
+    line(pen, "#d32f2f", 6.0, points)
+  } else {
+    line(pen, "#1a6fb0", 5.0, points)
+  }
+
+  pen.restore()
+}
 
 pub fn paint_sea(pen: Pen, beach: Beach, seconds: F64) {
   paint_deep_water(pen, region_where(square => beach.is_sea(square)), seconds)

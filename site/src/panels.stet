@@ -1,0 +1,52 @@
+// The tide table and the list of campers.
+import icons { Icon }
+import ./beach { Tide, last_tide }
+import ./campers { camper_in }
+import ./game { words_per_tide }
+import ./input { focus_beach }
+import ./session
+import ./wording
+
+pub view TideTable() {
+  <section>
+    <h2 id="countdown">{wording.countdown(session.game)}</h2>
+    <div class="tides" role="group" aria-label="Tide to preview" on.click={focus_beach()}>
+      for tide in 1..=last_tide { <TideButton tide={tide}/> }
+    </div>
+    <small class="muted">
+      "Blue shows what tide {session.tide_shown} will flood. Pick a later tide to look ahead."
+    </small>
+  </section>
+}
+
+view TideButton(tide: Tide) {
+  <button
+    class="plain"
+    aria-pressed={tide == session.tide_shown}
+    disabled={tide <= session.game.floods.size}
+    on.click={session.look_at(tide)}
+  >
+    "Tide {tide}"
+    <span class="pips">
+      for word in (tide - 1) * words_per_tide..tide * words_per_tide {
+        <i class.laid={word < session.game.words_laid}></i>
+      }
+    </span>
+  </button>
+}
+
+pub view Campers() {
+  <ul class="campers" aria-label="Campers">
+    for number, tent in session.game.beach.tents key number {
+      camper = camper_in(number)
+      fate = session.outlook.fate_of(tent)
+      <li>
+        <span style.color={camper.color}><Icon name={icons.tent}/></span>
+        <b>{camper.called}</b>
+        <span class="fate" class.safe={fate is :safe} class.soaked={fate is :soaked(_)}>
+          {wording.about_fate(fate)}
+        </span>
+      </li>
+    }
+  </ul>
+}
