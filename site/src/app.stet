@@ -1,6 +1,8 @@
 import site
+import widgets/dialog
 import widgets/tooltips
-import ./controls { Hand }
+import ./controls { Hand, Tools }
+import ./dawn { Dawn, MorningChoices }
 import ./input
 import ./panels { Campers, TideTable }
 import ./picture { Picture }
@@ -8,6 +10,13 @@ import ./session
 import ./wording
 
 const config = site.Config { base: "./" }
+
+fn current_remark() -> Text {
+  if session.is_dawn { return "Good morning. {wording.verdict(session.game)}" }
+  if session.is_tide_in { return "Tide {session.tide_shown} is coming in…" }
+  if session.draft.word.is_empty() { return wording.prompt(session.game) }
+  wording.about_draft(session.draft, session.objection)
+}
 
 view Page() {
   <main
@@ -23,18 +32,24 @@ view Page() {
     </header>
     <div class="table">
       <Picture/>
-      <p class="remark" role="status">{wording.about_draft(session.draft, session.objection)}</p>
-      <Hand/>
+      <p class="remark" role="status">{current_remark()}</p>
+      if session.is_dawn { <MorningChoices/> } else { <Hand/> }
     </div>
     <aside>
-      <TideTable/>
-      <section>
-        <h2>{session.site.name}</h2>
-        <p class="muted">{session.site.notice}</p>
-        <Campers/>
-      </section>
+      if session.is_dawn {
+        <Dawn/>
+      } else {
+        <TideTable/>
+        <section>
+          <h2>{session.site.name}</h2>
+          <p class="muted">{session.site.notice}</p>
+          <Campers/>
+        </section>
+        <Tools/>
+      }
     </aside>
     <tooltips.Tooltips/>
+    <dialog.ConfirmDialog/>
   </main>
 }
 

@@ -27,3 +27,6 @@
 .actions button { min-width: 2.75rem; height: 2.75rem; touch-action: manipulation }
 .actions .turn { width: 6.4rem }
 .actions .primary { flex: 1 }
+
+.tools { display: grid; grid-template-columns: 1fr 1fr; gap: 0.4rem }
+.tools button { height: 2.5rem; padding-inline: 0.4rem }

@@ -1,5 +1,6 @@
-// The rack, and the buttons that act on the draft.
+// The rack, and the buttons that the game is played with.
 import icons { Icon }
+import widgets/dialog
 import ./input { focus_beach }
 import ./session
 import ./words { is_vowel }
@@ -7,7 +8,7 @@ import ./words { is_vowel }
 pub view Hand() {
   live is_blank = session.draft.word.is_empty()
 
-  <div class="hand" on.click={focus_beach()}>
+  <div class="hand" role="presentation" on.click={focus_beach()}>
     <Rack/>
     <div class="actions">
       <button
@@ -57,5 +58,28 @@ view Rack() {
         "{Char(letter)}"
       </button>
     }
+  </div>
+}
+
+action turn_in() {
+  skip if running
+
+  at_risk = session.game.tents_at_risk().size
+  detail = "You'll lay no more words, and {at_risk.with_noun("dry tent", "dry tents")} will flood."
+  if at_risk == 0
+      or await dialog.confirm("Sleep till dawn?", detail: detail, accept: "Sleep anyway") {
+    session.turn_in()
+  }
+
+  focus_beach()
+}
+
+pub view Tools() {
+  live is_finished = session.can_play and session.game.tents_at_risk().is_empty()
+
+  <div class="tools">
+    <button class.primary={@is_finished} disabled={not session.can_play} on.click={turn_in()}>
+      <Icon name={icons.moon}/>"Sleep till dawn"
+    </button>
   </div>
 }

@@ -128,3 +128,9 @@ pub fn soaked_by(floods: [Flood], tent: Square) -> Int? {
 pub fn Game.dry_tents(self) -> List<Square> {
   @beach.tents.filter(tent => soaked_by(@floods, tent) is none)
 }
+
+// The tents that are dry so far, but won't be at dawn if the wall stays as it is.
+pub fn Game.tents_at_risk(self) -> List<Square> {
+  highest = @forecast(last_tide)
+  @dry_tents().filter(tent => highest.is_wet(tent))
+}

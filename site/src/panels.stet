@@ -9,8 +9,14 @@ import ./wording
 
 pub view TideTable() {
   <section>
-    <h2 id="countdown">{wording.countdown(session.game)}</h2>
-    <div class="tides" role="group" aria-label="Tide to preview" on.click={focus_beach()}>
+    <h2 id="countdown">
+      if session.is_tide_in {
+        "Here comes tide {session.tide_shown}"
+      } else {
+        {wording.countdown(session.game)}
+      }
+    </h2>
+    <div class="tides" role="group" aria-label="Tide to preview">
       for tide in 1..=last_tide { <TideButton tide={tide}/> }
     </div>
     <small class="muted">
@@ -23,8 +29,11 @@ view TideButton(tide: Tide) {
   <button
     class="plain"
     aria-pressed={tide == session.tide_shown}
-    disabled={tide <= session.game.floods.size}
-    on.click={session.look_at(tide)}
+    disabled={tide <= session.outlook.past}
+    on.click={
+      session.look_at(tide)
+      focus_beach()
+    }
   >
     "Tide {tide}"
     <span class="pips">

@@ -25,9 +25,15 @@ fn animate(canvas: HTMLCanvasElement) {
   ground = document.create_element("canvas")
   ground_pen = ground.get_context("2d") else return
   var painted: (Beach, Int)? = none
+  var hour = staging.scene.hour
+  var last_frame = 0.0
+  is_calm = Window.matches_media("(prefers-reduced-motion: reduce)")
 
   loop {
     now = await Window.next_frame()
+    hour += (staging.scene.hour - hour) * min((now - last_frame) / 500.0, 1.0)
+    last_frame = now
+
     pixels =
       (F64(canvas.client_width) * min(window.device_pixel_ratio, 2.0)).to_int_clamped(300, 2400)
     if painted != (staging.scene.beach, pixels) {
@@ -37,7 +43,7 @@ fn animate(canvas: HTMLCanvasElement) {
       painted = (staging.scene.beach, pixels)
     }
 
-    paint_scene(pen, ground, staging.scene, 0.0, now / 1000.0)
+    paint_scene(pen, ground, staging.scene, hour, if is_calm { 0.0 } else { now / 1000.0 })
   }
 }
 

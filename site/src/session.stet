@@ -6,24 +6,52 @@ import ./grid { Direction, Square }
 import ./beach { Tide, last_tide }
 import ./flood { Flood }
 import ./outlook { Outlook }
+import ./surge { Surge }
 import ./rack { Rack }
 import ./words { Letter }
+
+const surge_milliseconds = 3000.0
 
 pub var site = sites[0]
 pub var game = Game(@site.beach, Rack(@site.seed))
 pub var draft = drafting.fresh(@game)
 var tide_picked: Tide = 1
 
+// The game settles a tide at once. The page then shows it arriving, and catches up afterward.
+var tides_seen = 0
+var surge_progress = 0.0
+
 pub live objection = @game.objection_to(@draft)
-pub live can_play = not @game.is_over()
+pub live is_tide_in = @tides_seen < @game.floods.size
+pub live is_dawn = @tides_seen == last_tide
+pub live can_play = not @is_tide_in and not @is_dawn
+pub live surge = @game.floods.get(@tides_seen).map(flood => Surge(flood, @surge_progress))
 
 pub live outlook = Outlook {
   floods: List.filled_by(last_tide, at => flood_of(at + 1)),
-  past: @game.floods.size,
+  past: @tides_seen,
 }
 
 // The next tide, unless the player is looking further ahead.
-pub live tide_shown: Tide = min(max(@tide_picked, @outlook.past + 1), last_tide)
+pub live tide_shown: Tide = if @can_play {
+  max(@tide_picked, @tides_seen + 1)
+} else {
+  min(@tides_seen + 1, last_tide)
+}
+
+task show_tides {
+  run while @is_tide_in
+  restart on @tides_seen
+
+  began = await Window.next_frame()
+  while @surge_progress < 1.0 {
+    now = await Window.next_frame()
+    @surge_progress = (now - began) / surge_milliseconds
+  }
+
+  @surge_progress = 0.0
+  @tides_seen += 1
+}
 
 fn flood_of(tide: Tide) -> Flood { @game.floods.get(tide - 1) else @game.preview(@draft, tide) }
 
@@ -46,6 +74,16 @@ pub fn nudge_draft(direction: Direction, steps: Int) {
 }
 
 pub fn lay_word() { play(:lay(@draft)) }
+
+pub fn turn_in() { play(:turn_in) }
+
+pub fn start_over() {
+  @game = Game(@site.beach, Rack(@site.seed))
+  @draft = drafting.fresh(@game)
+  @tide_picked = 1
+  @tides_seen = @game.floods.size
+  @surge_progress = 0.0
+}
 
 fn play(move: Move) {
   // The page is already showing why a move would be refused.

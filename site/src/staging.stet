@@ -1,4 +1,6 @@
 // Turns the state of play into a scene to paint.
+import ./beach { last_tide }
+import ./game { words_per_tide }
 import ./campers { camper_in }
 import ./draft { cursor }
 import ./grid { Square, all_squares }
@@ -16,10 +18,17 @@ live preview: Flood? = if session.can_play {
   none
 }
 
+// The night wears on with each word, and with each tide that's slept through.
+live hour = max(F64(session.outlook.past), F64(session.game.words_laid) / F64(words_per_tide))
+  / F64(last_tide)
+
 pub live scene = Scene {
   beach: session.game.beach,
   pitches: List.filled_by(session.game.beach.tents.size, number => pitch(number)),
+  hour: @hour,
+  tidemark: if session.is_dawn { session.game.floods.last() } else { none },
   preview: @preview,
+  surge: session.surge,
   leaks: if session.can_play {
     session.game.beach.tents.filter_map(tent => leak_to(tent))
   } else {
@@ -36,11 +45,16 @@ fn pitch(number: Int) -> Pitch {
   Pitch { square, camper: camper_in(number), mood: mood_in(square) }
 }
 
-fn looks_wet(square: Square) -> Bool { @preview?.is_wet(square) else false }
+fn looks_wet(square: Square) -> Bool {
+  if session.surge is some(surge) { return surge.has_reached(square) }
+  @preview?.is_wet(square) else false
+}
 
 fn mood_in(tent: Square) -> Mood {
   if session.outlook.fate_of(tent) is :soaked(_) { return :soaked }
-  if looks_wet(tent) { :threatened } else { :asleep }
+  if session.is_dawn { return :rested }
+  if not looks_wet(tent) { return :asleep }
+  if session.is_tide_in { :soaked } else { :threatened }
 }
 
 fn leak_to(tent: Square) -> Leak? {

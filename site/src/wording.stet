@@ -5,7 +5,6 @@ import ./wall { Misfit, Placement }
 import ./words { text_of }
 
 pub fn about_draft(draft: Placement, objection: Refusal?) -> Text {
-  if draft.word.is_empty() { return "Pick a square, then type a word or tap its letters." }
   match objection {
     none => "{text_of(draft.word)} fits."
     some(:misfit(misfit)) => about_misfit(misfit)
@@ -43,4 +42,25 @@ pub fn about_fate(fate: Fate) -> Text {
     :threatened(tide) => "floods at tide {tide}"
     :soaked(tide) => "soaked by tide {tide}"
   }
+}
+
+pub fn verdict(game: Game) -> Text {
+  dry = game.dry_tents().size
+  if dry == game.beach.tents.size { return "Everyone slept dry!" }
+  if dry == 0 { "Nobody slept dry." } else { "{dry} of {game.beach.tents.size} slept dry." }
+}
+
+pub fn tally(words: Int, par: Int?) -> Text {
+  laid = "You laid {words.with_noun("word", "words")}."
+  if par is some(target) { "{laid} Par is {target}, with everyone dry." } else { laid }
+}
+
+// What to do next, for someone who hasn't begun a word.
+pub fn prompt(game: Game) -> Text {
+  if game.dry_tents().is_empty() {
+    return "Everyone is soaked. You may as well sleep till dawn."
+  }
+
+  if game.tents_at_risk().is_empty() { return "The wall will hold! You can sleep till dawn." }
+  "Pick a square, then type a word or tap its letters."
 }

@@ -91,10 +91,10 @@ pub fn paint_rocks(pen: Pen, beach: Beach) {
 
 fn paint_rock(pen: Pen) {
   oval(pen, "rgb(10 15 30 / 0.3)", 1.0, 17.0, 32.0, 16.0)
-  polygon(pen, "#4d5666", [
+  polygon(pen, "#57565a", [
     (-31, 8), (-26, -18), (-6, -30), (21, -25), (31, 0), (26, 25), (-20, 28),
   ])
-  polygon(pen, "#6b7587", [(-31, 8), (-26, -18), (8, 2), (2, 20), (-20, 28)])
-  polygon(pen, "#939cac", [(-26, -18), (-6, -30), (21, -25), (20, -7), (8, 2), (-14, -1)])
+  polygon(pen, "#777577", [(-31, 8), (-26, -18), (8, 2), (2, 20), (-20, 28)])
+  polygon(pen, "#a3a09e", [(-26, -18), (-6, -30), (21, -25), (20, -7), (8, 2), (-14, -1)])
   for (x, y) in [(15.0, 14.0), (21.0, 9.0), (19.0, 18.0)] { disc(pen, "#c9ccd2", x, y, 1.6) }
 }

@@ -8,12 +8,16 @@ import ./sky { darkness, paint_light, paint_sky }
 import ./tents { Pitch, paint_pitch }
 import ./tiles { Piece, paint_cursor, paint_piece }
 import ../grid { Direction, Square }
-import ./water { Leak, paint_leak, paint_preview, paint_sea }
+import ./water { Leak, paint_leak, paint_preview, paint_sea, paint_surge, paint_tidemark }
+import ../surge { Surge }
 import ../flood { Flood }
 
 pub data Scene {
   beach: Beach,
   pitches: List<Pitch>,
+  hour: F64,
+  surge: Surge?,
+  tidemark: Flood?,
   preview: Flood?,
   leaks: List<Leak>,
   laid: List<Piece>,
@@ -22,10 +26,13 @@ pub data Scene {
   direction: Direction,
 }
 
+// `hour` trails the scene's own, so that the sky changes gradually.
 pub fn paint_scene(pen: Pen, ground: HTMLCanvasElement, scene: Scene, hour: F64, seconds: F64) {
   pen.draw_image(ground, 0, 0, width, height)
+  if scene.tidemark is some(flood) { paint_tidemark(pen, flood) }
   if scene.preview is some(flood) { paint_preview(pen, flood, seconds) }
   paint_sea(pen, scene.beach, seconds)
+  if scene.surge is some(surge) { paint_surge(pen, surge, seconds) }
   paint_rocks(pen, scene.beach)
   paint_light(pen, hour)
   paint_sky(pen, hour, seconds)

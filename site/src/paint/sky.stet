@@ -29,7 +29,7 @@ fn color_at(hour: F64, at_dusk: Rgb, at_night: Rgb, at_dawn: Rgb) -> Text {
 pub fn paint_light(pen: Pen, hour: F64) {
   pen.save()
   pen.global_composite_operation = :multiply
-  pen.fill_style = color_at(hour, rgb(255, 241, 236), rgb(176, 188, 226), rgb(255, 252, 244))
+  pen.fill_style = color_at(hour, rgb(255, 241, 236), rgb(196, 194, 226), rgb(255, 252, 244))
   pen.fill_rect(0, 0, width, height)
   pen.restore()
 }

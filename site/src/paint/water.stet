@@ -4,6 +4,7 @@ import ../beach { Beach }
 import ../flood { Flood }
 import ../grid { Grid, Square, all_squares, region_where }
 import ../layout { center_of, height, sky_height }
+import ../surge { Surge }
 import ./shapes { Pen, line, on_square, scatter, stroke, trace_region }
 
 // The way that the water will take to a tent. It's urgent if it's part of the flood that's shown.
@@ -18,6 +19,14 @@ pub fn paint_preview(pen: Pen, flood: Flood, seconds: F64) {
   pen.line_dash_offset = 8.0 * seconds
   stroke(pen, "#effbff", 2.5)
   pen.restore()
+}
+
+// The last tide leaves a sheen on the sand, which shows at dawn what the wall kept dry.
+pub fn paint_tidemark(pen: Pen, flood: Flood) {
+  trace_region(pen, region_where(square => flood.is_wet(square)))
+  pen.fill_style = "rgb(60 150 190 / 0.45)"
+  pen.fill()
+  stroke(pen, "rgb(255 255 255 / 0.7)", 2.0)
 }
 
 pub fn paint_leak(pen: Pen, leak: Leak, seconds: F64) {
@@ -37,6 +46,18 @@ pub fn paint_leak(pen: Pen, leak: Leak, seconds: F64) {
 
 pub fn paint_sea(pen: Pen, beach: Beach, seconds: F64) {
   paint_deep_water(pen, region_where(square => beach.is_sea(square)), seconds)
+}
+
+pub fn paint_surge(pen: Pen, surge: Surge, seconds: F64) {
+  // The next ring of squares fades in, so that the front rolls forward and doesn't jump.
+  next = Surge { ..surge, reach: surge.reach.ceil(), opacity: surge.reach - surge.reach.floor() }
+  pen.save()
+  for layer in [surge, next] {
+    pen.global_alpha = layer.opacity
+    paint_deep_water(pen, region_where(square => layer.has_reached(square)), seconds)
+  }
+
+  pen.restore()
 }
 
 fn paint_deep_water(pen: Pen, region: Grid<Bool>, seconds: F64) {

@@ -1,0 +1,34 @@
+// What the morning brings.
+import ./campers { camper_in }
+import ./session
+import ./wording
+
+pub view Dawn() {
+  <section class="dawn" aria-label="Dawn">
+    <small>"Dawn at {session.site.name}"</small>
+    <h2>{wording.verdict(session.game)}</h2>
+    <p>{wording.tally(session.game.words_laid, session.site.par)}</p>
+    <ul>
+      for number, tent in session.game.beach.tents key number {
+        camper = camper_in(number)
+        fate = session.outlook.fate_of(tent)
+        <li style.border-color={camper.color}>
+          if fate is :safe {
+            <b>"{camper.called} slept dry."</b>
+            <span>{camper.if_dry}</span>
+          } else {
+            <b class="soaked">"{camper.called} was {wording.about_fate(fate)}."</b>
+            <span>{camper.if_soaked}</span>
+          }
+        </li>
+      }
+    </ul>
+  </section>
+}
+
+// These take the rack's place.
+pub view MorningChoices() {
+  <div class="choices">
+    <button on.click={session.start_over()}>"Try again"</button>
+  </div>
+}

@@ -1,0 +1,69 @@
+import test_tabs { css, wait }
+import ./coast { solutions }
+import ./helpers { across, down }
+import ./player { campers, draft, lay, next_frame, open_game, rack, remark, spell, water_in_row }
+
+with test_tabs
+
+test "the third word brings the flood that was painted as its preview" {
+  set_time_limit(180s)
+  tab = open_game()
+  lay(tab, [across(4, 3, "STRAND"), down(8, 3, "NO")])
+  next_frame()
+  expect water_in_row(tab, 4) == ".....~~~~......"
+
+  draft(tab, down(7, 2, "HA"))
+  next_frame()
+  flood: List<Text> = ["..~~~~~.~~~~...", "...............", "..............."]
+  expect [2, 3, 4].map(row => water_in_row(tab, row)) == flood
+  expect tab.texts(css("#countdown")) == ["Tide 1 after this word"]
+
+  tab.press("enter")
+  wait(2250ms)
+  expect [2, 3, 4].map(row => water_in_row(tab, row)) == flood
+
+  // Nothing can be played until the water has gone.
+  spell(tab, "NO")
+  expect remark(tab) == "Tide 1 is coming in…" and rack(tab) == ""
+  wait(2s)
+  expect rack(tab).size == 10 and tab.texts(css("#countdown")) == ["Tide 2 in 3 words"]
+  expect tab.is_disabled("Tide 1")
+}
+
+test "a good wall lets everyone sleep dry" {
+  set_time_limit(180s)
+  tab = open_game()
+  lay(tab, solutions[0][..3])
+  wait(4s)
+  lay(tab, solutions[0][3..])
+  expect remark(tab) == "The wall will hold! You can sleep till dawn."
+  expect campers(tab) == ["Mabel safe all night", "Otto safe all night", "Priya safe all night"]
+  tab.click("Sleep till dawn")
+  wait(11s)
+  expect tab.texts(css(".dawn h2, .dawn p"))
+    == ["Everyone slept dry!", "You laid 4 words. Par is 6, with everyone dry."]
+}
+
+test "sleeping behind a leaky wall asks first, and dawn says who got wet" {
+  set_time_limit(180s)
+  tab = open_game()
+  lay(tab, solutions[0][..3])
+  wait(4s)
+
+  // A word that hasn't been laid protects nobody.
+  draft(tab, solutions[0][3])
+  tab.click("Sleep till dawn")
+  expect tab.is_visible("You'll lay no more words, and 3 dry tents will flood.")
+  tab.click("Cancel")
+  expect remark(tab) == "AGENTS fits."
+
+  tab.click("Sleep till dawn")
+  tab.click("Sleep anyway")
+  wait(11s)
+  expect remark(tab) == "Good morning. Nobody slept dry."
+  expect tab.texts(css(".dawn b"))
+    == ["Mabel was soaked by tide 4.", "Otto was soaked by tide 4.", "Priya was soaked by tide 4."]
+
+  tab.click("Try again")
+  expect rack(tab) == "SDTRSNLEOA" and tab.texts(css("#countdown")) == ["Tide 1 in 3 words"]
+}
