@@ -1,5 +1,6 @@
 import site
 import widgets/dialog
+import widgets/toasts
 import widgets/tooltips
 import ./controls { Hand, Tools }
 import ./dawn { Dawn, MorningChoices }
@@ -49,6 +50,7 @@ view Page() {
       }
     </aside>
     <tooltips.Tooltips/>
+    <toasts.ToastList/>
     <dialog.ConfirmDialog/>
   </main>
 }

@@ -1,6 +1,7 @@
 // The rack, and the buttons that the game is played with.
 import icons { Icon }
 import widgets/dialog
+import widgets/toasts
 import ./input { focus_beach }
 import ./session
 import ./words { is_vowel }
@@ -61,6 +62,12 @@ view Rack() {
   </div>
 }
 
+fn ask_for_hint() {
+  if not session.take_hint() {
+    toasts.show("No short word fits. Try new letters, or sleep till dawn.")
+  }
+}
+
 action turn_in() {
   skip if running
 
@@ -77,7 +84,25 @@ action turn_in() {
 pub view Tools() {
   live is_finished = session.can_play and session.game.tents_at_risk().is_empty()
 
-  <div class="tools">
+  <div class="tools" role="presentation" on.click={focus_beach()}>
+    <button
+      disabled={not session.can_play or session.night.word_to_undo() is none}
+      on.click={session.undo()}
+    >
+      <Icon name={icons.undo_2}/>"Undo"
+    </button>
+    <button
+      disabled={not session.can_play or session.night.hints_left() == 0}
+      on.click={ask_for_hint()}
+    >
+      <Icon name={icons.lightbulb}/>"Hint ({session.night.hints_left()})"
+    </button>
+    <button
+      disabled={not session.can_play or session.game.swaps_left == 0}
+      on.click={session.swap()}
+    >
+      <Icon name={icons.shuffle}/>"New letters ({session.game.swaps_left})"
+    </button>
     <button class.primary={@is_finished} disabled={not session.can_play} on.click={turn_in()}>
       <Icon name={icons.moon}/>"Sleep till dawn"
     </button>

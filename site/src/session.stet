@@ -1,26 +1,27 @@
 // The game that's being played, and the word that's being spelled.
 import ./coast { sites }
 import ./draft as drafting
-import ./game { Game, Move }
+import ./game { Move }
 import ./grid { Direction, Square }
 import ./beach { Tide, last_tide }
 import ./flood { Flood }
 import ./outlook { Outlook }
 import ./surge { Surge }
-import ./rack { Rack }
+import ./night { Night }
 import ./words { Letter }
 
 const surge_milliseconds = 3000.0
 
-pub var site = sites[0]
-pub var game = Game(@site.beach, Rack(@site.seed))
-pub var draft = drafting.fresh(@game)
+pub var night = Night(sites[0])
+pub var draft = drafting.fresh(@night.game)
 var tide_picked: Tide = 1
 
 // The game settles a tide at once. The page then shows it arriving, and catches up afterward.
 var tides_seen = 0
 var surge_progress = 0.0
 
+pub live site = @night.site
+pub live game = @night.game
 pub live objection = @game.objection_to(@draft)
 pub live is_tide_in = @tides_seen < @game.floods.size
 pub live is_dawn = @tides_seen == last_tide
@@ -75,10 +76,22 @@ pub fn nudge_draft(direction: Direction, steps: Int) {
 
 pub fn lay_word() { play(:lay(@draft)) }
 
+pub fn undo() {
+  if @night.undo() is some(placement) { @draft = placement }
+}
+
+// Returns false if there's no word to suggest.
+pub fn take_hint() -> Bool {
+  @draft = @night.take_hint() else return false
+  true
+}
+
+pub fn swap() { play(:swap) }
+
 pub fn turn_in() { play(:turn_in) }
 
 pub fn start_over() {
-  @game = Game(@site.beach, Rack(@site.seed))
+  @night = Night(@site)
   @draft = drafting.fresh(@game)
   @tide_picked = 1
   @tides_seen = @game.floods.size
@@ -87,6 +100,6 @@ pub fn start_over() {
 
 fn play(move: Move) {
   // The page is already showing why a move would be refused.
-  @game.play(move) catch _ { return }
+  @night.play(move) catch _ { return }
   @draft = drafting.fresh(@game)
 }

@@ -1,0 +1,36 @@
+import test_tabs { css }
+import ./helpers { across }
+import ./player { lay, open_game, rack, remark }
+
+with test_tabs
+
+test "Undo puts the word back in hand" {
+  set_time_limit(120s)
+  tab = open_game()
+  expect tab.is_disabled("Undo")
+  lay(tab, [across(5, 8, "SAND")])
+  tab.click("Undo")
+  expect remark(tab) == "SAND fits." and rack(tab) == "TRSLEO"
+  expect tab.texts(css("#countdown")) == ["Tide 1 in 3 words"]
+}
+
+test "swaps count down, and each deals a new rack" {
+  set_time_limit(120s)
+  tab = open_game()
+  for left in [3, 2, 1] {
+    before = rack(tab)
+    tab.click("New letters ({left})")
+    expect rack(tab) != before
+  }
+
+  expect tab.is_disabled("New letters (0)")
+}
+
+test "a hint is put in hand, and Enter lays it" {
+  set_time_limit(120s)
+  tab = open_game()
+  tab.click("Hint (3)")
+  expect remark(tab) == "SLANTS fits."
+  tab.press("enter")
+  expect tab.is_enabled("Hint (2)") and tab.texts(css("#countdown")) == ["Tide 1 in 2 words"]
+}
