@@ -2,7 +2,7 @@ import site
 import widgets/dialog
 import widgets/toasts
 import widgets/tooltips
-import ./controls { Hand, Tools }
+import ./controls { Hand, Menu, Tools }
 import ./dawn { Dawn, MorningChoices }
 import ./input
 import ./panels { Campers, TideTable }
@@ -48,6 +48,7 @@ view Page() {
         </section>
         <Tools/>
       }
+      <Menu/>
     </aside>
     <tooltips.Tooltips/>
     <toasts.ToastList/>

@@ -4,6 +4,10 @@ import ./beach { Beach, from_chart }
 // The seed deals the letters, and par is how many words a good player needs to keep everyone dry.
 pub data Site { name: Text, notice: Text, seed: Int, par: Int?, beach: Beach }
 
+pub fn site_after(site: Site) -> Site? {
+  sites.get((try sites.find_where(other => other.name == site.name)) + 1)
+}
+
 pub const sites: List<Site> = [
   Site {
     name: "Bucket Cove",

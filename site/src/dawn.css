@@ -7,6 +7,7 @@ section.dawn {
 .dawn small { color: #82561f; font-weight: 600; letter-spacing: 0.06em; text-transform: uppercase }
 .dawn h2 { font-size: 1.45rem; color: inherit }
 .dawn ul { display: grid; gap: 0.5rem; margin: 0.2rem 0; padding: 0; list-style: none }
+.dawn .award { font-size: 2rem; line-height: 1 }
 .dawn .soaked { color: #135f92 }
 
 .dawn li {

@@ -1,5 +1,8 @@
 // What the morning brings.
 import ./campers { camper_in }
+import ./coast { site_after }
+import ./logbook { score_of }
+import ./panels { Stars }
 import ./session
 import ./wording
 
@@ -7,6 +10,7 @@ pub view Dawn() {
   <section class="dawn" aria-label="Dawn">
     <small>"Dawn at {session.site.name}"</small>
     <h2>{wording.verdict(session.game)}</h2>
+    <div class="award"><Stars count={score_of(session.night).stars(session.site)}/></div>
     <p>{wording.tally(session.game.words_laid, session.site.par)}</p>
     <ul>
       for number, tent in session.game.beach.tents key number {
@@ -28,7 +32,14 @@ pub view Dawn() {
 
 // These take the rack's place.
 pub view MorningChoices() {
+  live is_all_dry = session.game.dry_tents() == session.game.beach.tents
+
   <div class="choices">
-    <button on.click={session.start_over()}>"Try again"</button>
+    <button class.primary={not @is_all_dry} on.click={session.start_over()}>"Try again"</button>
+    if site_after(session.site) is some(next) {
+      <button class.primary={@is_all_dry} on.click={session.visit(next)}>
+        "On to {next.name}"
+      </button>
+    }
   </div>
 }

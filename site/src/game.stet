@@ -1,4 +1,5 @@
 // One night on a beach: words are laid, and the tide comes in after every third.
+import json { Json }
 import ./beach { Beach, Tide, last_tide }
 import ./flood { Flood, Shore }
 import ./grid { Square }
@@ -10,6 +11,8 @@ pub const words_per_tide = 3
 pub const swaps_per_night = 3
 
 pub type Move = lay(Placement) | swap | turn_in
+pub Move is Json
+
 pub type Refusal = misfit(Misfit) | not_on_rack(Letter) | no_swaps_left | night_is_over
 
 pub type Game {

@@ -1,4 +1,5 @@
 // The squares of the beach, and a value for each of them. Row 0 is nearest the sea.
+import json { Json }
 
 pub const columns = 15
 pub const rows = 10
@@ -6,8 +7,9 @@ pub const rows = 10
 pub type Column = Int where 0 <= it < columns
 pub type Row = Int where 0 <= it < rows
 pub type Direction = across | down
+pub Direction is Json
 
-pub data Square { column: Column, row: Row }
+pub data Square is Json { column: Column, row: Row }
 
 pub fn Direction.turned(self) -> Direction {
   if self == :across { :down } else { :across }

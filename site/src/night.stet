@@ -1,5 +1,6 @@
 // A game with its history. A site's letters always come in the same order, so the moves are all
 // that it takes to rebuild a game, whether to undo one or to resume it.
+import json { Json }
 import ./coast { Site }
 import ./game { Game, Move, words_per_tide }
 import ./hints { suggest }
@@ -8,7 +9,7 @@ import ./wall { Placement }
 
 const hints_per_night = 3
 
-pub data Diary { moves: List<Move> = [], hints: List<Placement> = [] }
+pub data Diary is Json { moves: List<Move> = [], hints: List<Placement> = [] }
 
 pub type Night { pub readonly site: Site, pub readonly diary: Diary, pub readonly game: Game }
 

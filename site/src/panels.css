@@ -24,3 +24,5 @@
 .fate { margin-inline-start: auto; color: var(--alarm) }
 .fate.safe { color: var(--safe) }
 .fate.soaked { color: var(--water) }
+
+.stars { color: #e8a013; letter-spacing: 0.05em }

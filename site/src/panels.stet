@@ -59,3 +59,9 @@ pub view Campers() {
     }
   </ul>
 }
+
+pub view Stars(count: Int) {
+  <span class="stars" role="img" aria-label="{count} of 3 stars">
+    {"★".repeat(count)}{"☆".repeat(3 - count)}
+  </span>
+}

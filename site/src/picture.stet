@@ -4,9 +4,13 @@ import ./beach { Beach }
 import ./input
 import ./session
 import ./staging
+import ./campers { camper_in }
+import ./paint/sky { paint_sky }
+import ./paint/tents { Pitch, paint_pitch }
+import ./paint/water { paint_sea }
 import ./wording
 import ./layout { height, width }
-import ./paint/ground { paint_ground }
+import ./paint/ground { paint_ground, paint_rocks }
 import ./paint/scene { Scene, paint_scene }
 import ./paint/shapes { Pen }
 
@@ -62,4 +66,20 @@ pub view Picture() {
     on.keydown={input.press_on_beach(event)}
     on.mount={await animate(element)}
   ></canvas>
+}
+
+fn paint_thumbnail(canvas: HTMLCanvasElement, beach: Beach) {
+  pen = canvas.get_context("2d") else return
+  resize(pen, 450)
+  paint_ground(pen, beach)
+  paint_sea(pen, beach, 0.0)
+  paint_rocks(pen, beach)
+  paint_sky(pen, 0.0, 0.0)
+  for number, square in beach.tents {
+    paint_pitch(pen, Pitch { square, camper: camper_in(number), mood: :asleep }, 0.0, 0.0)
+  }
+}
+
+pub view Thumbnail(beach: Beach) {
+  <canvas aria-hidden="true" on.mount={paint_thumbnail(element, beach)}></canvas>
 }

@@ -1,5 +1,7 @@
 // The game that's being played, and the word that's being spelled.
-import ./coast { sites }
+import storage
+import ./coast { Site, sites }
+import ./logbook { Logbook }
 import ./draft as drafting
 import ./game { Move }
 import ./grid { Direction, Square }
@@ -12,12 +14,17 @@ import ./words { Letter }
 
 const surge_milliseconds = 3000.0
 
-pub var night = Night(sites[0])
+live saved = storage.slot("logbook", Logbook {})
+pub live logbook = @saved.value
+
+pub var night =
+  @logbook.resume(sites.first_where(site => site.name == @logbook.last_site) else sites[0])
+
 pub var draft = drafting.fresh(@night.game)
 var tide_picked: Tide = 1
 
 // The game settles a tide at once. The page then shows it arriving, and catches up afterward.
-var tides_seen = 0
+var tides_seen = @night.game.floods.size
 var surge_progress = 0.0
 
 pub live site = @night.site
@@ -77,12 +84,14 @@ pub fn nudge_draft(direction: Direction, steps: Int) {
 pub fn lay_word() { play(:lay(@draft)) }
 
 pub fn undo() {
-  if @night.undo() is some(placement) { @draft = placement }
+  @draft = @night.undo() else return
+  save()
 }
 
 // Returns false if there's no word to suggest.
 pub fn take_hint() -> Bool {
   @draft = @night.take_hint() else return false
+  save()
   true
 }
 
@@ -90,16 +99,27 @@ pub fn swap() { play(:swap) }
 
 pub fn turn_in() { play(:turn_in) }
 
-pub fn start_over() {
-  @night = Night(@site)
+pub fn visit(site: Site) { begin(@logbook.resume(site)) }
+
+pub fn start_over() { begin(Night(@site)) }
+
+fn begin(take night: Night) {
+  @night = night
   @draft = drafting.fresh(@game)
   @tide_picked = 1
   @tides_seen = @game.floods.size
   @surge_progress = 0.0
+  save()
 }
 
 fn play(move: Move) {
   // The page is already showing why a move would be refused.
   @night.play(move) catch _ { return }
   @draft = drafting.fresh(@game)
+  save()
+}
+
+fn save() {
+  latest = @night
+  @saved.change(book => book.record(latest))
 }

@@ -1,11 +1,12 @@
 // The letters on the beach, and where a word may be added to them.
+import json { Json }
 import ./beach { Beach }
 import ./grid { Direction, Grid, Square, all_squares }
 import ./runs { blank, find_misspelling, is_crossword }
 import ./words { Letter }
 
 // A word and where it goes. It includes any letters that it crosses.
-pub data Placement { start: Square, direction: Direction, word: List<Letter> = [] }
+pub data Placement is Json { start: Square, direction: Direction, word: List<Letter> = [] }
 
 pub data Tile { square: Square, letter: Letter }
 

@@ -1,4 +1,6 @@
 // The sentences that the page works out.
+import ./coast { Site }
+import ./logbook { Score }
 import ./game { Game, Refusal }
 import ./outlook { Fate }
 import ./wall { Misfit, Placement }
@@ -63,4 +65,13 @@ pub fn prompt(game: Game) -> Text {
 
   if game.tents_at_risk().is_empty() { return "The wall will hold! You can sleep till dawn." }
   "Pick a square, then type a word or tap its letters."
+}
+
+pub fn about_best(site: Site, best: Score?) -> Text {
+  tents = site.beach.tents.size
+  if best is some(score) {
+    return "Best: {score.dry} of {tents} dry, in {score.words.with_noun("word", "words")}"
+  }
+
+  if site.par is some(par) { "{tents} tents, par {par}" } else { "{tents} tents, uncharted" }
 }

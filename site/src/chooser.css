@@ -1,0 +1,27 @@
+.chooser { width: min(62rem, 100vw - 1rem); max-width: none }
+
+ul {
+  display: grid;
+  grid-template-columns: repeat(auto-fill, minmax(min(13rem, 45%), 1fr));
+  gap: 0.6rem;
+  margin: 0;
+  padding: 0;
+  list-style: none;
+}
+
+li { display: grid; margin: 0 }
+
+.postcard {
+  display: flex;
+  flex-wrap: wrap;
+  gap: 0.2rem;
+  place-content: start space-between;
+  padding: 0.45rem;
+  border-radius: 12px;
+  background: var(--night);
+  text-align: start;
+}
+
+.postcard:hover { background: #1d3a58 }
+.postcard[aria-current="true"] { box-shadow: inset 0 0 0 2px var(--water) }
+.postcard small { width: 100% }

@@ -1,0 +1,44 @@
+// The list of beaches.
+import widgets/dialog
+import ./coast { Site, sites }
+import ./panels { Stars }
+import ./picture { Thumbnail }
+import ./session
+import ./wording
+
+pub view Chooser(on.close) {
+  <dialog.Dialog class="chooser" aria-label="Beaches" on.close={on.close()}>
+    <header class="row">
+      <h2>"Where have they pitched tonight?"</h2>
+      <button class="end" on.click={on.close()}>"Close"</button>
+    </header>
+    <ul>
+      for site in sites key site.name {
+        <li>
+          <Postcard
+            site={site}
+            on.choose={
+              session.visit(site)
+              on.close()
+            }
+          />
+        </li>
+      }
+    </ul>
+  </dialog.Dialog>
+}
+
+view Postcard(site: Site, on.choose) {
+  live best = session.logbook.bests.get(site.name)
+
+  <button
+    class="plain postcard"
+    aria-current={site.name == session.site.name}
+    on.click={on.choose()}
+  >
+    <Thumbnail beach={site.beach}/>
+    <b>{site.name}</b>
+    <Stars count={@best?.stars(site) else 0}/>
+    <small class="muted">{wording.about_best(site, @best)}</small>
+  </button>
+}

@@ -1,0 +1,71 @@
+import json
+import test_tabs { css, wait }
+import ./coast { solutions }
+import ./logbook { Logbook, night_after }
+import ./player { lay, open_game, rack, remark, spell }
+
+with test_tabs
+
+test "a night survives a reload, even in the middle of a tide" {
+  set_time_limit(120s)
+  tab = open_game()
+  lay(tab, solutions[0][..3])
+  tab.reload()
+  lay(tab, solutions[0][3..])
+  expect remark(tab) == "The wall will hold! You can sleep till dawn."
+}
+
+test "leaving during a tide doesn't flood the next beach, and the first is still there afterward" {
+  set_time_limit(120s)
+  tab = open_game()
+  lay(tab, solutions[0][..3])
+  tab.click("Beaches")
+  tab.click(css(".postcard", showing: "Sea View"))
+  spell(tab, "THE")
+  tab.press("enter")
+  wait(4s)
+  expect tab.texts(css("aside h2")) == ["Tide 1 in 2 words", "Sea View"]
+    and tab.is_enabled("Tide 1")
+  tab.reload()
+  expect tab.texts(css("aside h2")) == ["Tide 1 in 2 words", "Sea View"]
+
+  tab.click("Beaches")
+  tab.click(css(".postcard", showing: "Bucket Cove"))
+  expect tab.texts(css("aside h2")) == ["Tide 2 in 3 words", "Bucket Cove"]
+  tab.click("Start over")
+  tab.click("Clear the wall")
+  expect rack(tab) == "SDTRSNLEOA"
+}
+
+test "a won beach leads on to the next, and keeps its score" {
+  set_time_limit(120s)
+  var book = Logbook {}
+  book.record(night_after(4))
+  tab = open_game()
+  tab.store(:local, "logbook", json.encode(book))
+  tab.reload()
+  expect tab.name_of(css(".dawn .stars")) == "3 of 3 stars"
+  tab.click("On to Soggy Bottom")
+  tab.click("Beaches")
+  expect tab.texts(css(".postcard small"))[..2]
+    == ["Best: 3 of 3 dry, in 4 words", "4 tents, par 8"]
+  expect tab.texts(css(".postcard[aria-current=true] b")) == ["Soggy Bottom"]
+}
+
+test "two tabs on different beaches keep both nights" {
+  set_time_limit(120s)
+  (first, second) = (open_game(), open_game())
+  second.click("Beaches")
+  second.click(css(".postcard", showing: "Soggy Bottom"))
+  lay(second, solutions[1][..2])
+  lay(first, solutions[0][..1])
+  book = json.decode<Logbook>(first.stored(:local, "logbook") else "")
+  expect sites[..2].map(site => book.resume(site).game.words_laid) == [1, 2]
+}
+
+test "a damaged save gives a new game" {
+  tab = open_game()
+  tab.store(:local, "logbook", "seaweed")
+  tab.reload()
+  expect rack(tab) == "SDTRSNLEOA"
+}

@@ -1,0 +1,41 @@
+// What's kept between visits: the latest night on each beach, and the best.
+import json { Json }
+import ./coast { Site }
+import ./night { Diary, Night }
+
+pub data Score is Json { dry: Size, words: Size }
+
+// Sites are known by their names.
+pub data Logbook is Json {
+  last_site: Text = "",
+  diaries: Map<Text, Diary> = Map(),
+  bests: Map<Text, Score> = Map(),
+}
+
+// A dry camper counts for more than any number of words.
+fn Score.beats(self, other: Score) -> Bool { (@dry, -@words) > (other.dry, -other.words) }
+
+// One star for saving anyone, two for saving everyone, and three for doing it within par.
+pub fn Score.stars(self, site: Site) -> Int {
+  if @dry < site.beach.tents.size { return min(@dry, 1) }
+  if site.par is some(par) and @words > par { 2 } else { 3 }
+}
+
+pub fn score_of(night: Night) -> Score {
+  Score { dry: night.game.dry_tents().size, words: night.game.words_laid }
+}
+
+pub fn Logbook.record(edit self, night: Night) {
+  name = night.site.name
+  @last_site = name
+  @diaries[name] = night.diary
+  if not night.game.is_over() { return }
+
+  score = score_of(night)
+  edit best = @bests.get_or_insert(name, score)
+  if score.beats(best) { best = score }
+}
+
+pub fn Logbook.resume(self, site: Site) -> Night {
+  Night(site, diary: @diaries.get(site.name) else Diary {})
+}
