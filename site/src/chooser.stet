@@ -1,19 +1,28 @@
 // The list of beaches.
+import locale
 import widgets/dialog
 import ./coast { Site, sites }
+import ./daily
 import ./panels { Stars }
 import ./picture { Thumbnail }
 import ./session
 import ./wording
 
+fn open_sites() -> List<Site> {
+  today = locale.local_date(Clock.now()) else return sites
+  sites + [daily.site_for(today)]
+}
+
 pub view Chooser(on.close) {
+  var choices = open_sites()
+
   <dialog.Dialog class="chooser" aria-label="Beaches" on.close={on.close()}>
     <header class="row">
       <h2>"Where have they pitched tonight?"</h2>
       <button class="end" on.click={on.close()}>"Close"</button>
     </header>
     <ul>
-      for site in sites key site.name {
+      for site in @choices key site.name {
         <li>
           <Postcard
             site={site}

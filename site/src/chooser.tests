@@ -1,6 +1,6 @@
 import json
 import test_tabs { css, wait }
-import ./coast { solutions }
+import ./coast { sites, solutions }
 import ./logbook { Logbook, night_after }
 import ./player { lay, open_game, rack, remark, spell }
 

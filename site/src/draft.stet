@@ -11,8 +11,7 @@ const elbow_room = 6
 // An empty draft near the middle of the beach, with room to spell a word.
 pub fn fresh(game: Game) -> Placement {
   roomy = all_squares.filter(square => has_room(game, square))
-  nearest =
-    roomy.min_by(square => (square.column - home.column).abs() + (square.row - home.row).abs())
+  nearest = roomy.min_by(square => square.steps_to(home))
   Placement { start: nearest else home, direction: :across }
 }
 

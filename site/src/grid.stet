@@ -27,10 +27,12 @@ pub fn Square.moved(self, direction: Direction, steps: Int) -> Square? {
   }
 }
 
-// Whether two squares share a side. Those that meet only at a corner don't.
-pub fn are_beside(a: Square, b: Square) -> Bool {
-  (a.column - b.column).abs() + (a.row - b.row).abs() == 1
+pub fn Square.steps_to(self, other: Square) -> Int {
+  (@column - other.column).abs() + (@row - other.row).abs()
 }
+
+// Whether two squares share a side. Those that meet only at a corner don't.
+pub fn are_beside(a: Square, b: Square) -> Bool { a.steps_to(b) == 1 }
 
 pub fn Square.neighbors(self) -> List<Square> {
   claim every other: Square { result.has(other) == are_beside(self, other) }

@@ -1,5 +1,6 @@
 // The game that's being played, and the word that's being spelled.
 import storage
+import ./daily
 import ./coast { Site, sites }
 import ./logbook { Logbook }
 import ./draft as drafting
@@ -17,8 +18,7 @@ const surge_milliseconds = 3000.0
 live saved = storage.slot("logbook", Logbook {})
 pub live logbook = @saved.value
 
-pub var night =
-  @logbook.resume(sites.first_where(site => site.name == @logbook.last_site) else sites[0])
+pub var night = @logbook.resume(site_named(@logbook.last_site))
 
 pub var draft = drafting.fresh(@night.game)
 var tide_picked: Tide = 1
@@ -59,6 +59,10 @@ task show_tides {
 
   @surge_progress = 0.0
   @tides_seen += 1
+}
+
+fn site_named(name: Str) -> Site {
+  daily.site_named(name) else sites.first_where(site => site.name == name) else sites[0]
 }
 
 fn flood_of(tide: Tide) -> Flood { @game.floods.get(tide - 1) else @game.preview(@draft, tide) }

@@ -1,0 +1,24 @@
+import test_tabs { css }
+import ./player { open_game, rack }
+
+test "each day of a year has a beach of its own, which is the same whenever it's asked for" {
+  var seen = Set<List<Square>>()
+  for day in 20_800..21_165 {
+    beach = site_for(Date.from_day_number(day)).beach
+    expect beach == site_for(Date.from_day_number(day)).beach
+    expect Set.of(beach.tents).size == 4 and not beach.tents.any(tent => beach.rocks.at(tent))
+    seen.add(beach.tents)
+  }
+
+  expect seen.size == 365
+}
+
+test "the daily beach is in the list, and is still there after a reload" with test_tabs {
+  set_time_limit(120s)
+  tab = open_game()
+  tab.click("Beaches")
+  tab.click(css(".postcard", showing: "Daily Sands"))
+  letters = rack(tab)
+  tab.reload()
+  expect tab.is_visible("Daily Sands, 2027-03-01") and rack(tab) == letters
+}
