@@ -2,7 +2,8 @@ import site
 import widgets/dialog
 import widgets/toasts
 import widgets/tooltips
-import ./controls { Hand, Menu, Tools }
+import ./controls { Hand, Tools }
+import ./menu { Menu }
 import ./dawn { Dawn, MorningChoices }
 import ./input
 import ./panels { Campers, TideTable }

@@ -2,7 +2,6 @@
 import icons { Icon }
 import widgets/dialog
 import widgets/toasts
-import ./chooser { Chooser }
 import ./input { focus_beach }
 import ./session
 import ./words { is_vowel }
@@ -108,33 +107,4 @@ pub view Tools() {
       <Icon name={icons.moon}/>"Sleep till dawn"
     </button>
   </div>
-}
-
-action start_over() {
-  skip if running
-
-  detail = "The wall is cleared, and the same letters are dealt again."
-  if session.is_dawn
-      or await dialog.confirm("Start this beach over?", detail: detail, accept: "Clear the wall") {
-    session.start_over()
-  }
-
-  focus_beach()
-}
-
-pub view Menu() {
-  var is_choosing = false
-
-  fn close() {
-    @is_choosing = false
-    focus_beach()
-  }
-
-  <nav class="tools" aria-label="Game">
-    <button class="ghost" on.click={@is_choosing = true}><Icon name={icons.map}/>"Beaches"</button>
-    <button class="ghost" on.click={start_over()}>
-      <Icon name={icons.rotate_ccw}/>"Start over"
-    </button>
-  </nav>
-  if @is_choosing { <Chooser on.close={close()}/> }
 }

@@ -1,13 +1,38 @@
 // Turns keys and pointer gestures into changes to the draft.
+import widgets/shortcuts { Command, Listener }
+import ./beach { Tide }
 import ./draft { offset_of }
-import ./grid { Square }
+import ./grid { Direction, Square }
 import ./layout { Point, square_under, width }
 import ./session
 import ./words { letters_of }
 
+pub type Order = lay | turn | erase | clear | nudge(Direction, Int) | look_at(Tide)
+
+// These work unless a button has the focus.
+pub const beach_keys: List<Command<Order>> = [
+  Command { id: :lay, label: "Lay the word", keys: "enter" },
+  Command { id: :turn, label: "Turn it", keys: "space" },
+]
+
+// These work wherever the focus is.
+pub const page_keys: List<Command<Order>> = [
+  Command { id: :erase, label: "Erase a letter", keys: "backspace" },
+  Command { id: :clear, label: "Erase them all", keys: "escape" },
+  Command { id: :nudge(:across, -1), label: "Move left", keys: "left" },
+  Command { id: :nudge(:across, 1), label: "Move right", keys: "right" },
+  Command { id: :nudge(:down, -1), label: "Move up", keys: "up" },
+  Command { id: :nudge(:down, 1), label: "Move down", keys: "down" },
+  Command { id: :look_at(1), label: "Preview tide 1", keys: "1" },
+  Command { id: :look_at(2), label: "Preview tide 2", keys: "2" },
+  Command { id: :look_at(3), label: "Preview tide 3", keys: "3" },
+  Command { id: :look_at(4), label: "Preview tide 4", keys: "4" },
+]
+
 // Which pointer is holding the draft, and by which letter. A tap on the draft turns it.
 data Grip { pointer: Int, offset: Int, is_tap: Bool }
 
+var listener = Listener()
 var grip: Grip? = none
 
 // Enter and Space belong to a button while it has the focus, so the game's buttons hand it back.
@@ -46,35 +71,29 @@ pub fn release(event: PointerEvent) {
 
 pub fn let_go() { @grip = none }
 
-// The keys that work wherever the focus is.
 pub fn press_anywhere(event: KeyEvent) {
-  if event.ctrl or event.meta or event.alt or not session.can_play { return }
-  match event.key {
-    "ArrowLeft" => session.nudge_draft(:across, -1)
-    "ArrowRight" => session.nudge_draft(:across, 1)
-    "ArrowUp" => session.nudge_draft(:down, -1)
-    "ArrowDown" => session.nudge_draft(:down, 1)
-    "Backspace" => session.erase_letter()
-    "1" | "2" | "3" | "4" => session.look_at(Int(event.key[0] - '0'))
-    "Escape" => session.clear_draft()
-    else => {
-      if event.key.size != 1 { return }
-      session.type_letter(letters_of(event.key.upper_ascii()).first() else return)
-    }
-  }
+  if not session.can_play { return }
+  if @listener.press(event, page_keys) is some(order) { return run(order) }
+  if event.ctrl or event.meta or event.alt or event.key.size != 1 { return }
 
+  session.type_letter(letters_of(event.key.upper_ascii()).first() else return)
   event.prevent_default()
   focus_beach()
 }
 
-// The keys that work unless a button has the focus.
 pub fn press_on_beach(event: KeyEvent) {
-  if not session.can_play { return }
-  match event.key {
-    "Enter" => session.lay_word()
-    " " => session.turn_draft()
-    else => return
+  if session.can_play and @listener.press(event, beach_keys) is some(order) { run(order) }
+}
+
+fn run(order: Order) {
+  match order {
+    :lay => session.lay_word()
+    :turn => session.turn_draft()
+    :erase => session.erase_letter()
+    :clear => session.clear_draft()
+    :nudge(direction, steps) => session.nudge_draft(direction, steps)
+    :look_at(tide) => session.look_at(tide)
   }
 
-  event.prevent_default()
+  focus_beach()
 }

@@ -1,0 +1,42 @@
+// The buttons that lead away from the game in hand.
+import icons { Icon }
+import widgets/dialog
+import ./chooser { Chooser }
+import ./help { Help }
+import ./input { focus_beach }
+import ./session
+
+type Overlay = help | beaches
+
+action start_over() {
+  skip if running
+
+  detail = "The wall is cleared, and the same letters are dealt again."
+  if session.is_dawn
+      or await dialog.confirm("Start this beach over?", detail: detail, accept: "Clear the wall") {
+    session.start_over()
+  }
+
+  focus_beach()
+}
+
+pub view Menu() {
+  var overlay: Overlay? = none
+
+  fn close() {
+    @overlay = none
+    focus_beach()
+  }
+
+  <nav aria-label="Game">
+    <button class="ghost" on.click={@overlay = :help}>
+      <Icon name={icons.life_buoy}/>"How to play"
+    </button>
+    <button class="ghost" on.click={@overlay = :beaches}><Icon name={icons.map}/>"Beaches"</button>
+    <button class="ghost" on.click={start_over()}>
+      <Icon name={icons.rotate_ccw}/>"Start over"
+    </button>
+  </nav>
+  if @overlay == :help { <Help on.close={close()}/> }
+  if @overlay == :beaches { <Chooser on.close={close()}/> }
+}

@@ -1,0 +1,21 @@
+import test_tabs { role }
+import ./player { open_game, position, remark, spell }
+
+with test_tabs
+
+test "keys don't reach the beach while the help is open, and do again afterward" {
+  set_time_limit(120s)
+  tab = open_game()
+  spell(tab, "SAND")
+  tab.click("How to play")
+  expect tab.is_visible(role(:dialog, "How to play"))
+  spell(tab, "S")
+  tab.press("escape")
+  expect not tab.is_visible(role(:dialog)) and remark(tab) == "SAND fits."
+
+  tab.press("space")
+  tab.key_down("left")
+  tab.key_repeat("left")
+  tab.key_up("left")
+  expect position(tab) == "down from column 3, row 5."
+}
