@@ -32,7 +32,7 @@ pub view Dawn() {
 
 // These take the rack's place.
 pub view MorningChoices() {
-  live is_all_dry = session.game.dry_tents() == session.game.beach.tents
+  live is_all_dry = session.game.is_everyone_dry()
 
   <div class="choices">
     <button class.primary={not @is_all_dry} on.click={session.start_over()}>"Try again"</button>

@@ -132,6 +132,8 @@ pub fn Game.dry_tents(self) -> List<Square> {
   @beach.tents.filter(tent => soaked_by(@floods, tent) is none)
 }
 
+pub fn Game.is_everyone_dry(self) -> Bool { @dry_tents() == @beach.tents }
+
 // The tents that are dry so far, but won't be at dawn if the wall stays as it is.
 pub fn Game.tents_at_risk(self) -> List<Square> {
   highest = @forecast(last_tide)

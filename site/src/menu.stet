@@ -5,6 +5,7 @@ import ./chooser { Chooser }
 import ./help { Help }
 import ./input { focus_beach }
 import ./session
+import ./sound
 
 type Overlay = help | beaches
 
@@ -35,6 +36,13 @@ pub view Menu() {
     <button class="ghost" on.click={@overlay = :beaches}><Icon name={icons.map}/>"Beaches"</button>
     <button class="ghost" on.click={start_over()}>
       <Icon name={icons.rotate_ccw}/>"Start over"
+    </button>
+    <button class="ghost" on.click={sound.toggle()}>
+      if sound.is_on {
+        <Icon name={icons.volume_2}/> "Sound is on"
+      } else {
+        <Icon name={icons.volume_x}/> "Sound is off"
+      }
     </button>
   </nav>
   if @overlay == :help { <Help on.close={close()}/> }

@@ -19,3 +19,10 @@ test "keys don't reach the beach while the help is open, and do again afterward"
   tab.key_up("left")
   expect position(tab) == "down from column 3, row 5."
 }
+
+test "sound stays off once it's been turned off" {
+  tab = open_game()
+  tab.click("Sound is on")
+  tab.reload()
+  expect tab.is_visible("Sound is off")
+}

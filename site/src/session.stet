@@ -9,6 +9,7 @@ import ./grid { Direction, Square }
 import ./beach { Tide, last_tide }
 import ./flood { Flood }
 import ./outlook { Outlook }
+import ./sound
 import ./surge { Surge }
 import ./night { Night }
 import ./words { Letter }
@@ -51,6 +52,7 @@ task show_tides {
   run while @is_tide_in
   restart on @tides_seen
 
+  sound.wave()
   began = await Window.next_frame()
   while @surge_progress < 1.0 {
     now = await Window.next_frame()
@@ -59,6 +61,7 @@ task show_tides {
 
   @surge_progress = 0.0
   @tides_seen += 1
+  if @is_dawn { sound.morning(@game.is_everyone_dry()) }
 }
 
 fn site_named(name: Str) -> Site {
@@ -85,7 +88,10 @@ pub fn nudge_draft(direction: Direction, steps: Int) {
   drafting.nudge(edit @draft, direction, steps)
 }
 
-pub fn lay_word() { play(:lay(@draft)) }
+pub fn lay_word() {
+  if @objection is none { sound.word(@draft.word) }
+  play(:lay(@draft))
+}
 
 pub fn undo() {
   @draft = @night.undo() else return
