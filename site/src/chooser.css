@@ -11,7 +11,7 @@ ul {
 
 li { display: grid; margin: 0 }
 
-.postcard {
+.beach-card {
   display: flex;
   flex-wrap: wrap;
   gap: 0.2rem;
@@ -22,6 +22,6 @@ li { display: grid; margin: 0 }
   text-align: start;
 }
 
-.postcard:hover { background: #1d3a58 }
-.postcard[aria-current="true"] { box-shadow: inset 0 0 0 2px var(--water) }
-.postcard small { width: 100% }
+.beach-card:hover { background: #1d3a58 }
+.beach-card[aria-current="true"] { box-shadow: inset 0 0 0 2px var(--water) }
+.beach-card small { width: 100% }

@@ -24,7 +24,7 @@ pub view Chooser(on.close) {
     <ul>
       for site in @choices key site.name {
         <li>
-          <Postcard
+          <BeachCard
             site={site}
             on.choose={
               session.visit(site)
@@ -37,11 +37,11 @@ pub view Chooser(on.close) {
   </dialog.Dialog>
 }
 
-view Postcard(site: Site, on.choose) {
+view BeachCard(site: Site, on.choose) {
   live best = session.logbook.bests.get(site.name)
 
   <button
-    class="plain postcard"
+    class="plain beach-card"
     aria-current={site.name == session.site.name}
     on.click={on.choose()}
   >

@@ -20,7 +20,7 @@ test "leaving during a tide doesn't flood the next beach, and the first is still
   tab = open_game()
   lay(tab, solutions[0][..3])
   tab.click("Beaches")
-  tab.click(css(".postcard", showing: "Sea View"))
+  tab.click(css(".beach-card", showing: "Sea View"))
   spell(tab, "THE")
   tab.press("enter")
   wait(4s)
@@ -30,7 +30,7 @@ test "leaving during a tide doesn't flood the next beach, and the first is still
   expect tab.texts(css("aside h2")) == ["Tide 1 in 2 words", "Sea View"]
 
   tab.click("Beaches")
-  tab.click(css(".postcard", showing: "Bucket Cove"))
+  tab.click(css(".beach-card", showing: "Bucket Cove"))
   expect tab.texts(css("aside h2")) == ["Tide 2 in 3 words", "Bucket Cove"]
   tab.click("Start over")
   tab.click("Clear the wall")
@@ -47,16 +47,16 @@ test "a won beach leads on to the next, and keeps its score" {
   expect tab.name_of(css(".dawn .stars")) == "3 of 3 stars"
   tab.click("On to Soggy Bottom")
   tab.click("Beaches")
-  expect tab.texts(css(".postcard small"))[..2]
+  expect tab.texts(css(".beach-card small"))[..2]
     == ["Best: 3 of 3 dry, in 4 words", "4 tents, par 8"]
-  expect tab.texts(css(".postcard[aria-current=true] b")) == ["Soggy Bottom"]
+  expect tab.texts(css(".beach-card[aria-current=true] b")) == ["Soggy Bottom"]
 }
 
 test "two tabs on different beaches keep both nights" {
   set_time_limit(120s)
   (first, second) = (open_game(), open_game())
   second.click("Beaches")
-  second.click(css(".postcard", showing: "Soggy Bottom"))
+  second.click(css(".beach-card", showing: "Soggy Bottom"))
   lay(second, solutions[1][..2])
   lay(first, solutions[0][..1])
   book = json.decode<Logbook>(first.stored(:local, "logbook") else "")

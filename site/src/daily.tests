@@ -17,7 +17,7 @@ test "the daily beach is in the list, and is still there after a reload" with te
   set_time_limit(120s)
   tab = open_game()
   tab.click("Beaches")
-  tab.click(css(".postcard", showing: "Daily Sands"))
+  tab.click(css(".beach-card", showing: "Daily Sands"))
   letters = rack(tab)
   tab.reload()
   expect tab.is_visible("Daily Sands, 2027-03-01") and rack(tab) == letters

@@ -1,4 +1,6 @@
 // What the morning brings.
+import widgets/toasts
+import ./postcard { postcard }
 import ./campers { camper_in }
 import ./coast { site_after }
 import ./logbook { score_of }
@@ -30,12 +32,23 @@ pub view Dawn() {
   </section>
 }
 
+action copy_postcard() {
+  skip if running
+
+  if await Clipboard.write(postcard(session.night)) {
+    toasts.show("Your postcard is ready to paste.", kind: :success)
+  } else {
+    toasts.show("This browser wouldn't copy it.", kind: :error)
+  }
+}
+
 // These take the rack's place.
 pub view MorningChoices() {
   live is_all_dry = session.game.is_everyone_dry()
 
   <div class="choices">
     <button class.primary={not @is_all_dry} on.click={session.start_over()}>"Try again"</button>
+    <button on.click={copy_postcard()}>"Copy a postcard"</button>
     if site_after(session.site) is some(next) {
       <button class.primary={@is_all_dry} on.click={session.visit(next)}>
         "On to {next.name}"

@@ -67,3 +67,30 @@ test "sleeping behind a leaky wall asks first, and dawn says who got wet" {
   tab.click("Try again")
   expect rack(tab) == "SDTRSNLEOA" and tab.texts(css("#countdown")) == ["Tide 1 in 3 words"]
 }
+
+test "when only some are saved, dawn and its postcard both say who" {
+  set_time_limit(180s)
+  tab = open_game()
+  tab.click("Beaches")
+  tab.click(css(".beach-card", showing: "Two Creeks"))
+  lay(tab, solutions[4][..3])
+  tab.reload()
+  lay(tab, solutions[4][3..6])
+  tab.reload()
+  tab.click("Sleep till dawn")
+  tab.click("Sleep anyway")
+  tab.reload()
+
+  // These six words box in Mabel, and leave both flanks open.
+  expect tab.texts(css(".dawn h2, .dawn b"))[..3]
+    == ["1 of 5 slept dry.", "Mabel slept dry.", "Otto was soaked by tide 3."]
+  expect tab.name_of(css(".dawn .stars")) == "1 of 3 stars"
+
+  tab.click("Copy a postcard")
+  copied = tab.copied() else ""
+  lines = copied.lines()
+  expect lines[1] == "1 of 5 slept dry. 6 words, 0 hints."
+  expect lines[5] == "🟦🟦🟦🟦🟦🟦🟫⛺🟫🟦🟦🟦🟦🟦🟦"
+  expect lines[7] == "🟦🟦⬛🟫🟫🧽🟫🟨⬛🟦🟦🟦🟦🟦🟦"
+  expect lines[8].starts_with("🟦🟦🏊")
+}
