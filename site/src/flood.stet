@@ -44,9 +44,32 @@ pub fn Shore.lets_water_in(self, square: Square) -> Bool {
 pub fn Shore.flood(self) -> Flood {
   claim every square: Square { result.is_wet(square) == is_joined_to_sea(self, square) }
 
+  // Nobody with a dry square on each side gets wet, whatever lies at their corners.
+  claim every square: Square {
+    if result.is_wet(square) and not @beach.is_sea(square) {
+      any other: Square { are_beside(other, square) and result.is_wet(other) }
+    }
+  }
+
   flood = spread(self)
   proof is_exact(self, flood)
   flood
+}
+
+// A wall that keeps out one tide keeps out every lower one.
+pub proof fn higher_tides_reach_farther(shore: Shore, higher: Tide, square: Square) {
+  require shore.tide <= higher
+  claim if is_joined_to_sea(shore, square) {
+    is_joined_to_sea(Shore { ..shore, tide: higher }, square)
+  }
+
+  prove every steps: Int {
+    if is_reached_in(shore, square, steps) {
+      is_reached_in(Shore { ..shore, tide: higher }, square, steps)
+    }
+  } by {
+    routes_stay_open(shore, higher, steps)
+  }
 }
 
 fn spread(shore: Shore) -> Flood {

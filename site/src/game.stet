@@ -73,6 +73,12 @@ pub fn Game.play(edit self, move: Move) {
   // No move dries out a tent that has been flooded.
   claim @floods.size >= old @floods.size and every at, flood in old @floods { @floods[at] == flood }
 
+  // Every third word brings the flood that was previewed for it.
+  claim if succeeds and move is :lay(placement) and @words_laid % 3 == 0 {
+    (old self).next_tide() is some(due)
+      and @floods == old @floods + [(old self).preview(placement, due)]
+  }
+
   tide = @next_tide() else fail Refusal.night_is_over
   match move {
     :lay(placement) => @lay(placement, tide)

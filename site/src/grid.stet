@@ -32,7 +32,11 @@ pub fn Square.steps_to(self, other: Square) -> Int {
 }
 
 // Whether two squares share a side. Those that meet only at a corner don't.
-pub fn are_beside(a: Square, b: Square) -> Bool { a.steps_to(b) == 1 }
+pub fn are_beside(a: Square, b: Square) -> Bool {
+  claim if a.column != b.column and a.row != b.row { not result }
+
+  a.steps_to(b) == 1
+}
 
 pub fn Square.neighbors(self) -> List<Square> {
   claim every other: Square { result.has(other) == are_beside(self, other) }

@@ -47,3 +47,14 @@ proof fn is_exact(shore: Shore, flood: Flood) {
     reached_is_wet(shore, flood, steps)
   }
 }
+
+proof fn routes_stay_open(shore: Shore, higher: Tide, steps: Int) {
+  require shore.tide <= higher
+  claim every square: Square {
+    if is_reached_in(shore, square, steps) {
+      is_reached_in(Shore { ..shore, tide: higher }, square, steps)
+    }
+  }
+
+  if steps > 0 { routes_stay_open(shore, higher, steps - 1) }
+}
