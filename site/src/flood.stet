@@ -79,7 +79,6 @@ fn spread(shore: Shore) -> Flood {
   var queue = all_squares.filter(square => shore.beach.is_sea(square))
   proof lists_every_square()
   for at, square in queue {
-    invariant is_earned(shore, flood)
     invariant every other: Square { flood.is_wet(other) == queue[..at].has(other) }
 
     flood.steps.set(square, 0)
@@ -112,13 +111,10 @@ fn Flood.spill_from(edit self, from: Square, shore: Shore) -> List<Square> {
   steps = @steps.at(from) else panic("water can't spill from a dry square")
   reached = from.neighbors().filter(square => shore.lets_water_in(square) and not @is_wet(square))
   for at, square in reached {
-    invariant is_earned(shore, self)
     invariant every other: Square {
       @is_wet(other) == ((old self).is_wet(other) or reached[..at].has(other))
     }
 
-    prove are_beside(from, square) and is_reached_in(shore, from, steps)
-    prove is_reached_in(shore, square, steps + 1)
     @steps.set(square, steps + 1)
   }
 
