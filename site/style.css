@@ -40,7 +40,7 @@ main > aside { display: flex; flex-direction: column; grid-area: side; gap: 0.7r
 
 h1, h2, h3, p { margin: 0 }
 h1 { font-size: 2.1rem; line-height: 1.05; color: #fff1d6 }
-h1 i { font-style: normal; color: var(--water) }
+h1 .vowel { color: var(--water) }
 h2 { font-size: 1.1rem }
 
 aside section {

@@ -12,12 +12,14 @@ import ./session
 import ./wording
 
 const config = site.Config { base: "./" }
+const title = "Vowels Let the Water In"
 
 fn current_remark() -> Text {
   if session.is_dawn { return "Good morning. {wording.verdict(session.game)}" }
   if session.is_tide_in { return "Tide {session.tide_shown} is coming in…" }
   if session.draft.word.is_empty() { return wording.prompt(session.game) }
-  wording.about_draft(session.draft, session.objection)
+  if session.objection is some(refusal) { return wording.about_refusal(refusal) }
+  wording.about_good_draft(session.draft, session.game)
 }
 
 view Page() {
@@ -42,12 +44,15 @@ view Page() {
         <Dawn/>
       } else {
         <TideTable/>
+        <Tools/>
         <section>
-          <h2>{session.site.name}</h2>
+          <div class="row">
+            <h2>{session.site.name}</h2>
+            if session.site.par is some(par) { <span class="end muted">"Par: {par} words"</span> }
+          </div>
           <p class="muted">{session.site.notice}</p>
           <Campers/>
         </section>
-        <Tools/>
       }
       <Menu/>
     </aside>
@@ -58,21 +63,9 @@ view Page() {
 }
 
 view Title() {
-  <h1>
-    "V"
-    <i>"o"</i>
-    "w"
-    <i>"e"</i>
-    "ls L"
-    <i>"e"</i>
-    "t th"
-    <i>"e"</i>
-    " W"
-    <i>"a"</i>
-    "t"
-    <i>"e"</i>
-    "r "
-    <i>"I"</i>
-    "n"
+  <h1 aria-label={title}>
+    for at, letter in title.bytes key at {
+      <span class.vowel={"aeiouI".has(letter)}>"{Char(letter)}"</span>
+    }
   </h1>
 }

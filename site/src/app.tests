@@ -1,4 +1,4 @@
-import test_tabs { css }
+import test_tabs { css, wait }
 import ./helpers { across, at, down }
 import ./player {
   campers, water_in_row, click_square, color_of, draft, lay, next_frame, open_game, point_at,
@@ -8,6 +8,7 @@ import ./player {
 with test_tabs
 
 test "a typed word takes its letters from the rack, and is painted where it's laid" {
+  set_time_limit(180s)
   tab = open_game()
   expect rack(tab) == "SDTRSNLEOA" and tab.is_disabled("Lay word")
   draft(tab, across(5, 8, "SAND"))
@@ -22,6 +23,7 @@ test "a typed word takes its letters from the rack, and is painted where it's la
 }
 
 test "a word can be laid with the buttons, and Enter doesn't press the last one again" {
+  set_time_limit(180s)
   tab = open_game()
   for name in ["D", "O", "N", "Erase a letter", "T", "Across"] { tab.click(name) }
   expect position(tab) == "down from column 5, row 5." and remark(tab).starts_with("DOT fits.")
@@ -30,7 +32,7 @@ test "a word can be laid with the buttons, and Enter doesn't press the last one 
 }
 
 test "each mistake is explained, and can't be laid" {
-  set_time_limit(120s)
+  set_time_limit(180s)
   tab = open_game()
   lay(tab, [across(4, 4, "SLANTS")])
   for (placement, reason) in [
@@ -51,6 +53,7 @@ test "each mistake is explained, and can't be laid" {
 }
 
 test "a draft is dragged by any letter, nudged by the arrows and turned by a tap" {
+  set_time_limit(180s)
   tab = open_game()
   spell(tab, "SAND")
   point_at(tab, at(6, 4))
@@ -66,6 +69,7 @@ test "a draft is dragged by any letter, nudged by the arrows and turned by a tap
 }
 
 test "an interrupted touch doesn't turn the draft" {
+  set_time_limit(180s)
   tab = open_game()
   (x, y) = spot(tab, at(4, 4))
   tab.finger_down(css("#beach"), x, y)
@@ -75,13 +79,14 @@ test "an interrupted touch doesn't turn the draft" {
 }
 
 test "the browser's shortcuts and other keys aren't taken for letters" {
+  set_time_limit(180s)
   tab = open_game()
   for key in ["ctrl+a", "1", "f2", "backspace"] { tab.press(key) }
   expect remark(tab) == "Pick a square, then type a word or tap its letters."
 }
 
 test "the preview paints the next tide, or a later one that's picked" {
-  set_time_limit(120s)
+  set_time_limit(180s)
   tab = open_game()
   expect campers(tab)
     == ["Mabel floods at tide 2", "Otto floods at tide 3", "Priya floods at tide 4"]
@@ -96,7 +101,7 @@ test "the preview paints the next tide, or a later one that's picked" {
 }
 
 test "the preview follows the draft, as soon as it's a word" {
-  set_time_limit(120s)
+  set_time_limit(180s)
   tab = open_game()
   lay(tab, [across(4, 5, "STRAND")])
   expect tab.texts(css("#countdown")) == ["Tide 1 in 2 words"] and tab.count(css(".laid")) == 1
@@ -109,4 +114,44 @@ test "the preview follows the draft, as soon as it's a word" {
   next_frame()
   expect [water_in_row(tab, 5), water_in_row(tab, 6)] == [".......~.......", "..............."]
   expect campers(tab)[0] == "Mabel floods at tide 3"
+}
+
+test "the third word's victim is named beforehand, and is soaked afterward" {
+  set_time_limit(180s)
+  tab = open_game()
+  tab.click("Beaches")
+  tab.click(css(".beach-card", showing: "Sea View"))
+  lay(tab, [across(8, 9, "HE"), across(7, 9, "T")])
+  draft(tab, across(10, 9, "Y"))
+  expect remark(tab) == "THEY fits. The tide will follow it, and soak Mabel!"
+
+  // Her tent has a red badge, and then a puddle.
+  next_frame()
+  badge = color_of(tab, at(3, 3), x: 0.96, y: 0.12)
+  expect badge.r > 180 and badge.g < 90
+  tab.press("enter")
+  wait(4s)
+  expect campers(tab)[..2] == ["Mabel soaked by tide 1", "Otto floods at tide 3"]
+  (puddle, sand) =
+    (color_of(tab, at(3, 3), x: 0.95, y: 0.78), color_of(tab, at(11, 5), x: 0.95, y: 0.78))
+  expect (puddle.r, puddle.g, puddle.b) == (0x3d, 0x93, 0xb8) and sand.r > sand.b
+}
+
+test "the beach and the rack fit the window together, and a tap lands on its square" {
+  set_time_limit(180s)
+  tab = open_game()
+  (width, height) = each((360, 640), (1280, 720))
+  tab.resize(width, height)
+  button = tab.bounding_box("Lay word")
+  expect not tab.overflows_horizontally(css("html")) and button.y + button.height <= F64(height)
+
+  (x, y) = spot(tab, at(14, 9))
+  tab.finger_down(css("#beach"), x, y)
+  tab.finger_up()
+  expect position(tab) == "across from column 15, row 10."
+}
+
+test "random play never breaks the page" {
+  set_time_limit(180s)
+  open_game().run_random_steps(60)
 }

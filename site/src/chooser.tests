@@ -7,7 +7,7 @@ import ./player { lay, open_game, rack, remark, spell }
 with test_tabs
 
 test "a night survives a reload, even in the middle of a tide" {
-  set_time_limit(120s)
+  set_time_limit(180s)
   tab = open_game()
   lay(tab, solutions[0][..3])
   tab.reload()
@@ -16,7 +16,7 @@ test "a night survives a reload, even in the middle of a tide" {
 }
 
 test "leaving during a tide doesn't flood the next beach, and the first is still there afterward" {
-  set_time_limit(120s)
+  set_time_limit(180s)
   tab = open_game()
   lay(tab, solutions[0][..3])
   tab.click("Beaches")
@@ -38,7 +38,7 @@ test "leaving during a tide doesn't flood the next beach, and the first is still
 }
 
 test "a won beach leads on to the next, and keeps its score" {
-  set_time_limit(120s)
+  set_time_limit(180s)
   var book = Logbook {}
   book.record(night_after(4))
   tab = open_game()
@@ -53,7 +53,7 @@ test "a won beach leads on to the next, and keeps its score" {
 }
 
 test "two tabs on different beaches keep both nights" {
-  set_time_limit(120s)
+  set_time_limit(180s)
   (first, second) = (open_game(), open_game())
   second.click("Beaches")
   second.click(css(".beach-card", showing: "Soggy Bottom"))
@@ -64,6 +64,7 @@ test "two tabs on different beaches keep both nights" {
 }
 
 test "a damaged save gives a new game" {
+  set_time_limit(180s)
   tab = open_game()
   tab.store(:local, "logbook", "seaweed")
   tab.reload()

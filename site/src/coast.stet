@@ -100,8 +100,8 @@ pub const sites: List<Site> = [
       """),
   },
   Site {
-    name: "Canute's Island",
-    notice: "Sea on every side. The last man to try words here got his feet wet.",
+    name: "Canute's Point",
+    notice: "Sea on three sides. The last man to try words here got his feet wet.",
     seed: 39,
     par: 11,
     beach: from_chart("""

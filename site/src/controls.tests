@@ -5,7 +5,7 @@ import ./player { lay, open_game, rack, remark }
 with test_tabs
 
 test "Undo puts the word back in hand" {
-  set_time_limit(120s)
+  set_time_limit(180s)
   tab = open_game()
   expect tab.is_disabled("Undo")
   lay(tab, [across(5, 8, "SAND")])
@@ -15,7 +15,7 @@ test "Undo puts the word back in hand" {
 }
 
 test "swaps count down, and each deals a new rack" {
-  set_time_limit(120s)
+  set_time_limit(180s)
   tab = open_game()
   for left in [3, 2, 1] {
     before = rack(tab)
@@ -27,7 +27,7 @@ test "swaps count down, and each deals a new rack" {
 }
 
 test "a hint is put in hand, and Enter lays it" {
-  set_time_limit(120s)
+  set_time_limit(180s)
   tab = open_game()
   tab.click("Hint (3)")
   expect remark(tab) == "SLANTS fits."

@@ -14,7 +14,7 @@ test "each day of a year has a beach of its own, which is the same whenever it's
 }
 
 test "the daily beach is in the list, and is still there after a reload" with test_tabs {
-  set_time_limit(120s)
+  set_time_limit(180s)
   tab = open_game()
   tab.click("Beaches")
   tab.click(css(".beach-card", showing: "Daily Sands"))

@@ -52,10 +52,11 @@ pub fn remark(tab: BrowserTab) -> Text { tab.texts(css(".remark")).join("") }
 
 pub fn rack(tab: BrowserTab) -> Text { tab.texts(css(".rack button:enabled")).join("") }
 
-// Looks near the bottom right corner, which is clear of the letter and of any trickle.
-pub fn color_of(tab: BrowserTab, square: Square) -> TestColor {
-  (x, y) = spot(tab, square, x: 0.68, y: 0.8)
-  tab.color_at(css("#beach"), x, y)
+// By default this looks near the bottom right corner, which is clear of the letter and of any
+// trickle.
+pub fn color_of(tab: BrowserTab, square: Square, x: F64 = 0.68, y: F64 = 0.8) -> TestColor {
+  (left, top) = spot(tab, square, x: x, y: y)
+  tab.color_at(css("#beach"), left, top)
 }
 
 pub fn next_frame() { wait(250ms) }

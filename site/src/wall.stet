@@ -3,7 +3,7 @@ import json { Json }
 import ./beach { Beach }
 import ./grid { Direction, Grid, Square, all_squares }
 import ./runs { blank, find_misspelling, is_crossword }
-import ./words { Letter }
+import ./words { Letter, text_of }
 
 // A word and where it goes. It includes any letters that it crosses.
 pub data Placement is Json { start: Square, direction: Direction, word: List<Letter> = [] }
@@ -93,4 +93,12 @@ pub fn Wall.letters_beyond(self, square: Square, direction: Direction, step: Int
   }
 
   letters
+}
+
+// A placement's word, with any letters that it extends.
+pub fn Wall.whole_word(self, placement: Placement) -> Text {
+  last = placement.tiles().last() else return ""
+  before = @letters_beyond(placement.start, placement.direction, -1).reversed()
+  after = @letters_beyond(last.square, placement.direction, 1)
+  "{before.utf8_lossy()}{text_of(placement.word)}{after.utf8_lossy()}"
 }

@@ -1,18 +1,33 @@
 // The sentences that the page works out.
+import ./campers { camper_in }
 import ./coast { Site }
 import ./logbook { Score }
 import ./game { Game, Refusal }
 import ./outlook { Fate }
 import ./wall { Misfit, Placement }
-import ./words { text_of }
 
-pub fn about_draft(draft: Placement, objection: Refusal?) -> Text {
-  match objection {
-    none => "{text_of(draft.word)} fits."
-    some(:misfit(misfit)) => about_misfit(misfit)
-    some(:not_on_rack(letter)) => "You have no {Char(letter)} to spare."
-    some(:no_swaps_left) => "You have no swaps left."
-    some(:night_is_over) => "The night is over."
+// A third word can't be undone, so this says what its tide will do.
+pub fn about_good_draft(draft: Placement, game: Game) -> Text {
+  fits = "{game.wall.whole_word(draft)} fits."
+  tide = game.next_tide() else return fits
+  if game.words_until_tide() > 1 { return fits }
+
+  flood = game.preview(draft, tide)
+  var victims = List<Text>()
+  for number, tent in game.beach.tents {
+    if flood.is_wet(tent) and game.dry_tents().has(tent) { victims.push(camper_in(number).called) }
+  }
+
+  if victims.is_empty() { return "{fits} The tide will follow it." }
+  "{fits} The tide will follow it, and soak {victims.join(" and ")}!"
+}
+
+pub fn about_refusal(refusal: Refusal) -> Text {
+  match refusal {
+    :misfit(misfit) => about_misfit(misfit)
+    :not_on_rack(letter) => "You have no {Char(letter)} to spare."
+    :no_swaps_left => "You have no swaps left."
+    :night_is_over => "The night is over."
   }
 }
 
