@@ -3,9 +3,9 @@ import widgets/dialog
 import widgets/toasts
 import widgets/tooltips
 import ./controls { Hand, Tools }
-import ./menu { Menu }
 import ./dawn { Dawn, MorningChoices }
 import ./input
+import ./menu { Menu }
 import ./panels { Campers, TideTable }
 import ./picture { Picture }
 import ./session

@@ -1,6 +1,7 @@
 // Finds the words that could be laid. It only proposes them, and the game still checks each move.
 import ./game { Game }
 import ./grid { Direction, Square, all_squares }
+import ./runs { blank }
 import ./wall { Placement }
 import ./words { Letter, all_words, is_vowel, is_word, letters_of }
 
@@ -113,9 +114,10 @@ fn letters_allowed(game: Game, square: Square, crossing: Direction) -> LetterSet
 
   before = game.wall.letters_beyond(square, crossing, -1).reversed()
   after = game.wall.letters_beyond(square, crossing, 1)
+  var run = before + [blank] + after
   var allowed = 0
   for letter in game.rack.letters {
-    run = before + [u8(letter)] + after
+    run[before.size] = letter
     if run.size == 1 or is_word(run) { allowed |= only(letter) }
   }
 

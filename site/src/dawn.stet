@@ -1,10 +1,10 @@
 // What the morning brings.
 import widgets/toasts
-import ./postcard { postcard }
 import ./campers { camper_in }
 import ./coast { site_after }
 import ./logbook { score_of }
 import ./panels { Stars }
+import ./postcard { postcard }
 import ./session
 import ./wording
 

@@ -27,6 +27,7 @@ pub type Game {
   has_turned_in: Bool = false,
 }
   claim @floods.size <= last_tide
+  // The tide comes in after every third word.
   claim @floods.size == if @has_turned_in { last_tide } else { @words_laid / 3 }
 
 pub fn Game.new(beach: Beach, rack: Rack) -> Game { Game { beach, rack } }

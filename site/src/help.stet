@@ -4,6 +4,8 @@ import widgets/shortcuts
 import ./input
 import ./words { is_vowel }
 
+const all_keys = input.beach_keys + input.page_keys
+
 pub view Help(on.close) {
   <dialog.Dialog class="help" aria-label="How to play" on.close={on.close()}>
     <header class="row">
@@ -37,7 +39,7 @@ pub view Help(on.close) {
       </li>
       <li>"Before you lay a word, you can drag it about, or tap it to turn it."</li>
     </ul>
-    <shortcuts.Sheet class="keys" commands={input.beach_keys + input.page_keys}/>
+    <shortcuts.Sheet class="keys" commands={all_keys}/>
   </dialog.Dialog>
 }
 

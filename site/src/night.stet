@@ -41,7 +41,8 @@ pub fn Night.word_to_undo(self) -> Placement? {
 
 pub fn Night.undo(edit self) -> Placement? {
   placement = try @word_to_undo()
-  self = Night(@site, diary: Diary { ..@diary, moves: @diary.moves[..@diary.moves.size - 1] })
+  _ = @diary.moves.pop()
+  self = Night(@site, diary: @diary)
   placement
 }
 

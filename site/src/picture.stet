@@ -1,18 +1,18 @@
 // The canvas, and the loop that keeps it painted.
 import browser
 import ./beach { Beach }
-import ./input
-import ./session
-import ./staging
 import ./campers { camper_in }
-import ./paint/sky { paint_sky }
-import ./paint/tents { Pitch, paint_pitch }
-import ./paint/water { paint_sea }
-import ./wording
+import ./input
 import ./layout { height, width }
 import ./paint/ground { paint_ground, paint_rocks }
 import ./paint/scene { Scene, paint_scene }
 import ./paint/shapes { Pen }
+import ./paint/sky { paint_sky }
+import ./paint/tents { Pitch, paint_pitch }
+import ./paint/water { paint_sea }
+import ./session
+import ./staging
+import ./wording
 
 // Sizes a canvas, which wipes it, and scales its pen to the picture's units.
 fn resize(pen: Pen, pixels: Int) {

@@ -1,17 +1,17 @@
 // The game that's being played, and the word that's being spelled.
 import storage
-import ./daily
+import ./beach { Tide, last_tide }
 import ./coast { Site, sites }
-import ./logbook { Logbook }
+import ./daily
 import ./draft as drafting
+import ./flood { Flood }
 import ./game { Move }
 import ./grid { Direction, Square }
-import ./beach { Tide, last_tide }
-import ./flood { Flood }
+import ./logbook { Logbook }
+import ./night { Night }
 import ./outlook { Outlook }
 import ./sound
 import ./surge { Surge }
-import ./night { Night }
 import ./words { Letter }
 
 const surge_milliseconds = 3000.0

@@ -1,14 +1,14 @@
 // Turns the state of play into a scene to paint.
 import ./beach { last_tide }
-import ./game { words_per_tide }
 import ./campers { camper_in }
 import ./draft { cursor }
+import ./flood { Flood }
+import ./game { words_per_tide }
 import ./grid { Square, all_squares }
 import ./paint/scene { Scene }
 import ./paint/tents { Mood, Pitch }
-import ./flood { Flood }
-import ./paint/water { Leak }
 import ./paint/tiles { Piece, Standing }
+import ./paint/water { Leak }
 import ./session
 import ./wall { Tile }
 

@@ -1,8 +1,8 @@
 // The sentences that the page works out.
 import ./campers { camper_in }
 import ./coast { Site }
-import ./logbook { Score }
 import ./game { Game, Refusal }
+import ./logbook { Score }
 import ./outlook { Fate }
 import ./wall { Misfit, Placement }
 

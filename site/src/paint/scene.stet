@@ -1,16 +1,16 @@
 // Paints one frame, from the back to the front.
 import browser
 import ../beach { Beach }
+import ../flood { Flood }
+import ../grid { Direction, Square }
 import ../layout { height, width }
+import ../surge { Surge }
 import ./ground { paint_rocks }
 import ./shapes { Pen }
 import ./sky { darkness, paint_light, paint_sky }
 import ./tents { Pitch, paint_pitch }
 import ./tiles { Piece, paint_cursor, paint_piece }
-import ../grid { Direction, Square }
 import ./water { Leak, paint_leak, paint_preview, paint_sea, paint_surge, paint_tidemark }
-import ../surge { Surge }
-import ../flood { Flood }
 
 pub data Scene {
   beach: Beach,
