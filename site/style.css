@@ -89,6 +89,11 @@ canvas:focus-visible { outline: 2px solid rgb(255 255 255 / 0.25); outline-offse
   color: #1d2a3c;
 }
 
+@media (max-height: 47rem) and (min-width: 54.01rem) {
+  h1 { font-size: 1.4rem }
+  main > aside { gap: 0.45rem }
+}
+
 @media (max-width: 54rem) {
   main { grid-template: "title" "table" "side" / minmax(0, 1fr); padding: 0.75rem 0.4rem }
   main > header { text-align: center }

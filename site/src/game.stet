@@ -30,7 +30,7 @@ pub type Game {
   // The tide comes in after every third word.
   claim @floods.size == if @has_turned_in { last_tide } else { @words_laid / 3 }
 
-pub fn Game.new(beach: Beach, rack: Rack) -> Game { Game { beach, rack } }
+pub fn Game.new(take beach: Beach, take rack: Rack) -> Game { Game { beach, rack } }
 
 // Returns none once the night is over.
 pub fn Game.next_tide(self) -> Tide? { Tide.of(@floods.size + 1) }

@@ -14,7 +14,7 @@ pub data Diary is Json { moves: List<Move> = [], hints: List<Placement> = [] }
 pub type Night { pub readonly site: Site, pub readonly diary: Diary, pub readonly game: Game }
 
 // Replays a diary, as far as its moves are allowed.
-pub fn Night.new(site: Site, diary: Diary = Diary {}) -> Night {
+pub fn Night.new(take site: Site, take diary: Diary = Diary {}) -> Night {
   var night = Night {
     site,
     diary: Diary { hints: diary.hints },

@@ -12,7 +12,7 @@ pub data Leak { route: List<Square>, is_urgent: Bool }
 
 pub fn paint_preview(pen: Pen, flood: Flood, seconds: F64) {
   trace_region(pen, region_where(square => flood.is_wet(square)))
-  pen.fill_style = "rgb(30 170 255 / 0.66)"
+  pen.fill_style = "rgb(55 190 255 / 0.66)"
   pen.fill()
   pen.save()
   pen.set_line_dash([10, 9])
@@ -24,7 +24,7 @@ pub fn paint_preview(pen: Pen, flood: Flood, seconds: F64) {
 // The last tide leaves a sheen on the sand, which shows at dawn what the wall kept dry.
 pub fn paint_tidemark(pen: Pen, flood: Flood) {
   trace_region(pen, region_where(square => flood.is_wet(square)))
-  pen.fill_style = "rgb(60 150 190 / 0.45)"
+  pen.fill_style = "rgb(90 200 245 / 0.6)"
   pen.fill()
   stroke(pen, "rgb(255 255 255 / 0.7)", 2.0)
 }
@@ -38,6 +38,7 @@ pub fn paint_leak(pen: Pen, leak: Leak, seconds: F64) {
     line(pen, "#fff", 9.0, points)
     line(pen, "#d32f2f", 6.0, points)
   } else {
+    line(pen, "rgb(255 255 255 / 0.55)", 7.5, points)
     line(pen, "#1a6fb0", 5.0, points)
   }
 
