@@ -1,4 +1,5 @@
-import test_tabs { css, wait }
+import test_tabs { BrowserTab, css, wait }
+import ./grid { Square }
 import ./helpers { across, at, down }
 import ./player {
   campers, water_in_row, click_square, color_of, draft, lay, next_frame, open_game, point_at,
@@ -154,4 +155,17 @@ test "the beach and the rack fit the window together, and a tap lands on its squ
 test "random play never breaks the page" {
   set_time_limit(180s)
   open_game().run_random_steps(60)
+}
+
+// The dots move, so this looks along the whole distance from one to the next.
+fn has_trail(tab: BrowserTab, square: Square) -> Bool {
+  colors = List.filled_by(5, step => color_of(tab, square, x: 0.5, y: 0.3 + 0.05 * F64(step)))
+  colors.any(color => color.b > color.r + 60)
+}
+
+test "a trail leads to a tent that only a later tide will reach" {
+  set_time_limit(180s)
+  tab = open_game()
+  next_frame()
+  expect has_trail(tab, at(3, 5)) and not has_trail(tab, at(8, 5))
 }

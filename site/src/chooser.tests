@@ -32,8 +32,10 @@ test "leaving during a tide doesn't flood the next beach, and the first is still
   tab.click("Beaches")
   tab.click(css(".beach-card", showing: "Bucket Cove"))
   expect tab.texts(css("aside h2")) == ["Tide 2 in 3 words", "Bucket Cove"]
+  tab.click("Tide 4")
   tab.click("Start over")
   tab.click("Clear the wall")
+  expect tab.texts(css(".tides [aria-pressed=true]")) == ["Tide 1"]
   expect rack(tab) == "SDTRSNLEOA"
 }
 

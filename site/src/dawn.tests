@@ -1,7 +1,9 @@
 import test_tabs { css, wait }
 import ./coast { solutions }
-import ./helpers { across, down }
-import ./player { campers, draft, lay, next_frame, open_game, rack, remark, spell, water_in_row }
+import ./helpers { across, at, down }
+import ./player {
+  campers, color_of, draft, lay, next_frame, open_game, rack, remark, spell, water_in_row,
+}
 
 with test_tabs
 
@@ -42,6 +44,10 @@ test "a good wall lets everyone sleep dry" {
   wait(11s)
   expect tab.texts(css(".dawn h2, .dawn p"))
     == ["Everyone slept dry!", "You laid 4 words. Par is 6, with everyone dry."]
+
+  // The sand is still wet where the last tide came, and dry behind the wall.
+  (outside, inside) = (color_of(tab, at(0, 4)), color_of(tab, at(8, 7)))
+  expect outside.b > outside.r and inside.r > inside.b
 }
 
 test "sleeping behind a leaky wall asks first, and dawn says who got wet" {
