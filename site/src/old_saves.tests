@@ -1,0 +1,124 @@
+// A saved night is its site's name and its moves, which are replayed until one is refused. So a
+// change to a beach, to its letters or to the word list cuts people's nights short. The answers
+// here were recorded from the first version. If one has to change, deal with those saves first.
+import crc { crc32 }
+import json
+import test_tabs { css }
+import time { Date }
+import ./beach { Beach, from_chart }
+import ./coast { Site, sites }
+import ./daily
+import ./grid { all_squares }
+import ./helpers { at }
+import ./logbook { Logbook }
+import ./night { Night }
+import ./player { open_game, rack }
+import ./words { all_words, text_of }
+
+// PESTLE, a swap, SEPTA, CON, two more swaps, APE and THREAT.
+const old_logbook = [
+  `{"last_site":"Daily Sands, 2027-01-07","diaries":{"Daily Sands, 2027-01-07":{"moves":[`,
+  `{"lay":{"start":{"column":7,"row":3},"direction":"across","word":[80,69,83,84,76,69]}},"swap",`,
+  `{"lay":{"start":{"column":3,"row":4},"direction":"across","word":[83,69,80,84,65]}},`,
+  `{"lay":{"start":{"column":2,"row":5},"direction":"across","word":[67,79,78]}},"swap","swap",`,
+  `{"lay":{"start":{"column":12,"row":1},"direction":"down","word":[65,80,69]}},`,
+  `{"lay":{"start":{"column":8,"row":1},"direction":"across","word":[84,72,82,69,65,84]}}],`,
+  `"hints":[{"start":{"column":7,"row":3},"direction":"across","word":[80,69,83,84,76,69]}]}},`,
+  `"bests":{"Bucket Cove":{"dry":3,"words":4}}}`,
+].join("")
+
+fn past_daily() -> Site {
+  daily.site_named("Daily Sands, 2027-01-07") else panic("it's gone")
+}
+
+// The first rack, and the one after each swap.
+fn deals(site: Site) -> Text {
+  var night = Night(site)
+  var racks = text_of(night.game.rack.letters)
+  for _ in 0..3 {
+    night.play(:swap)
+    racks.add(" {text_of(night.game.rack.letters)}")
+  }
+
+  racks
+}
+
+fn checksum(charted: [Site]) -> u32 {
+  var text = ""
+  for site in charted {
+    text.add("{site.name} {deals(site)} {json.encode(site.beach.tents)}")
+    for square in all_squares {
+      text.add("{site.beach.heights.at(square)}{site.beach.rocks.at(square)}")
+    }
+  }
+
+  crc32(0, text)
+}
+
+test "the six beaches keep their names, their ground and the letters of every swap" {
+  expect sites[..6].map(site => "{site.name}: {deals(site)}") == [
+    "Bucket Cove: SDTRSNLEOA SSLGNNFEEO GSSLFHHOOA SGXDSPDIAE",
+    "Soggy Bottom: VBWCTSYEAE PDSTTPSEOA YGWTCNNEOE MNSNMSPEUO",
+    "The Stepping Stones: SMLDRGWOEO RNPLWLNAAE NDCTGTGAIE LFLTVMTEOO",
+    "Sea View: YDYLCHTAEI TNRSXLNOOA PMMBTLNIAE VHRFYMXAOI",
+    "Two Creeks: LTNSTGHIIA DFCTTLHIEA YTNNLTSOOE LVSCRWREEO",
+    "Canute's Point: BNMRFLDOEU TTCSLHMOEO RXDSWTHAOO MNSBDRRIUO",
+  ]
+  expect checksum(sites[..6]) == 2_863_995_819
+}
+
+test "a past date keeps its beach" {
+  drawn = from_chart("""
+    0  0  0  0  0  0  0  0  0  0  0  0  0  0  0
+    1  1  0  0  0  0  0  1  1  1  1  1  1  1  0
+    1  1  1  0  0  0  1  1  1  1  1  2  2  1# 1
+    2  2  1  0  0  1  1  2  2  2  2  2  2  2  1
+    3  2  1  1  1  2  2  2  2# 2  3  3  3# 2  1
+    3  2  2  2  2  2  2  2# 2  3  3  4  3  2  2
+    3  3  2  2  2  3  3  3  3  4  4  4  3  3  3
+    4  3  3  3  3  3  3  3  4  4  5  4  4  3  3
+    4  3  3  4  4  3  3  4  4  5  5  5  4  4  4
+    4  4  4  4  4  4  4  4  5  5  5  5  5  5  5
+    """)
+  expect past_daily().beach == Beach { ..drawn, tents: [at(1, 5), at(10, 4), at(8, 6), at(12, 8)] }
+}
+
+// A change to what counts as fair, or to the hints' count of sandbags, may move only a few days.
+test "every day of 2027 keeps its beach and its letters" {
+  first = (Date.parse("2027-01-01") else panic("that's a date")).day_number()
+  expect checksum(List.filled_by(365, day => daily.site_for(Date.from_day_number(first + day))))
+    == 786_016_280
+}
+
+// Adding a word does no harm, but a night that used one which is taken out stops there.
+test "the word list hasn't changed" {
+  expect (all_words.size, crc32(0, all_words.join(" "))) == (52_525, 2_067_573_757)
+}
+
+test "an old save is dealt the same letters after each of its moves" {
+  diary = json.decode<Logbook>(old_logbook).diaries["Daily Sands, 2027-01-07"]
+  var night = Night(past_daily())
+  var racks: List<Text> = [text_of(night.game.rack.letters)]
+  for move in diary.moves {
+    night.play(move)
+    racks.push(text_of(night.game.rack.letters))
+  }
+
+  expect racks == [
+    "PLMKTMSEEO", "HRMKNMXIAO", "HNSPTCSOAE", "HNKNSCSOEO", "HXKNSMSIEO", "RWTDGNFAAE",
+    "RFKPTTHEIA", "RFKXTTHEIA", "SFKXSTBEIA",
+  ]
+}
+
+// The page runs as JavaScript, and the tests above don't.
+test "the page resumes an old save at its last move" with test_tabs {
+  set_time_limit(180s)
+  tab = open_game()
+  tab.store(:local, "logbook", old_logbook)
+  tab.reload()
+  expect tab.texts(css("aside h2")) == ["Tide 2 after this word", "Daily Sands, 2027-01-07"]
+  expect rack(tab) == "SFKXSTBEIA"
+  expect tab.is_enabled("Hint (2)") and tab.is_disabled("New letters (0)")
+  tab.click("Beaches")
+  expect tab.texts(css(".beach-card small"))[0] == "Best: 3 of 3 dry, in 4 words"
+}
