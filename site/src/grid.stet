@@ -34,6 +34,7 @@ pub fn Square.steps_to(self, other: Square) -> Int {
 // Whether two squares share a side. Those that meet only at a corner don't.
 pub fn are_beside(a: Square, b: Square) -> Bool {
   claim if a.column != b.column and a.row != b.row { not result }
+  claim result == ((a.row == b.row and a.column - b.column is -1 | 1) or (a.column == b.column and a.row - b.row is -1 | 1))
 
   a.steps_to(b) == 1
 }
@@ -67,6 +68,17 @@ pub fn Grid.at<T: Copy>(self, square: Square) -> T { @cells[square.row][square.c
 
 pub fn Grid.set(edit self, square: Square, take value: T) {
   @cells[square.row][square.column] = value
+}
+
+pub proof fn same_squares_same_grid(a: Grid<u8>, b: Grid<u8>) {
+  require every square: Square { a.cells[square.row][square.column] == b.cells[square.row][square.column] }
+  claim a == b
+
+  prove every row in 0..rows { a.cells[row] == b.cells[row] } by {
+    prove every column in 0..columns { a.cells[row][column] == b.cells[row][column] } by {
+      prove a.at(all_squares[row * columns + column]) == b.at(all_squares[row * columns + column])
+    }
+  }
 }
 
 pub fn region_where(is_marked: fn(Square) -> Bool) -> Grid<Bool> {

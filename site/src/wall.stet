@@ -1,7 +1,10 @@
 // The letters on the beach, and where a word may be added to them.
 import json { Json }
 import ./beach { Beach }
-import ./grid { Direction, Grid, Square, all_squares }
+import ./grid {
+  Direction, Grid, Square, all_squares, are_beside, columns, lists_every_square, rows,
+  same_squares_same_grid,
+}
 import ./runs { blank, find_misspelling, is_crossword }
 import ./words { Letter, text_of }
 
@@ -28,10 +31,72 @@ pub fn Wall.letter_at(self, square: Square) -> Letter? { Letter.of(@letters.at(s
 
 pub fn Wall.has_letter(self, square: Square) -> Bool { @letters.at(square) != blank }
 
-pub fn Wall.is_empty(self) -> Bool { not all_squares.any(square => @has_letter(square)) }
+pub fn Wall.is_empty(self) -> Bool {
+  claim result == every square: Square { not @has_letter(square) }
+
+  proof lists_every_square()
+  not all_squares.any(square => @has_letter(square))
+}
+
+// The letter that a word has on a square, or none if it doesn't cover that square.
+pub spec fn letter_on(placement: Placement, square: Square) -> Letter? {
+  (right, below) = (square.column - placement.start.column, square.row - placement.start.row)
+  (along, aside) = if placement.direction == :across { (right, below) } else { (below, right) }
+  if aside == 0 and 0 <= along < placement.word.size { placement.word[along] } else { none }
+}
+
+pub spec fn stays_on_the_beach(placement: Placement) -> Bool {
+  match placement.direction {
+    :across => placement.start.column + placement.word.size <= columns
+    :down => placement.start.row + placement.word.size <= rows
+  }
+}
+
+// Whether `letters` has the word's letters where they were put, and is the wall everywhere else.
+pub spec fn is_written_over(letters: Grid<u8>, placement: Placement, wall: Wall) -> Bool {
+  every square: Square {
+    letters.at(square) == (letter_on(placement, square) else wall.letters.at(square))
+  }
+}
+
+pub spec fn adds_letter(placement: Placement, wall: Wall, square: Square) -> Bool {
+  letter_on(placement, square) is not none and not wall.has_letter(square)
+}
+
+// The first word has two letters or more. A later one puts a new letter beside an old one.
+pub spec fn interlocks(placement: Placement, wall: Wall) -> Bool {
+  if every square: Square { not wall.has_letter(square) } { return placement.word.size >= 2 }
+  any square: Square {
+    adds_letter(placement, wall, square)
+      and any other: Square { are_beside(square, other) and wall.has_letter(other) }
+  }
+}
+
+pub spec fn has_room_for(tile: Tile, wall: Wall, beach: Beach) -> Bool {
+  beach.is_open_sand(tile.square)
+    and (not wall.has_letter(tile.square) or wall.letters.at(tile.square) == tile.letter)
+}
+
+// Whether the word is all on open sand, and agrees with each letter that it crosses.
+pub spec fn has_room(placement: Placement, wall: Wall, beach: Beach) -> Bool {
+  stays_on_the_beach(placement) and every square: Square {
+    if letter_on(placement, square) is some(letter) {
+      has_room_for(Tile { square, letter }, wall, beach)
+    }
+  }
+}
 
 // The word's tiles, as far as the edge of the beach.
 pub fn Placement.tiles(self) -> List<Tile> {
+  claim result.size <= @word.size and (result.size == @word.size) == stays_on_the_beach(self)
+  claim every at, tile in result {
+    tile.square == @start.moved(@direction, at) and tile.letter == @word[at]
+  }
+
+  claim every tile: Tile {
+    result.has(tile) == (letter_on(self, tile.square) == tile.letter)
+  }
+
   var tiles = List<Tile>()
   for at, letter in @word {
     if @start.moved(@direction, at) is some(square) { tiles.push(Tile { square, letter }) }
@@ -42,10 +107,27 @@ pub fn Placement.tiles(self) -> List<Tile> {
 
 // The tiles that have to come from the rack.
 pub fn Wall.new_tiles(self, placement: Placement) -> List<Tile> {
+  claim every tile: Tile {
+    result.has(tile)
+      == (letter_on(placement, tile.square) == tile.letter and not @has_letter(tile.square))
+  }
+
   placement.tiles().filter(tile => not @has_letter(tile.square))
 }
 
 pub fn Wall.with_word(self, placement: Placement, beach: Beach) -> Wall {
+  claim if succeeds { is_written_over(result.letters, placement, self) }
+  claim if succeeds {
+    has_room(placement, self, beach) and interlocks(placement, self)
+  }
+
+  // No word that keeps the rules is refused.
+  claim if fails and has_room(placement, self, beach) and interlocks(placement, self) {
+    every written: Grid<u8> {
+      if is_written_over(written, placement, self) { not is_crossword(written) }
+    }
+  }
+
   // No letter is moved or replaced, and none is put on a tent, on a rock or in the sea.
   claim if succeeds {
     every square: Square {
@@ -54,11 +136,35 @@ pub fn Wall.with_word(self, placement: Placement, beach: Beach) -> Wall {
     }
   }
 
+  letters = @letters_with(placement, beach)
+  @check_interlocks(placement)
+  prove every written: Grid<u8> {
+    if is_written_over(written, placement, self) { written == letters }
+  } by {
+    same_squares_same_grid(written, letters)
+  }
+
+  if find_misspelling(letters) is some(run) { fail Misfit.not_a_word(run) }
+  Wall { letters }
+}
+
+fn Wall.letters_with(self, placement: Placement, beach: Beach) -> Grid<u8> {
+  claim succeeds == has_room(placement, self, beach)
+  claim if succeeds { is_written_over(result, placement, self) }
+
   tiles = placement.tiles()
   if tiles.size < placement.word.size { fail Misfit.off_the_beach }
 
   var letters = @letters
-  for tile in tiles {
+  for at, tile in tiles {
+    invariant every done in tiles[..at] {
+      letters.at(done.square) == done.letter and has_room_for(done, self, beach)
+    }
+
+    invariant every square: Square {
+      if letter_on(placement, square) is none { letters.at(square) == @letters.at(square) }
+    }
+
     if not beach.is_open_sand(tile.square) { fail Misfit.not_sand(tile.square) }
     if @has_letter(tile.square) and @letters.at(tile.square) != tile.letter {
       fail Misfit.clash(tile)
@@ -67,13 +173,27 @@ pub fn Wall.with_word(self, placement: Placement, beach: Beach) -> Wall {
     letters.set(tile.square, tile.letter)
   }
 
-  @check_interlocks(@new_tiles(placement))
-  if find_misspelling(letters) is some(run) { fail Misfit.not_a_word(run) }
-  Wall { letters }
+  prove every square: Square {
+    if letter_on(placement, square) is some(letter) { tiles.has(Tile { square, letter }) }
+  }
+
+  letters
 }
 
 // The first word may go anywhere, and each later one has to touch what's there.
-fn Wall.check_interlocks(self, added: [Tile]) {
+fn Wall.check_interlocks(self, placement: Placement) {
+  proved require stays_on_the_beach(placement)
+  claim succeeds == interlocks(placement, self)
+
+  added = @new_tiles(placement)
+  prove every square: Square {
+    if letter_on(placement, square) is some(letter) and not @has_letter(square) {
+      added.has(Tile { square, letter })
+    }
+  }
+
+  prove every tile in added { adds_letter(placement, self, tile.square) }
+  prove if every square: Square { not @has_letter(square) } { added.size == placement.word.size }
   if added.is_empty() { fail Misfit.nothing_new }
   if added.any(tile => @touches(tile.square)) { return }
   if not @is_empty() { fail Misfit.not_joined }
@@ -81,6 +201,8 @@ fn Wall.check_interlocks(self, added: [Tile]) {
 }
 
 pub fn Wall.touches(self, square: Square) -> Bool {
+  claim result == any other: Square { are_beside(square, other) and @has_letter(other) }
+
   square.neighbors().any(neighbor => @has_letter(neighbor))
 }
 
