@@ -15,7 +15,10 @@ pub data Beach { heights: Grid<Height>, rocks: Grid<Bool>, tents: List<Square> }
 pub fn Beach.is_sea(self, square: Square) -> Bool { @heights.at(square) == 0 }
 
 pub fn Beach.is_open_sand(self, square: Square) -> Bool {
-  claim result == (@heights.at(square) > 0 and not @rocks.at(square) and every tent in @tents { tent != square })
+  claim result
+    == (@heights.at(square) > 0
+      and not @rocks.at(square)
+      and every tent in @tents { tent != square })
 
   not @is_sea(square) and not @rocks.at(square) and not @tents.has(square)
 }

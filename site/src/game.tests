@@ -53,6 +53,17 @@ test "a crossing letter needn't be on the rack" {
   expect game.words_laid == 2
 }
 
+test "a crossing letter isn't spent, even if the rack has one too" {
+  var game = new_game()
+  game.conjure(down(0, 7, "JAM"))
+
+  // J and Z are never dealt, so a slot can't be refilled with the one that it lost.
+  game.rack = rack_of("JZZZA")
+  game.play(:lay(across(0, 7, "JAZZ")))
+  held = text_of(game.rack.letters)
+  expect held[0] == 'J' and not held[1..3].has('Z') and held[3] == 'Z'
+}
+
 test "there are three swaps, and they don't bring the tide nearer" {
   var game = new_game()
   for _ in 0..3 { game.play(:swap) }

@@ -34,7 +34,9 @@ pub fn Square.steps_to(self, other: Square) -> Int {
 // Whether two squares share a side. Those that meet only at a corner don't.
 pub fn are_beside(a: Square, b: Square) -> Bool {
   claim if a.column != b.column and a.row != b.row { not result }
-  claim result == ((a.row == b.row and a.column - b.column is -1 | 1) or (a.column == b.column and a.row - b.row is -1 | 1))
+  claim result
+    == ((a.row == b.row and a.column - b.column is -1 | 1)
+      or (a.column == b.column and a.row - b.row is -1 | 1))
 
   a.steps_to(b) == 1
 }
@@ -71,7 +73,10 @@ pub fn Grid.set(edit self, square: Square, take value: T) {
 }
 
 pub proof fn same_squares_same_grid(a: Grid<u8>, b: Grid<u8>) {
-  require every square: Square { a.cells[square.row][square.column] == b.cells[square.row][square.column] }
+  require every square: Square {
+    a.cells[square.row][square.column] == b.cells[square.row][square.column]
+  }
+
   claim a == b
 
   prove every row in 0..rows { a.cells[row] == b.cells[row] } by {
