@@ -33,6 +33,10 @@ pub spec fn is_joined_to_sea(shore: Shore, square: Square) -> Bool {
   any steps: Int { is_reached_in(shore, square, steps) }
 }
 
+pub spec fn is_flood_of(flood: Flood, shore: Shore) -> Bool {
+  every square: Square { flood.is_wet(square) == is_joined_to_sea(shore, square) }
+}
+
 // A vowel soaks up water however high it lies.
 pub fn Shore.lets_water_in(self, square: Square) -> Bool {
   claim result == is_low_ground_or_vowel(self, square)

@@ -1,10 +1,10 @@
 // One night on a beach: words are laid, and the tide comes in after every third.
 import json { Json }
 import ./beach { Beach, Tide, last_tide }
-import ./flood { Flood, Shore }
+import ./flood { Flood, Shore, is_flood_of }
 import ./grid { Square }
-import ./rack { Rack }
-import ./wall { Misfit, Placement, Wall }
+import ./rack { Rack, can_supply, is_balanced, is_refill_of }
+import ./wall { Misfit, Placement, Wall, has_room, interlocks, is_written_over }
 import ./words { Letter }
 
 pub const words_per_tide = 3
@@ -29,6 +29,8 @@ pub type Game {
   claim @floods.size <= last_tide
   // The tide comes in after every third word.
   claim @floods.size == if @has_turned_in { last_tide } else { @words_laid / 3 }
+  // No letter is ever on a tent, on a rock or in the sea.
+  claim every square: Square { not @wall.has_letter(square) or @beach.is_open_sand(square) }
 
 pub fn Game.new(take beach: Beach, take rack: Rack) -> Game { Game { beach, rack } }
 
@@ -39,8 +41,30 @@ pub fn Game.is_over(self) -> Bool { @next_tide() is none }
 
 pub fn Game.words_until_tide(self) -> Int { words_per_tide - @words_laid % words_per_tide }
 
+// A word's letters, without those that it crosses.
+pub spec fn new_letters(placement: Placement, wall: Wall) -> [Letter] {
+  placement.tiles().filter(tile => not wall.has_letter(tile.square)).map(tile => tile.letter)
+}
+
+pub spec fn can_lay(game: Game, placement: Placement) -> Bool {
+  opaque
+
+  can_supply(game.rack.letters, new_letters(placement, game.wall))
+    and game.wall.with_word(placement, game.beach) succeeds
+}
+
+pub spec fn is_allowed(game: Game, move: Move) -> Bool {
+  game.floods.size < last_tide and match move {
+    :lay(placement) => can_lay(game, placement)
+    :swap => game.swaps_left > 0
+    :turn_in => true
+  }
+}
+
 // The wall as it would be with this word in it.
 fn Game.wall_with(self, placement: Placement) -> Wall {
+  claim succeeds == can_lay(self, placement)
+
   if @rack.first_missing(@letters_needed(placement)) is some(letter) {
     fail Refusal.not_on_rack(letter)
   }
@@ -53,23 +77,35 @@ pub fn Game.letters_needed(self, placement: Placement) -> List<Letter> {
 }
 
 pub fn Game.objection_to(self, placement: Placement) -> Refusal? {
+  claim (result is none) == can_lay(self, placement)
+
   _ = @wall_with(placement) catch refusal { return refusal }
   none
 }
 
 // What a tide would flood if the draft were laid. A draft that can't be laid counts for nothing.
 pub fn Game.preview(self, draft: Placement, tide: Tide) -> Flood {
+  claim if can_lay(self, draft) {
+    is_flood_of(result, Shore { beach: @beach, wall: @wall.with_word(draft, @beach), tide })
+  } else {
+    result == @forecast(tide)
+  }
+
   wall = @wall_with(draft) catch _ { return @forecast(tide) }
   Shore { beach: @beach, wall, tide }.flood()
 }
 
 // What a tide would flood if the wall stayed as it is.
 pub fn Game.forecast(self, tide: Tide) -> Flood {
+  claim is_flood_of(result, Shore { beach: @beach, wall: @wall, tide })
+
   Shore { beach: @beach, wall: @wall, tide }.flood()
 }
 
 pub fn Game.play(edit self, move: Move) {
+  claim succeeds == is_allowed(old self, move)
   claim if fails { identical(self, old self) }
+  claim @beach == old @beach
 
   // No move dries out a tent that has been flooded.
   claim @floods.size >= old @floods.size and every at, flood in old @floods { @floods[at] == flood }
@@ -78,6 +114,41 @@ pub fn Game.play(edit self, move: Move) {
   claim if succeeds and move is :lay(placement) and @words_laid % 3 == 0 {
     (old self).next_tide() is some(due)
       and @floods == old @floods + [(old self).preview(placement, due)]
+  }
+
+  // Whichever tide a word was previewed for, that's the tide's flood once the word is laid.
+  claim if succeeds and move is :lay(placement) {
+    every shown: Tide {
+      if (old self).preview(placement, shown) returns previewed {
+        is_flood_of(previewed, Shore { beach: @beach, wall: @wall, tide: shown })
+      }
+    }
+  }
+
+  // A word lands where it was put, joins the wall, and takes just its new letters from the rack.
+  claim if succeeds and move is :lay(placement) {
+    is_written_over(@wall.letters, placement, old @wall)
+      and has_room(placement, old @wall, @beach)
+      and interlocks(placement, old @wall)
+      and is_refill_of(@rack.letters, old @rack.letters, new_letters(placement, old @wall))
+      and @words_laid == old @words_laid + 1
+      and @floods.size == @words_laid / 3
+      and @swaps_left == old @swaps_left
+  }
+
+  // A swap changes nothing but the rack, and how many swaps are left.
+  claim if succeeds and move is :swap {
+    identical(self, Game { ..old self, rack: @rack, swaps_left: @swaps_left })
+      and @swaps_left == old @swaps_left - 1
+      and is_balanced(@rack.letters)
+  }
+
+  // Sleeping brings the floods that were forecast, and changes nothing else.
+  claim if succeeds and move is :turn_in {
+    identical(self, Game { ..old self, floods: @floods, has_turned_in: true })
+      and every tide: Tide {
+        if tide > old @floods.size { @floods[tide - 1] == (old self).forecast(tide) }
+      }
   }
 
   tide = @next_tide() else fail Refusal.night_is_over
@@ -90,6 +161,12 @@ pub fn Game.play(edit self, move: Move) {
 
 fn Game.lay(edit self, placement: Placement, tide: Tide) {
   proved require @next_tide() == tide
+  claim succeeds == can_lay(old self, placement)
+  claim if succeeds {
+    @wall == (old @wall).with_word(placement, @beach)
+      and is_refill_of(@rack.letters, old @rack.letters, new_letters(placement, old @wall))
+  }
+
   claim if fails { identical(self, old self) } else { @words_laid == old @words_laid + 1 }
 
   // The flood that arrives is the one that was previewed, and it meets the wall that now stands.
