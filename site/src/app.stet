@@ -14,6 +14,9 @@ import ./wording
 const config = site.Config { base: "./" }
 const title = "Vowels Let the Water In"
 
+// Nothing sends the player to sleep but the action that warns them first.
+claim never uses session.turn_in except [controls.turn_in]
+
 fn current_remark() -> Text {
   if session.is_dawn { return "Good morning. {wording.verdict(session.game)}" }
   if session.is_tide_in { return "Tide {session.tide_shown} is coming in…" }

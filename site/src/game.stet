@@ -1,11 +1,13 @@
 // One night on a beach: words are laid, and the tide comes in after every third.
 import json { Json }
 import ./beach { Beach, Tide, last_tide }
-import ./flood { Flood, Shore, is_flood_of }
+import ./flood { Flood, Shore, higher_tides_reach_farther, is_flood_of, is_joined_to_sea }
 import ./grid { Square }
 import ./rack { Rack, can_supply, is_balanced, is_refill_of }
 import ./wall { Misfit, Placement, Wall, has_room, interlocks, is_written_over }
 import ./words { Letter }
+
+part proofs/game
 
 pub const words_per_tide = 3
 pub const swaps_per_night = 3
@@ -151,6 +153,13 @@ pub fn Game.play(edit self, move: Move) {
       }
   }
 
+  // Sleeping soaks the tents that were said to be at risk, and no others.
+  claim if succeeds and move is :turn_in and (old self).tents_at_risk() returns at_risk {
+    every tent in @beach.tents {
+      at_risk.has(tent) == (has_stayed_dry(old @floods, tent) and not has_stayed_dry(@floods, tent))
+    }
+  }
+
   tide = @next_tide() else fail Refusal.night_is_over
   match move {
     :lay(placement) => @lay(placement, tide)
@@ -199,10 +208,33 @@ fn Game.turn_in(edit self) {
       == if tide <= old @floods.size { (old @floods)[tide - 1] } else { (old self).forecast(tide) }
   }
 
+  claim every tent: Square {
+    has_stayed_dry(@floods, tent)
+      == (has_stayed_dry(old @floods, tent) and not will_flood(old self, tent))
+  }
+
   var floods = @floods
-  while floods.size < last_tide { floods.push(@forecast(floods.size + 1)) }
+  while floods.size < last_tide {
+    invariant follows_forecast(floods, self)
+
+    floods.push(@forecast(floods.size + 1))
+  }
+
+  proof dry_at_dawn(floods, self)
   @floods = floods
   @has_turned_in = true
+}
+
+pub spec fn has_stayed_dry(floods: [Flood], tent: Square) -> Bool {
+  every flood in floods { not flood.is_wet(tent) }
+}
+
+// Whether any tide that's still to come would reach a tent, if the wall stayed as it is.
+pub spec fn will_flood(game: Game, tent: Square) -> Bool {
+  any tide: Tide {
+    tide > game.floods.size
+      and is_joined_to_sea(Shore { beach: game.beach, wall: game.wall, tide }, tent)
+  }
 }
 
 // The first tide that got into a tent, or none if it has stayed dry.
@@ -213,13 +245,24 @@ pub fn soaked_by(floods: [Flood], tent: Square) -> Int? {
 }
 
 pub fn Game.dry_tents(self) -> List<Square> {
+  claim result == @beach.tents.filter(tent => has_stayed_dry(@floods, tent))
+
   @beach.tents.filter(tent => soaked_by(@floods, tent) is none)
 }
 
-pub fn Game.is_everyone_dry(self) -> Bool { @dry_tents() == @beach.tents }
+pub fn Game.is_everyone_dry(self) -> Bool {
+  claim result == every tent in @beach.tents { has_stayed_dry(@floods, tent) }
+
+  @dry_tents() == @beach.tents
+}
 
 // The tents that are dry so far, but won't be at dawn if the wall stays as it is.
 pub fn Game.tents_at_risk(self) -> List<Square> {
+  claim if not @is_over() {
+    result == @dry_tents().filter(tent => will_flood(self, tent))
+  }
+
+  proof last_tide_decides(self)
   highest = @forecast(last_tide)
   @dry_tents().filter(tent => highest.is_wet(tent))
 }

@@ -70,3 +70,13 @@ test "there are three swaps, and they don't bring the tide nearer" {
   expect game.rack.letters != new_game().rack.letters and game.words_until_tide() == 3
   expect game.play(:swap) fails Refusal.no_swaps_left
 }
+
+test "a tent that's already soaked isn't at risk, and nor is one that no tide reaches" {
+  var game = new_game()
+  expect game.tents_at_risk() == [at(4, 4), at(5, 5)]
+  for placement in [across(4, 2, "DAM"), down(6, 2, "ME"), down(6, 2, "MET")] {
+    game.conjure(placement)
+  }
+
+  expect game.tents_at_risk() == [at(5, 5)] and game.dry_tents() == [at(5, 5), at(8, 6)]
+}

@@ -1,6 +1,7 @@
 // What's kept between visits: the latest night on each beach, and the best.
 import json { Json }
 import ./coast { Site }
+import ./game { has_stayed_dry }
 import ./night { Diary, Night }
 
 pub data Score is Json { dry: Size, words: Size }
@@ -17,11 +18,19 @@ fn Score.beats(self, other: Score) -> Bool { (@dry, -@words) > (other.dry, -othe
 
 // One star for saving anyone, two for saving everyone, and three for doing it within par.
 pub fn Score.stars(self, site: Site) -> Int {
+  spec has_saved_all = @dry >= site.beach.tents.size
+  claim 0 <= result <= 3 and (result >= 1) == (@dry > 0 or has_saved_all)
+  claim (result >= 2) == has_saved_all
+  claim (result == 3) == (has_saved_all and @words <= (site.par else @words))
+
   if @dry < site.beach.tents.size { return min(@dry, 1) }
   if site.par is some(par) and @words > par { 2 } else { 3 }
 }
 
 pub fn score_of(night: Night) -> Score {
+  claim result.dry == night.game.beach.tents.count(tent => has_stayed_dry(night.game.floods, tent))
+  claim result.words == night.game.words_laid
+
   Score { dry: night.game.dry_tents().size, words: night.game.words_laid }
 }
 

@@ -1,10 +1,12 @@
 // The sentences that the page works out.
 import ./campers { camper_in }
 import ./coast { Site }
-import ./game { Game, Refusal }
+import ./game { Game, Refusal, has_stayed_dry, will_flood }
 import ./logbook { Score }
 import ./outlook { Fate }
 import ./wall { Misfit, Placement }
+
+const all_clear = "The wall will hold! You can sleep till dawn."
 
 // A third word can't be undone, so this says what its tide will do.
 pub fn about_good_draft(draft: Placement, game: Game) -> Text {
@@ -62,6 +64,13 @@ pub fn about_fate(fate: Fate) -> Text {
 }
 
 pub fn verdict(game: Game) -> Text {
+  spec tents = game.beach.tents
+  spec saved = tents.count(tent => has_stayed_dry(game.floods, tent))
+  claim (result == "Everyone slept dry!")
+    == every tent in tents { has_stayed_dry(game.floods, tent) }
+  claim if saved == 0 and tents.size > 0 { result == "Nobody slept dry." }
+  claim if 0 < saved < tents.size { result == "{saved} of {tents.size} slept dry." }
+
   dry = game.dry_tents().size
   if dry == game.beach.tents.size { return "Everyone slept dry!" }
   if dry == 0 { "Nobody slept dry." } else { "{dry} of {game.beach.tents.size} slept dry." }
@@ -74,11 +83,17 @@ pub fn tally(words: Int, par: Int?) -> Text {
 
 // What to do next, for someone who hasn't begun a word.
 pub fn prompt(game: Game) -> Text {
+  spec dry = game.beach.tents.filter(tent => has_stayed_dry(game.floods, tent))
+  claim if not game.is_over() {
+    (result == all_clear)
+      == (not dry.is_empty() and every tent in dry { not will_flood(game, tent) })
+  }
+
   if game.dry_tents().is_empty() {
     return "Everyone is soaked. You may as well sleep till dawn."
   }
 
-  if game.tents_at_risk().is_empty() { return "The wall will hold! You can sleep till dawn." }
+  if game.tents_at_risk().is_empty() { return all_clear }
   "Pick a square, then type a word or tap its letters."
 }
 
