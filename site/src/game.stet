@@ -237,9 +237,16 @@ pub spec fn will_flood(game: Game, tent: Square) -> Bool {
   }
 }
 
+pub spec fn is_first_to_reach(floods: [Flood], tide: Int, tent: Square) -> Bool {
+  1 <= tide <= floods.size
+    and floods[tide - 1].is_wet(tent)
+    and every earlier in 0..tide - 1 { not floods[earlier].is_wet(tent) }
+}
+
 // The first tide that got into a tent, or none if it has stayed dry.
 pub fn soaked_by(floods: [Flood], tent: Square) -> Int? {
   claim (result is none) == every flood in floods { not flood.is_wet(tent) }
+  claim if result is some(tide) { is_first_to_reach(floods, tide, tent) }
 
   floods.find_where(flood => flood.is_wet(tent)).map(at => at + 1)
 }

@@ -10,6 +10,17 @@ fn Game.conjure(edit self, placement: Placement) {
 
 fn new_game() -> Game { Game(test_cove, rack_of("DMTHRYSAEO")) }
 
+// The first tide has come through the A of DAM, and an H would plug it.
+pub fn leaky_game() -> Game {
+  var game = new_game()
+  for placement in [across(4, 2, "DAM"), down(6, 2, "ME"), down(6, 2, "MET")] {
+    game.conjure(placement)
+  }
+
+  game.rack = rack_of("H")
+  game
+}
+
 test "the tide comes in after every third word, and the fourth tide ends the night" {
   var game = new_game()
   var tides = List<Int>()
@@ -72,11 +83,7 @@ test "there are three swaps, and they don't bring the tide nearer" {
 }
 
 test "a tent that's already soaked isn't at risk, and nor is one that no tide reaches" {
-  var game = new_game()
-  expect game.tents_at_risk() == [at(4, 4), at(5, 5)]
-  for placement in [across(4, 2, "DAM"), down(6, 2, "ME"), down(6, 2, "MET")] {
-    game.conjure(placement)
-  }
-
+  expect new_game().tents_at_risk() == [at(4, 4), at(5, 5)]
+  game = leaky_game()
   expect game.tents_at_risk() == [at(5, 5)] and game.dry_tents() == [at(5, 5), at(8, 6)]
 }

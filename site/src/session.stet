@@ -4,7 +4,6 @@ import ./beach { Tide, last_tide }
 import ./coast { Site, sites }
 import ./daily
 import ./draft as drafting
-import ./flood { Flood }
 import ./game { Move }
 import ./grid { Direction, Square }
 import ./logbook { Logbook }
@@ -36,10 +35,7 @@ pub live is_dawn = @tides_seen == last_tide
 pub live can_play = not @is_tide_in and not @is_dawn
 pub live surge = @game.floods.get(@tides_seen).map(flood => Surge(flood, @surge_progress))
 
-pub live outlook = Outlook {
-  floods: List.filled_by(last_tide, at => flood_of(at + 1)),
-  past: @tides_seen,
-}
+pub live outlook = Outlook(@game, @draft, @tides_seen)
 
 // The next tide, unless the player is looking further ahead.
 pub live tide_shown: Tide = if @can_play {
@@ -67,8 +63,6 @@ task show_tides {
 fn site_named(name: Str) -> Site {
   daily.site_named(name) else sites.first_where(site => site.name == name) else sites[0]
 }
-
-fn flood_of(tide: Tide) -> Flood { @game.floods.get(tide - 1) else @game.preview(@draft, tide) }
 
 pub fn look_at(tide: Tide) { @tide_picked = tide }
 
