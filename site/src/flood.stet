@@ -10,7 +10,19 @@ part proofs/flood
 pub data Shore { beach: Beach, wall: Wall, tide: Tide }
 
 // How many steps the water takes from the sea to each square, or none where it stays dry.
-pub data Flood { steps: Grid<Size?> }
+pub type Flood { pub readonly steps: Grid<Size?> }
+  claim leads_back(@steps)
+
+// The water got to each square from one beside it, which it had reached a step before.
+spec fn leads_back(steps: Grid<Size?>) -> Bool {
+  opaque
+
+  every square: Square {
+    if steps.at(square) is some(count) and count > 0 {
+      any other: Square { are_beside(square, other) and steps.at(other) == count - 1 }
+    }
+  }
+}
 
 pub fn Flood.is_wet(self, square: Square) -> Bool { @steps.at(square) is not none }
 
@@ -33,8 +45,12 @@ pub spec fn is_joined_to_sea(shore: Shore, square: Square) -> Bool {
   any steps: Int { is_reached_in(shore, square, steps) }
 }
 
+// It covers just what is joined to the sea, and it starts nowhere else.
 pub spec fn is_flood_of(flood: Flood, shore: Shore) -> Bool {
-  every square: Square { flood.is_wet(square) == is_joined_to_sea(shore, square) }
+  every square: Square {
+    flood.is_wet(square) == is_joined_to_sea(shore, square)
+      and (flood.steps.at(square) != 0 or shore.beach.is_sea(square))
+  }
 }
 
 // A vowel soaks up water however high it lies.
@@ -47,6 +63,7 @@ pub fn Shore.lets_water_in(self, square: Square) -> Bool {
 
 pub fn Shore.flood(self) -> Flood {
   claim every square: Square { result.is_wet(square) == is_joined_to_sea(self, square) }
+  claim every square: Square { result.steps.at(square) != 0 or @beach.is_sea(square) }
 
   // Nobody with a dry square on each side gets wet, whatever lies at their corners.
   claim every square: Square {
@@ -84,6 +101,7 @@ fn spread(shore: Shore) -> Flood {
   proof lists_every_square()
   for at, square in queue {
     invariant every other: Square { flood.is_wet(other) == queue[..at].has(other) }
+    invariant every other: Square { (flood.steps.at(other) else 0) == 0 }
 
     flood.steps.set(square, 0)
   }
@@ -116,7 +134,8 @@ fn Flood.spill_from(edit self, from: Square, shore: Shore) -> List<Square> {
   reached = from.neighbors().filter(square => shore.lets_water_in(square) and not @is_wet(square))
   for at, square in reached {
     invariant every other: Square {
-      @is_wet(other) == ((old self).is_wet(other) or reached[..at].has(other))
+      @steps.at(other)
+        == if reached[..at].has(other) { some(steps + 1) } else { (old @steps).at(other) }
     }
 
     @steps.set(square, steps + 1)
@@ -127,8 +146,24 @@ fn Flood.spill_from(edit self, from: Square, shore: Shore) -> List<Square> {
 
 // A shortest way for the water to reach a square, beginning in the sea. It's empty for a dry one.
 pub fn Flood.route_to(self, square: Square) -> List<Square> {
+  claim if @is_wet(square) { result.last() == square } else { result.is_empty() }
+
+  // It starts where the water does, keeps to wet squares, and never takes a diagonal.
+  claim every at, stop in result { @steps.at(stop) == at }
+  claim every at in 1..result.size { are_beside(result[at - 1], result[at]) }
+
   steps = @steps.at(square) else return []
   before =
     square.neighbors().first_where(other => @steps.at(other) == steps - 1) else return [square]
   @route_to(before) + [square]
+}
+
+// A trail starts in the sea, and never shows water crossing a sandbag, a rock or bare high ground.
+pub proof fn trails_show_real_leaks(shore: Shore, flood: Flood, tent: Square) {
+  require is_flood_of(flood, shore)
+  claim if flood.route_to(tent) returns route {
+    every at, stop in route {
+      shore.beach.is_sea(stop) or (at > 0 and is_low_ground_or_vowel(shore, stop))
+    }
+  }
 }
