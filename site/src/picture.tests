@@ -1,0 +1,107 @@
+// These read the whole beach back from the canvas, and compare it with the flood that's proved.
+import json
+import test_tabs { BrowserTab, becomes_true, css, wait }
+import ./coast { sites }
+import ./flood { Flood }
+import ./game { Move }
+import ./grid { Square, all_squares, columns, rows }
+import ./helpers { across, down }
+import ./logbook { Logbook }
+import ./night { Diary, Night }
+import ./player { draft, next_frame, open_game, remark, water_in_row }
+import ./wall { Placement }
+
+with test_tabs
+
+// A whole night at Soggy Bottom, in which each third word changes the flood that it brings.
+const long_night: List<Placement> = [
+  across(11, 5, "CYST"), down(11, 1, "ASPECT"), across(7, 1, "SORTA"), across(7, 4, "BUDGE"),
+  across(3, 5, "NAVIES"), across(0, 6, "SCION"), down(3, 5, "NOW"), down(4, 5, "ANEW"),
+  across(3, 2, "COMMON"), across(4, 8, "WIFELY"), across(9, 9, "ONLINE"), down(1, 3, "BATCH"),
+]
+
+// How long a tide takes to reach its height.
+const rising_time = 2250ms
+
+fn after_words(count: Int) -> Night {
+  Night(sites[1], diary: Diary { moves: long_night[..count].map(placement => Move.lay(placement)) })
+}
+
+fn resume(night: Night) -> BrowserTab {
+  var book = Logbook {}
+  book.record(night)
+  tab = open_game()
+  tab.store(:local, "logbook", json.encode(book))
+  tab.reload()
+  tab
+}
+
+// A tent hides the ground that it's on.
+fn chart(is_wet: fn(Square) -> Bool) -> List<Text> {
+  all_squares.chunks(columns).map(squares => {
+    squares
+      .map(square => {
+        if sites[1].beach.tents.has(square) { return "^" }
+        if is_wet(square) { "~" } else { "." }
+      })
+      .join("")
+  })
+}
+
+fn painted(tab: BrowserTab) -> List<Text> {
+  water = List.filled_by(rows, row => water_in_row(tab, row))
+  chart(square => water[square.row][square.column] == '~')
+}
+
+fn chart_of(flood: Flood) -> List<Text> { chart(square => flood.is_wet(square)) }
+
+test "every tide is painted on just the squares that its preview was" {
+  set_time_limit(600s)
+  tide = each(1..=4)
+  before = after_words(3 * tide - 1)
+  tab = resume(before)
+  draft(tab, long_night[3 * tide - 1])
+  next_frame()
+  preview = painted(tab)
+  expect preview == chart_of(after_words(3 * tide).game.floods[tide - 1])
+  expect preview != chart_of(before.game.forecast(tide))
+
+  tab.press("enter")
+  wait(rising_time)
+  expect remark(tab) == "Tide {tide} is coming in…" and painted(tab) == preview
+}
+
+test "a word that's laid while a later tide is picked brings only the tide that's due" {
+  set_time_limit(300s)
+  after = after_words(6).game
+  (due, picked) = (chart_of(after.floods[1]), chart_of(after.forecast(4)))
+  expect due != picked and chart_of(after.forecast(3)) != picked
+
+  tab = resume(after_words(5))
+  tab.click("Tide 4")
+  draft(tab, long_night[5])
+  next_frame()
+  expect painted(tab) == picked
+  expect remark(tab) == "SCION fits. The tide will follow it."
+
+  tab.press("enter")
+  wait(rising_time)
+  expect tab.texts(css("#countdown")) == ["Here comes tide 2"] and painted(tab) == due
+
+  wait(2s)
+  expect tab.texts(css("#countdown")) == ["Tide 3 in 3 words"] and painted(tab) == picked
+}
+
+test "sleeping paints each remaining tide in turn, and a word in hand counts for nothing" {
+  set_time_limit(300s)
+  night = after_words(8)
+  tab = resume(night)
+  expect remark(tab) == "The wall will hold! You can sleep till dawn."
+  draft(tab, long_night[8])
+  tab.click("Sleep till dawn")
+  for tide in [3, 4] {
+    expect becomes_true(4s, () => remark(tab) == "Tide {tide} is coming in…")
+    wait(rising_time)
+    expect painted(tab) == chart_of(night.game.forecast(tide))
+  }
+}
