@@ -34,7 +34,32 @@ pub fn score_of(night: Night) -> Score {
   Score { dry: night.game.dry_tents().size, words: night.game.words_laid }
 }
 
+spec fn is_as_good(score: Score, other: Score) -> Bool {
+  score.dry > other.dry or (score.dry == other.dry and score.words <= other.words)
+}
+
 pub fn Logbook.record(edit self, night: Night) {
+  spec here = night.site.name
+  claim @last_site == here and @diaries.get(here) == night.diary
+  claim every other: Text {
+    other == here
+      or (@diaries.get(other) == (old @diaries).get(other)
+        and @bests.get(other) == (old @bests).get(other))
+  }
+
+  // A best score never gets worse, and only a finished night can become one.
+  claim if (old @bests).get(here) is some(was) {
+    @bests.get(here) is some(now) and is_as_good(now, was)
+  }
+
+  claim if night.game.is_over() {
+    @bests.get(here) is some(now)
+      and is_as_good(now, score_of(night))
+      and (now == score_of(night) or now == (old @bests).get(here))
+  } else {
+    @bests.get(here) == (old @bests).get(here)
+  }
+
   name = night.site.name
   @last_site = name
   @diaries[name] = night.diary

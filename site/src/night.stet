@@ -4,7 +4,7 @@ import json { Json }
 import ./coast { Site }
 import ./game { Game, Move, words_per_tide }
 import ./hints { suggest }
-import ./rack { Rack }
+import ./rack { Rack, is_balanced }
 import ./wall { Placement }
 
 const hints_per_night = 3
@@ -12,16 +12,44 @@ const hints_per_night = 3
 pub data Diary is Json { moves: List<Move> = [], hints: List<Placement> = [] }
 
 pub type Night { pub readonly site: Site, pub readonly diary: Diary, pub readonly game: Game }
+  // The diary is all that it takes to rebuild the game.
+  claim replayed(@site, @diary.moves) is some(rebuilt) and identical(rebuilt, @game)
+  claim @game.beach == @site.beach and is_balanced(@game.rack.letters)
+
+// The game that these moves lead to, or none if one of them is refused.
+pub spec fn replayed(site: Site, moves: [Move]) -> Game? {
+  last = moves.last() else return at_dusk(site)
+  after_move(try replayed(site, moves[..moves.size - 1]), last)
+}
+
+// A claim can't make a call that edits, so `replayed` goes through these two.
+fn at_dusk(site: Site) -> Game? { Game(site.beach, Rack(site.seed)) }
+
+fn after_move(game: Game, move: Move) -> Game? {
+  var after = copy game
+  after.play(move) catch _ { return none }
+  after
+}
 
 // Replays a diary, as far as its moves are allowed.
 pub fn Night.new(take site: Site, take diary: Diary = Diary {}) -> Night {
+  claim result.site == site and result.diary.hints == diary.hints
+  claim result.diary.moves.is_prefix_of(diary.moves)
+
+  // A diary that the game could have written is never cut short.
+  claim if replayed(site, diary.moves) is not none { result.diary.moves == diary.moves }
+
   var night = Night {
     site,
     diary: Diary { hints: diary.hints },
     game: Game(site.beach, Rack(site.seed)),
   }
 
-  for move in diary.moves {
+  for at, move in diary.moves {
+    invariant night.site == old site and night.diary.hints == old diary.hints
+    invariant night.diary.moves == (old diary.moves)[..at]
+
+    proof earlier_moves_replay(night.site, old diary.moves, at + 1)
     night.play(move) catch _ { break }
   }
 
@@ -29,6 +57,10 @@ pub fn Night.new(take site: Site, take diary: Diary = Diary {}) -> Night {
 }
 
 pub fn Night.play(edit self, move: Move) {
+  claim succeeds == (after_move(old @game, move) is not none)
+  claim if fails { identical(self, old self) } else { @diary.moves == old @diary.moves + [move] }
+  claim @site == old @site and @diary.hints == old @diary.hints
+
   @game.play(move)
   @diary.moves.push(move)
 }
@@ -40,9 +72,20 @@ pub fn Night.word_to_undo(self) -> Placement? {
 }
 
 pub fn Night.undo(edit self) -> Placement? {
+  claim if result is some(word) {
+    old @diary.moves == @diary.moves + [Move.lay(word)]
+  } else {
+    identical(self, old self)
+  }
+
+  // Undoing never takes back a tide, or gives back a swap or a hint.
+  claim @game.floods == old @game.floods and @game.swaps_left == old @game.swaps_left
+  claim @site == old @site and @diary.hints == old @diary.hints
+
   placement = try @word_to_undo()
-  _ = @diary.moves.pop()
-  self = Night(@site, diary: @diary)
+  var diary = @diary
+  _ = diary.moves.pop()
+  self = Night(@site, diary: diary)
   placement
 }
 
@@ -54,4 +97,11 @@ pub fn Night.take_hint(edit self) -> Placement? {
   placement = try suggest(@game)
   if not @diary.hints.has(placement) { @diary.hints.push(placement) }
   placement
+}
+
+proof fn earlier_moves_replay(site: Site, moves: [Move], count: Int) {
+  require 0 <= count <= moves.size
+  claim if replayed(site, moves) is not none { replayed(site, moves[..count]) is not none }
+
+  if count < moves.size { earlier_moves_replay(site, moves[..moves.size - 1], count) }
 }
