@@ -1,3 +1,5 @@
+import ./beach { has_only_open_sea }
+import ./campers { Camper }
 import ./game { Game }
 import ./helpers { across, down }
 import ./rack { Rack }
@@ -42,4 +44,10 @@ test "with no wall, every tent is flooded" {
   var game = Game(site.beach, Rack(site.seed))
   game.play(:turn_in)
   expect game.dry_tents() == []
+}
+
+test "each beach has its own name to be saved under, no pond, and a camper for every tent" {
+  site = sites[each(0..sites.size)]
+  expect sites.count(other => other.name == site.name) == 1
+  expect has_only_open_sea(site.beach) and 1 <= site.beach.tents.size <= Camper.all.size
 }

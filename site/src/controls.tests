@@ -34,3 +34,18 @@ test "a hint is put in hand, and Enter lays it" {
   tab.press("enter")
   expect tab.is_enabled("Hint (2)") and tab.texts(css("#countdown")) == ["Tide 1 in 2 words"]
 }
+
+test "a reload doesn't bring back a word that was undone, a hint or a swap" {
+  set_time_limit(180s)
+  tab = open_game()
+  lay(tab, [across(5, 8, "SAND")])
+  tab.click("Undo")
+  tab.reload()
+  expect rack(tab) == "SDTRSNLEOA" and tab.texts(css("#countdown")) == ["Tide 1 in 3 words"]
+  tab.click("Hint (3)")
+  tab.reload()
+  expect tab.is_enabled("Hint (2)")
+  tab.click("New letters (3)")
+  tab.reload()
+  expect rack(tab) == "SSLGNNFEEO" and tab.is_enabled("New letters (2)")
+}

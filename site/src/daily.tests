@@ -1,4 +1,5 @@
 import test_tabs { css }
+import ./beach { has_only_open_sea }
 import ./player { open_game, rack }
 
 test "each day of a year has a beach of its own, which is the same whenever it's asked for" {
@@ -7,6 +8,7 @@ test "each day of a year has a beach of its own, which is the same whenever it's
     beach = site_for(Date.from_day_number(day)).beach
     expect beach == site_for(Date.from_day_number(day)).beach
     expect Set.of(beach.tents).size == 4 and not beach.tents.any(tent => beach.rocks.at(tent))
+    expect has_only_open_sea(beach)
     seen.add(beach.tents)
   }
 

@@ -10,15 +10,17 @@ fn Game.conjure(edit self, placement: Placement) {
 
 fn new_game() -> Game { Game(test_cove, rack_of("DMTHRYSAEO")) }
 
+// A game in the test cove, with these words laid and these letters on the rack.
+pub fn game_after(placements: [Placement], letters: Str) -> Game {
+  var game = new_game()
+  for placement in placements { game.conjure(placement) }
+  game.rack = rack_of(letters)
+  game
+}
+
 // The first tide has come through the A of DAM, and an H would plug it.
 pub fn leaky_game() -> Game {
-  var game = new_game()
-  for placement in [across(4, 2, "DAM"), down(6, 2, "ME"), down(6, 2, "MET")] {
-    game.conjure(placement)
-  }
-
-  game.rack = rack_of("H")
-  game
+  game_after([across(4, 2, "DAM"), down(6, 2, "ME"), down(6, 2, "MET")], "H")
 }
 
 test "the tide comes in after every third word, and the fourth tide ends the night" {
