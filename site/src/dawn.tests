@@ -74,6 +74,23 @@ test "sleeping behind a leaky wall asks first, and dawn says who got wet" {
   expect rack(tab) == "SDTRSNLEOA" and tab.texts(css("#countdown")) == ["Tide 1 in 3 words"]
 }
 
+test "sleeping asks first for a single tent too, and floods only that one" {
+  set_time_limit(180s)
+  tab = open_game()
+  lay(tab, solutions[0][..3])
+  tab.reload()
+  lay(tab, [down(9, 4, "SONGS")])
+  expect remark(tab) == "Pick a square, then type a word or tap its letters."
+  tab.click("Sleep till dawn")
+  expect tab.is_visible("You'll lay no more words, and 1 dry tent will flood.")
+  tab.click("Sleep anyway")
+  tab.reload()
+
+  // The E of ORDERS leaks, but the ground between it and Otto has height 4.
+  expect tab.texts(css(".dawn h2, .dawn b"))
+    == ["2 of 3 slept dry.", "Mabel slept dry.", "Otto was soaked by tide 4.", "Priya slept dry."]
+}
+
 test "when only some are saved, dawn and its postcard both say who" {
   set_time_limit(180s)
   tab = open_game()
