@@ -37,9 +37,17 @@ pub type Game {
 pub fn Game.new(take beach: Beach, take rack: Rack) -> Game { Game { beach, rack } }
 
 // Returns none once the night is over.
-pub fn Game.next_tide(self) -> Tide? { Tide.of(@floods.size + 1) }
+pub fn Game.next_tide(self) -> Tide? {
+  claim if @floods.size < 4 { result == @floods.size + 1 } else { result is none }
 
-pub fn Game.is_over(self) -> Bool { @next_tide() is none }
+  Tide.of(@floods.size + 1)
+}
+
+pub fn Game.is_over(self) -> Bool {
+  claim result == (@floods.size == 4)
+
+  @next_tide() is none
+}
 
 pub fn Game.words_until_tide(self) -> Int { words_per_tide - @words_laid % words_per_tide }
 
