@@ -108,6 +108,7 @@ fn spread(shore: Shore) -> Flood {
 
   var next = 0
   while next < queue.size {
+    // The water has the whole sea, and nothing that it has no route to.
     invariant is_earned(shore, flood) and covers_the_sea(shore, flood)
     invariant every square: Square {
       if flood.is_wet(square) { queue.has(square) }

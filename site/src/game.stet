@@ -228,7 +228,6 @@ fn Game.turn_in(edit self) {
     floods.push(@forecast(floods.size + 1))
   }
 
-  proof dry_at_dawn(floods, self)
   @floods = floods
   @has_turned_in = true
 }

@@ -46,7 +46,6 @@ pub fn Night.new(take site: Site, take diary: Diary = Diary {}) -> Night {
   }
 
   for at, move in diary.moves {
-    invariant night.site == old site and night.diary.hints == old diary.hints
     invariant night.diary.moves == (old diary.moves)[..at]
 
     proof earlier_moves_replay(night.site, old diary.moves, at + 1)

@@ -69,11 +69,11 @@ pub fn Rack.slots_for(self, wanted: [Letter]) -> List<Int?> {
 
   var slots = List<Int?>()
   for at, letter in wanted {
+    // The slots so far are just those that the letters so far take.
     invariant are_slots_for(slots, @letters, wanted[..at])
 
     slot = @unused_slot(letter, slots)
     proof one_more_slot(slots, @letters, wanted[..at], letter, slot)
-    prove wanted[..at + 1] == wanted[..at] + [letter]
     slots.push(slot)
   }
 

@@ -138,6 +138,8 @@ pub fn Wall.with_word(self, placement: Placement, beach: Beach) -> Wall {
 
   letters = @letters_with(placement, beach)
   @check_interlocks(placement)
+
+  // There's only one way to write the word over the wall.
   prove every written: Grid<u8> {
     if is_written_over(written, placement, self) { written == letters }
   } by {
@@ -173,10 +175,6 @@ fn Wall.letters_with(self, placement: Placement, beach: Beach) -> Grid<u8> {
     letters.set(tile.square, tile.letter)
   }
 
-  prove every square: Square {
-    if letter_on(placement, square) is some(letter) { tiles.has(Tile { square, letter }) }
-  }
-
   letters
 }
 
@@ -192,7 +190,6 @@ fn Wall.check_interlocks(self, placement: Placement) {
     }
   }
 
-  prove every tile in added { adds_letter(placement, self, tile.square) }
   prove if every square: Square { not @has_letter(square) } { added.size == placement.word.size }
   if added.is_empty() { fail Misfit.nothing_new }
   if added.any(tile => @touches(tile.square)) { return }

@@ -11,18 +11,7 @@ spec fn follows_forecast(floods: [Flood], game: Game) -> Bool {
     }
 }
 
-proof fn dry_at_dawn(floods: [Flood], game: Game) {
-  require follows_forecast(floods, game) and floods.size == last_tide
-  claim every tent: Square {
-    has_stayed_dry(floods, tent)
-      == (has_stayed_dry(game.floods, tent) and not will_flood(game, tent))
-  }
-
-  prove every at in game.floods.size..last_tide {
-    is_flood_of(floods[at], Shore { beach: game.beach, wall: game.wall, tide: at + 1 })
-  }
-}
-
+// The last tide reaches all that the others do, so it alone says who is at risk.
 proof fn last_tide_decides(game: Game) {
   spec highest = Shore { beach: game.beach, wall: game.wall, tide: last_tide }
   claim every tent: Square {

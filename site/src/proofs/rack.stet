@@ -7,22 +7,12 @@ spec fn are_slots_for(slots: [Int?], held: [Letter], wanted: [Letter]) -> Bool {
 }
 
 spec fn is_first_unused(found: Int?, held: [Letter], letter: Letter, used: [Int?]) -> Bool {
-  (if found is some(slot) {
-    0 <= slot < held.size and held[slot] == letter and not used.has(slot)
-  } else {
-    true
-  }) and every slot in 0..(found else held.size) { held[slot] != letter or used.has(slot) }
+  end = found else held.size
+  (found is none or (0 <= end < held.size and held[end] == letter and not used.has(end)))
+    and every slot in 0..end { held[slot] != letter or used.has(slot) }
 }
 
-proof fn counts_grow(held: [Letter], letter: Letter, end: Int) {
-  require 0 <= end <= held.size
-  claim every slot in 0..end {
-    if held[slot] == letter { held[..slot].count_of(letter) < held[..end].count_of(letter) }
-  }
-
-  if end > 0 { counts_grow(held, letter, end - 1) }
-}
-
+// If each copy of a letter has fewer than `limit` before it, there are at most `limit` in all.
 proof fn counts_skip_nothing(held: [Letter], letter: Letter, end: Int, limit: Int) {
   require 0 <= end <= held.size and limit >= 0
   require every slot in 0..end {
@@ -45,23 +35,11 @@ proof fn one_more_slot(
   claim are_slots_for(slots + [found], held, wanted + [letter])
 
   counts_skip_nothing(held, letter, found else held.size, wanted.count_of(letter))
+
+  // Each copy has more before it than the last had, so wanting one more takes just one more slot.
   prove every end in 0..=held.size {
     every slot in 0..end {
       if held[slot] == letter { held[..slot].count_of(letter) < held[..end].count_of(letter) }
     }
-  } by {
-    counts_grow(held, letter, end)
   }
-
-  counts_grow(held, letter, held.size)
-  prove every other: Letter {
-    (wanted + [letter]).count_of(other) == wanted.count_of(other) + Int(other == letter)
-  }
-
-  prove (found is none) == (wanted.count_of(letter) >= held.count_of(letter))
-  prove every slot: Int {
-    is_taken(held, slot, wanted + [letter]) == (is_taken(held, slot, wanted) or found == slot)
-  }
-
-  prove can_supply(held, wanted + [letter]) == (can_supply(held, wanted) and found is not none)
 }
