@@ -30,19 +30,32 @@ The brief left these open, and this is how they were decided:
 
 ## What's proved
 
-These hold for every beach and every move, in calls that return.
+These hold for every beach and every move, in calls that return. Nothing proves that a call can't panic or run forever.
 
-- A square is flooded if and only if some route leads to it from the sea, from side to side, over bare low ground and vowels. A square of beach with no wet square beside it stays dry, and a higher tide reaches all that a lower one does (flood.stet).
-- In every wall, each run of two or more letters, across or down, is in the word list (runs.stet, words.stet). Laying a word never moves a letter, or puts one on a tent, on a rock or in the sea (wall.stet).
-- Until the player goes to sleep, there has been one tide for every three words. The flood that a third word brings is the one that `Game.preview` gave for it, and sleeping brings the floods that were forecast for the standing wall. A refused move changes nothing, and no move changes a past flood (game.stet).
-- A camper's fate is "safe" just when none of the floods that it's judged by reaches the tent (outlook.stet).
+- **Water.** A square is flooded if and only if some route leads to it from the sea, from side to side, over bare low ground and vowels. A square of beach with no wet square beside it stays dry, and a higher tide reaches all that a lower one does. "The sea" is every square of height 0 (flood.stet).
+- **Trails.** A flooded tent has a route, and a dry one has none. It starts in the sea, ends at the tent, keeps to wet squares and never takes a diagonal, so it crosses no sandbag (flood.stet).
+- **Words.** In every wall, each run of two or more letters, across or down, is in the word list (runs.stet, words.stet). A word's letters land where they were put, and no other square changes. Each word after the first puts a new letter beside an old one, and no letter is ever on a tent, on a rock or in the sea (wall.stet, game.stet).
+- **The rack.** A word's new letters have to be on the rack, twice if they're used twice, and every other slot keeps its letter. So a crossing letter isn't spent. A night's rack always has seven consonants and three vowels (rack.stet, game.stet, night.stet).
+- **Moves.** Until the night is over, no move that keeps the rules is refused, so long as the search of the word list finds its words. A refused move changes nothing, and no move changes the beach or a past flood. A swap changes only the rack and uses up one swap, and sleeping only brings tides (game.stet).
+- **Tides.** Until the player goes to sleep, there has been one tide for every three words. The flood that a third word brings is the one that `Game.preview` gave for it. A preview of any tide is that tide's flood against the wall with the word in it, and a word that can't be laid counts for nothing. Sleeping brings the floods that were forecast for the standing wall (game.stet).
+- **"The wall will hold!"** That's the prompt just when someone is still dry, and no tide to come would reach a dry tent. Sleeping soaks the tents that were counted as at risk and no others, so someone who's told this and then sleeps loses no tent (wording.stet, game.stet).
+- **Fates.** A camper is judged by the floods that have come and the previews of the rest. They're "safe" just when none of those reaches the tent. Otherwise the first that does is named, and they're "soaked" just when the page says that it has shown that tide (outlook.stet).
+- **Dawn.** The verdict and the score count just the tents that no flood reached, and the stars follow from the score by the rule above. Recording a night never makes a best score worse or touches another beach's, and only a finished night is scored (wording.stet, logbook.stet).
+- **Resuming and undo.** Within one version of the page, a night's moves rebuild exactly that night. An undo takes off just the last word, and never takes back a tide or gives back a swap or a hint (night.stet).
 
 ## What's only tested
 
-- That the page paints and describes those floods. Page tests read the preview, the arriving tide, the trails and the tents back from the canvas's pixels.
-- That good words are accepted and land where they were put, that words interlock, and that their letters come from the rack.
+The proofs stop at the files that have vars or views, and at the browser's storage.
+
+- That the page gives those rules the right game, draft and tide, and paints and describes their answers. For one whole night, page tests read the preview and the arriving water back from the canvas, on every square but the tents', for each of the four tides. They also do that with a later tide picked, and while asleep. The trails and the tents are read back at a few points.
+- That the page asks before sleeping if a tent is at risk, and that a third word's warning names the right campers. The compiler checks that only the action which asks calls `session.turn_in`.
+- That the search finds every listed word, that a spent letter is replaced by a fresh draw, and that a trail is a shortest one.
+- That no beach has a pond of height 0, which would count as sea. The six beaches and a year of daily ones are tried.
 - That each of the six beaches can be won within par.
-- Hints, undo, scores, saving, the daily beach, keys, gestures and small windows.
+- That saves from an earlier version still replay. old_saves.tests holds fixed the six beaches, each daily beach of 2027, their letters after every swap, the word list and one saved night. A change to any of those, even taking one word off the list, can cut a saved night short, and the player isn't told.
+- Hints, that a night starts with three swaps, when undo is offered, saving, the postcard, keys, gestures and small windows.
+
+Nothing is left to a `tested claim`. At run time, each saved move is checked against the rules as it's replayed, and a daily beach is redrawn until its count of sandbags looks fair.
 
 The sounds run during the tests, but nothing checks how they sound.
 
@@ -54,6 +67,7 @@ It's all in site/src.
 |-|-|
 | The rules | words, grid, beach, runs, wall, flood, rack, game |
 | Built on them, with no state | coast, daily, night, logbook, draft, outlook, wording, postcard, and for hints, choices, gaps and hints |
+| Lemmas | proofs/ |
 | State | session, input, sound |
 | The picture | staging makes a scene, paint/ paints it, and picture has the canvas |
 | Views | app, controls, panels, dawn, menu, chooser, help |
