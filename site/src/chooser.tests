@@ -1,8 +1,8 @@
 import json
 import test_tabs { css, wait }
 import ./coast { sites, solutions }
-import ./logbook { Logbook, night_after }
-import ./player { lay, open_game, rack, remark, spell }
+import ./logbook { Logbook, logbook_of, night_after }
+import ./player { lay, open_game, open_saved_game, rack, remark, spell }
 
 with test_tabs
 
@@ -41,11 +41,7 @@ test "leaving during a tide doesn't flood the next beach, and the first is still
 
 test "a won beach leads on to the next, and keeps its score" {
   set_time_limit(180s)
-  var book = Logbook {}
-  book.record(night_after(4))
-  tab = open_game()
-  tab.store(:local, "logbook", json.encode(book))
-  tab.reload()
+  tab = open_saved_game(logbook_of(night_after(4)))
   expect tab.name_of(css(".dawn .stars")) == "3 of 3 stars"
   tab.click("On to Soggy Bottom")
   tab.click("Beaches")

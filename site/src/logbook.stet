@@ -38,7 +38,20 @@ spec fn is_as_good(score: Score, other: Score) -> Bool {
   score.dry > other.dry or (score.dry == other.dry and score.words <= other.words)
 }
 
-pub fn Logbook.record(edit self, night: Night) {
+// `seen` is the beach's diary as the caller last read or wrote it. Returns false if another tab has
+// played there since.
+pub fn Logbook.save(edit self, night: Night, seen: Diary) -> Bool {
+  spec here = night.site.name
+
+  // A tab never replaces a night that it hasn't seen.
+  claim result == (((old @diaries).get(here) else seen) == seen)
+  claim if result { @diaries.get(here) == night.diary } else { identical(self, old self) }
+
+  @record(night)
+  true
+}
+
+fn Logbook.record(edit self, night: Night) {
   spec here = night.site.name
   claim @last_site == here and @diaries.get(here) == night.diary
   claim every other: Text {
@@ -70,6 +83,6 @@ pub fn Logbook.record(edit self, night: Night) {
   if score.beats(best) { best = score }
 }
 
-pub fn Logbook.resume(self, site: Site) -> Night {
-  Night(site, diary: @diaries.get(site.name) else Diary {})
-}
+pub fn Logbook.diary_of(self, site: Site) -> Diary { @diaries.get(site.name) else Diary {} }
+
+pub fn Logbook.resume(self, site: Site) -> Night { Night(site, diary: @diary_of(site)) }

@@ -6,6 +6,12 @@ pub fn night_after(words: Int) -> Night {
   Night(sites[0], diary: Diary { moves })
 }
 
+pub fn logbook_of(night: Night) -> Logbook {
+  var book = Logbook {}
+  book.record(night)
+  book
+}
+
 test "only a finished night is scored, and a worse one doesn't replace the best" {
   var book = Logbook {}
   book.record(Night(sites[0]))

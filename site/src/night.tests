@@ -1,7 +1,7 @@
 import ./coast { sites, solutions }
 import ./helpers { across }
 
-fn after_words(count: Int) -> Night {
+pub fn after_words(count: Int) -> Night {
   Night(sites[0], diary: Diary {
     moves: solutions[0][..count].map(placement => Move.lay(placement)),
   })

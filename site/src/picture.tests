@@ -1,14 +1,13 @@
 // These read the whole beach back from the canvas, and compare it with the flood that's proved.
-import json
 import test_tabs { BrowserTab, becomes_true, css, wait }
 import ./coast { sites }
 import ./flood { Flood }
 import ./game { Move }
 import ./grid { Square, all_squares, columns, rows }
 import ./helpers { across, down }
-import ./logbook { Logbook }
+import ./logbook { logbook_of }
 import ./night { Diary, Night }
-import ./player { draft, next_frame, open_game, remark, water_in_row }
+import ./player { draft, next_frame, open_saved_game, remark, water_in_row }
 import ./wall { Placement }
 
 with test_tabs
@@ -27,14 +26,7 @@ fn after_words(count: Int) -> Night {
   Night(sites[1], diary: Diary { moves: long_night[..count].map(placement => Move.lay(placement)) })
 }
 
-fn resume(night: Night) -> BrowserTab {
-  var book = Logbook {}
-  book.record(night)
-  tab = open_game()
-  tab.store(:local, "logbook", json.encode(book))
-  tab.reload()
-  tab
-}
+fn resume(night: Night) -> BrowserTab { open_saved_game(logbook_of(night)) }
 
 // A tent hides the ground that it's on.
 fn chart(is_wet: fn(Square) -> Bool) -> List<Text> {

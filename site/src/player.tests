@@ -1,12 +1,21 @@
 // The steps and questions that the page tests share.
+import json
 import test_tabs { BrowserTab, TestColor, css, open_tab, wait }
 import ./grid { Square }
+import ./logbook { Logbook }
 import ./wall { Placement }
 import ./words { text_of }
 
 pub fn open_game() -> BrowserTab {
   tab = open_tab("/")
   tab.set_frame_rate(4)
+  tab
+}
+
+pub fn open_saved_game(book: Logbook) -> BrowserTab {
+  tab = open_game()
+  tab.store(:local, "logbook", json.encode(book))
+  tab.reload()
   tab
 }
 

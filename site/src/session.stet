@@ -20,6 +20,9 @@ pub live logbook = @saved.value
 
 pub var night = @logbook.resume(site_named(@logbook.last_site))
 
+// This beach's saved diary, as this tab last read or wrote it.
+var diary_seen = @logbook.diary_of(@night.site)
+
 pub var draft = drafting.fresh(@night.game)
 var tide_picked: Tide = 1
 
@@ -109,6 +112,7 @@ pub fn start_over() { begin(Night(@site)) }
 
 fn begin(take night: Night) {
   @night = night
+  @diary_seen = @logbook.diary_of(@site)
   @draft = drafting.fresh(@game)
   @tide_picked = 1
   @tides_seen = @game.floods.size
@@ -124,6 +128,6 @@ fn play(move: Move) {
 }
 
 fn save() {
-  latest = @night
-  @saved.change(book => book.record(latest))
+  (latest, seen) = (@night, @diary_seen)
+  if @saved.change(book => book.save(latest, seen)) { @diary_seen = latest.diary }
 }
