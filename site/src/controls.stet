@@ -81,6 +81,13 @@ action turn_in() {
   focus_beach()
 }
 
+// Another tab may move while the question is open, and its count would then be wrong.
+task withdraw_question {
+  restart on session.night.diary
+
+  turn_in.stop()
+}
+
 pub view Tools() {
   live is_finished = session.can_play and session.game.tents_at_risk().is_empty()
 

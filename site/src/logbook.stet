@@ -38,8 +38,12 @@ spec fn is_as_good(score: Score, other: Score) -> Bool {
   score.dry > other.dry or (score.dry == other.dry and score.words <= other.words)
 }
 
-// `seen` is the beach's diary as the caller last read or wrote it. Returns false if another tab has
-// played there since.
+// Whether another tab has played on a beach since this one read or wrote the diary `seen`.
+pub fn Logbook.has_moved_on(self, site: Site, seen: Diary) -> Bool {
+  @diaries.get(site.name) is some(kept) and kept != seen
+}
+
+// Returns false if the night is out of date, and so wasn't recorded.
 pub fn Logbook.save(edit self, night: Night, seen: Diary) -> Bool {
   spec here = night.site.name
 
@@ -47,6 +51,7 @@ pub fn Logbook.save(edit self, night: Night, seen: Diary) -> Bool {
   claim result == (((old @diaries).get(here) else seen) == seen)
   claim if result { @diaries.get(here) == night.diary } else { identical(self, old self) }
 
+  if @has_moved_on(night.site, seen) { return false }
   @record(night)
   true
 }

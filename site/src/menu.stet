@@ -21,6 +21,13 @@ action start_over() {
   focus_beach()
 }
 
+// Another tab may move while the question is open, and the player wasn't asked about that wall.
+task withdraw_question {
+  restart on session.night.diary
+
+  start_over.stop()
+}
+
 pub view Menu() {
   var overlay: Overlay? = none
 

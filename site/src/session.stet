@@ -1,5 +1,6 @@
 // The game that's being played, and the word that's being spelled.
 import storage
+import widgets/toasts
 import ./beach { Tide, last_tide }
 import ./coast { Site, sites }
 import ./daily
@@ -15,7 +16,7 @@ import ./words { Letter }
 
 const surge_milliseconds = 3000.0
 
-live saved = storage.slot("logbook", Logbook {})
+live saved = storage.slot("logbook", Logbook {}, on.outside_change: catch_up())
 pub live logbook = @saved.value
 
 pub var night = @logbook.resume(site_named(@logbook.last_site))
@@ -106,18 +107,31 @@ pub fn swap() { play(:swap) }
 
 pub fn turn_in() { play(:turn_in) }
 
-pub fn visit(site: Site) { begin(@logbook.resume(site)) }
+pub fn visit(site: Site) {
+  @diary_seen = @logbook.diary_of(site)
+  begin(@logbook.resume(site))
+}
 
 pub fn start_over() { begin(Night(@site)) }
 
 fn begin(take night: Night) {
-  @night = night
-  @diary_seen = @logbook.diary_of(@site)
+  show(night)
   @draft = drafting.fresh(@game)
   @tide_picked = 1
+  save()
+}
+
+fn show(take night: Night) {
+  @night = night
   @tides_seen = @game.floods.size
   @surge_progress = 0.0
-  save()
+}
+
+// Takes up whatever another tab has played on this beach.
+fn catch_up() {
+  if not @logbook.has_moved_on(@site, @diary_seen) { return }
+  @diary_seen = @logbook.diary_of(@site)
+  show(@logbook.resume(@site))
 }
 
 fn play(move: Move) {
@@ -129,5 +143,10 @@ fn play(move: Move) {
 
 fn save() {
   (latest, seen) = (@night, @diary_seen)
-  if @saved.change(book => book.save(latest, seen)) { @diary_seen = latest.diary }
+  if @saved.change(book => book.save(latest, seen)) {
+    @diary_seen = latest.diary
+  } else {
+    catch_up()
+    toasts.show("Another tab has played on this beach, so here's how it stands now.")
+  }
 }

@@ -50,7 +50,7 @@ test "another tab's move withdraws a question about the old wall, and leaves the
   expect tab.is_visible(agreeing)
   tab.store(:local, "logbook", json.encode(logbook_of(after_words(3))))
   expect not tab.is_visible(agreeing) and tab.texts(css("#countdown")) == ["Tide 2 in 3 words"]
-  expect remark(tab) == "You have no Z to spare."
+  expect remark(tab) == "Your Z is on top of a different letter."
 }
 
 test "a night goes on while storage is full or after it's cleared, and is saved again" {
