@@ -61,10 +61,11 @@ test "two tabs on different beaches keep both nights" {
   expect sites[..2].map(site => book.resume(site).game.words_laid) == [1, 2]
 }
 
-test "a damaged save gives a new game" {
+test "a damaged save gives a new game, and says so" {
   set_time_limit(180s)
   tab = open_game()
   tab.store(:local, "logbook", "seaweed")
   tab.reload()
   expect rack(tab) == "SDTRSNLEOA"
+  expect remark(tab) == "Your saved nights and scores couldn't be read, so this is a fresh start."
 }

@@ -19,6 +19,11 @@ pub fn open_saved_game(book: Logbook) -> BrowserTab {
   tab
 }
 
+pub fn visit_beach(tab: BrowserTab, name: Str) {
+  tab.click("Beaches")
+  tab.click(css(".beach-card", showing: name))
+}
+
 // Where a point of a square is on the canvas. (0.5, 0.5) is the square's middle.
 pub fn spot(tab: BrowserTab, square: Square, x: F64 = 0.5, y: F64 = 0.5) -> (F64, F64) {
   side = tab.bounding_box(css("#beach")).width / 15.0

@@ -1,10 +1,10 @@
 import json
 import test_tabs { BrowserTab, css }
 import ./coast { solutions }
-import ./helpers { across }
+import ./helpers { across, down }
 import ./logbook { logbook_of }
-import ./night { after_words }
-import ./player { lay, open_game, remark, spell }
+import ./night { Diary, after_words }
+import ./player { lay, open_game, open_saved_game, remark, spell, visit_beach }
 
 with test_tabs
 
@@ -65,4 +65,25 @@ test "a night goes on while storage is full or after it's cleared, and is saved 
   tab.click("New letters (1)")
   expect saved_logbook(tab).diaries["Bucket Cove"].moves
     == [:lay(solutions[0][0]), :swap, :swap, :swap]
+}
+
+test "a night that can't all be replayed says so, and stays saved until the next move" {
+  set_time_limit(180s)
+
+  // DRS stands for a word that an earlier version's list had.
+  moves: List<Move> = [:lay(solutions[0][0]), :lay(down(4, 2, "DRS")), :swap]
+  var book = Logbook { last_site: "Bucket Cove" }
+  book.diaries["Bucket Cove"] = Diary { moves }
+  warning = "Part of your saved night couldn't be restored. Your next move will replace it."
+  tab = open_saved_game(book)
+  expect remark(tab) == warning and tab.texts(css("#countdown")) == ["Tide 1 in 2 words"]
+
+  visit_beach(tab, "Sea View")
+  expect remark(tab) == "Pick a square, then type a word or tap its letters."
+  visit_beach(tab, "Bucket Cove")
+  expect remark(tab) == warning and saved_logbook(tab) == book
+
+  tab.click("New letters (3)")
+  expect remark(tab) == "Pick a square, then type a word or tap its letters."
+  expect saved_logbook(tab).diaries["Bucket Cove"].moves == [moves[0], :swap]
 }
