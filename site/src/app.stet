@@ -10,12 +10,17 @@ import ./panels { Campers, TideTable }
 import ./picture { Picture }
 import ./session
 import ./wording
+import ./logbook
 
 const config = site.Config { base: "./" }
 const title = "Vowels Let the Water In"
 
 // Nothing sends the player to sleep but the action that warns them first.
 claim never uses session.turn_in except [controls.turn_in]
+
+// Only playing replaces a saved night. Opening the page, or looking at a beach, never does.
+claim never uses logbook.Logbook.save
+  except [session.play, session.undo, session.take_hint, session.start_over]
 
 fn current_remark() -> Text {
   if session.is_dawn { return "Good morning. {wording.verdict(session.game)}" }

@@ -2,7 +2,7 @@
 import json { Json }
 import ./coast { Site }
 import ./game { has_stayed_dry }
-import ./night { Diary, Night }
+import ./night { Diary, Night, replayed }
 
 pub data Score is Json { dry: Size, words: Size }
 
@@ -90,4 +90,12 @@ fn Logbook.record(edit self, night: Night) {
 
 pub fn Logbook.diary_of(self, site: Site) -> Diary { @diaries.get(site.name) else Diary {} }
 
-pub fn Logbook.resume(self, site: Site) -> Night { Night(site, diary: @diary_of(site)) }
+pub fn Logbook.resume(self, site: Site) -> Night {
+  spec kept = @diaries.get(site.name) else Diary {}
+  claim result.site == site and result.diary.moves.is_prefix_of(kept.moves)
+
+  // The whole night comes back, unless one of its moves is refused.
+  claim (result.diary == kept) == (replayed(site, kept.moves) is not none)
+
+  Night(site, diary: @diary_of(site))
+}
