@@ -52,7 +52,7 @@ The proofs stop at the files that have vars or views, and at the browser's stora
 - That the search finds every listed word, that a spent letter is replaced by a fresh draw, and that a trail is a shortest one.
 - That no beach has a pond of height 0, which would count as sea. The six beaches and a year of daily ones are tried.
 - That each of the six beaches can be won within par.
-- That saves from an earlier version still replay. old_saves.tests holds fixed the six beaches, each daily beach of 2027, their letters after every swap, the word list and one saved night. A change to any of those, even taking one word off the list, can cut a saved night short, and the player isn't told.
+- That saves from an earlier version still replay. old_saves.tests holds fixed the six beaches, each daily beach of 2027, their letters after every swap, the word list and one saved night. A change to any of those, even taking one word off the list, can cut a saved night short. The player is then told, and the whole save is kept until their next move.
 - Hints, that a night starts with three swaps, when undo is offered, saving, the postcard, keys, gestures and small windows.
 
 Nothing is left to a `tested claim`. At run time, each saved move is checked against the rules as it's replayed, and a daily beach is redrawn until its count of sandbags looks fair.

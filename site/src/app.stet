@@ -19,13 +19,30 @@ const title = "Vowels Let the Water In"
 claim never uses session.turn_in except [controls.turn_in]
 
 // Only playing replaces a saved night. Opening the page, or looking at a beach, never does.
-claim never uses logbook.Logbook.save
-  except [session.play, session.undo, session.take_hint, session.start_over]
+claim never uses logbook.Logbook.save except [
+  session.play,
+  session.undo,
+  session.take_hint,
+  session.start_over,
+]
+
+fn warning_about_save() -> Text? {
+  if session.is_logbook_unreadable {
+    "Your saved nights and scores couldn't be read, so this is a fresh start."
+  } else if session.is_cut_short {
+    "Part of your saved night couldn't be restored. Your next move will replace it."
+  } else {
+    none
+  }
+}
 
 fn current_remark() -> Text {
   if session.is_dawn { return "Good morning. {wording.verdict(session.game)}" }
   if session.is_tide_in { return "Tide {session.tide_shown} is coming in…" }
-  if session.draft.word.is_empty() { return wording.prompt(session.game) }
+  if session.draft.word.is_empty() {
+    return warning_about_save() else wording.prompt(session.game)
+  }
+
   if session.objection is some(refusal) { return wording.about_refusal(refusal) }
   wording.about_good_draft(session.draft, session.game)
 }

@@ -18,6 +18,7 @@ const surge_milliseconds = 3000.0
 
 live saved = storage.slot("logbook", Logbook {}, on.outside_change: catch_up())
 pub live logbook = @saved.value
+pub live is_logbook_unreadable = @saved.is_unreadable
 
 pub var night = @logbook.resume(site_named(@logbook.last_site))
 
@@ -33,6 +34,7 @@ var surge_progress = 0.0
 
 pub live site = @night.site
 pub live game = @night.game
+pub live is_cut_short = @night.diary != @diary_seen
 pub live objection = @game.objection_to(@draft)
 pub live is_tide_in = @tides_seen < @game.floods.size
 pub live is_dawn = @tides_seen == last_tide
@@ -110,15 +112,18 @@ pub fn turn_in() { play(:turn_in) }
 pub fn visit(site: Site) {
   @diary_seen = @logbook.diary_of(site)
   begin(@logbook.resume(site))
+  @saved.change(book => book.last_site = site.name)
 }
 
-pub fn start_over() { begin(Night(@site)) }
+pub fn start_over() {
+  begin(Night(@site))
+  save()
+}
 
 fn begin(take night: Night) {
   show(night)
   @draft = drafting.fresh(@game)
   @tide_picked = 1
-  save()
 }
 
 fn show(take night: Night) {
