@@ -1,6 +1,8 @@
 import test_tabs { css }
 import ./beach { has_only_open_sea }
-import ./player { open_game, rack }
+import ./logbook { logbook_of }
+import ./night { Diary, Night }
+import ./player { open_game, open_saved_game, rack, visit_beach }
 
 test "each day of a year has a beach of its own, which is the same whenever it's asked for" {
   var seen = Set<List<Square>>()
@@ -23,4 +25,14 @@ test "the daily beach is in the list, and is still there after a reload" with te
   letters = rack(tab)
   tab.reload()
   expect tab.is_visible("Daily Sands, 2027-03-01") and rack(tab) == letters
+}
+
+test "yesterday's night can be picked up again after a look at today's beach" with test_tabs {
+  set_time_limit(180s)
+  yesterday = site_named("Daily Sands, 2027-02-28") else panic("that's a date")
+  tab = open_saved_game(logbook_of(Night(yesterday, diary: Diary { moves: [:swap] })))
+  visit_beach(tab, "Daily Sands, 2027-03-01")
+  tab.click("Beaches")
+  tab.click(css(".chooser button", showing: "2027-02-28"))
+  expect tab.is_visible(yesterday.name) and tab.is_enabled("New letters (2)")
 }
