@@ -1,6 +1,9 @@
 import json
 import test_tabs { css, wait }
+import time { Date }
 import ./coast { sites, solutions }
+import ./daily
+import ./night { Diary }
 import ./logbook { Logbook, logbook_of, night_after }
 import ./player { lay, open_game, open_saved_game, rack, remark, spell }
 
@@ -68,4 +71,21 @@ test "a damaged save gives a new game, and says so" {
   tab.reload()
   expect rack(tab) == "SDTRSNLEOA"
   expect remark(tab) == "Your saved nights and scores couldn't be read, so this is a fresh start."
+}
+
+test "every saved night has just one button in the list, even after a year of daily beaches" {
+  set_time_limit(180s)
+  today = (Date.parse("2027-03-01") else panic("that's a date")).day_number()
+
+  // Someone who has flown west may have played tomorrow's.
+  days = List.filled_by(365, ago => daily.site_for(Date.from_day_number(today + 1 - ago)))
+  var book = Logbook {}
+  for site in sites + days { book.diaries[site.name] = Diary { moves: [:swap] } }
+
+  tab = open_saved_game(book)
+  tab.click("Beaches")
+  buttons = tab.texts(css(".chooser button"))
+  for name, _ in book.diaries {
+    expect buttons.count(button => button.contains(name.replace("Daily Sands, ", ""))) == 1
+  }
 }
