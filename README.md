@@ -2,7 +2,7 @@
 
 The campers have pitched below the high-water line. Build a crossword sea wall round their tents, knowing that consonants are sandbags and vowels leak. The tide comes in after every third word, each one climbs higher, and after the fourth, dawn shows who slept dry.
 
-There are six beaches, each with a par, and a new one every day. The page is written in Stet, whose pages are experimental. It has been tried only in Chromium.
+There are six beaches, each with a par, and a new one every day, which stays in the list once it's been played. The page is written in Stet, whose pages are experimental. It has been tried only in Chromium.
 
     stet run --watch    # serves the page, and prints its address
     stet test           # needs Chromium

@@ -25,3 +25,6 @@ li { display: grid; margin: 0 }
 .beach-card:hover { background: #1d3a58 }
 .beach-card[aria-current="true"] { box-shadow: inset 0 0 0 2px var(--water) }
 .beach-card small { width: 100% }
+
+h3 { margin-block: 1rem 0.5rem }
+.days { display: flex; flex-wrap: wrap; gap: 0.4rem }

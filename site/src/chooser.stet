@@ -15,6 +15,15 @@ fn open_sites() -> List<Site> {
 
 pub view Chooser(on.close) {
   var choices = open_sites()
+  live other_days = session.logbook.diaries.keys()
+    .filter(name => not @choices.any(site => site.name == name))
+    .filter_map(name => daily.date_in(name))
+    .sorted_by(date => -date.day_number())
+
+  fn choose(site: Site) {
+    session.visit(site)
+    on.close()
+  }
 
   <dialog.Dialog class="chooser" aria-label="Beaches" on.close={on.close()}>
     <header class="row">
@@ -23,17 +32,18 @@ pub view Chooser(on.close) {
     </header>
     <ul>
       for site in @choices key site.name {
-        <li>
-          <BeachCard
-            site={site}
-            on.choose={
-              session.visit(site)
-              on.close()
-            }
-          />
-        </li>
+        <li><BeachCard site={site} on.choose={choose(site)}/></li>
       }
     </ul>
+    // There may be hundreds of these, so they have no pictures.
+    if not @other_days.is_empty() {
+      <h3>"Other days you've played"</h3>
+      <div class="days">
+        for date in @other_days key date.day_number() {
+          <button on.click={choose(daily.site_for(date))}>"{date}"</button>
+        }
+      </div>
+    }
   </dialog.Dialog>
 }
 

@@ -27,9 +27,10 @@ pub fn site_for(date: Date) -> Site {
 }
 
 // A name is enough to rebuild its beach, so a game can be resumed after midnight.
-pub fn site_named(name: Str) -> Site? {
-  site_for(try Date.parse(try name.strip_prefix(name_prefix)))
-}
+pub fn site_named(name: Str) -> Site? { site_for(try date_in(name)) }
+
+// Returns none unless it's the name of a daily beach.
+pub fn date_in(name: Str) -> Date? { Date.parse(try name.strip_prefix(name_prefix)) }
 
 fn is_fair(beach: Beach) -> Bool {
   for at, needed in sandbags_needed(beach, Wall(), beach.tents) {
