@@ -34,7 +34,7 @@ test "there are three hints, and a repeat is free" {
   var night = after_words(0)
   for left in [2, 1, 0] {
     hint = night.take_hint() else panic("there's no hint")
-    if left > 0 { expect night.take_hint() == hint }
+    expect night.take_hint() == hint
     expect night.hints_left() == left
     night.play(:lay(hint))
   }
