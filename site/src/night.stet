@@ -2,7 +2,7 @@
 // that it takes to rebuild a game, whether to undo one or to resume it.
 import json { Json }
 import ./coast { Site }
-import ./game { Game, Move, words_per_tide }
+import ./game { Game, Move, can_lay, words_per_tide }
 import ./hints { suggest }
 import ./rack { Rack, is_balanced }
 import ./wall { Placement }
@@ -92,6 +92,19 @@ pub fn Night.hints_left(self) -> Int { max(hints_per_night - @diary.hints.size, 
 
 // Seeing the same hint again costs nothing.
 pub fn Night.take_hint(edit self) -> Placement? {
+  spec paid = old @diary.hints
+  claim identical(@game, old @game) and @diary.moves == old @diary.moves
+
+  // A hint is paid for once, there's no fourth, and getting none costs nothing.
+  claim if result is some(hint) and not paid.has(hint) {
+    @diary.hints == paid + [hint] and paid.size < 3
+  } else {
+    @diary.hints == paid
+  }
+
+  // Running out doesn't take away the last one, for as long as it can be laid.
+  claim if paid.size >= 3 and paid.last() is some(last) and can_lay(@game, last) { result == last }
+
   if @hints_left() == 0 { return none }
   placement = try suggest(@game)
   if not @diary.hints.has(placement) { @diary.hints.push(placement) }
