@@ -24,7 +24,7 @@ The brief left these open, and this is how they were decided:
 - A vowel that the water touches leaks even on high ground. Y is always a consonant.
 - A tent that's flooded once stays soaked. The water drains between tides, and letters are never washed away.
 - Sleeping till dawn lets the remaining tides come with no more words, so a finished wall needs no padding and nobody can be stuck.
-- The rack has seven consonants and three vowels. A night has three new racks and three hints, and neither brings the tide nearer. A word can be undone until a tide or a new rack follows it.
+- The rack has seven consonants and three vowels. A night has three new racks and three hints, and neither brings the tide nearer. Seeing a hint again is free. A word can be undone until a tide or a new rack follows it.
 - A beach deals the same letters for the same moves. Its latest night and best score are kept in the browser. Two tabs on the same beach follow each other's moves, and one that has fallen behind catches up instead of saving.
 - Saving anyone earns one star, saving everyone two, and doing so within par three. The daily beach has no par, so saving everyone there earns three. Nothing checks that it can be won.
 

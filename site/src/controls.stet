@@ -90,6 +90,8 @@ task withdraw_question {
 
 pub view Tools() {
   live is_finished = session.can_play and session.game.tents_at_risk().is_empty()
+  live hints_left = session.night.hints_left()
+  live repeats_hint = @hints_left == 0 and session.night.last_hint() is not none
 
   <div class="tools" role="presentation" on.click={focus_beach()}>
     <button
@@ -99,10 +101,11 @@ pub view Tools() {
       <Icon name={icons.undo_2}/>"Undo"
     </button>
     <button
-      disabled={not session.can_play or session.night.hints_left() == 0}
+      disabled={not session.can_play or (@hints_left == 0 and not @repeats_hint)}
       on.click={ask_for_hint()}
     >
-      <Icon name={icons.lightbulb}/>"Hint ({session.night.hints_left()})"
+      <Icon name={icons.lightbulb}/>
+      if @repeats_hint { "Last hint" } else { "Hint ({@hints_left})" }
     </button>
     <button
       disabled={not session.can_play or session.game.swaps_left == 0}

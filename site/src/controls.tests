@@ -1,6 +1,9 @@
 import test_tabs { css }
 import ./helpers { across }
-import ./player { lay, open_game, rack, remark }
+import ./coast { sites, solutions }
+import ./logbook { logbook_of }
+import ./night { Diary, Night }
+import ./player { lay, open_game, open_saved_game, rack, remark }
 
 with test_tabs
 
@@ -33,6 +36,17 @@ test "a hint is put in hand, and Enter lays it" {
   expect remark(tab) == "SLANTS fits."
   tab.press("enter")
   expect tab.is_enabled("Hint (2)") and tab.texts(css("#countdown")) == ["Tide 1 in 2 words"]
+}
+
+test "the third hint can be fetched again after a reload, until it's laid" {
+  set_time_limit(180s)
+  tab = open_saved_game(logbook_of(Night(sites[0], diary: Diary { hints: solutions[0][1..3] })))
+  tab.click("Hint (1)")
+  tab.reload()
+  tab.click("Last hint")
+  expect remark(tab) == "SLANTS fits."
+  tab.press("enter")
+  expect tab.is_disabled("Hint (0)")
 }
 
 test "a reload doesn't bring back a word that was undone, a hint or a swap" {

@@ -90,6 +90,12 @@ pub fn Night.undo(edit self) -> Placement? {
 
 pub fn Night.hints_left(self) -> Int { max(hints_per_night - @diary.hints.size, 0) }
 
+// Returns none once it can't be laid.
+pub fn Night.last_hint(self) -> Placement? {
+  hint = try @diary.hints.last()
+  if @game.objection_to(hint) is none { hint } else { none }
+}
+
 // Seeing the same hint again costs nothing.
 pub fn Night.take_hint(edit self) -> Placement? {
   spec paid = old @diary.hints
@@ -105,7 +111,7 @@ pub fn Night.take_hint(edit self) -> Placement? {
   // Running out doesn't take away the last one, for as long as it can be laid.
   claim if paid.size >= 3 and paid.last() is some(last) and can_lay(@game, last) { result == last }
 
-  if @hints_left() == 0 { return none }
+  if @hints_left() == 0 { return @last_hint() }
   placement = try suggest(@game)
   if not @diary.hints.has(placement) { @diary.hints.push(placement) }
   placement
