@@ -1,7 +1,9 @@
+import json
 import test_tabs { BrowserTab, css }
+import ./helpers { down }
 import ./logbook { logbook_of }
 import ./night { after_words }
-import ./player { open_game, open_saved_game, remark, spell }
+import ./player { draft, open_game, open_saved_game, remark, spell }
 
 with test_tabs
 
@@ -26,4 +28,24 @@ test "Enter still lays the word after the sound has been turned off" {
   tab.click("Sound is on")
   tab.press("enter")
   expect tab.texts(css("#countdown")) == ["Tide 1 in 2 words"] and tab.is_visible("Sound is off")
+}
+
+test "no button in the side panel lays the word in hand, and each gives the keys back to the beach" {
+  set_time_limit(600s)
+  book = logbook_of(after_words(1))
+  tab = open_saved_game(book)
+  buttons = tab.texts(css("aside button"))
+  expect buttons.size >= 12
+  for button in buttons {
+    tab.store(:local, "logbook", json.encode(book))
+    tab.press("escape")
+    draft(tab, down(9, 5, "O"))
+    expect remark(tab) == "SO fits."
+
+    tab.focus(button)
+    hold_enter(tab)
+    if tab.count(css("dialog")) > 0 { tab.press("escape") }
+    expect (button, tab.count(css(".laid"))) == (button, if button == "Undo" { 0 } else { 1 })
+    expect (button, tab.is_focused(css("#beach"))) == (button, true)
+  }
 }
