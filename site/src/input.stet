@@ -82,7 +82,10 @@ pub fn press_anywhere(event: KeyEvent) {
 }
 
 pub fn press_on_beach(event: KeyEvent) {
-  if session.can_play and @listener.press(event, beach_keys) is some(order) { run(order) }
+  if not session.can_play { return }
+
+  // A key that's repeating may have gone down on a button, before that handed the focus back.
+  if @listener.press(event, beach_keys) is some(order) and not event.repeat { run(order) }
 }
 
 fn run(order: Order) {

@@ -45,7 +45,7 @@ test "no button in the side panel lays the word in hand, and each gives the keys
     tab.focus(button)
     hold_enter(tab)
     if tab.count(css("dialog")) > 0 { tab.press("escape") }
-    expect (button, tab.count(css(".laid"))) == (button, if button == "Undo" { 0 } else { 1 })
-    expect (button, tab.is_focused(css("#beach"))) == (button, true)
+    expect tab.count(css(".laid")) == if button == "Undo" { 0 } else { 1 }
+    expect tab.is_focused(css("#beach"))
   }
 }

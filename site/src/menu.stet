@@ -44,7 +44,13 @@ pub view Menu() {
     <button class="ghost" on.click={start_over()}>
       <Icon name={icons.rotate_ccw}/>"Start over"
     </button>
-    <button class="ghost" on.click={sound.toggle()}>
+    <button
+      class="ghost"
+      on.click={
+        sound.toggle()
+        focus_beach()
+      }
+    >
       if sound.is_on {
         <Icon name={icons.volume_2}/> "Sound is on"
       } else {
