@@ -141,7 +141,7 @@ test "the third word's victim is named beforehand, and is soaked afterward" {
 test "the beach and the rack fit the window together, and a tap lands on its square" {
   set_time_limit(180s)
   tab = open_game()
-  (width, height) = each((360, 640), (1280, 720))
+  (width, height) = each((360, 640), (844, 390), (1280, 720))
   tab.resize(width, height)
   button = tab.bounding_box("Lay word")
   expect not tab.overflows_horizontally(css("html")) and button.y + button.height <= F64(height)
