@@ -152,6 +152,32 @@ test "the beach and the rack fit the window together, and a tap lands on its squ
   expect position(tab) == "across from column 15, row 10."
 }
 
+fn fits_window(tab: BrowserTab, width: Int, height: Int) -> Bool {
+  tab.resize(width, height)
+  beach = tab.bounding_box(css("#beach"))
+  others = tab.bounding_boxes(css(".remark, .hand button"))
+  is_usable =
+    beach.width >= 300.0 and others.all(box => box.width >= 24.0 and not box.overlaps(beach))
+  is_usable
+    and not tab.overflows_horizontally(css("html"))
+    and (others + [beach]).all(box => { box.y >= 0.0 and box.y + box.height <= F64(height) })
+}
+
+test "the beach, the remark and the rack all show at once, in a window of any shape" {
+  set_time_limit(600s)
+  tab = open_game()
+  var misfits = List<(Int, Int)>()
+  for width in [360, 430, 568, 667, 768, 864, 865, 1024, 1366] {
+    for height in [320, 390, 480, 592, 593, 640, 768, 1024] {
+      // No phone is both this narrow and this short.
+      if width < 568 and height < 640 { continue }
+      if not fits_window(tab, width, height) { misfits.push((width, height)) }
+    }
+  }
+
+  expect misfits == []
+}
+
 test "random play never breaks the page" {
   set_time_limit(180s)
   open_game().run_random_steps(60)
