@@ -98,5 +98,22 @@ canvas:focus-visible { outline: 2px solid rgb(255 255 255 / 0.25); outline-offse
   main { grid-template: "title" "table" "side" / minmax(0, 1fr); padding: 0.75rem 0.4rem }
   main > header { text-align: center }
   h1 { font-size: 1.5rem }
+  .table { justify-self: center; width: min(100%, max(21rem, (100dvh - 16.5rem) * 900 / 678)) }
   .remark { min-height: 3.5rem; font-size: 0.95rem }
+}
+
+/* A short window, such as a phone on its side, has the rack beside the beach and the rest below. */
+@media (max-height: 37rem) and (min-width: 35rem) {
+  main { grid-template: "table" "title" "side" / minmax(0, 72rem); padding: 0.4rem }
+  main > header { text-align: center }
+  main > aside { justify-self: center; width: min(100%, 36rem) }
+
+  .table {
+    display: grid;
+    grid-template: 1fr auto / minmax(0, calc((100dvh - 0.8rem) * 900 / 678)) minmax(15rem, 1fr);
+    column-gap: 0.5rem;
+    width: 100%;
+  }
+
+  .table > canvas { grid-row: span 2 }
 }

@@ -7,7 +7,7 @@
 
 .rack {
   display: grid;
-  flex: 20 1 26rem;
+  flex: 20 1 20rem;
   grid-template-columns: repeat(10, minmax(0, 1fr));
   gap: clamp(3px, 0.5vw, 6px);
 }
@@ -30,3 +30,8 @@
 
 .tools { display: grid; grid-template-columns: 1fr 1fr; gap: 0.4rem }
 .tools button { height: 2.5rem; padding-inline: 0.4rem }
+
+/* In a short window, style.css puts these beside the beach. */
+@media (max-height: 37rem) and (min-width: 35rem) {
+  .rack { grid-template-columns: repeat(5, minmax(0, 1fr)); row-gap: 0.5rem }
+}
