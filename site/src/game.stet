@@ -34,7 +34,13 @@ pub type Game {
   // No letter is ever on a tent, on a rock or in the sea.
   claim every square: Square { not @wall.has_letter(square) or @beach.is_open_sand(square) }
 
-pub fn Game.new(take beach: Beach, take rack: Rack) -> Game { Game { beach, rack } }
+pub fn Game.new(take beach: Beach, take rack: Rack) -> Game {
+  claim result.beach == beach and result.rack.letters == rack.letters
+  claim result.words_laid == 0 and result.floods.is_empty() and result.swaps_left == 3
+  claim every square: Square { not result.wall.has_letter(square) }
+
+  Game { beach, rack }
+}
 
 // Returns none once the night is over.
 pub fn Game.next_tide(self) -> Tide? {
@@ -49,7 +55,11 @@ pub fn Game.is_over(self) -> Bool {
   @next_tide() is none
 }
 
-pub fn Game.words_until_tide(self) -> Int { words_per_tide - @words_laid % words_per_tide }
+pub fn Game.words_until_tide(self) -> Int {
+  claim 1 <= result <= 3 and (@words_laid + result) % 3 == 0
+
+  words_per_tide - @words_laid % words_per_tide
+}
 
 // A word's letters, without those that it crosses.
 pub spec fn new_letters(placement: Placement, wall: Wall) -> [Letter] {

@@ -66,11 +66,18 @@ pub fn Night.play(edit self, move: Move) {
 
 // A word can be taken back until a tide or a swap has followed it.
 pub fn Night.word_to_undo(self) -> Placement? {
+  claim if @diary.moves.last() is some(:lay(word)) and @game.words_laid % 3 != 0 {
+    result == word
+  } else {
+    result is none
+  }
+
   :lay(placement) = (try @diary.moves.last()) else return none
   if @game.words_until_tide() == words_per_tide { none } else { placement }
 }
 
 pub fn Night.undo(edit self) -> Placement? {
+  claim result == (old self).word_to_undo()
   claim if result is some(word) {
     old @diary.moves == @diary.moves + [Move.lay(word)]
   } else {
