@@ -1,4 +1,6 @@
-// How far a wall is from finished: the fewest sandbags that would keep some tents dry.
+// How far a wall is from finished: the fewest sandbags that would keep some tents dry. A tent's
+// own height isn't counted on, so it calls for sandbags as soon as a tide would come up beside it.
+// The daily beaches are chosen by this count, and changing it changes them.
 //
 // By Menger's theorem that's also the most routes from the tents to the sea that share no open
 // square, so it's found as a maximum flow.

@@ -1,3 +1,11 @@
+import random
+import time { Date }
+import ./campers { camper_in }
+import ./choices { distinct_choices }
+import ./daily
+import ./grid { all_squares }
+import ./postcard { postcard }
+import ./wording { about_good_draft }
 import ./coast { sites, solutions }
 import ./helpers { across }
 
@@ -40,4 +48,33 @@ test "there are three hints, and a repeat is free" {
   }
 
   expect night.take_hint() is none
+}
+
+// The proofs cover only calls that return, so this also looks for a panic.
+test "in a night of random words, each warning names just its victims and no trail wanders" (
+  day: u16,
+) {
+  set_time_limit(120s)
+  var dice = random.new(day)
+  var night = Night(sites.get(day % 12) else daily.site_for(Date.from_day_number(day)))
+  while not night.game.is_over() {
+    before = copy night.game
+    word = dice.choice(distinct_choices(before)) else break
+    night.play(:lay(word))
+    for number, tent in before.beach.tents {
+      is_victim = before.dry_tents().has(tent) and not night.game.dry_tents().has(tent)
+      expect about_good_draft(word, before).contains(camper_in(number).called) == is_victim
+    }
+  }
+
+  // A trail is a shortest one if no wet square is more than a step behind one beside it.
+  for flood in night.game.floods {
+    for square in all_squares.filter(square => flood.is_wet(square)) {
+      length = flood.route_to(square).size
+      expect (length == 1) == night.site.beach.is_sea(square)
+      expect square.neighbors().all(other => flood.route_to(other).size <= length + 1)
+    }
+  }
+
+  expect postcard(night).lines().size == 12
 }
