@@ -1,9 +1,9 @@
 import json
 import test_tabs { BrowserTab, css }
-import ./helpers { down }
+import ./helpers { at, down }
 import ./logbook { logbook_of }
 import ./night { after_words }
-import ./player { draft, open_game, open_saved_game, remark, spell }
+import ./player { draft, open_game, open_saved_game, position, remark, spell, spot }
 
 with test_tabs
 
@@ -48,4 +48,19 @@ test "no button in the side panel lays the word in hand, and each gives the keys
     expect tab.count(css(".laid")) == if button == "Undo" { 0 } else { 1 }
     expect tab.is_focused(css("#beach"))
   }
+}
+
+fn touch(tab: BrowserTab, square: Square, finger: Int) {
+  (x, y) = spot(tab, square)
+  tab.finger_down(css("#beach"), x, y, finger: finger)
+}
+
+test "pinching to zoom leaves the word where it was" {
+  set_time_limit(180s)
+  tab = open_game()
+  spell(tab, "SAND")
+  touch(tab, at(2, 2), 1)
+  touch(tab, at(9, 7), 2)
+  tab.cancel_touch()
+  expect position(tab) == "across from column 5, row 5."
 }
