@@ -64,3 +64,28 @@ test "pinching to zoom leaves the word where it was" {
   tab.cancel_touch()
   expect position(tab) == "across from column 5, row 5."
 }
+
+test "a touch that's interrupted or joined by another changes nothing, wherever it has been" {
+  set_time_limit(300s)
+  tab = open_game()
+  spell(tab, "SAND")
+  (on_word, off_word) = (at(5, 4), at(9, 7))
+  endings: List<(Square?, Bool)> = [(none, true), (at(6, 4), true), (at(1, 8), false)]
+  for first in [on_word, off_word] {
+    for end in [first, at(3, 2)] {
+      for (second, is_canceled) in endings {
+        touch(tab, first, 1)
+        (x, y) = spot(tab, end)
+        tab.finger_move(css("#beach"), x, y)
+        if second is some(square) { touch(tab, square, 2) }
+        if is_canceled {
+          tab.cancel_touch()
+        } else {
+          for finger in [1, 2] { tab.finger_up(finger: finger) }
+        }
+
+        expect position(tab) == "across from column 5, row 5."
+      }
+    }
+  }
+}
