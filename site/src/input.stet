@@ -29,8 +29,9 @@ pub const page_keys: List<Command<Order>> = [
   Command { id: :look_at(4), label: "Preview tide 4", keys: "4" },
 ]
 
-// Which pointer is holding the draft, and by which letter. A tap on the draft turns it.
-data Grip { pointer: Int, offset: Int, is_tap: Bool }
+// Which pointer is holding the draft, by which letter, and where the draft was before. A tap on the
+// draft turns it.
+data Grip { pointer: Int, offset: Int, origin: Square, is_tap: Bool }
 
 var listener = Listener()
 var grip: Grip? = none
@@ -45,10 +46,14 @@ fn square_of(event: PointerEvent) -> Square? {
 
 pub fn press(event: PointerEvent) {
   if event.button != 0 or not session.can_play { return }
+
+  // A second finger is the start of a pinch.
+  if @grip is some(held) and held.pointer != event.id { return put_back() }
+
   square = square_of(event) else return
-  offset = offset_of(session.draft, square)
+  (origin, offset) = (session.draft.start, offset_of(session.draft, square))
   if offset is none { session.move_draft(square) }
-  @grip = Grip { pointer: event.id, offset: offset else 0, is_tap: offset is not none }
+  @grip = Grip { pointer: event.id, offset: offset else 0, origin, is_tap: offset is not none }
 }
 
 fn grip_of(event: PointerEvent) -> Grip? {
@@ -66,10 +71,14 @@ pub fn drag(event: PointerEvent) {
 
 pub fn release(event: PointerEvent) {
   if grip_of(event) is some(held) and held.is_tap { session.turn_draft() }
-  let_go()
+  @grip = none
 }
 
-pub fn let_go() { @grip = none }
+// Undoes a touch that turns out not to be meant for the draft.
+pub fn put_back() {
+  if @grip is some(held) { session.move_draft(held.origin) }
+  @grip = none
+}
 
 pub fn press_anywhere(event: KeyEvent) {
   if not session.can_play { return }

@@ -62,7 +62,7 @@ pub view Picture() {
     on.pointerdown={input.press(event)}
     on.pointermove={input.drag(event)}
     on.pointerup={input.release(event)}
-    on.pointercancel={input.let_go()}
+    on.pointercancel={input.put_back()}
     on.keydown={input.press_on_beach(event)}
     on.mount={await animate(element)}
   ></canvas>
