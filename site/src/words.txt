@@ -19575,8 +19575,6 @@ GOLFERS
 GOLFING
 GOLFS
 GOLLIES
-GOLLIWOG
-GOLLIWOGS
 GOLLY
 GONAD
 GONADAL
@@ -20488,8 +20486,6 @@ GYMNASTS
 GYMS
 GYMSLIP
 GYMSLIPS
-GYPSTER
-GYPSTERS
 GYPSUM
 GYRATE
 GYRATED
@@ -28759,10 +28755,6 @@ MONGER
 MONGERED
 MONGERING
 MONGERS
-MONGOL
-MONGOLISM
-MONGOLOID
-MONGOLS
 MONGOOSE
 MONGOOSES
 MONGREL
@@ -29235,7 +29227,6 @@ MUGWUMP
 MUGWUMPS
 MUKLUK
 MUKLUKS
-MULATTOES
 MULBERRY
 MULCH
 MULCHED
@@ -42259,7 +42250,6 @@ SLUSH
 SLUSHIER
 SLUSHIEST
 SLUSHY
-SLUTTIEST
 SLY
 SLYER
 SLYEST
