@@ -24,9 +24,9 @@ The brief left these open, and this is how they were decided:
 - A vowel that the water touches leaks even on high ground. Y is always a consonant.
 - A tent that's flooded once stays soaked. The water drains between tides, and letters are never washed away.
 - Sleeping till dawn lets the remaining tides come with no more words, so a finished wall needs no padding and nobody can be stuck.
-- The rack has seven consonants and three vowels. A night has three new racks and three hints, and neither brings the tide nearer. Seeing a hint again is free. A word can be undone until a tide or a new rack follows it.
+- The rack has seven consonants and three vowels, and is never dealt a J, a Q or a Z. A night has three new racks and three hints, and neither brings the tide nearer. Seeing a hint again is free. A word can be undone until a tide or a new rack follows it.
 - A beach deals the same letters for the same moves. Its latest night and best score are kept in the browser. Two tabs on the same beach follow each other's moves, and one that has fallen behind catches up instead of saving.
-- Saving anyone earns one star, saving everyone two, and doing so within par three. The daily beach has no par, so saving everyone there earns three. Nothing checks that it can be won.
+- Saving anyone earns one star, saving everyone two, and doing so within par three. The daily beach has no par, so saving everyone there earns three. Nothing checks that it can be won, though a search that was run once found a win for every day of 2027.
 
 ## What's proved
 
@@ -36,12 +36,14 @@ These hold for every beach and every move, in calls that return. Nothing proves 
 - **Trails.** A flooded tent has a route, and a dry one has none. It starts in the sea, ends at the tent, keeps to wet squares and never takes a diagonal, so it crosses no sandbag (flood.stet).
 - **Words.** In every wall, each run of two or more letters, across or down, is in the word list (runs.stet, words.stet). A word's letters land where they were put, and no other square changes. Each word after the first puts a new letter beside an old one, and no letter is ever on a tent, on a rock or in the sea (wall.stet, game.stet).
 - **The rack.** A word's new letters have to be on the rack, twice if they're used twice, and every other slot keeps its letter. So a crossing letter isn't spent. A night's rack always has seven consonants and three vowels (rack.stet, game.stet, night.stet).
-- **Moves.** Until the night is over, no move that keeps the rules is refused, so long as the search of the word list finds its words. A refused move changes nothing, and no move changes the beach or a past flood. A swap changes only the rack and uses up one swap, and sleeping only brings tides (game.stet).
+- **Moves.** A night starts with no letters laid and three swaps. Until the night is over, no move that keeps the rules is refused, so long as the search of the word list finds its words. A refused move changes nothing, and no move changes the beach or a past flood. A swap changes only the rack and uses up one swap, and sleeping only brings tides (game.stet).
 - **Tides.** Until the player goes to sleep, there has been one tide for every three words. The flood that a third word brings is the one that `Game.preview` gave for it. A preview of any tide is that tide's flood against the wall with the word in it, and a word that can't be laid counts for nothing. Sleeping brings the floods that were forecast for the standing wall (game.stet).
 - **"The wall will hold!"** That's the prompt just when someone is still dry, and no tide to come would reach a dry tent. Sleeping soaks the tents that were counted as at risk and no others, so someone who's told this and then sleeps loses no tent (wording.stet, game.stet).
 - **Fates.** A camper is judged by the floods that have come and the previews of the rest. They're "safe" just when none of those reaches the tent. Otherwise the first that does is named, and they're "soaked" just when the page says that it has shown that tide (outlook.stet).
 - **Dawn.** The verdict and the score count just the tents that no flood reached, and the stars follow from the score by the rule above. Recording a night never makes a best score worse or touches another beach's, and only a finished night is scored (wording.stet, logbook.stet).
-- **Resuming and undo.** Within one version of the page, a night's moves rebuild exactly that night. An undo takes off just the last word, and never takes back a tide or gives back a swap or a hint (night.stet).
+- **Resuming and undo.** Within one version of the page, a night's moves rebuild exactly that night. A saved night comes back whole unless one of its moves is refused. Undo works just when the last move was a word that brought no tide. It takes off only that word, and never gives back a swap or a hint (night.stet, logbook.stet).
+- **Saving.** A save is refused, and changes nothing, just when the beach's saved night isn't the one that the tab says it last saw (logbook.stet). The compiler checks that only a move, an undo, a hint or starting over calls that save (app.stet).
+- **Hints.** Taking one changes nothing in the game. Each is paid for once, at most three are, and when they've run out the last is still given for as long as it can be laid (night.stet).
 
 ## What's only tested
 
@@ -53,7 +55,9 @@ The proofs stop at the files that have vars or views, and at the browser's stora
 - That no beach has a pond of height 0, which would count as sea. The six beaches and a year of daily ones are tried.
 - That each of the six beaches can be won within par.
 - That saves from an earlier version still replay. old_saves.tests holds fixed the six beaches, each daily beach of 2027, their letters after every swap, the word list and one saved night. A change to any of those, even taking one word off the list, can cut a saved night short. The player is then told, and the whole save is kept until their next move.
-- Hints, that a night starts with three swaps, when undo is offered, saving, the postcard, keys, gestures and small windows.
+- That a tab keeps track of the night that it last saw, follows other tabs, and changes nothing else in the logbook but which beach is open. A browser has no lock on its storage, so if two tabs save within a few milliseconds, one move can still be lost.
+- Which word a hint suggests. Its search for words and its count of sandbags are each compared with a plain search.
+- The postcard, keys, gestures, and that the beach and the rack fit together in 62 shapes of window.
 
 Nothing is left to a `tested claim`. At run time, each saved move is checked against the rules as it's replayed, and a daily beach is redrawn until its count of sandbags looks fair.
 
