@@ -5,12 +5,12 @@ import widgets/tooltips
 import ./controls { Hand, Tools }
 import ./dawn { Dawn, MorningChoices }
 import ./input
+import ./logbook
 import ./menu { Menu }
 import ./panels { Campers, TideTable }
 import ./picture { Picture }
 import ./session
 import ./wording
-import ./logbook
 
 const config = site.Config { base: "./" }
 const title = "Vowels Let the Water In"

@@ -3,8 +3,8 @@ import test_tabs { css, wait }
 import time { Date }
 import ./coast { sites, solutions }
 import ./daily
-import ./night { Diary }
 import ./logbook { Logbook, logbook_of, night_after }
+import ./night { Diary }
 import ./player { lay, open_game, open_saved_game, rack, remark, spell }
 
 with test_tabs

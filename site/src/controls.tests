@@ -1,6 +1,6 @@
 import test_tabs { css }
-import ./helpers { across }
 import ./coast { sites, solutions }
+import ./helpers { across }
 import ./logbook { logbook_of }
 import ./night { Diary, Night }
 import ./player { lay, open_game, open_saved_game, rack, remark }

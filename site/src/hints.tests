@@ -1,8 +1,8 @@
 import ./coast { sites, solutions }
 import ./grid { Direction, all_squares }
-import ./words { all_words, is_vowel, letters_of }
 import ./helpers { across, test_cove }
 import ./rack { Rack, rack_of }
+import ./words { all_words, is_vowel, letters_of }
 
 test "the suggestion plugs the last leak" {
   var game = Game(test_cove, rack_of("DMTHRNSAEO"))

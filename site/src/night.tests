@@ -2,12 +2,12 @@ import random
 import time { Date }
 import ./campers { camper_in }
 import ./choices { distinct_choices }
+import ./coast { sites, solutions }
 import ./daily
 import ./grid { all_squares }
+import ./helpers { across }
 import ./postcard { postcard }
 import ./wording { about_good_draft }
-import ./coast { sites, solutions }
-import ./helpers { across }
 
 pub fn after_words(count: Int) -> Night {
   Night(sites[0], diary: Diary {
