@@ -3,7 +3,7 @@ import ./coast { sites, solutions }
 import ./helpers { across }
 import ./logbook { logbook_of }
 import ./night { Diary, Night }
-import ./player { lay, open_game, open_saved_game, rack, remark }
+import ./player { draft, lay, open_daily, open_game, open_saved_game, rack, remark }
 
 with test_tabs
 
@@ -36,6 +36,36 @@ test "a hint is put in hand, and Enter lays it" {
   expect remark(tab) == "SLANTS fits."
   tab.press("enter")
   expect tab.is_enabled("Hint (2)") and tab.texts(css("#countdown")) == ["Tide 1 in 2 words"]
+}
+
+test "a beach whose best first word is coarse gives another as its hint" {
+  set_time_limit(180s)
+  (date, coarse) = each(("2027-04-13", "FAGGED"), ("2027-01-05", "DAMN"), ("2027-01-11", "FRIG"))
+  tab = open_daily(date)
+  tab.click("Hint (3)")
+  expect remark(tab).ends_with(" fits.") and tab.is_enabled("Hint (2)")
+  expect remark(tab) != "{coarse} fits."
+}
+
+test "a hint for a third word isn't coarse either" {
+  set_time_limit(180s)
+  tab = open_daily("2027-01-07")
+  lay(tab, [across(7, 3, "PESTLE"), across(3, 4, "KORMA")])
+  tab.click("Hint (3)")
+  expect remark(tab).contains(" fits.") and not remark(tab).contains("ORGIES")
+}
+
+test "a player may lay a coarse word and keep it, and the next hint doesn't lengthen it" {
+  set_time_limit(180s)
+  tab = open_daily("2027-01-05")
+  draft(tab, across(3, 3, "DAMN"))
+  expect remark(tab) == "DAMN fits."
+  tab.press("enter")
+  tab.reload()
+  expect remark(tab) == "Pick a square, then type a word or tap its letters."
+  expect tab.texts(css("#countdown")) == ["Tide 1 in 2 words"]
+  tab.click("Hint (3)")
+  expect remark(tab).ends_with(" fits.") and not remark(tab).contains("DAMN")
 }
 
 test "the third hint can be fetched again after a reload, until it's laid" {

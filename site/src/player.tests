@@ -12,6 +12,10 @@ pub fn open_game() -> BrowserTab {
   tab
 }
 
+pub fn open_daily(date: Str) -> BrowserTab {
+  open_saved_game(Logbook { last_site: "Daily Sands, {date}" })
+}
+
 pub fn open_saved_game(book: Logbook) -> BrowserTab {
   tab = open_game()
   tab.store(:local, "logbook", json.encode(book))
