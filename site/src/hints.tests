@@ -1,8 +1,11 @@
+import time { Date }
 import ./coast { sites, solutions }
+import ./daily
+import ./game { game_after }
 import ./grid { Direction, all_squares }
-import ./helpers { across, test_cove }
+import ./helpers { across, down, test_cove }
 import ./rack { Rack, rack_of }
-import ./words { all_words, is_vowel, letters_of }
+import ./words { all_words, is_avoided, is_vowel, letters_of }
 
 test "the suggestion plugs the last leak" {
   var game = Game(test_cove, rack_of("DMTHRNSAEO"))
@@ -25,6 +28,48 @@ test "every choice is a move that the game allows" {
   }
 }
 
+// Lays the word, and reads both ways through each letter that it added.
+fn avoided_words_made(game: Game, placement: Placement) -> List<Text> {
+  wall = game.wall.with_word(placement, game.beach)
+  var made = List<Text>()
+  for tile in game.wall.new_tiles(placement) {
+    for direction in Direction.all {
+      run = wall.whole_word(Placement { start: tile.square, direction, word: [tile.letter] })
+      if is_avoided(run) and not made.has(run) { made.push(run) }
+    }
+  }
+
+  made
+}
+
+test "following the hints through a daily beach makes no word that they avoid" (day: u16) {
+  set_time_limit(120s)
+  site = daily.site_for(Date.from_day_number(day))
+  var game = Game(site.beach, Rack(site.seed))
+  for _ in 0..3 {
+    hint = suggest(game) else break
+    expect avoided_words_made(game, hint) == []
+    game.play(:lay(hint))
+  }
+}
+
+test "no choice makes an avoided word, along its line or across it, where one is a letter away" {
+  (word, letters) = each(("DAMN", "SEDO"), ("FAR", "TOS"), ("RIG", "FOI"), ("SPAN", "ERMIK"))
+  game = game_after([each(across(9, 5, word), down(11, 3, word))], letters)
+  choices = distinct_choices(game)
+  expect not choices.is_empty()
+  for choice in choices { expect avoided_words_made(game, choice) == [] }
+}
+
+test "there's no suggestion if only an avoided word fits" {
+  game = Game(test_cove, rack_of("PEE"))
+  expect game.objection_to(across(4, 2, "PEE")) is none and suggest(game) is none
+}
+
+test "an avoided word doesn't hide a later one of the same shape" {
+  expect distinct_choices(Game(test_cove, rack_of("FRTA"))).has(across(3, 1, "RAFT"))
+}
+
 fn shape_of(placement: Placement) -> Placement {
   Placement {
     ..placement,
@@ -32,7 +77,7 @@ fn shape_of(placement: Placement) -> Placement {
   }
 }
 
-test "every short word that can be laid has a choice of its shape" {
+test "every short word that a hint may lay has a choice of its shape" {
   set_time_limit(120s)
   var game = Game(sites[0].beach, Rack(sites[0].seed))
   for placement in solutions[0][..2] { game.play(:lay(placement)) }
@@ -45,7 +90,7 @@ test "every short word that can be laid has a choice of its shape" {
       for direction in Direction.all {
         placement = Placement { start, direction, word: letters_of(word) }
         if game.objection_to(placement) is none and game.wall.whole_word(placement) == word {
-          shapes.add(shape_of(placement))
+          if avoided_words_made(game, placement) == [] { shapes.add(shape_of(placement)) }
         }
       }
     }

@@ -5,7 +5,7 @@ import ./coast { Site }
 import ./game { Game, Move, can_lay, words_per_tide }
 import ./hints { suggest }
 import ./rack { Rack, is_balanced }
-import ./wall { Placement }
+import ./wall { Placement, is_tactful }
 
 const hints_per_night = 3
 
@@ -114,6 +114,9 @@ pub fn Night.take_hint(edit self) -> Placement? {
   } else {
     @diary.hints == paid
   }
+
+  // A new hint never makes a word that hints avoid.
+  claim if result is some(hint) and not paid.has(hint) { is_tactful(hint, @game.wall) }
 
   // Running out doesn't take away the last one, for as long as it can be laid.
   claim if paid.size >= 3 and paid.last() is some(last) and can_lay(@game, last) { result == last }

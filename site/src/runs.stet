@@ -1,6 +1,6 @@
 // The crossword rule: every run of adjacent letters, across or down, is a word.
 import ./grid { Column, Grid, columns, rows }
-import ./words { is_word }
+import ./words { is_avoided, is_word }
 
 // What a square with no letter holds.
 pub const blank: u8 = ' '
@@ -28,6 +28,26 @@ spec fn has_only_words(line: [u8]) -> Bool {
 pub spec fn is_crossword(letters: Grid<u8>) -> Bool {
   (every row in 0..rows { has_only_words(letters.cells[row]) })
     and every column in 0..columns { has_only_words(column_of(letters, column)) }
+}
+
+spec fn is_tactful_line(before: [u8], after: [u8]) -> Bool {
+  opaque
+
+  every from in 0..after.size {
+    every to in 0..=after.size {
+      if is_run(after, from, to) and is_avoided(after[from..to]) {
+        every at in from..to { before[at] == after[at] }
+      }
+    }
+  }
+}
+
+// Whether no run that hints avoid, across or down, has a new letter in it.
+pub spec fn is_tactful_change(before: Grid<u8>, after: Grid<u8>) -> Bool {
+  (every row in 0..rows { is_tactful_line(before.cells[row], after.cells[row]) })
+    and every column in 0..columns {
+      is_tactful_line(column_of(before, column), column_of(after, column))
+    }
 }
 
 fn column_of(letters: Grid<u8>, column: Column) -> List<u8> {

@@ -5,7 +5,7 @@ import ./grid {
   Direction, Grid, Square, all_squares, are_beside, columns, lists_every_square, rows,
   same_squares_same_grid,
 }
-import ./runs { blank, find_misspelling, is_crossword }
+import ./runs { blank, find_misspelling, is_crossword, is_tactful_change }
 import ./words { Letter, text_of }
 
 // A word and where it goes. It includes any letters that it crosses.
@@ -83,6 +83,15 @@ pub spec fn has_room(placement: Placement, wall: Wall, beach: Beach) -> Bool {
     if letter_on(placement, square) is some(letter) {
       has_room_for(Tile { square, letter }, wall, beach)
     }
+  }
+}
+
+// Whether laying a word would neither make one that hints avoid, nor lengthen a run into one.
+pub spec fn is_tactful(placement: Placement, wall: Wall) -> Bool {
+  opaque
+
+  every written: Grid<u8> {
+    if is_written_over(written, placement, wall) { is_tactful_change(wall.letters, written) }
   }
 }
 

@@ -7,6 +7,11 @@ const word_file: Str = embed "words.txt"
 
 pub const all_words = word_file.lines()
 
+// Swearing, sexual words and slurs, in each of their forms. A player may lay them, but hints don't.
+const avoided_file: Str = embed "avoided.txt"
+
+const avoided_words = Set.of(avoided_file.lines().map(word => concat([word])))
+
 pub type Letter = u8 where 'A' <= it <= 'Z'
 
 // Y always counts as a consonant, which makes MYTH a watertight wall.
@@ -20,6 +25,8 @@ pub fn is_word(letters: [u8]) -> Bool {
   at = all_words.partition_point(word => word.bytes < letters)
   at < all_words.size and all_words[at].bytes == letters
 }
+
+pub fn is_avoided(letters: [u8]) -> Bool { avoided_words.has(letters) }
 
 // Leaves out anything that isn't a capital letter.
 pub fn letters_of(text: Str) -> List<Letter> { text.bytes.filter_map(byte => Letter.of(byte)) }

@@ -13,3 +13,32 @@ test "the list is in order, and every word in it is found" {
     expect is_word(word)
   }
 }
+
+test "hints avoid the words that were reported, and not those that merely contain one" {
+  reported = """
+    FAGGED DAMN DAMNS FRIG ORGY ORGIES ORGASM HORNY EROTIC SMUTTY SCROTA SPERMS MOLEST CRAPPY FART
+    CRETIN GIMPS
+    """
+  for word in reported.words() { expect is_avoided(word) }
+  for word in "FRIGATE FARTHER SCRAP CLASS BUTTER TIDE".words() { expect not is_avoided(word) }
+}
+
+test "each avoided word can still be laid, and its other forms are avoided too" {
+  var lookalikes = Set<Text>()
+  for word in avoided_file.lines() {
+    expect is_word(word) and is_avoided(word)
+    (most, last) = (word[..word.size - 1], word[word.size - 1..])
+    changed = if last == "E" { "{most}" } else if last == "Y" { "{most}I" } else { "{word}{last}" }
+    for ending in ["S", "ES", "ED", "ING", "ER", "EST", "LY", "NESS"] {
+      for form in ["{word}{ending}", "{changed}{ending}"] {
+        if is_word(form) and not is_avoided(form) { lookalikes.add(form) }
+      }
+    }
+  }
+
+  innocent = """
+    ASSESS ASSESSES ASSESSED ASSESSING BUSTIERS BUTCHER BUTTES BUTTER CRAPES GITES LUSTER NOBLY PEER
+    PIMPLY POUFFES PRATES PRATED PRATING PRATER PRICKLY PSYCHOSES TWINKLY
+    """
+  expect lookalikes.into_list().join(" ") == innocent.replace("\n", " ")
+}
