@@ -1,8 +1,8 @@
-// Finds the words that could be laid. It only proposes them, and the game still checks each move.
+// Finds the words that a hint may lay. It only proposes them, and the game still checks each move.
 import ./game { Game }
 import ./grid { Direction, Square, all_squares }
 import ./runs { blank }
-import ./wall { Placement }
+import ./wall { Placement, is_tactful }
 import ./words { Letter, all_words, is_vowel, is_word, letters_of }
 
 // Longer words seldom make better walls, and take longer to search.
@@ -22,6 +22,8 @@ fn only(letter: u8) -> LetterSet { 1 << (letter - 'A') }
 // Words that put their vowels and consonants on the same squares make the same wall, so this gives
 // just one of them.
 pub fn distinct_choices(game: Game) -> List<Placement> {
+  claim every choice in result { is_tactful(choice, game.wall) }
+
   candidates = candidates_for(game.rack.letters)
   var choices = List<Placement>()
   for direction in Direction.all {
@@ -39,6 +41,8 @@ fn choices_along(
   direction: Direction,
   candidates: [Candidate],
 ) -> List<Placement> {
+  claim every choice in result { is_tactful(choice, game.wall) }
+
   is_first_word = game.wall.is_empty()
   slots = slots_from(game, first, direction)
   var on_line = 0
@@ -46,6 +50,8 @@ fn choices_along(
 
   var found = Map<(Int, Int), Placement>()
   for candidate in candidates {
+    invariant every _, choice in found { is_tactful(choice, game.wall) }
+
     if (candidate.borrowed & ~on_line) != 0 { continue }
     word = candidate.word
     for offset in 0..=slots.size - word.size {
@@ -53,9 +59,10 @@ fn choices_along(
       shape = (offset, pattern_of(word))
       if found.has(shape) { continue }
       placement = Placement { start: slots[offset].square, direction, word: letters_of(word) }
-      if game.rack.first_missing(game.letters_needed(placement)) is none {
-        found[shape] = placement
-      }
+      if game.rack.first_missing(game.letters_needed(placement)) is not none { continue }
+
+      // This comes before the shape is taken, so that another word can still have it.
+      if game.wall.may_hint(placement, game.beach) { found[shape] = placement }
     }
   }
 

@@ -1,9 +1,11 @@
-import test_tabs { css }
+import test_tabs { BrowserTab, css }
 import ./coast { sites, solutions }
+import ./daily
 import ./helpers { across }
+import ./hints { avoided_words_made }
 import ./logbook { logbook_of }
 import ./night { Diary, Night }
-import ./player { draft, lay, open_daily, open_game, open_saved_game, rack, remark }
+import ./player { draft, lay, open_daily, open_game, open_saved_game, rack, remark, saved_logbook }
 
 with test_tabs
 
@@ -38,13 +40,19 @@ test "a hint is put in hand, and Enter lays it" {
   expect tab.is_enabled("Hint (2)") and tab.texts(css("#countdown")) == ["Tide 1 in 2 words"]
 }
 
+fn is_daily_hint_clean(tab: BrowserTab) -> Bool {
+  book = saved_logbook(tab)
+  night = book.resume(daily.site_named(book.last_site) else panic("it isn't a daily beach"))
+  night.last_hint() is some(hint) and avoided_words_made(night.game, hint) == []
+}
+
 test "a beach whose best first word is coarse gives another as its hint" {
   set_time_limit(180s)
   (date, coarse) = each(("2027-04-13", "FAGGED"), ("2027-01-05", "DAMN"), ("2027-01-11", "FRIG"))
   tab = open_daily(date)
   tab.click("Hint (3)")
   expect remark(tab).ends_with(" fits.") and tab.is_enabled("Hint (2)")
-  expect remark(tab) != "{coarse} fits."
+  expect remark(tab) != "{coarse} fits." and is_daily_hint_clean(tab)
 }
 
 test "a hint for a third word isn't coarse either" {
@@ -53,6 +61,7 @@ test "a hint for a third word isn't coarse either" {
   lay(tab, [across(7, 3, "PESTLE"), across(3, 4, "KORMA")])
   tab.click("Hint (3)")
   expect remark(tab).contains(" fits.") and not remark(tab).contains("ORGIES")
+  expect is_daily_hint_clean(tab)
 }
 
 test "a player may lay a coarse word and keep it, and the next hint doesn't lengthen it" {
@@ -66,6 +75,7 @@ test "a player may lay a coarse word and keep it, and the next hint doesn't leng
   expect tab.texts(css("#countdown")) == ["Tide 1 in 2 words"]
   tab.click("Hint (3)")
   expect remark(tab).ends_with(" fits.") and not remark(tab).contains("DAMN")
+  expect is_daily_hint_clean(tab)
 }
 
 test "the third hint can be fetched again after a reload, until it's laid" {

@@ -2,7 +2,7 @@
 import ./choices { distinct_choices }
 import ./game { Game }
 import ./gaps { sandbags_needed }
-import ./wall { Placement }
+import ./wall { Placement, is_tactful }
 
 // A soaked tent outweighs any number of gaps.
 const cost_of_soaking = 10_000
@@ -10,8 +10,10 @@ const cost_of_soaking = 10_000
 // What a gap costs if the next tide would find it, and then if each later one would.
 const cost_of_gap = [8, 4, 3, 2]
 
-// Returns none if no word fits.
+// Returns none if no word fits, apart from those that hints avoid.
 pub fn suggest(game: Game) -> Placement? {
+  claim if result is some(hint) { is_tactful(hint, game.wall) }
+
   costed =
     distinct_choices(game).filter_map(placement => (try cost_after(game, placement), placement))
 

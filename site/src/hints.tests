@@ -29,7 +29,7 @@ test "every choice is a move that the game allows" {
 }
 
 // Lays the word, and reads both ways through each letter that it added.
-fn avoided_words_made(game: Game, placement: Placement) -> List<Text> {
+pub fn avoided_words_made(game: Game, placement: Placement) -> List<Text> {
   wall = game.wall.with_word(placement, game.beach)
   var made = List<Text>()
   for tile in game.wall.new_tiles(placement) {

@@ -50,6 +50,13 @@ test "there are three hints, and a repeat is free" {
   expect night.take_hint() is none
 }
 
+test "a coarse hint in an old save is only given again as the last of three" {
+  site = daily.site_named("Daily Sands, 2027-01-05") else panic("that's a date")
+  (coarse, paid) = (across(3, 3, "DAMN"), each(1, 2, 3))
+  var night = Night(site, diary: Diary { hints: List.filled(paid, coarse) })
+  expect (night.take_hint() == coarse) == (paid == 3)
+}
+
 // The proofs cover only calls that return, so this also looks for a panic.
 test "in a night of random words, each warning names just its victims and no trail wanders" (
   day: u16,

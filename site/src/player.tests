@@ -23,6 +23,10 @@ pub fn open_saved_game(book: Logbook) -> BrowserTab {
   tab
 }
 
+pub fn saved_logbook(tab: BrowserTab) -> Logbook {
+  json.decode<Logbook>(tab.stored(:local, "logbook") else "")
+}
+
 pub fn visit_beach(tab: BrowserTab, name: Str) {
   tab.click("Beaches")
   tab.click(css(".beach-card", showing: name))

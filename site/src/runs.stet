@@ -89,6 +89,35 @@ fn misspelling_in(line: [u8]) -> Text? {
   none
 }
 
+pub fn gains_avoided_word(before: Grid<u8>, after: Grid<u8>) -> Bool {
+  claim result == not is_tactful_change(before, after)
+
+  for row in 0..rows {
+    if line_gains_avoided_word(before.cells[row], after.cells[row]) { return true }
+  }
+
+  for column in 0..columns {
+    if line_gains_avoided_word(column_of(before, column), column_of(after, column)) { return true }
+  }
+
+  false
+}
+
+fn line_gains_avoided_word(before: [u8], after: [u8]) -> Bool {
+  require before.size == after.size
+  claim result == not is_tactful_line(before, after)
+
+  for from in 0..after.size {
+    if from > 0 and after[from - 1] != blank { continue }
+    to = end_of_run(after, from)
+    if to - from >= 2 and before[from..to] != after[from..to] and is_avoided(after[from..to]) {
+      return true
+    }
+  }
+
+  false
+}
+
 fn end_of_run(line: [u8], from: Size) -> Size {
   require from <= line.size
   claim from <= result <= line.size and (result == line.size or line[result] == blank)

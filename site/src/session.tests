@@ -4,7 +4,7 @@ import ./coast { solutions }
 import ./helpers { across, down }
 import ./logbook { logbook_of }
 import ./night { Diary, after_words }
-import ./player { lay, open_game, open_saved_game, remark, spell, visit_beach }
+import ./player { lay, open_game, open_saved_game, remark, saved_logbook, spell, visit_beach }
 
 with test_tabs
 
@@ -16,10 +16,6 @@ test "a move in a tab that was left open doesn't wipe out the words laid in anot
   tab.reload()
   expect tab.texts(css("#countdown")) == ["Tide 1 after this word"]
   expect tab.is_enabled("New letters (2)")
-}
-
-fn saved_logbook(tab: BrowserTab) -> Logbook {
-  json.decode<Logbook>(tab.stored(:local, "logbook") else "")
 }
 
 // A tab that the browser has frozen isn't told what the others save.

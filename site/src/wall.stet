@@ -5,7 +5,7 @@ import ./grid {
   Direction, Grid, Square, all_squares, are_beside, columns, lists_every_square, rows,
   same_squares_same_grid,
 }
-import ./runs { blank, find_misspelling, is_crossword, is_tactful_change }
+import ./runs { blank, find_misspelling, gains_avoided_word, is_crossword, is_tactful_change }
 import ./words { Letter, text_of }
 
 // A word and where it goes. It includes any letters that it crosses.
@@ -185,6 +185,20 @@ fn Wall.letters_with(self, placement: Placement, beach: Beach) -> Grid<u8> {
   }
 
   letters
+}
+
+// Whether there's room for a word, and it would make none that hints avoid.
+pub fn Wall.may_hint(self, placement: Placement, beach: Beach) -> Bool {
+  claim result == (has_room(placement, self, beach) and is_tactful(placement, self))
+
+  letters = @letters_with(placement, beach) catch _ { return false }
+  prove every written: Grid<u8> {
+    if is_written_over(written, placement, self) { written == letters }
+  } by {
+    same_squares_same_grid(written, letters)
+  }
+
+  not gains_avoided_word(@letters, letters)
 }
 
 // The first word may go anywhere, and each later one has to touch what's there.
