@@ -1,3 +1,7 @@
+import test_tabs
+import ./helpers { across }
+import ./player { draft, open_daily, open_game, remark }
+
 expect is_word("TIDE") and is_word("AD") and is_word("ZYGOTES")
 expect not is_word("") and not is_word("A") and not is_word("TID") and not is_word("ZZZ")
 
@@ -12,6 +16,21 @@ test "the list is in order, and every word in it is found" {
     expect at == 0 or all_words[at - 1] < word
     expect is_word(word)
   }
+}
+
+test "the page refuses a surname and an abbreviation" with test_tabs {
+  set_time_limit(180s)
+  (date, word) = each(("2027-11-19", across(1, 5, "MCCOY")), ("2027-02-26", across(2, 3, "TRANSL")))
+  tab = open_daily(date)
+  draft(tab, word)
+  expect remark(tab) == "{text_of(word.word)} isn't in the word list."
+}
+
+test "Bucket Cove's first rack can lay LEARNT" with test_tabs {
+  set_time_limit(180s)
+  tab = open_game()
+  draft(tab, across(4, 8, "LEARNT"))
+  expect remark(tab) == "LEARNT fits."
 }
 
 test "hints avoid the words that were reported, and not those that merely contain one" {
