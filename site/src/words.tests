@@ -18,6 +18,31 @@ test "the list is in order, and every word in it is found" {
   }
 }
 
+// No rule tells a name from a word. These are the entries that the list's source dictionary spells
+// only with capitals, and then the abbreviations that it spells without them.
+test "the list has none of the names and abbreviations that a search found" {
+  capitalized = """
+    ANSIS ASCIIS ASTROTURF BBSES COBOLS DECED DEGENERES DICAPRIO DIMAGGIO DUPONT EMUSIC ERVIN EULAS
+    EVERREADY FEDEX GITHUB GNUPG ICBMS MACARTHUR MACBRIDE MACDONALD MACLEISH MEGOS MIG MYSPACE
+    NEWSES NODOZ NYQUIL OFFICEMAX OKED OKING PARCS PAYPAL PMING POWERPC RAYBAN SOSES TELNETTED TEXES
+    VAXES WIFI XEMACS YOUTUBE
+    """
+  shortened = """
+    ABBREV ABBREVS CHEM DDING DIST EMFS EQUIV FTPERS FTPING HIST IBID IMPERF INCED INCING IOCTL
+    SPECIF STDIO SUPPL TRANSL TREAS VARS VIZ XREFS XTERM
+    """
+  expect all_words.filter(word => word.starts_with("MC")) == []
+  expect "{capitalized} {shortened}".words().list().filter(word => is_word(word)) == []
+}
+
+test "a word with two everyday spellings has both" {
+  pairs = """
+    BURNED/BURNT DREAMED/DREAMT LEANED/LEANT LEAPED/LEAPT LEARNED/LEARNT SMELLED/SMELT
+    SPELLED/SPELT SPILLED/SPILT SPOILED/SPOILT DOUGHNUT/DONUT DOUGHNUTS/DONUTS
+    """
+  expect pairs.replace("/", " ").words().list().filter(word => not is_word(word)) == []
+}
+
 test "the page refuses a surname and an abbreviation" with test_tabs {
   set_time_limit(180s)
   (date, word) = each(("2027-11-19", across(1, 5, "MCCOY")), ("2027-02-26", across(2, 3, "TRANSL")))
