@@ -80,4 +80,8 @@ It's all in site/src.
 
 The dialogs, toasts, tooltips, shortcuts and icons are Stet's own. extra/undo isn't used, because a night is saved as its moves, and replaying all but the last gives an undo that survives a reload. extra/zoomable isn't used, because a drag on the beach moves the word, and the browser's own pinch still zooms. extra/sortable isn't used, because the rack keeps its consonants and vowels apart.
 
-words.txt has about 52,000 words of two to nine letters. It was taken from Vim's English spelling dictionary, with a two-letter list written by hand. Abbreviations and offensive words were removed where they were noticed, and some will remain. **That dictionary's license notice wasn't to hand, so check it and add it before publishing.**
+words.txt has about 52,000 words of two to nine letters. It was taken from Vim's English spelling dictionary, with a two-letter list written by hand. Entries that it spells only with capitals were taken off, along with the other abbreviations and the worst slurs that were noticed, and a few second spellings such as LEARNT were added. **That dictionary's license notice wasn't to hand, so check it and add it before publishing.**
+
+avoided.txt has about 700 of those words, which hints avoid: swearing, sexual words and slurs, with their other forms. They were picked by hand, and some have an innocent meaning too.
+
+**Neither list can be perfect.** Some names and abbreviations will still count as words, some plain words will be refused, and a hint may still offer a word that someone finds coarse. Adding a word to either list does no harm to saved nights. If one is taken off words.txt, a saved night that used it stops there with a warning, and keeps its best score.

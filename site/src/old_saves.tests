@@ -9,10 +9,10 @@ import ./beach { Beach, from_chart }
 import ./coast { Site, sites }
 import ./daily
 import ./grid { all_squares }
-import ./helpers { at }
-import ./logbook { Logbook }
-import ./night { Night }
-import ./player { open_game, rack }
+import ./helpers { across, at }
+import ./logbook { Logbook, Score }
+import ./night { Diary, Night }
+import ./player { open_game, open_saved_game, rack, remark, saved_logbook }
 import ./words { all_words, text_of }
 
 // PESTLE, a swap, SEPTA, CON, two more swaps, APE and THREAT.
@@ -92,7 +92,7 @@ test "every day of 2027 keeps its beach and its letters" {
 
 // Adding a word does no harm, but a night that used one which is taken out stops there.
 test "the word list hasn't changed" {
-  expect (all_words.size, crc32(0, all_words.join(" "))) == (52_515, 3_732_407_883)
+  expect (all_words.size, crc32(0, all_words.join(" "))) == (52_411, 175_949_645)
 }
 
 test "an old save is dealt the same letters after each of its moves" {
@@ -121,4 +121,19 @@ test "the page resumes an old save at its last move" with test_tabs {
   expect tab.is_enabled("Hint (2)") and tab.is_disabled("New letters (0)")
   tab.click("Beaches")
   expect tab.texts(css(".beach-card small"))[0] == "Best: 3 of 3 dry, in 4 words"
+}
+
+test "a night that used a word which has been removed stops there, and keeps its best"
+    with test_tabs {
+  set_time_limit(180s)
+  (day, best) = ("Daily Sands, 2027-02-26", Score { dry: 4, words: 7 })
+  var book = Logbook { last_site: day }
+  book.diaries[day] = Diary { moves: [:lay(across(2, 3, "TRANSL"))] }
+  book.bests[day] = best
+  tab = open_saved_game(book)
+  expect tab.texts(css("aside h2")) == ["Tide 1 in 3 words", day]
+  expect remark(tab)
+    == "Part of your saved night couldn't be restored. Your next move will replace it."
+  tab.click("New letters (3)")
+  expect saved_logbook(tab).diaries[day].moves == [:swap] and saved_logbook(tab).bests[day] == best
 }

@@ -36,8 +36,6 @@ ABBEY
 ABBEYS
 ABBOT
 ABBOTS
-ABBREV
-ABBREVS
 ABDICATE
 ABDICATED
 ABDICATES
@@ -1560,7 +1558,6 @@ ANOREXIA
 ANOREXIC
 ANOREXICS
 ANOTHER
-ANSIS
 ANSWER
 ANSWERED
 ANSWERING
@@ -2114,7 +2111,6 @@ ASCENTS
 ASCERTAIN
 ASCETIC
 ASCETICS
-ASCIIS
 ASCOT
 ASCOTS
 ASCRIBE
@@ -2294,7 +2290,6 @@ ASTROLABE
 ASTROLOGY
 ASTRONAUT
 ASTRONOMY
-ASTROTURF
 ASTUTE
 ASTUTELY
 ASTUTER
@@ -3419,7 +3414,6 @@ BAZAARS
 BAZILLION
 BAZOOKA
 BAZOOKAS
-BBSES
 BE
 BEACH
 BEACHED
@@ -7650,7 +7644,6 @@ CHEETAH
 CHEETAHS
 CHEF
 CHEFS
-CHEM
 CHEMICAL
 CHEMICALS
 CHEMISE
@@ -8622,7 +8615,6 @@ COBBLES
 COBBLING
 COBNUT
 COBNUTS
-COBOLS
 COBRA
 COBRAS
 COBS
@@ -11244,7 +11236,6 @@ DAZZLER
 DAZZLERS
 DAZZLES
 DAZZLING
-DDING
 DEACON
 DEACONESS
 DEACONS
@@ -11406,7 +11397,6 @@ DECEASE
 DECEASED
 DECEASES
 DECEASING
-DECED
 DECEDENT
 DECEDENTS
 DECEIT
@@ -11696,7 +11686,6 @@ DEGAS
 DEGASES
 DEGASSED
 DEGASSING
-DEGENERES
 DEGRADE
 DEGRADED
 DEGRADES
@@ -12361,7 +12350,6 @@ DIBBLED
 DIBBLES
 DIBBLING
 DIBS
-DICAPRIO
 DICE
 DICED
 DICES
@@ -12507,7 +12495,6 @@ DILUTING
 DILUTION
 DILUTIONS
 DIM
-DIMAGGIO
 DIME
 DIMENSION
 DIMER
@@ -12900,7 +12887,6 @@ DISSONANT
 DISSUADE
 DISSUADED
 DISSUADES
-DIST
 DISTAFF
 DISTAFFS
 DISTAL
@@ -13248,6 +13234,7 @@ DONNISH
 DONOR
 DONORS
 DONS
+DONUT
 DONUTS
 DOODAD
 DOODADS
@@ -13984,7 +13971,6 @@ DUPLEX
 DUPLEXES
 DUPLICATE
 DUPLICITY
-DUPONT
 DURABLE
 DURABLY
 DURANCE
@@ -14626,7 +14612,6 @@ EMERITUS
 EMERY
 EMETIC
 EMETICS
-EMFS
 EMIGRANT
 EMIGRANTS
 EMIGRATE
@@ -14722,7 +14707,6 @@ EMULSIFY
 EMULSION
 EMULSIONS
 EMUS
-EMUSIC
 EN
 ENABLE
 ENABLED
@@ -15231,7 +15215,6 @@ EQUITABLE
 EQUITABLY
 EQUITIES
 EQUITY
-EQUIV
 EQUIVOCAL
 ER
 ERA
@@ -15313,7 +15296,6 @@ ERUPTION
 ERUPTIONS
 ERUPTIVE
 ERUPTS
-ERVIN
 ESCALATE
 ESCALATED
 ESCALATES
@@ -15448,7 +15430,6 @@ EUCHRING
 EUCLIDEAN
 EUGENIC
 EUGENICS
-EULAS
 EULOGIES
 EULOGISE
 EULOGISED
@@ -15515,7 +15496,6 @@ EVER
 EVERGLADE
 EVERGREEN
 EVERMORE
-EVERREADY
 EVERY
 EVERYBODY
 EVERYDAY
@@ -16401,7 +16381,6 @@ FEDERALS
 FEDERATE
 FEDERATED
 FEDERATES
-FEDEX
 FEDORA
 FEDORAS
 FEDS
@@ -18293,8 +18272,6 @@ FRY
 FRYER
 FRYERS
 FRYING
-FTPERS
-FTPING
 FUCHSIA
 FUCHSIAS
 FUDDLE
@@ -19211,7 +19188,6 @@ GIST
 GIT
 GITE
 GITES
-GITHUB
 GITS
 GIVE
 GIVEAWAY
@@ -19475,7 +19451,6 @@ GNOMES
 GNOMIC
 GNOMISH
 GNU
-GNUPG
 GNUS
 GO
 GOAD
@@ -21637,7 +21612,6 @@ HISS
 HISSED
 HISSES
 HISSING
-HIST
 HISTAMINE
 HISTOGRAM
 HISTOLOGY
@@ -22509,12 +22483,10 @@ IAMBUS
 IAMBUSES
 IBEX
 IBEXES
-IBID
 IBIDEM
 IBIS
 IBISES
 IBUPROFEN
-ICBMS
 ICE
 ICEBERG
 ICEBERGS
@@ -22792,7 +22764,6 @@ IMPEND
 IMPENDED
 IMPENDING
 IMPENDS
-IMPERF
 IMPERFECT
 IMPERIAL
 IMPERIALS
@@ -22940,7 +22911,6 @@ INBUILT
 INCAPABLE
 INCAPABLY
 INCARNATE
-INCED
 INCENSE
 INCENSED
 INCENSES
@@ -22959,7 +22929,6 @@ INCHWORMS
 INCIDENCE
 INCIDENT
 INCIDENTS
-INCING
 INCIPIENT
 INCISE
 INCISED
@@ -23658,7 +23627,6 @@ INVOLVING
 INWARD
 INWARDLY
 INWARDS
-IOCTL
 IODIDE
 IODIDES
 IODINE
@@ -25427,6 +25395,7 @@ LEANING
 LEANINGS
 LEANNESS
 LEANS
+LEANT
 LEAP
 LEAPED
 LEAPER
@@ -25435,6 +25404,7 @@ LEAPFROG
 LEAPFROGS
 LEAPING
 LEAPS
+LEAPT
 LEARN
 LEARNED
 LEARNEDLY
@@ -25442,6 +25412,7 @@ LEARNER
 LEARNERS
 LEARNING
 LEARNS
+LEARNT
 LEAS
 LEASE
 LEASEBACK
@@ -26779,11 +26750,8 @@ MACARONI
 MACARONIS
 MACAROON
 MACAROONS
-MACARTHUR
 MACAW
 MACAWS
-MACBRIDE
-MACDONALD
 MACE
 MACED
 MACERATE
@@ -26807,7 +26775,6 @@ MACKEREL
 MACKERELS
 MACKINAW
 MACKINAWS
-MACLEISH
 MACRAME
 MACRO
 MACROCOSM
@@ -27563,50 +27530,6 @@ MAZE
 MAZES
 MAZURKA
 MAZURKAS
-MCADAM
-MCBRIDE
-MCCAIN
-MCCALL
-MCCARTHY
-MCCARTNEY
-MCCARTY
-MCCLAIN
-MCCLELLAN
-MCCLURE
-MCCONNELL
-MCCORMICK
-MCCOY
-MCCRAY
-MCDANIEL
-MCDONALD
-MCDONNELL
-MCDOWELL
-MCENROE
-MCFADDEN
-MCFARLAND
-MCGEE
-MCGOVERN
-MCGOWAN
-MCGUFFEY
-MCGUIRE
-MCINTOSH
-MCINTYRE
-MCKAY
-MCKEE
-MCKENZIE
-MCKINLEY
-MCKINNEY
-MCKNIGHT
-MCLEAN
-MCLEOD
-MCLUHAN
-MCMAHON
-MCMILLAN
-MCNAMARA
-MCNEIL
-MCPHERSON
-MCQUEEN
-MCVEIGH
 ME
 MEAD
 MEADOW
@@ -27751,7 +27674,6 @@ MEGATON
 MEGATONS
 MEGAWATT
 MEGAWATTS
-MEGOS
 MEGS
 MEH
 MEIOSIS
@@ -28095,7 +28017,6 @@ MIFF
 MIFFED
 MIFFING
 MIFFS
-MIG
 MIGHT
 MIGHTIER
 MIGHTIEST
@@ -29485,7 +29406,6 @@ MYRRH
 MYRTLE
 MYRTLES
 MYSELF
-MYSPACE
 MYSTERIES
 MYSTERY
 MYSTIC
@@ -29903,7 +29823,6 @@ NEWSBOY
 NEWSBOYS
 NEWSCAST
 NEWSCASTS
-NEWSES
 NEWSFLASH
 NEWSGIRL
 NEWSGIRLS
@@ -30097,7 +30016,6 @@ NODDLES
 NODDY
 NODE
 NODES
-NODOZ
 NODS
 NODULAR
 NODULE
@@ -30505,7 +30423,6 @@ NYMPHETS
 NYMPHO
 NYMPHOS
 NYMPHS
-NYQUIL
 OAF
 OAFISH
 OAFISHLY
@@ -30769,7 +30686,6 @@ OFFERTORY
 OFFHAND
 OFFHANDED
 OFFICE
-OFFICEMAX
 OFFICER
 OFFICERS
 OFFICES
@@ -30854,8 +30770,6 @@ OKAY
 OKAYED
 OKAYING
 OKAYS
-OKED
-OKING
 OKRA
 OKRAS
 OLD
@@ -32149,7 +32063,6 @@ PARCHED
 PARCHES
 PARCHING
 PARCHMENT
-PARCS
 PARDNER
 PARDNERS
 PARDON
@@ -32505,7 +32418,6 @@ PAYOFFS
 PAYOLA
 PAYOUT
 PAYOUTS
-PAYPAL
 PAYPHONE
 PAYPHONES
 PAYROLL
@@ -33954,7 +33866,6 @@ PLUVIAL
 PLY
 PLYING
 PLYWOOD
-PMING
 PNEUMATIC
 PNEUMONIA
 POACH
@@ -34524,7 +34435,6 @@ POWERED
 POWERFUL
 POWERING
 POWERLESS
-POWERPC
 POWERS
 POWWOW
 POWWOWED
@@ -36433,7 +36343,6 @@ RAWEST
 RAWHIDE
 RAWNESS
 RAY
-RAYBAN
 RAYON
 RAYS
 RAZE
@@ -43000,7 +42909,6 @@ SORTIEING
 SORTIES
 SORTING
 SORTS
-SOSES
 SOT
 SOTS
 SOTTISH
@@ -43228,7 +43136,6 @@ SPECIALS
 SPECIALTY
 SPECIE
 SPECIES
-SPECIF
 SPECIFIC
 SPECIFICS
 SPECIFIED
@@ -43289,6 +43196,7 @@ SPELLERS
 SPELLING
 SPELLINGS
 SPELLS
+SPELT
 SPELUNKER
 SPEND
 SPENDABLE
@@ -43362,6 +43270,7 @@ SPILLOVER
 SPILLS
 SPILLWAY
 SPILLWAYS
+SPILT
 SPIN
 SPINACH
 SPINAL
@@ -43496,6 +43405,7 @@ SPOILER
 SPOILERS
 SPOILING
 SPOILS
+SPOILT
 SPOKE
 SPOKEN
 SPOKES
@@ -44075,7 +43985,6 @@ STAYER
 STAYERS
 STAYING
 STAYS
-STDIO
 STEAD
 STEADFAST
 STEADIED
@@ -45191,7 +45100,6 @@ SUPPED
 SUPPER
 SUPPERS
 SUPPING
-SUPPL
 SUPPLANT
 SUPPLANTS
 SUPPLE
@@ -46286,7 +46194,6 @@ TELLURIUM
 TELLY
 TELNET
 TELNETS
-TELNETTED
 TEMBLOR
 TEMBLORS
 TEMERITY
@@ -46507,7 +46414,6 @@ TETHERING
 TETHERS
 TETRA
 TETRAS
-TEXES
 TEXT
 TEXTBOOK
 TEXTBOOKS
@@ -47702,7 +47608,6 @@ TRANSIENT
 TRANSIT
 TRANSITED
 TRANSITS
-TRANSL
 TRANSLATE
 TRANSMIT
 TRANSMITS
@@ -47774,7 +47679,6 @@ TREADLES
 TREADLING
 TREADMILL
 TREADS
-TREAS
 TREASON
 TREASURE
 TREASURED
@@ -49817,7 +49721,6 @@ VARMINTS
 VARNISH
 VARNISHED
 VARNISHES
-VARS
 VARSITIES
 VARSITY
 VARY
@@ -49850,7 +49753,6 @@ VAUNT
 VAUNTED
 VAUNTING
 VAUNTS
-VAXES
 VEAL
 VECTOR
 VECTORED
@@ -50346,7 +50248,6 @@ VIVISECTS
 VIXEN
 VIXENISH
 VIXENS
-VIZ
 VIZIER
 VIZIERS
 VOCAB
@@ -51465,7 +51366,6 @@ WIENIES
 WIFE
 WIFELESS
 WIFELY
-WIFI
 WIG
 WIGEON
 WIGGED
@@ -52156,7 +52056,6 @@ WUSSIER
 WUSSIES
 WUSSIEST
 WUSSY
-XEMACS
 XENON
 XENOPHOBE
 XEROX
@@ -52165,8 +52064,6 @@ XEROXES
 XEROXING
 XI
 XIS
-XREFS
-XTERM
 XYLEM
 XYLOPHONE
 YA
@@ -52350,7 +52247,6 @@ YOUS
 YOUTH
 YOUTHFUL
 YOUTHS
-YOUTUBE
 YOW
 YOWL
 YOWLED
