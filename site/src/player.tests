@@ -16,9 +16,11 @@ pub fn open_daily(date: Str) -> BrowserTab {
   open_saved_game(Logbook { last_site: "Daily Sands, {date}" })
 }
 
-pub fn open_saved_game(book: Logbook) -> BrowserTab {
+pub fn open_saved_game(book: Logbook) -> BrowserTab { open_stored_text(json.encode(book)) }
+
+pub fn open_stored_text(text: Str) -> BrowserTab {
   tab = open_game()
-  tab.store(:local, "logbook", json.encode(book))
+  tab.store(:local, "logbook", text)
   tab.reload()
   tab
 }

@@ -4,7 +4,9 @@ import ./coast { solutions }
 import ./helpers { across, down }
 import ./logbook { logbook_of }
 import ./night { Diary, after_words }
-import ./player { lay, open_game, open_saved_game, remark, saved_logbook, spell, visit_beach }
+import ./player {
+  lay, open_game, open_saved_game, open_stored_text, remark, saved_logbook, spell, visit_beach,
+}
 
 with test_tabs
 
@@ -82,4 +84,62 @@ test "a night that can't all be replayed says so, and stays saved until the next
   tab.click("New letters (3)")
   expect remark(tab) == "Pick a square, then type a word or tap its letters."
   expect saved_logbook(tab).diaries["Bucket Cove"].moves == [moves[0], :swap]
+}
+
+const some_were_lost = "Some of your saved nights or scores couldn't be read. The rest are safe."
+
+const two_beaches = [
+  `{"last_site":"Bucket Cove","diaries":{"Bucket Cove":{"moves":["swap"],"hints":[]},`,
+  `"Sea View":{"moves":["swap"],"hints":[]}},`,
+  `"bests":{"Bucket Cove":{"dry":3,"words":4},"Sea View":{"dry":5,"words":9}}}`,
+].join("")
+
+const with_unknown_move = two_beaches.replace(`View":{"moves":["swap"]`, `View":{"moves":["dig"]`)
+
+// What the list says of Bucket Cove and of Sea View.
+fn both_cards(tab: BrowserTab) -> List<Text> {
+  tab.click("Beaches")
+  cards = tab.texts(css(".beach-card small"))
+  tab.click("Close")
+  [cards[0], cards[3]]
+}
+
+test "an unknown move loses only its own night, and the rest outlast later visits and moves" {
+  set_time_limit(180s)
+  bests: List<Text> = ["Best: 3 of 3 dry, in 4 words", "Best: 5 of 5 dry, in 9 words"]
+  tab = open_stored_text(with_unknown_move)
+  expect remark(tab) == some_were_lost and tab.is_enabled("New letters (2)")
+  expect both_cards(tab) == bests
+
+  visit_beach(tab, "Soggy Bottom")
+  tab.click("New letters (3)")
+  expect remark(tab) == "Pick a square, then type a word or tap its letters."
+  tab.reload()
+  expect both_cards(tab) == bests
+  visit_beach(tab, "Bucket Cove")
+  expect tab.is_enabled("New letters (2)")
+
+  visit_beach(tab, "Sea View")
+  tab.click("New letters (3)")
+  tab.reload()
+  expect tab.is_visible("Sea View") and tab.is_enabled("New letters (2)")
+}
+
+test "a score that can't be read loses only itself" {
+  set_time_limit(180s)
+  tab = open_stored_text(two_beaches.replace(`{"dry":5,"words":9}`, `{"dry":"five"}`))
+  expect remark(tab) == some_were_lost and tab.is_enabled("New letters (2)")
+  expect both_cards(tab) == ["Best: 3 of 3 dry, in 4 words", "5 tents, par 9"]
+  visit_beach(tab, "Sea View")
+  expect tab.is_enabled("New letters (2)")
+}
+
+test "after a logbook that can't be read at all, a night can be played and saved" {
+  set_time_limit(180s)
+  tab = open_stored_text("not a logbook")
+  expect remark(tab) == "Your saved nights and scores couldn't be read, so this is a fresh start."
+  lay(tab, solutions[0][..1])
+  tab.reload()
+  expect tab.texts(css("#countdown")) == ["Tide 1 in 2 words"]
+  expect remark(tab) == "Pick a square, then type a word or tap its letters."
 }
