@@ -13,6 +13,8 @@ pub data Logbook is Json {
   bests: Map<Text, Score> = Map(),
 }
 
+pub fn read_logbook(text: Str) -> Logbook? { json.try_decode<Logbook>(text) }
+
 // A dry camper counts for more than any number of words.
 fn Score.beats(self, other: Score) -> Bool { (@dry, -@words) > (other.dry, -other.words) }
 

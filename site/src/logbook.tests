@@ -28,3 +28,72 @@ test "stars go by who's dry, and then by par" {
     [(0, 1), (2, 1), (3, 7), (3, 6)].map(((dry, words)) => Score { dry, words }.stars(sites[0]))
   expect stars == [0, 1, 2, 3]
 }
+
+test "whatever the page saves is read back" (
+  last_site: Text,
+  diaries: Map<Text, Diary>,
+  bests: Map<Text, Score>,
+) {
+  book = Logbook { last_site, diaries, bests }
+  expect read_logbook(json.encode(book)) == book
+}
+
+// Three beaches, each with a night and a score.
+fn full_logbook() -> Logbook {
+  var book = Logbook { last_site: sites[1].name }
+  for at, site in sites[..3] {
+    book.diaries[site.name] = Diary {
+      moves: [:lay(solutions[at][0]), :swap],
+      hints: [solutions[at][1]],
+    }
+
+    book.bests[site.name] = Score { dry: at, words: at + 4 }
+  }
+
+  book
+}
+
+// Puts junk in place of a value. Each step of the path picks one of the members or items there.
+fn damaged(node: json.Node, path: [u8], junk: Str) -> Text {
+  step = path.first() else return junk
+  var parts = List<Text>()
+  match node.value() {
+    :object(members) => {
+      all = members.list()
+      for at, member in all {
+        is_hit = at == step % all.size
+        value = if is_hit { damaged(member.value, path[1..], junk) } else { member.value.json() }
+        parts.push("{json.quote(member.name)}:{value}")
+      }
+
+      "\{{parts.join(",")}}"
+    }
+    :list(items) => {
+      all = items.list()
+      for at, item in all {
+        parts.push(if at == step % all.size { damaged(item, path[1..], junk) } else { item.json() })
+      }
+
+      "[{parts.join(",")}]"
+    }
+    else => junk
+  }
+}
+
+test "junk at any depth of one night or score costs no other" (
+  is_score: Bool,
+  beach: u8,
+  path: List<u8>,
+  junk: json.Sample,
+) {
+  book = full_logbook()
+  field: u8 = if is_score { 2 } else { 1 }
+  text = damaged(json.parse(json.encode(book)).root(), [field, beach] + path, junk.tree().json())
+  found = read_logbook(text) else Logbook {}
+  expect found.last_site == book.last_site
+  for at, site in sites[..3] {
+    is_hit = at == beach % 3
+    expect found.diaries.get(site.name) == book.diaries[site.name] or (is_hit and not is_score)
+    expect found.bests.get(site.name) == book.bests[site.name] or (is_hit and is_score)
+  }
+}

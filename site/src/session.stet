@@ -7,7 +7,7 @@ import ./daily
 import ./draft as drafting
 import ./game { Move }
 import ./grid { Direction, Square }
-import ./logbook { Logbook }
+import ./logbook { Logbook, read_logbook }
 import ./night { Night }
 import ./outlook { Outlook }
 import ./sound
@@ -16,7 +16,7 @@ import ./words { Letter }
 
 const surge_milliseconds = 3000.0
 
-live saved = storage.slot("logbook", Logbook {}, on.outside_change: catch_up())
+live saved = storage.slot("logbook", Logbook {}, from_text: read_logbook, on.outside_change: catch_up())
 pub live logbook = @saved.value
 pub live is_logbook_unreadable = @saved.is_unreadable
 
