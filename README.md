@@ -27,6 +27,7 @@ The brief left these open, and this is how they were decided:
 - The rack has seven consonants and three vowels, and is never dealt a J, a Q or a Z. A night has three new racks and three hints, and neither brings the tide nearer. Seeing a hint again is free. A word can be undone until a tide or a new rack follows it.
 - A new hint never makes a word from avoided.txt, across or down, and never lengthens a run into one. If nothing else fits, there's no hint and none is spent. A player may still lay those words, one that's in the wall doesn't stop hints, and a hint that was paid for earlier may be shown again.
 - A beach deals the same letters for the same moves. Its latest night and best score are kept in the browser. Two tabs on the same beach follow each other's moves, and one that has fallen behind catches up instead of saving.
+- A saved night or score that can't be read is lost by itself, and the others come back. The page says so until the next move or visit, which drops the damaged entry. A logbook that can't be read at all gives a fresh start, and that includes any whose text is no longer JSON.
 - Saving anyone earns one star, saving everyone two, and doing so within par three. The daily beach has no par, so saving everyone there earns three. Nothing checks that it can be won, though a search that was run once found a win for every day of 2027.
 
 ## What's proved
@@ -44,6 +45,7 @@ These hold for every beach and every move, in calls that return. Nothing proves 
 - **Dawn.** The verdict and the score count just the tents that no flood reached, and the stars follow from the score by the rule above. Recording a night never makes a best score worse or touches another beach's, and only a finished night is scored (wording.stet, logbook.stet).
 - **Resuming and undo.** Within one version of the page, a night's moves rebuild exactly that night. A saved night comes back whole unless one of its moves is refused. Undo works just when the last move was a word that brought no tide. It takes off only that word, and never gives back a swap or a hint (night.stet, logbook.stet).
 - **Saving.** A save is refused, and changes nothing, just when the beach's saved night isn't the one that the tab says it last saw (logbook.stet). The compiler checks that only a move, an undo, a hint or starting over calls that save (app.stet).
+- **Reading.** An undamaged logbook is read whole. Once a damaged one has been split into its nights and scores, each that can be read by itself is kept, whatever is wrong with the others, and none is made up. If two have the same name, one is kept (logbook.stet).
 - **Hints.** Taking one changes nothing in the game. Each is paid for once, at most three are, and when they've run out the last is still given for as long as it can be laid. A new hint puts no new letter in a run, across or down, that spells a word which hints avoid (night.stet, runs.stet).
 
 ## What's only tested
@@ -56,6 +58,7 @@ The proofs stop at the files that have vars or views, and at the browser's stora
 - That no beach has a pond of height 0, which would count as sea. The six beaches and a year of daily ones are tried.
 - That each of the six beaches can be won within par.
 - That saves from an earlier version still replay. old_saves.tests holds fixed the six beaches, each daily beach of 2027, their letters after every swap, the word list and one saved night. A change to any of those, even taking one word off the list, can cut a saved night short. The player is then told, and the whole save is kept until their next move.
+- Splitting a damaged logbook into its nights and scores, putting those that were kept back together, and telling the player. Drawn junk is put at every depth of a night or a score.
 - That a tab keeps track of the night that it last saw, follows other tabs, and changes nothing else in the logbook but which beach is open. A browser has no lock on its storage, so if two tabs save within a few milliseconds, one move can still be lost.
 - That the words which hints avoid are those in avoided.txt, and that it has each one's regular forms.
 - Which word a hint suggests, and that there is one whenever a short word that isn't avoided fits. Its search for words and its count of sandbags are each compared with a plain search.

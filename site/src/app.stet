@@ -14,6 +14,7 @@ import ./wording
 
 const config = site.Config { base: "./" }
 const title = "Vowels Let the Water In"
+const some_were_lost = "Some of your saved nights or scores couldn't be read. The rest are safe."
 
 // Nothing sends the player to sleep but the action that warns them first.
 claim never uses session.turn_in except [controls.turn_in]
@@ -28,16 +29,25 @@ claim never uses logbook.Logbook.save except [
 
 fn warning_about_save() -> Text? {
   if session.is_logbook_unreadable {
-    "Your saved nights and scores couldn't be read, so this is a fresh start."
-  } else if session.is_cut_short {
-    "Part of your saved night couldn't be restored. Your next move will replace it."
-  } else {
-    none
+    return "Your saved nights and scores couldn't be read, so this is a fresh start."
   }
+
+  var warnings = List<Text>()
+  if session.logbook.has_lost_entries { warnings.push(some_were_lost) }
+  if session.is_cut_short {
+    warnings.push("Part of your saved night couldn't be restored. Your next move will replace it.")
+  }
+
+  if warnings.is_empty() { none } else { warnings.join(" ") }
 }
 
 fn current_remark() -> Text {
-  if session.is_dawn { return "Good morning. {wording.verdict(session.game)}" }
+  if session.is_dawn {
+    // The page may open on a finished night, and the side panel has the verdict too.
+    if session.logbook.has_lost_entries { return some_were_lost }
+    return "Good morning. {wording.verdict(session.game)}"
+  }
+
   if session.is_tide_in { return "Tide {session.tide_shown} is coming in…" }
   if session.draft.word.is_empty() {
     return warning_about_save() else wording.prompt(session.game)

@@ -7,13 +7,69 @@ import ./night { Diary, Night, replayed }
 pub data Score is Json { dry: Size, words: Size }
 
 // Sites are known by their names.
-pub data Logbook is Json {
+pub data Logbook {
   last_site: Text = "",
   diaries: Map<Text, Diary> = Map(),
   bests: Map<Text, Score> = Map(),
+
+  // Whether the text that this was read from had a night or a score that couldn't be read.
+  has_lost_entries: Bool = false,
 }
 
-pub fn read_logbook(text: Str) -> Logbook? { json.try_decode<Logbook>(text) }
+pub Logbook is Json { skip has_lost_entries }
+
+// A site's night or score, as JSON that hasn't been read yet.
+data Entry { name: Text, text: Text }
+
+// Leaves out each night or score that's damaged. Returns none if the text isn't a logbook at all.
+pub fn read_logbook(text: Str) -> Logbook? {
+  claim if json.try_decode<Logbook>(text) is some(whole) { result == whole }
+
+  if json.try_decode<Logbook>(text) is some(whole) { return whole }
+
+  // Without these, a repeated name or deep nesting in one entry would fail the whole text.
+  lenient = json.Options { allow_duplicates: true, keep_deeper_raw: true }
+  stored = json.parse_with(text, lenient) catch _ { return none }
+  (nights, scores) = (stored.at("diaries"), stored.at("bests"))
+  if nights.as_object() is none and scores.as_object() is none { return none }
+
+  (diaries, has_lost_night) = salvage<Diary>(nights)
+  (bests, has_lost_score) = salvage<Score>(scores)
+  Logbook {
+    last_site: stored.at("last_site").as_text() else "",
+    diaries,
+    bests,
+    has_lost_entries: has_lost_night or has_lost_score,
+  }
+}
+
+// Also returns whether anything was lost.
+fn salvage<T: Json + Copy + Owned>(section: json.Node) -> (Map<Text, T>, Bool) {
+  members = section.as_object() else return (Map(), section.has_value())
+  entries = members.map(member => Entry { name: member.name, text: member.value.json() })
+  kept = readable<T>(entries)
+  (kept, kept.size < entries.size)
+}
+
+fn readable<T: Json + Copy + Owned>(entries: [Entry]) -> Map<Text, T> {
+  // No entry is lost for what's wrong with another, and none is made up.
+  claim every entry in entries {
+    if json.try_decode<T>(entry.text) is not none { result.has(entry.name) }
+  }
+
+  claim every name, value in result {
+    any entry in entries {
+      entry.name == name and identical(json.try_decode<T>(entry.text), some(value))
+    }
+  }
+
+  var kept = Map<Text, T>()
+  for entry in entries {
+    if json.try_decode<T>(entry.text) is some(value) { kept[entry.name] = value }
+  }
+
+  kept
+}
 
 // A dry camper counts for more than any number of words.
 fn Score.beats(self, other: Score) -> Bool { (@dry, -@words) > (other.dry, -other.words) }
@@ -43,6 +99,14 @@ spec fn is_as_good(score: Score, other: Score) -> Bool {
 // Whether another tab has played on a beach since this one read or wrote the diary `seen`.
 pub fn Logbook.has_moved_on(self, site: Site, seen: Diary) -> Bool {
   @diaries.get(site.name) is some(kept) and kept != seen
+}
+
+// Every save goes through here, and leaves the damaged entries behind.
+pub fn Logbook.open_at(edit self, site: Site) {
+  claim @diaries == old @diaries and @bests == old @bests
+
+  @last_site = site.name
+  @has_lost_entries = false
 }
 
 // Returns false if the night is out of date, and so wasn't recorded.
@@ -81,7 +145,7 @@ fn Logbook.record(edit self, night: Night) {
   }
 
   name = night.site.name
-  @last_site = name
+  @open_at(night.site)
   @diaries[name] = night.diary
   if not night.game.is_over() { return }
 

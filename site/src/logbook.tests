@@ -91,9 +91,39 @@ test "junk at any depth of one night or score costs no other" (
   text = damaged(json.parse(json.encode(book)).root(), [field, beach] + path, junk.tree().json())
   found = read_logbook(text) else Logbook {}
   expect found.last_site == book.last_site
+  expect found.has_lost_entries == (found.diaries.size + found.bests.size < 6)
   for at, site in sites[..3] {
     is_hit = at == beach % 3
     expect found.diaries.get(site.name) == book.diaries[site.name] or (is_hit and not is_score)
     expect found.bests.get(site.name) == book.bests[site.name] or (is_hit and is_score)
   }
+}
+
+test "a score that a strict parser would refuse costs no other" {
+  junk = each(
+    `{"dry":1,"dry":2,"words":3}`,
+    `{"dry":1e999,"words":3}`,
+    `{"dry":-1,"words":99999999999999999999}`,
+    `"\ud800"`,
+    "{"[".repeat(20_000)}{"]".repeat(20_000)}",
+  )
+  text = json.encode(full_logbook()).replace(`"bests":{`, `"bests":{"Sea View":` + junk + ",")
+  expect read_logbook(text) == Logbook { ..full_logbook(), has_lost_entries: true }
+}
+
+// How many nights and scores come back, and whether any are said to be lost.
+fn tally(text: Str) -> (Int, Int, Bool)? {
+  book = try read_logbook(text)
+  (book.diaries.size, book.bests.size, book.has_lost_entries)
+}
+
+test tally {
+  `{"last_site":7,"diaries":{"A":{}}}` => some((1, 0, false))
+  `{"diaries":7,"bests":{"A":{"dry":1,"words":2}}}` => some((0, 1, true))
+  `{"diaries":{"A":{}},"bests":[]}`    => some((1, 0, true))
+  `{"diaries":{"A":{},"B":{},"B":{}}}` => some((2, 0, true))
+  `{"diaries":{"A":null}}`             => some((0, 0, true))
+  `{"diaries":7,"bests":7}`            => none
+  `{"diaries":{"A":{}`                 => none
+  `[]`                                 => none
 }

@@ -16,7 +16,9 @@ import ./words { Letter }
 
 const surge_milliseconds = 3000.0
 
-live saved = storage.slot("logbook", Logbook {}, from_text: read_logbook, on.outside_change: catch_up())
+live saved =
+  storage.slot("logbook", Logbook {}, from_text: read_logbook, on.outside_change: catch_up())
+
 pub live logbook = @saved.value
 pub live is_logbook_unreadable = @saved.is_unreadable
 
@@ -112,7 +114,7 @@ pub fn turn_in() { play(:turn_in) }
 pub fn visit(site: Site) {
   @diary_seen = @logbook.diary_of(site)
   begin(@logbook.resume(site))
-  @saved.change(book => book.last_site = site.name)
+  @saved.change(book => book.open_at(site))
 }
 
 pub fn start_over() {

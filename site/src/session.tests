@@ -2,7 +2,7 @@ import json
 import test_tabs { BrowserTab, css }
 import ./coast { solutions }
 import ./helpers { across, down }
-import ./logbook { logbook_of }
+import ./logbook { logbook_of, night_after }
 import ./night { Diary, after_words }
 import ./player {
   lay, open_game, open_saved_game, open_stored_text, remark, saved_logbook, spell, visit_beach,
@@ -132,6 +132,32 @@ test "a score that can't be read loses only itself" {
   expect both_cards(tab) == ["Best: 3 of 3 dry, in 4 words", "5 tents, par 9"]
   visit_beach(tab, "Sea View")
   expect tab.is_enabled("New letters (2)")
+}
+
+test "a page that opens at dawn still tells of the damage" {
+  set_time_limit(180s)
+  won = json.encode(logbook_of(night_after(4)))
+  tab = open_stored_text(won.replace(`"bests":{`, `"bests":{"Sea View":5,`))
+  expect remark(tab) == some_were_lost and tab.is_visible("Everyone slept dry!")
+}
+
+test "a night that's cut short in a damaged logbook gets both warnings" {
+  set_time_limit(180s)
+  tab = open_stored_text(with_unknown_move.replace(`"swap"`, `"swap","swap","swap","swap"`))
+  expect remark(tab)
+    == "{some_were_lost} Part of your saved night couldn't be restored. Your next move will replace it."
+}
+
+test "two open tabs go on saving after a night is damaged, and keep the rest" {
+  set_time_limit(180s)
+  (first, second) = (open_stored_text(two_beaches), open_game())
+  visit_beach(second, "Sea View")
+  first.store(:local, "logbook", with_unknown_move, is_heard: each(true, false))
+  first.click("New letters (2)")
+  second.click("New letters (2)")
+  book = saved_logbook(first)
+  expect book.diaries.values().map(diary => diary.moves.size) == [2, 2]
+  expect book.bests == json.decode<Logbook>(two_beaches).bests
 }
 
 test "after a logbook that can't be read at all, a night can be played and saved" {
