@@ -28,7 +28,7 @@ The brief left these open, and this is how they were decided:
 - A new hint never makes a word from avoided.txt, across or down, and never lengthens a run into one. If nothing else fits, there's no hint and none is spent. A player may still lay those words, one that's in the wall doesn't stop hints, and a hint that was paid for earlier may be shown again.
 - A beach deals the same letters for the same moves. Its latest night and best score are kept in the browser. Two tabs on the same beach follow each other's moves, and one that has fallen behind catches up instead of saving.
 - A saved night or score that can't be read is lost by itself, and the others come back. The page says so until the next move or visit, which drops the damaged entry. A logbook that can't be read at all gives a fresh start, and that includes any whose text is no longer JSON.
-- Saving anyone earns one star, saving everyone two, and doing so within par three. The daily beach has no par, so saving everyone there earns three. Nothing checks that it can be won, though a search that was run once found a win for every day of 2027.
+- Saving anyone earns one star, saving everyone two, and doing so within par three. The daily beach has no par, so saving everyone there earns three. Nothing checks that it can be won, though a search that was run once, with an earlier word list, found a win for every day of 2027.
 
 ## What's proved
 
