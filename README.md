@@ -2,7 +2,7 @@
 
 The campers have pitched below the high-water line. Build a crossword sea wall round their tents, knowing that consonants are sandbags and vowels leak. The tide comes in after every third word, each one climbs higher, and after the fourth, dawn shows who slept dry.
 
-There are six beaches, each with a par, and a new one every day, which stays in the list once it's been played. The page is written in Stet, whose pages are experimental. It has been tried only in Chromium.
+There are six beaches, and a new one every day, with a calendar of those since January 2026. Each charted beach has a par, and a wall that holds, which can be watched at dawn. The page is written in Stet, whose pages are experimental. It has been tried only in Chromium.
 
     stet run --watch    # serves the page, and prints its address
     stet test           # needs Chromium
@@ -27,8 +27,17 @@ The brief left these open, and this is how they were decided:
 - The rack has seven consonants and three vowels, and is never dealt a J, a Q or a Z. A night has three new racks and three hints, and neither brings the tide nearer. Seeing a hint again is free. A word can be undone until a tide or a new rack follows it.
 - A new hint never makes a word from avoided.txt, across or down, and never lengthens a run into one. If nothing else fits, there's no hint and none is spent. A player may still lay those words, one that's in the wall doesn't stop hints, and a hint that was paid for earlier may be shown again.
 - A beach deals the same letters for the same moves. Its latest night and best score are kept in the browser. Two tabs on the same beach follow each other's moves, and one that has fallen behind catches up instead of saving.
-- A saved night or score that can't be read is lost by itself, and the others come back. The page says so until the next move or visit, which drops the damaged entry. A logbook that can't be read at all gives a fresh start, and that includes any whose text is no longer JSON.
-- Saving anyone earns one star, saving everyone two, and doing so within par three. The daily beach has no par, so saving everyone there earns three. Nothing checks that it can be won, though a search that was run once, with an earlier word list, found a win for every day of 2027.
+- A saved night, score, count of stars or mark of a watched model that can't be read is lost by itself, and the others come back. The page says so until the next move or visit, which drops the damaged entry. A logbook that can't be read at all gives a fresh start, and that includes any whose text is no longer JSON.
+- A square's height is written over the blue, and keeps a readable size on a phone.
+
+### Models, stars and the calendar
+
+- **Models.** The six beaches and every day from 2026-01-01 to 2028-12-31 are charted: each has a fixed model night. It saves everyone in nine words or fewer, from the usual letters, and makes no word that hints avoid. Where hint after hint did that when the models were made, those are its words. A day's par is its model's words plus two. Other dates have no model and no par.
+- **Watching.** At dawn on a charted beach, "Show a wall that holds" steps through the model, from the empty beach to its own dawn. Later tides can be previewed, but nothing can be played or started over. It's never scored, spends no hint, and changes neither the saved night nor the best score. If another tab plays meanwhile, the watching goes on, and "Back to my night" shows the night as it then stands.
+- **Stars.** Saving anyone earns one star, saving everyone two, and doing so within par three. Where there's no par, saving everyone earns three. Dawn shows that night's stars. The list and the calendar show the most that the beach has ever earned, which never goes down. The best score is the most dry, and then the fewest words.
+- **Copying.** Once a model has been opened, a night on that beach whose first word is the model's earns two stars at most, wherever the word is laid, and even after new letters. The page says so before it's laid, and at dawn if it cost a star. This doesn't apply on a beach that has three stars.
+- **Old scores.** A score with no count of stars beside it has the stars that it had before days had pars, so a day that was won then keeps three. A count that's damaged falls back on the same rule, which can raise it but never lowers it.
+- **The calendar** runs from January 2026 to the present month, and opens any day up to today, by the player's clock. A day shows its stars if it has a score. Otherwise it's begun if its night has a move or a hint, so a visit doesn't begin it, and starting over clears it. "Other days you've played" has the days with a night or a score that the calendar can't open.
 
 ## What's proved
 
