@@ -1,3 +1,4 @@
+import time { Date }
 import ./beach
 import ./grid { Square }
 import ./wall { Placement, Wall }
@@ -34,3 +35,9 @@ pub fn wall_of(placements: [Placement]) -> Wall {
   for placement in placements { built = built.with_word(placement, test_cove) }
   built
 }
+
+pub fn date_of(text: Str) -> Date { Date.parse(text) else panic("that isn't a date") }
+
+// The model for 2027-01-04.
+pub const four_words: List<Placement> =
+  [across(0, 4, "STERNS"), across(5, 3, "IMPURE"), down(8, 2, "BURPED"), across(8, 6, "EXISTS")]

@@ -21,7 +21,7 @@ pub fn suggest(game: Game) -> Placement? {
   costed.min_by(((cost, placement)) => (cost, -placement.word.size))?.1
 }
 
-fn cost_after(game: Game, placement: Placement) -> Int? {
+pub fn cost_after(game: Game, placement: Placement) -> Int? {
   var after = copy game
   after.play(:lay(placement)) catch _ { return none }
 
