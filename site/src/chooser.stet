@@ -57,7 +57,7 @@ view BeachCard(site: Site, on.choose) {
   >
     <Thumbnail beach={site.beach}/>
     <b>{site.name}</b>
-    <Stars count={@best?.stars(site) else 0}/>
+    <Stars count={session.logbook.most_stars(site.name) else 0}/>
     <small class="muted">{wording.about_best(site, @best)}</small>
   </button>
 }

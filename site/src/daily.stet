@@ -12,6 +12,8 @@ const name_prefix = "Daily Sands, "
 const tent_heights = [2, 3, 3, 4]
 const rock_heights = [1, 2, 2, 3]
 
+pub const tent_count = tent_heights.size
+
 // The fewest and the most sandbags that each tide may call for. These match the easier drawn
 // beaches.
 const fair_needs = [(0, 0), (2, 4), (6, 9), (9, 12)]

@@ -1,10 +1,12 @@
-// What's kept between visits: the latest night on each beach, and the best.
+// What's kept between visits: the latest night on each beach, the best, and its stars.
 import json { Json }
-import ./coast { Site }
+import ./coast { Site, sites }
+import ./daily
 import ./game { has_stayed_dry }
 import ./night { Diary, Night, replayed }
 
 pub data Score is Json { dry: Size, words: Size }
+pub type StarCount = Int where 0 <= it <= 3
 
 // Sites are known by their names.
 pub data Logbook {
@@ -12,16 +14,19 @@ pub data Logbook {
   diaries: Map<Text, Diary> = Map(),
   bests: Map<Text, Score> = Map(),
 
-  // Whether the text that this was read from had a night or a score that couldn't be read.
+  // The most that each site has earned. An old score has none here, so ask `most_stars`.
+  stars: Map<Text, StarCount> = Map(),
+
+  // Whether the text that this was read from had an entry that couldn't be read.
   has_lost_entries: Bool = false,
 }
 
 pub Logbook is Json { skip has_lost_entries }
 
-// A site's night or score, as JSON that hasn't been read yet.
+// One thing that's kept about a site, as JSON that hasn't been read yet.
 data Entry { name: Text, text: Text }
 
-// Leaves out each night or score that's damaged. Returns none if the text isn't a logbook at all.
+// Leaves out each entry that's damaged. Returns none if the text isn't a logbook at all.
 pub fn read_logbook(text: Str) -> Logbook? {
   claim if json.try_decode<Logbook>(text) is some(whole) { result == whole }
 
@@ -30,16 +35,18 @@ pub fn read_logbook(text: Str) -> Logbook? {
   // Without these, a repeated name or deep nesting in one entry would fail the whole text.
   lenient = json.Options { allow_duplicates: true, keep_deeper_raw: true }
   stored = json.parse_with(text, lenient) catch _ { return none }
-  (nights, scores) = (stored.at("diaries"), stored.at("bests"))
-  if nights.as_object() is none and scores.as_object() is none { return none }
+  (nights, scores, counts) = (stored.at("diaries"), stored.at("bests"), stored.at("stars"))
+  if [nights, scores, counts].all(section => section.as_object() is none) { return none }
 
   (diaries, has_lost_night) = salvage<Diary>(nights)
   (bests, has_lost_score) = salvage<Score>(scores)
+  (stars, has_lost_stars) = salvage<StarCount>(counts)
   Logbook {
     last_site: stored.at("last_site").as_text() else "",
     diaries,
     bests,
-    has_lost_entries: has_lost_night or has_lost_score,
+    stars,
+    has_lost_entries: has_lost_night or has_lost_score or has_lost_stars,
   }
 }
 
@@ -75,7 +82,7 @@ fn readable<T: Json + Copy + Owned>(entries: [Entry]) -> Map<Text, T> {
 fn Score.beats(self, other: Score) -> Bool { (@dry, -@words) > (other.dry, -other.words) }
 
 // One star for saving anyone, two for saving everyone, and three for doing it within par.
-pub fn Score.stars(self, site: Site) -> Int {
+pub fn Score.stars(self, site: Site) -> StarCount {
   spec has_saved_all = @dry >= site.beach.tents.size
   claim 0 <= result <= 3 and (result >= 1) == (@dry > 0 or has_saved_all)
   claim (result >= 2) == has_saved_all
@@ -83,6 +90,26 @@ pub fn Score.stars(self, site: Site) -> Int {
 
   if @dry < site.beach.tents.size { return min(@dry, 1) }
   if site.par is some(par) and @words > par { 2 } else { 3 }
+}
+
+// What a score was worth before stars were saved, when no daily beach had a par.
+fn Score.old_stars(self, name: Str) -> StarCount {
+  if sites.first_where(site => site.name == name) is some(site) { return @stars(site) }
+  if @dry >= daily.tent_count { 3 } else { min(@dry, 1) }
+}
+
+// Returns none for a site that has never been scored.
+pub fn Logbook.most_stars(self, name: Str) -> StarCount? {
+  claim (result is none) == not (@stars.has(name) or @bests.has(name))
+
+  if @stars.get(name) is some(count) { return count }
+  @bests.get(name)?.old_stars(name)
+}
+
+spec fn keeps_every_star(now: Logbook, was: Logbook) -> Bool {
+  every name: Text {
+    (now.most_stars(name) else -1) >= (was.most_stars(name) else -1)
+  }
 }
 
 pub fn score_of(night: Night) -> Score {
@@ -103,7 +130,7 @@ pub fn Logbook.has_moved_on(self, site: Site, seen: Diary) -> Bool {
 
 // Every save goes through here, and leaves the damaged entries behind.
 pub fn Logbook.open_at(edit self, site: Site) {
-  claim @diaries == old @diaries and @bests == old @bests
+  claim identical(self, Logbook { ..old self, last_site: site.name, has_lost_entries: false })
 
   @last_site = site.name
   @has_lost_entries = false
@@ -117,6 +144,9 @@ pub fn Logbook.save(edit self, night: Night, seen: Diary) -> Bool {
   claim result == (((old @diaries).get(here) else seen) == seen)
   claim if result { @diaries.get(here) == night.diary } else { identical(self, old self) }
 
+  // No beach's stars ever go down.
+  claim keeps_every_star(self, old self)
+
   if @has_moved_on(night.site, seen) { return false }
   @record(night)
   true
@@ -128,7 +158,8 @@ fn Logbook.record(edit self, night: Night) {
   claim every other: Text {
     other == here
       or (@diaries.get(other) == (old @diaries).get(other)
-        and @bests.get(other) == (old @bests).get(other))
+        and @bests.get(other) == (old @bests).get(other)
+        and @stars.get(other) == (old @stars).get(other))
   }
 
   // A best score never gets worse, and only a finished night can become one.
@@ -144,12 +175,22 @@ fn Logbook.record(edit self, night: Night) {
     @bests.get(here) == (old @bests).get(here)
   }
 
+  // A beach has the stars that it had, or this night's if they're more.
+  spec had = (old self).most_stars(here)
+  claim if night.game.is_over() {
+    @most_stars(here) == max(had else 0, score_of(night).stars(night.site))
+  } else {
+    @most_stars(here) == had
+  }
+
   name = night.site.name
   @open_at(night.site)
   @diaries[name] = night.diary
   if not night.game.is_over() { return }
 
+  // The stars come first, or a first score would be taken for an old one.
   score = score_of(night)
+  @stars[name] = max(@most_stars(name) else 0, score.stars(night.site))
   edit best = @bests.get_or_insert(name, score)
   if score.beats(best) { best = score }
 }

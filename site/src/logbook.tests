@@ -29,16 +29,32 @@ test "stars go by who's dry, and then by par" {
   expect stars == [0, 1, 2, 3]
 }
 
+test "a score from before stars were saved has those that it had then" {
+  (name, dry, words, count) = each(
+    ("Daily Sands, 2027-01-04", 4, 12, 3),
+    ("Daily Sands, 2027-01-04", 3, 2, 1),
+    ("Daily Sands, 2027-01-04", 0, 0, 0),
+    ("Bucket Cove", 3, 6, 3),
+    ("Bucket Cove", 3, 7, 2),
+    ("Sea View", 4, 5, 1),
+  )
+  var book = Logbook {}
+  expect book.most_stars(name) is none
+  book.bests[name] = Score { dry, words }
+  expect book.most_stars(name) == count
+}
+
 test "whatever the page saves is read back" (
   last_site: Text,
   diaries: Map<Text, Diary>,
   bests: Map<Text, Score>,
+  stars: Map<Text, StarCount>,
 ) {
-  book = Logbook { last_site, diaries, bests }
+  book = Logbook { last_site, diaries, bests, stars }
   expect read_logbook(json.encode(book)) == book
 }
 
-// Three beaches, each with a night and a score.
+// Three beaches, each with a night, a score and its stars.
 fn full_logbook() -> Logbook {
   var book = Logbook { last_site: sites[1].name }
   for at, site in sites[..3] {
@@ -48,6 +64,7 @@ fn full_logbook() -> Logbook {
     }
 
     book.bests[site.name] = Score { dry: at, words: at + 4 }
+    book.stars[site.name] = min(at, 1)
   }
 
   book
@@ -99,6 +116,20 @@ test "junk at any depth of one night or score costs no other" (
   }
 }
 
+test "junk for one beach's stars costs no beach a star, a night or a score" (
+  beach: u8,
+  junk: json.Sample,
+) {
+  book = full_logbook()
+  text = damaged(json.parse(json.encode(book)).root(), [3, beach], "[{junk.tree().json()}]")
+  found = read_logbook(text) else Logbook {}
+  expect found == Logbook { ..book, stars: found.stars, has_lost_entries: true }
+    and found.stars.size == 2
+  for site in sites {
+    expect found.most_stars(site.name) == book.most_stars(site.name)
+  }
+}
+
 test "a score that a strict parser would refuse costs no other" {
   junk = each(
     `{"dry":1,"dry":2,"words":3}`,
@@ -118,12 +149,14 @@ fn tally(text: Str) -> (Int, Int, Bool)? {
 }
 
 test tally {
-  `{"last_site":7,"diaries":{"A":{}}}` => some((1, 0, false))
+  `{"last_site":7,"diaries":{"A":{}}}`      => some((1, 0, false))
   `{"diaries":7,"bests":{"A":{"dry":1,"words":2}}}` => some((0, 1, true))
-  `{"diaries":{"A":{}},"bests":[]}`    => some((1, 0, true))
-  `{"diaries":{"A":{},"B":{},"B":{}}}` => some((2, 0, true))
-  `{"diaries":{"A":null}}`             => some((0, 0, true))
-  `{"diaries":7,"bests":7}`            => none
-  `{"diaries":{"A":{}`                 => none
-  `[]`                                 => none
+  `{"diaries":{"A":{}},"bests":[]}`         => some((1, 0, true))
+  `{"diaries":{"A":{},"B":{},"B":{}}}`      => some((2, 0, true))
+  `{"diaries":{"A":null}}`                  => some((0, 0, true))
+  `{"diaries":{"A":{}},"stars":7}`          => some((1, 0, true))
+  `{"diaries":7,"bests":7,"stars":{"A":3}}` => some((0, 0, true))
+  `{"diaries":7,"bests":7}`                 => none
+  `{"diaries":{"A":{}`                      => none
+  `[]`                                      => none
 }
