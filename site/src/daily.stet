@@ -1,4 +1,4 @@
-// A new beach for each date. It's sized to be fair, but nothing checks that it can be won.
+// A new beach for each date. It's sized to be fair, but only a charted one is known to be winnable.
 import math { tau }
 import random { Rng }
 import time { Date }
@@ -6,11 +6,13 @@ import ./beach { Beach, Height, dune_height }
 import ./coast { Site }
 import ./gaps { sandbags_needed }
 import ./grid { Grid, Square, all_squares, columns }
+import ./models { model_for }
 import ./wall { Wall }
 
 const name_prefix = "Daily Sands, "
 const tent_heights = [2, 3, 3, 4]
 const rock_heights = [1, 2, 2, 3]
+const words_to_spare = 2
 
 pub const tent_count = tent_heights.size
 
@@ -19,11 +21,27 @@ pub const tent_count = tent_heights.size
 const fair_needs = [(0, 0), (2, 4), (6, 9), (9, 12)]
 
 pub fn site_for(date: Date) -> Site {
+  claim if result.model is some(words) { result.par == words.size + 2 } else { result.par is none }
+
+  model = model_for("{date}")
+  par = model.map(words => words.size + words_to_spare)
+  notice = if model is none {
+    "The sand shifts every day, and nobody knows whether this one can be held."
+  } else {
+    "The sand shifts every day, but this one can be held."
+  }
+
   var dice = random.new(date.day_number())
   loop {
     if rough_beach(edit dice) is some(beach) and is_fair(beach) {
-      notice = "The sand shifts every day, and nobody knows whether this one can be held."
-      return Site { name: "{name_prefix}{date}", notice, seed: date.day_number(), par: none, beach }
+      return Site {
+        name: "{name_prefix}{date}",
+        notice,
+        seed: date.day_number(),
+        par,
+        model,
+        beach,
+      }
     }
   }
 }

@@ -1,8 +1,11 @@
 import test_tabs { css }
 import ./beach { has_only_open_sea }
+import ./helpers { date_of, seven_words }
 import ./logbook { logbook_of }
 import ./night { Diary, Night }
-import ./player { open_game, open_saved_game, rack, visit_beach }
+import ./player {
+  dawn_stars, open_daily, open_game, open_saved_game, play_night, rack, visit_beach,
+}
 
 test "each day of a year has a beach of its own, which is the same whenever it's asked for" {
   var seen = Set<List<Square>>()
@@ -35,4 +38,44 @@ test "yesterday's night can be picked up again after a look at today's beach" wi
   tab.click("Beaches")
   tab.click(css(".chooser button", showing: "2027-02-28"))
   expect tab.is_visible(yesterday.name) and tab.is_enabled("New letters (2)")
+}
+
+fn par_on(date: Str) -> Int? { site_for(date_of(date)).par }
+
+test par_on {
+  "2025-12-31" => none
+  "2026-01-01" => some(9)
+  "2027-01-04" => some(6)
+  "2027-01-05" => some(11)
+  "2027-01-06" => some(7)
+  "2029-01-01" => none
+}
+
+expect par_on(each("2027-01-02", "2028-02-29", "2028-12-31")) is some(par) and par <= 11
+
+test "only a charted day shows a par, and says that it can be held" with test_tabs {
+  set_time_limit(180s)
+  (date, is_charted) = each(("2026-01-01", true), ("2025-12-31", false))
+  tab = open_daily(date)
+  expect tab.is_visible("Par: 9 words") == is_charted
+  expect tab.has_text(css("aside"), "Par") == is_charted
+  expect tab.has_text(css("aside"), "nobody knows") != is_charted
+}
+
+test "today's card shows its par" with test_tabs {
+  set_time_limit(180s)
+  tab = open_game()
+  tab.click("Beaches")
+  expect tab.texts(css(".beach-card small"))[6] == "4 tents, par {par_on("2027-03-01") else 0}"
+}
+
+test "a day that's won over par earns two stars, and within it three" with test_tabs {
+  set_time_limit(300s)
+  tab = open_daily("2027-01-04")
+  play_night(tab, seven_words)
+  expect dawn_stars(tab) == "2 of 3 stars"
+  expect tab.texts(css(".dawn p")) == ["You laid 7 words. Par is 6, with everyone dry."]
+  tab.click("Try again")
+  play_night(tab, seven_words[..6])
+  expect dawn_stars(tab) == "3 of 3 stars"
 }

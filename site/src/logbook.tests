@@ -1,9 +1,18 @@
 import ./coast { sites, solutions }
 import ./game { Move }
+import ./helpers { date_of, seven_words }
+import ./wall { Placement }
 
 pub fn night_after(words: Int) -> Night {
   moves = solutions[0][..words].map(placement => Move.lay(placement)) + [Move.turn_in]
   Night(sites[0], diary: Diary { moves })
+}
+
+const fourth = "Daily Sands, 2027-01-04"
+
+pub fn night_on_the_fourth(words: [Placement]) -> Night {
+  moves = words.map(placement => Move.lay(placement)) + [Move.turn_in]
+  Night(daily.site_for(date_of("2027-01-04")), diary: Diary { moves })
 }
 
 pub fn logbook_of(night: Night) -> Logbook {
@@ -42,6 +51,16 @@ test "a score from before stars were saved has those that it had then" {
   expect book.most_stars(name) is none
   book.bests[name] = Score { dry, words }
   expect book.most_stars(name) == count
+}
+
+test "a first win over par isn't taken for an old one, but an old one keeps its three" {
+  var fresh = Logbook {}, old_book = Logbook {}
+  old_book.bests[fourth] = Score { dry: 4, words: 9 }
+  for words in [7, 0, 7] {
+    fresh.record(night_on_the_fourth(seven_words[..words]))
+    old_book.record(night_on_the_fourth(seven_words[..words]))
+    expect fresh.most_stars(fourth) == 2 and old_book.most_stars(fourth) == 3
+  }
 }
 
 test "whatever the page saves is read back" (

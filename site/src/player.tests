@@ -68,6 +68,20 @@ pub fn lay(tab: BrowserTab, placements: [Placement]) {
   }
 }
 
+// Plays a night from dusk to dawn. A reload saves waiting for each tide.
+pub fn play_night(tab: BrowserTab, placements: [Placement]) {
+  for before_tide in placements.chunks(3) {
+    lay(tab, before_tide)
+    tab.reload()
+  }
+
+  tab.click("Sleep till dawn")
+  if tab.is_visible("Sleep anyway") { tab.click("Sleep anyway") }
+  tab.reload()
+}
+
+pub fn dawn_stars(tab: BrowserTab) -> Text { tab.name_of(css(".dawn .stars")) }
+
 pub fn position(tab: BrowserTab) -> Text {
   tab.name_of(css("#beach")).replace("The beach. Your word runs ", "")
 }
