@@ -4,7 +4,9 @@ import ./coast { Site }
 import ./game { Game, Refusal, has_stayed_dry, will_flood }
 import ./logbook { Score }
 import ./outlook { Fate }
+import ./walkthrough { Walkthrough }
 import ./wall { Misfit, Placement }
+import ./words { text_of }
 
 const all_clear = "The wall will hold! You can sleep till dawn."
 
@@ -95,6 +97,16 @@ pub fn prompt(game: Game) -> Text {
 
   if game.tents_at_risk().is_empty() { return all_clear }
   "Pick a square, then type a word or tap its letters."
+}
+
+pub fn about_step(walkthrough: Walkthrough) -> Text {
+  words = walkthrough.model.game.words_laid
+  if walkthrough.last_move() is some(:lay(placement)) {
+    return "Word {walkthrough.step} of {words}: {text_of(placement.word)}."
+  }
+
+  if walkthrough.is_at_end() { return "Then sleep till dawn. Tide 4 is held back, and everyone is dry." }
+  "This wall takes {words} words. Press Next to see the first."
 }
 
 pub fn about_best(site: Site, best: Score?) -> Text {
