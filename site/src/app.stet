@@ -2,7 +2,7 @@ import site
 import widgets/dialog
 import widgets/toasts
 import widgets/tooltips
-import ./controls { Hand, Tools }
+import ./controls { Hand, Tools, WatchControls }
 import ./dawn { Dawn, MorningChoices }
 import ./input
 import ./logbook
@@ -42,6 +42,7 @@ fn warning_about_save() -> Text? {
 }
 
 fn current_remark() -> Text {
+  if session.watching is some(shown) { return wording.about_step(shown) }
   if session.is_dawn {
     // The page may open on a finished night, and the side panel has the verdict too.
     if session.logbook.has_lost_entries { return some_were_lost }
@@ -72,14 +73,20 @@ view Page() {
     <div class="table">
       <Picture/>
       <p class="remark" role="status">{current_remark()}</p>
-      if session.is_dawn { <MorningChoices/> } else { <Hand/> }
+      if session.watching is some(shown) {
+        <WatchControls walkthrough={shown}/>
+      } else if session.is_dawn {
+        <MorningChoices/>
+      } else {
+        <Hand/>
+      }
     </div>
     <aside>
       if session.is_dawn {
         <Dawn/>
       } else {
         <TideTable/>
-        <Tools/>
+        if not session.is_watching { <Tools/> }
         <section>
           <div class="row">
             <h2>{session.site.name}</h2>

@@ -28,6 +28,10 @@
 .actions .turn { width: 6.4rem }
 .actions .primary { flex: 1 }
 
+.watching .rack button:disabled { opacity: 1; cursor: default }
+.watching .actions { flex-shrink: 1; flex-wrap: wrap }
+.watching .actions button { flex: 1 0 auto }
+
 .tools { display: grid; grid-template-columns: 1fr 1fr; gap: 0.4rem }
 .tools button { height: 2.5rem; padding-inline: 0.4rem }
 

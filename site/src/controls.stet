@@ -4,6 +4,7 @@ import widgets/dialog
 import widgets/toasts
 import ./input { focus_beach }
 import ./session
+import ./walkthrough { Walkthrough }
 import ./words { is_vowel }
 
 pub view Hand() {
@@ -40,6 +41,29 @@ pub view Hand() {
         on.click={session.lay_word()}
       >
         "Lay word"
+      </button>
+    </div>
+  </div>
+}
+
+// This takes the hand's place while a model is watched.
+pub view WatchControls(walkthrough: Walkthrough) {
+  <div class="hand watching">
+    <Rack/>
+    <div class="actions">
+      <button disabled={walkthrough.step == 0} on.click={session.watch_previous()}>
+        <Icon name={icons.chevron_left}/>"Back"
+      </button>
+      <button class="primary" autofocus disabled={walkthrough.is_at_end()} on.click={session.watch_next()}>
+        "Next"<Icon name={icons.chevron_right}/>
+      </button>
+      <button
+        on.click={
+          session.stop_watching()
+          focus_beach()
+        }
+      >
+        "Back to my night"
       </button>
     </div>
   </div>

@@ -12,8 +12,12 @@ pub view Dawn() {
   <section class="dawn" aria-label="Dawn">
     <small>"Dawn at {session.site.name}"</small>
     <h2>{wording.verdict(session.game)}</h2>
-    <div class="award"><Stars count={score_of(session.night).stars(session.site)}/></div>
-    <p>{wording.tally(session.game.words_laid, session.site.par)}</p>
+    if session.is_watching {
+      <p>"This wall took {session.game.words_laid} words. Watching isn't scored."</p>
+    } else {
+      <div class="award"><Stars count={score_of(session.night).stars(session.site)}/></div>
+      <p>{wording.tally(session.game.words_laid, session.site.par)}</p>
+    }
     <ul>
       for number, tent in session.game.beach.tents key number {
         camper = camper_in(number)
@@ -49,6 +53,9 @@ pub view MorningChoices() {
   <div class="choices">
     <button class.primary={not @is_all_dry} on.click={session.start_over()}>"Try again"</button>
     <button on.click={copy_postcard()}>"Copy a postcard"</button>
+    if session.site.model is not none {
+      <button on.click={session.watch()}>"Show a wall that holds"</button>
+    }
     if site_after(session.site) is some(next) {
       <button class.primary={@is_all_dry} on.click={session.visit(next)}>
         "On to {next.name}"

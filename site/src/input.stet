@@ -81,8 +81,14 @@ pub fn put_back() {
 }
 
 pub fn press_anywhere(event: KeyEvent) {
+  if not session.has_preview { return }
+  if @listener.press(event, page_keys) is some(order) {
+    // Someone who's watching can still look ahead.
+    if session.can_play or order is :look_at(_) { run(order) }
+    return
+  }
+
   if not session.can_play { return }
-  if @listener.press(event, page_keys) is some(order) { return run(order) }
   if event.ctrl or event.meta or event.alt or event.key.size != 1 { return }
 
   session.type_letter(letters_of(event.key.upper_ascii()).first() else return)

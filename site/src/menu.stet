@@ -41,7 +41,7 @@ pub view Menu() {
       <Icon name={icons.life_buoy}/>"How to play"
     </button>
     <button class="ghost" on.click={@overlay = :beaches}><Icon name={icons.map}/>"Beaches"</button>
-    <button class="ghost" on.click={start_over()}>
+    <button class="ghost" disabled={session.is_watching} on.click={start_over()}>
       <Icon name={icons.rotate_ccw}/>"Start over"
     </button>
     <button

@@ -1,4 +1,4 @@
-// The game that's being played, and the word that's being spelled.
+// The game that's being played or watched, and the word that's being spelled.
 import storage
 import widgets/toasts
 import ./beach { Tide, last_tide }
@@ -12,6 +12,7 @@ import ./night { Night }
 import ./outlook { Outlook }
 import ./sound
 import ./surge { Surge }
+import ./walkthrough { Walkthrough, walkthrough_of }
 import ./words { Letter }
 
 const surge_milliseconds = 3000.0
@@ -31,22 +32,28 @@ pub var draft = drafting.fresh(@night.game)
 var tide_picked: Tide = 1
 
 // The game settles a tide at once. The page then shows it arriving, and catches up afterward.
-var tides_seen = @night.game.floods.size
+var own_tides_seen = @night.game.floods.size
 var surge_progress = 0.0
 
+// While a model is watched, the page shows its game in place of the player's own night.
+pub var watching: Walkthrough? = none
+
+pub live is_watching = @watching is not none
 pub live site = @night.site
-pub live game = @night.game
+pub live game = @watching?.game() else @night.game
+live tides_seen = if @is_watching { @game.floods.size } else { @own_tides_seen }
 pub live is_cut_short = @night.diary != @diary_seen
 pub live objection = @game.objection_to(@draft)
 pub live is_tide_in = @tides_seen < @game.floods.size
 pub live is_dawn = @tides_seen == last_tide
-pub live can_play = not @is_tide_in and not @is_dawn
+pub live has_preview = not @is_tide_in and not @is_dawn
+pub live can_play = @has_preview and not @is_watching
 pub live surge = @game.floods.get(@tides_seen).map(flood => Surge(flood, @surge_progress))
 
 pub live outlook = Outlook(@game, @draft, @tides_seen)
 
 // The next tide, unless the player is looking further ahead.
-pub live tide_shown: Tide = if @can_play {
+pub live tide_shown: Tide = if @has_preview {
   max(@tide_picked, @tides_seen + 1)
 } else {
   min(@tides_seen + 1, last_tide)
@@ -64,7 +71,7 @@ task show_tides {
   }
 
   @surge_progress = 0.0
-  @tides_seen += 1
+  @own_tides_seen += 1
   if @is_dawn { sound.morning(@game.is_everyone_dry()) }
 }
 
@@ -122,15 +129,35 @@ pub fn start_over() {
   save()
 }
 
+pub fn watch() {
+  if @night.game.is_over() { switch_to(walkthrough_of(@site)) }
+}
+
+pub fn watch_next() {
+  if edit @watching is some(shown) { shown.go_on() }
+}
+
+pub fn watch_previous() {
+  if edit @watching is some(shown) { shown.go_back() }
+}
+
+pub fn stop_watching() { switch_to(none) }
+
 fn begin(take night: Night) {
   show(night)
+  switch_to(none)
+}
+
+// Shows a model, or else the player's own night, with nothing in hand.
+fn switch_to(take model: Walkthrough?) {
+  @watching = model
   @draft = drafting.fresh(@game)
   @tide_picked = 1
 }
 
 fn show(take night: Night) {
   @night = night
-  @tides_seen = @game.floods.size
+  @own_tides_seen = @night.game.floods.size
   @surge_progress = 0.0
 }
 

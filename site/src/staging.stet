@@ -12,7 +12,7 @@ import ./paint/water { Leak }
 import ./session
 import ./wall { Tile }
 
-live preview: Flood? = if session.can_play {
+live preview: Flood? = if session.has_preview {
   session.outlook.floods[session.tide_shown - 1]
 } else {
   none
@@ -29,7 +29,7 @@ pub live scene = Scene {
   tidemark: if session.is_dawn { session.game.floods.last() } else { none },
   preview: @preview,
   surge: session.surge,
-  leaks: if session.can_play {
+  leaks: if session.has_preview {
     session.game.beach.tents.filter_map(tent => leak_to(tent))
   } else {
     []
