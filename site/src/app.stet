@@ -19,7 +19,7 @@ const some_were_lost = "Some of your saved nights or scores couldn't be read. Th
 // Nothing sends the player to sleep but the action that warns them first.
 claim never uses session.turn_in except [controls.turn_in]
 
-// Only playing replaces a saved night. Opening the page, or looking at a beach, never does.
+// Only playing replaces a saved night. Opening the page, looking at a beach or watching never does.
 claim never uses logbook.Logbook.save except [
   session.play,
   session.undo,
@@ -55,6 +55,10 @@ fn current_remark() -> Text {
   }
 
   if session.objection is some(refusal) { return wording.about_refusal(refusal) }
+  if session.game.words_laid == 0 and session.logbook.capped_opening(session.site) == session.draft.word {
+    return wording.about_watched_opening(session.draft)
+  }
+
   wording.about_good_draft(session.draft, session.game)
 }
 

@@ -2,7 +2,6 @@
 import widgets/toasts
 import ./campers { camper_in }
 import ./coast { site_after }
-import ./logbook { score_of }
 import ./panels { Stars }
 import ./postcard { postcard }
 import ./session
@@ -15,8 +14,11 @@ pub view Dawn() {
     if session.is_watching {
       <p>"This wall took {session.game.words_laid} words. Watching isn't scored."</p>
     } else {
-      <div class="award"><Stars count={score_of(session.night).stars(session.site)}/></div>
+      <div class="award"><Stars count={session.logbook.stars_for(session.night)}/></div>
       <p>{wording.tally(session.game.words_laid, session.site.par)}</p>
+      if session.logbook.docks_a_star(session.night) {
+        <p>"You've watched this opening, so it earns two stars at most. Try another first word for three."</p>
+      }
     }
     <ul>
       for number, tent in session.game.beach.tents key number {

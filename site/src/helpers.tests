@@ -42,6 +42,12 @@ pub fn date_of(text: Str) -> Date { Date.parse(text) else panic("that isn't a da
 pub const four_words: List<Placement> =
   [across(0, 4, "STERNS"), across(5, 3, "IMPURE"), down(8, 2, "BURPED"), across(8, 6, "EXISTS")]
 
+// This wins that day within par, from another opening.
+pub const five_words: List<Placement> = [
+  across(3, 3, "SMITES"), down(8, 3, "SPRUCE"), across(0, 4, "TRIO"), down(5, 2, "MINION"),
+  across(7, 6, "MUSTER"),
+]
+
 // This wins that day too, but is a word over par.
 pub const seven_words: List<Placement> =
   four_words + [down(0, 4, "STILLS"), across(0, 6, "INDIUM"), across(0, 8, "LABOUR")]

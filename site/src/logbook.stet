@@ -1,9 +1,11 @@
-// What's kept between visits: the latest night on each beach, the best, and its stars.
+// What's kept between visits: the latest night on each beach, the best, its stars, and whether its
+// model has been watched.
 import json { Json }
 import ./coast { Site, sites }
 import ./daily
 import ./game { has_stayed_dry }
 import ./night { Diary, Night, replayed }
+import ./words { Letter }
 
 pub data Score is Json { dry: Size, words: Size }
 pub type StarCount = Int where 0 <= it <= 3
@@ -16,6 +18,9 @@ pub data Logbook {
 
   // The most that each site has earned. An old score has none here, so ask `most_stars`.
   stars: Map<Text, StarCount> = Map(),
+
+  // This is a Map so that a damaged entry is lost by itself, as the others are.
+  watched: Map<Text, Bool> = Map(),
 
   // Whether the text that this was read from had an entry that couldn't be read.
   has_lost_entries: Bool = false,
@@ -41,12 +46,14 @@ pub fn read_logbook(text: Str) -> Logbook? {
   (diaries, has_lost_night) = salvage<Diary>(nights)
   (bests, has_lost_score) = salvage<Score>(scores)
   (stars, has_lost_stars) = salvage<StarCount>(counts)
+  (watched, has_lost_mark) = salvage<Bool>(stored.at("watched"))
   Logbook {
     last_site: stored.at("last_site").as_text() else "",
     diaries,
     bests,
     stars,
-    has_lost_entries: has_lost_night or has_lost_score or has_lost_stars,
+    watched,
+    has_lost_entries: has_lost_night or has_lost_score or has_lost_stars or has_lost_mark,
   }
 }
 
@@ -119,6 +126,32 @@ pub fn score_of(night: Night) -> Score {
   Score { dry: night.game.dry_tents().size, words: night.game.words_laid }
 }
 
+// The first word that would hold a night here to two stars, if there is one.
+pub fn Logbook.capped_opening(self, site: Site) -> List<Letter>? {
+  claim if @watched.get(site.name) == true and @most_stars(site.name) != 3 {
+    result == site.model?.first()?.word
+  } else {
+    result is none
+  }
+
+  if @watched.get(site.name) != true or @most_stars(site.name) == 3 { return none }
+  site.model?.first()?.word
+}
+
+// Whether a night would have had three stars, but for its first word.
+pub fn Logbook.docks_a_star(self, night: Night) -> Bool {
+  opening = @capped_opening(night.site) else return false
+  night.diary.opens_with(opening) and score_of(night).stars(night.site) == 3
+}
+
+pub fn Logbook.stars_for(self, night: Night) -> StarCount {
+  spec usual = score_of(night).stars(night.site)
+  spec is_copied = @capped_opening(night.site) is some(word) and night.diary.opens_with(word)
+  claim result == if is_copied { min(usual, 2) } else { usual }
+
+  if @docks_a_star(night) { 2 } else { score_of(night).stars(night.site) }
+}
+
 spec fn is_as_good(score: Score, other: Score) -> Bool {
   score.dry > other.dry or (score.dry == other.dry and score.words <= other.words)
 }
@@ -136,6 +169,19 @@ pub fn Logbook.open_at(edit self, site: Site) {
   @has_lost_entries = false
 }
 
+pub fn Logbook.mark_watched(edit self, site: Site) {
+  claim @watched.get(site.name) == true and @last_site == site.name
+  claim every other: Text {
+    other == site.name or @watched.get(other) == (old @watched).get(other)
+  }
+
+  // Watching changes no saved night, best score or star.
+  claim @diaries == old @diaries and @bests == old @bests and @stars == old @stars
+
+  @open_at(site)
+  @watched[site.name] = true
+}
+
 // Returns false if the night is out of date, and so wasn't recorded.
 pub fn Logbook.save(edit self, night: Night, seen: Diary) -> Bool {
   spec here = night.site.name
@@ -144,8 +190,8 @@ pub fn Logbook.save(edit self, night: Night, seen: Diary) -> Bool {
   claim result == (((old @diaries).get(here) else seen) == seen)
   claim if result { @diaries.get(here) == night.diary } else { identical(self, old self) }
 
-  // No beach's stars ever go down.
-  claim keeps_every_star(self, old self)
+  // No beach's stars ever go down, and no move or fresh start forgets what has been watched.
+  claim keeps_every_star(self, old self) and @watched == old @watched
 
   if @has_moved_on(night.site, seen) { return false }
   @record(night)
@@ -178,10 +224,13 @@ fn Logbook.record(edit self, night: Night) {
   // A beach has the stars that it had, or this night's if they're more.
   spec had = (old self).most_stars(here)
   claim if night.game.is_over() {
-    @most_stars(here) == max(had else 0, score_of(night).stars(night.site))
+    @most_stars(here) == max(had else 0, (old self).stars_for(night))
   } else {
     @most_stars(here) == had
   }
+
+  // Dawn asks afterward, and gets the answer that was recorded.
+  claim @stars_for(night) == (old self).stars_for(night)
 
   name = night.site.name
   @open_at(night.site)
@@ -189,8 +238,8 @@ fn Logbook.record(edit self, night: Night) {
   if not night.game.is_over() { return }
 
   // The stars come first, or a first score would be taken for an old one.
+  @stars[name] = max(@most_stars(name) else 0, @stars_for(night))
   score = score_of(night)
-  @stars[name] = max(@most_stars(name) else 0, score.stars(night.site))
   edit best = @bests.get_or_insert(name, score)
   if score.beats(best) { best = score }
 }

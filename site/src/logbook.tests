@@ -1,6 +1,6 @@
 import ./coast { sites, solutions }
 import ./game { Move }
-import ./helpers { date_of, seven_words }
+import ./helpers { across, date_of, five_words, four_words, seven_words }
 import ./wall { Placement }
 
 pub fn night_after(words: Int) -> Night {
@@ -8,7 +8,7 @@ pub fn night_after(words: Int) -> Night {
   Night(sites[0], diary: Diary { moves })
 }
 
-const fourth = "Daily Sands, 2027-01-04"
+pub const fourth = "Daily Sands, 2027-01-04"
 
 pub fn night_on_the_fourth(words: [Placement]) -> Night {
   moves = words.map(placement => Move.lay(placement)) + [Move.turn_in]
@@ -63,17 +63,60 @@ test "a first win over par isn't taken for an old one, but an old one keeps its 
   }
 }
 
+type Deed = watch | lose | copy_model | win_over_par | win_afresh
+
+test "in any order of watching and playing, with reloads, the stars follow the ticket's rules" (
+  was_won_before: Bool,
+  deeds: [Deed; 6],
+) {
+  set_time_limit(120s)
+  var book = Logbook {}, most = 0, has_watched = false
+  if was_won_before {
+    book.bests[fourth] = Score { dry: 4, words: 9 }
+    most = 3
+  }
+
+  for deed in deeds {
+    (words, earned) = match deed {
+      :watch | :lose => (List<Placement>(), 0)
+      :copy_model => (four_words, if has_watched and most < 3 { 2 } else { 3 })
+      :win_over_par => (seven_words, 2)
+      :win_afresh => (five_words, 3)
+    }
+
+    night = night_on_the_fourth(words)
+    book.record(Night(night.site))
+    book.record(night)
+    if deed == :watch {
+      book.mark_watched(night.site)
+      has_watched = true
+    }
+
+    book = read_logbook(json.encode(book)) else Logbook {}
+    most = max(most, earned)
+    expect book.stars_for(night) == earned and book.most_stars(fourth) == most
+  }
+}
+
+test "an opening is the first word laid, even after a swap, and not a later or a longer one" {
+  (sterns, stern) = (Move.lay(across(3, 8, "STERNS")), Move.lay(across(0, 4, "STERN")))
+  expect Diary { moves: [:swap, sterns] }.opens_with(four_words[0].word)
+  expect not Diary { moves: [stern, sterns] }.opens_with(four_words[0].word)
+  expect not Diary { moves: [sterns] }.opens_with(four_words[0].word[..5])
+}
+
 test "whatever the page saves is read back" (
   last_site: Text,
   diaries: Map<Text, Diary>,
   bests: Map<Text, Score>,
   stars: Map<Text, StarCount>,
+  watched: Map<Text, Bool>,
 ) {
-  book = Logbook { last_site, diaries, bests, stars }
+  book = Logbook { last_site, diaries, bests, stars, watched }
   expect read_logbook(json.encode(book)) == book
 }
 
-// Three beaches, each with a night, a score and its stars.
+// Three beaches, each with a night, a score, its stars and a watched model.
 fn full_logbook() -> Logbook {
   var book = Logbook { last_site: sites[1].name }
   for at, site in sites[..3] {
@@ -84,6 +127,7 @@ fn full_logbook() -> Logbook {
 
     book.bests[site.name] = Score { dry: at, words: at + 4 }
     book.stars[site.name] = min(at, 1)
+    book.watched[site.name] = true
   }
 
   book
@@ -147,6 +191,13 @@ test "junk for one beach's stars costs no beach a star, a night or a score" (
   for site in sites {
     expect found.most_stars(site.name) == book.most_stars(site.name)
   }
+}
+
+test "junk for one beach's watched mark costs nothing else" (beach: u8, junk: json.Sample) {
+  var book = full_logbook()
+  text = damaged(json.parse(json.encode(book)).root(), [4, beach], "[{junk.tree().json()}]")
+  book.watched.retain((name, _) => name != sites[beach % 3].name)
+  expect read_logbook(text) == Logbook { ..book, has_lost_entries: true }
 }
 
 test "a score that a strict parser would refuse costs no other" {

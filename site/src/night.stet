@@ -6,10 +6,24 @@ import ./game { Game, Move, can_lay, words_per_tide }
 import ./hints { suggest }
 import ./rack { Rack, is_balanced }
 import ./wall { Placement, is_tactful }
+import ./words { Letter }
 
 const hints_per_night = 3
 
 pub data Diary is Json { moves: List<Move> = [], hints: List<Placement> = [] }
+
+// Where it's laid doesn't matter, and nor do any swaps before it.
+pub fn Diary.opens_with(self, word: [Letter]) -> Bool {
+  claim result == any at, move in @moves {
+    move is :lay(first) and first.word == word and every earlier in 0..at { @moves[earlier] is not :lay(_) }
+  }
+
+  for move in @moves {
+    if move is :lay(first) { return first.word == word }
+  }
+
+  false
+}
 
 pub type Night { pub readonly site: Site, pub readonly diary: Diary, pub readonly game: Game }
   // The diary is all that it takes to rebuild the game.

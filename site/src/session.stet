@@ -130,7 +130,11 @@ pub fn start_over() {
 }
 
 pub fn watch() {
-  if @night.game.is_over() { switch_to(walkthrough_of(@site)) }
+  if not @night.game.is_over() { return }
+  here = @site
+  model = walkthrough_of(here) else return
+  @saved.change(book => book.mark_watched(here))
+  switch_to(model)
 }
 
 pub fn watch_next() {

@@ -10,6 +10,10 @@ import ./words { text_of }
 
 const all_clear = "The wall will hold! You can sleep till dawn."
 
+pub fn about_watched_opening(draft: Placement) -> Text {
+  "{text_of(draft.word)} fits. You've watched this opening, so it earns two stars at most."
+}
+
 // A third word can't be undone, so this says what its tide will do.
 pub fn about_good_draft(draft: Placement, game: Game) -> Text {
   fits = "{game.wall.whole_word(draft)} fits."
