@@ -1,6 +1,8 @@
 // The list of beaches.
 import locale
 import widgets/dialog
+import ./almanac
+import ./calendar { Calendar }
 import ./coast { Site, sites }
 import ./daily
 import ./panels { Stars }
@@ -8,17 +10,10 @@ import ./picture { Thumbnail }
 import ./session
 import ./wording
 
-fn open_sites() -> List<Site> {
-  today = locale.local_date(Clock.now()) else return sites
-  sites + [daily.site_for(today)]
-}
-
 pub view Chooser(on.close) {
-  var choices = open_sites()
-  live other_days = session.logbook.diaries.keys()
-    .filter(name => not @choices.any(site => site.name == name))
-    .filter_map(name => daily.date_in(name))
-    .sorted_by(date => -date.day_number())
+  var today = locale.local_date(Clock.now())
+  live choices = if @today is some(date) { sites + [daily.site_for(date)] } else { sites }
+  live other_days = almanac.other_days(session.logbook, @today)
 
   fn choose(site: Site) {
     session.visit(site)
@@ -35,7 +30,9 @@ pub view Chooser(on.close) {
         <li><BeachCard site={site} on.choose={choose(site)}/></li>
       }
     </ul>
-    // There may be hundreds of these, so they have no pictures.
+    if @today is some(today) and today.year_month() >= almanac.first_month {
+      <Calendar today={today} on.pick={choose(daily.site_for(value))}/>
+    }
     if not @other_days.is_empty() {
       <h3>"Other days you've played"</h3>
       <div class="days">

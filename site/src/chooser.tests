@@ -73,7 +73,7 @@ test "a damaged save gives a new game, and says so" {
   expect remark(tab) == "Your saved nights and scores couldn't be read, so this is a fresh start."
 }
 
-test "every saved night has just one button in the list, even after a year of daily beaches" {
+test "every saved night has a button in the list or the calendar, even after a year of daily beaches" {
   set_time_limit(180s)
   today = (Date.parse("2027-03-01") else panic("that's a date")).day_number()
 
@@ -84,8 +84,15 @@ test "every saved night has just one button in the list, even after a year of da
 
   tab = open_saved_game(book)
   tab.click("Beaches")
-  buttons = tab.texts(css(".chooser button"))
-  for name, _ in book.diaries {
-    expect buttons.count(button => button.contains(name.replace("Daily Sands, ", ""))) == 1
+  expect tab.texts(css(".beach-card b")) == (sites + [days[1]]).map(site => site.name)
+  expect tab.texts(css(".days button")) == ["2027-03-02"]
+  for back in 0..13 {
+    month = Date.from_day_number(today).year_month().plus_months(-back) else panic("that's a month")
+    played = days[1..]
+      .filter_map(site => daily.date_in(site.name))
+      .filter(date => date.year_month() == month)
+    expect tab.texts(css(".day:enabled:has(.begun) b"))
+      == played.reversed().map(date => "{date.day}")
+    tab.click("Previous month")
   }
 }

@@ -3,8 +3,8 @@ import test_tabs { BrowserTab, css }
 import ./helpers { across, five_words, four_words }
 import ./logbook { Score, fourth, logbook_of, night_on_the_fourth }
 import ./player {
-  dawn_stars, draft, lay, open_game, open_saved_game, play_night, remark, saved_logbook,
-  visit_beach,
+  dawn_stars, draft, lay, open_calendar, open_game, open_saved_game, play_night, remark,
+  saved_logbook, visit_beach,
 }
 
 with test_tabs
@@ -50,6 +50,8 @@ test "a copied night earns two stars and is told why, until another opening has 
     expect dawn_stars(tab) == "{stars} of 3 stars" and saved_logbook(tab).stars[fourth] == stars
     expect tab.has_text(css(".dawn"), "You've watched this opening") == (stars == 2)
     expect saved_logbook(tab).bests[fourth] == Score { dry: 4, words: 4 }
+    open_calendar(tab, 2)
+    tab.click("2027-01-04, {stars} of 3 stars")
     tab.click("Try again")
   }
 

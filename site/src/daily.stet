@@ -34,17 +34,12 @@ pub fn site_for(date: Date) -> Site {
   var dice = random.new(date.day_number())
   loop {
     if rough_beach(edit dice) is some(beach) and is_fair(beach) {
-      return Site {
-        name: "{name_prefix}{date}",
-        notice,
-        seed: date.day_number(),
-        par,
-        model,
-        beach,
-      }
+      return Site { name: name_for(date), notice, seed: date.day_number(), par, model, beach }
     }
   }
 }
+
+pub fn name_for(date: Date) -> Text { "{name_prefix}{date}" }
 
 // A name is enough to rebuild its beach, so a game can be resumed after midnight.
 pub fn site_named(name: Str) -> Site? { site_for(try date_in(name)) }

@@ -4,7 +4,7 @@ import ./helpers { date_of, seven_words }
 import ./logbook { logbook_of }
 import ./night { Diary, Night }
 import ./player {
-  dawn_stars, open_daily, open_game, open_saved_game, play_night, rack, visit_beach,
+  dawn_stars, open_calendar, open_daily, open_game, open_saved_game, play_night, rack, visit_beach,
 }
 
 test "each day of a year has a beach of its own, which is the same whenever it's asked for" {
@@ -35,8 +35,8 @@ test "yesterday's night can be picked up again after a look at today's beach" wi
   yesterday = site_named("Daily Sands, 2027-02-28") else panic("that's a date")
   tab = open_saved_game(logbook_of(Night(yesterday, diary: Diary { moves: [:swap] })))
   visit_beach(tab, "Daily Sands, 2027-03-01")
-  tab.click("Beaches")
-  tab.click(css(".chooser button", showing: "2027-02-28"))
+  open_calendar(tab, 1)
+  tab.click("2027-02-28, begun")
   expect tab.is_visible(yesterday.name) and tab.is_enabled("New letters (2)")
 }
 

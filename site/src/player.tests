@@ -34,6 +34,12 @@ pub fn visit_beach(tab: BrowserTab, name: Str) {
   tab.click(css(".beach-card", showing: name))
 }
 
+// Opens "Beaches", where the month is March 2027, and turns the calendar back.
+pub fn open_calendar(tab: BrowserTab, months_back: Int) {
+  tab.click("Beaches")
+  for _ in 0..months_back { tab.click("Previous month") }
+}
+
 // Where a point of a square is on the canvas. (0.5, 0.5) is the square's middle.
 pub fn spot(tab: BrowserTab, square: Square, x: F64 = 0.5, y: F64 = 0.5) -> (F64, F64) {
   side = tab.bounding_box(css("#beach")).width / 15.0

@@ -1,0 +1,99 @@
+import test_tabs { css, open_blank_tab }
+import ./helpers { seven_words }
+import ./logbook { Score, fourth, logbook_of, night_on_the_fourth }
+import ./player {
+  dawn_stars, open_calendar, open_game, open_saved_game, open_stored_text, play_night, remark,
+  saved_logbook, spell,
+}
+
+with test_tabs
+
+test "the calendar runs from January 2026 to today, Monday first, and fits a phone" {
+  set_time_limit(300s)
+  tab = open_game()
+  tab.resize(390, 844)
+  open_calendar(tab, 0)
+  expect tab.is_visible("March 2027") and tab.is_disabled("Next month")
+  expect tab.texts(css(".day:enabled")) == ["1"] and tab.is_disabled("2027-03-02")
+
+  for _ in 0..14 { tab.click("Previous month") }
+  expect tab.is_visible("January 2026") and tab.is_disabled("Previous month")
+  expect tab.texts(css(".weeks > small")).join(" ") == "Mon Tue Wed Thu Fri Sat Sun"
+  (headings, days) =
+    (tab.bounding_boxes(css(".weeks > small")), tab.bounding_boxes(css(".day:enabled")))
+  expect days.size == 31 and not tab.overflows_horizontally(css(".chooser"))
+  for at, day in days {
+    // The 1st is a Thursday.
+    expect day.x == headings[(at + 3) % 7].x
+    expect day.x >= 0.0 and day.x + day.width <= 390.0 and day.width >= 40.0
+  }
+
+  tab.tap("2026-01-01")
+  expect tab.is_visible("Daily Sands, 2026-01-01") and tab.is_visible("Par: 9 words")
+}
+
+test "today goes by the player's own clock" {
+  set_time_limit(180s)
+  tab = open_blank_tab()
+  tab.set_time_zone("Pacific/Pago_Pago")
+  tab.visit("/")
+  open_calendar(tab, 0)
+  expect tab.is_visible("February 2027") and tab.is_disabled("Next month")
+}
+
+test "the keys turn the months and pick a day, and none reaches the word in hand" {
+  set_time_limit(180s)
+  tab = open_game()
+  spell(tab, "SAND")
+  open_calendar(tab, 1)
+  tab.focus("Next month")
+  for key in ["enter", "enter", "s", "escape"] { tab.press(key) }
+  expect remark(tab) == "SAND fits."
+
+  open_calendar(tab, 0)
+  tab.focus("Previous month")
+  for key in ["enter", "tab", "tab", "tab", "enter"] { tab.press(key) }
+  expect tab.is_visible("Daily Sands, 2027-02-02")
+}
+
+test "a day shows its stars, or that it's begun, and a visit leaves it untouched" {
+  set_time_limit(300s)
+  tab = open_saved_game(logbook_of(night_on_the_fourth(seven_words[..6])))
+  open_calendar(tab, 2)
+  tab.click("2027-01-05")
+  tab.click("New letters (3)")
+  open_calendar(tab, 2)
+  tab.click("2027-01-06")
+  open_calendar(tab, 2)
+  expect tab.texts(css(".day"))[3..6] == ["4 ★★★", "5 begun", "6"]
+  expect tab.is_visible("3 stars this month") and not tab.is_visible("Other days you've played")
+}
+
+const old_scores = [
+  `{"last_site":"Bucket Cove","diaries":{},"bests":{"Daily Sands, 2027-01-04":{"dry":4,"words":9},`,
+  `"Daily Sands, 2025-12-31":{"dry":2,"words":12}}}`,
+].join("")
+
+test "a day that was won before it had a par keeps its three stars" {
+  set_time_limit(300s)
+  tab = open_stored_text(old_scores)
+  open_calendar(tab, 2)
+  tab.click("2027-01-04, 3 of 3 stars")
+  play_night(tab, seven_words)
+  expect dawn_stars(tab) == "2 of 3 stars"
+  expect saved_logbook(tab).bests[fourth] == Score { dry: 4, words: 7 }
+  open_calendar(tab, 2)
+  expect tab.texts(css(".day"))[3] == "4 ★★★"
+}
+
+test "a scored day from before the calendar is listed, and has no par and nothing to watch" {
+  set_time_limit(180s)
+  tab = open_stored_text(old_scores)
+  tab.click("Beaches")
+  expect tab.is_visible("Other days you've played")
+    and tab.texts(css(".days button")) == ["2025-12-31"]
+  tab.click("2025-12-31")
+  play_night(tab, [])
+  expect tab.texts(css(".dawn p")) == ["You laid 0 words."]
+  expect tab.texts(css(".choices button")) == ["Try again", "Copy a postcard"]
+}
