@@ -55,7 +55,8 @@ fn current_remark() -> Text {
   }
 
   if session.objection is some(refusal) { return wording.about_refusal(refusal) }
-  if session.game.words_laid == 0 and session.logbook.capped_opening(session.site) == session.draft.word {
+  if session.game.words_laid == 0
+      and session.logbook.capped_opening(session.site) == session.draft.word {
     return wording.about_watched_opening(session.draft)
   }
 

@@ -54,7 +54,12 @@ pub view WatchControls(walkthrough: Walkthrough) {
       <button disabled={walkthrough.step == 0} on.click={session.watch_previous()}>
         <Icon name={icons.chevron_left}/>"Back"
       </button>
-      <button class="primary" autofocus disabled={walkthrough.is_at_end()} on.click={session.watch_next()}>
+      <button
+        class="primary"
+        autofocus
+        disabled={walkthrough.is_at_end()}
+        on.click={session.watch_next()}
+      >
         "Next"<Icon name={icons.chevron_right}/>
       </button>
       <button

@@ -17,7 +17,9 @@ pub view Dawn() {
       <div class="award"><Stars count={session.logbook.stars_for(session.night)}/></div>
       <p>{wording.tally(session.game.words_laid, session.site.par)}</p>
       if session.logbook.docks_a_star(session.night) {
-        <p>"You've watched this opening, so it earns two stars at most. Try another first word for three."</p>
+        <p>
+          "You've watched this opening, so it earns two stars at most. Try another first word for three."
+        </p>
       }
     }
     <ul>

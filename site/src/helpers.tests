@@ -39,8 +39,9 @@ pub fn wall_of(placements: [Placement]) -> Wall {
 pub fn date_of(text: Str) -> Date { Date.parse(text) else panic("that isn't a date") }
 
 // The model for 2027-01-04.
-pub const four_words: List<Placement> =
-  [across(0, 4, "STERNS"), across(5, 3, "IMPURE"), down(8, 2, "BURPED"), across(8, 6, "EXISTS")]
+pub const four_words: List<Placement> = [
+  across(0, 4, "STERNS"), across(5, 3, "IMPURE"), down(8, 2, "BURPED"), across(8, 6, "EXISTS"),
+]
 
 // This wins that day within par, from another opening.
 pub const five_words: List<Placement> = [

@@ -15,7 +15,9 @@ pub data Diary is Json { moves: List<Move> = [], hints: List<Placement> = [] }
 // Where it's laid doesn't matter, and nor do any swaps before it.
 pub fn Diary.opens_with(self, word: [Letter]) -> Bool {
   claim result == any at, move in @moves {
-    move is :lay(first) and first.word == word and every earlier in 0..at { @moves[earlier] is not :lay(_) }
+    move is :lay(first)
+      and first.word == word
+      and every earlier in 0..at { @moves[earlier] is not :lay(_) }
   }
 
   for move in @moves {

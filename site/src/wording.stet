@@ -109,7 +109,10 @@ pub fn about_step(walkthrough: Walkthrough) -> Text {
     return "Word {walkthrough.step} of {words}: {text_of(placement.word)}."
   }
 
-  if walkthrough.is_at_end() { return "Then sleep till dawn. Tide 4 is held back, and everyone is dry." }
+  if walkthrough.is_at_end() {
+    return "Then sleep till dawn. Tide 4 is held back, and everyone is dry."
+  }
+
   "This wall takes {words} words. Press Next to see the first."
 }
 
