@@ -1,4 +1,4 @@
-.calendar { display: grid; gap: 0.5rem; width: min(100%, 34rem); margin: 1rem auto 0; text-align: center }
+.calendar { display: grid; gap: 0.5rem; width: min(100%, 34rem); margin: 1rem auto 0; padding: 0; text-align: center }
 
 header { display: flex; align-items: center; justify-content: space-between }
 header button { width: 2.75rem; height: 2.75rem; touch-action: manipulation }

@@ -2,9 +2,10 @@
 import browser
 import ./beach { Beach }
 import ./campers { camper_in }
+import ./grid { all_squares }
 import ./input
 import ./layout { height, width }
-import ./paint/ground { paint_ground, paint_rocks }
+import ./paint/ground { paint_ground, paint_heights, paint_rocks }
 import ./paint/scene { Scene, paint_scene }
 import ./paint/shapes { Pen }
 import ./paint/sky { paint_sky }
@@ -22,12 +23,21 @@ fn resize(pen: Pen, pixels: Int) {
   pen.scale(scale, scale)
 }
 
+// The heights are never less than 12 pixels on the screen, however small the picture is.
+fn figure_size(canvas: HTMLCanvasElement) -> F64 {
+  max(17.0, 12.0 * width / F64(max(canvas.client_width, 300)))
+}
+
 fn animate(canvas: HTMLCanvasElement) {
   pen = canvas.get_context("2d") else return
 
   // The ground has thousands of grains, so it's painted only when the beach or the size changes.
   ground = document.create_element("canvas")
   ground_pen = ground.get_context("2d") else return
+
+  // So are the heights, which go over the water.
+  heights = document.create_element("canvas")
+  heights_pen = heights.get_context("2d") else return
   var painted: (Beach, Int)? = none
   var hour = staging.scene.hour
   var last_frame = 0.0
@@ -44,10 +54,20 @@ fn animate(canvas: HTMLCanvasElement) {
       resize(pen, pixels)
       resize(ground_pen, pixels)
       paint_ground(ground_pen, staging.scene.beach)
+      resize(heights_pen, pixels)
+      paint_heights(heights_pen, staging.scene.beach, all_squares, figure_size(canvas))
       painted = (staging.scene.beach, pixels)
     }
 
-    paint_scene(pen, ground, staging.scene, hour, if is_calm { 0.0 } else { now / 1000.0 })
+    paint_scene(
+      pen,
+      ground,
+      heights,
+      figure_size(canvas),
+      staging.scene,
+      hour,
+      if is_calm { 0.0 } else { now / 1000.0 },
+    )
   }
 }
 
@@ -72,6 +92,7 @@ fn paint_thumbnail(canvas: HTMLCanvasElement, beach: Beach) {
   pen = canvas.get_context("2d") else return
   resize(pen, 450)
   paint_ground(pen, beach)
+  paint_heights(pen, beach, all_squares, 13.0)
   paint_sea(pen, beach, 0.0)
   paint_rocks(pen, beach)
   paint_sky(pen, 0.0, 0.0)

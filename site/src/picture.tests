@@ -4,10 +4,10 @@ import ./coast { sites }
 import ./flood { Flood }
 import ./game { Move }
 import ./grid { Square, all_squares, columns, rows }
-import ./helpers { across, down }
+import ./helpers { across, at, down }
 import ./logbook { logbook_of }
 import ./night { Diary, Night }
-import ./player { draft, next_frame, open_saved_game, remark, water_in_row }
+import ./player { color_of, draft, next_frame, open_daily, open_saved_game, remark, water_in_row }
 import ./wall { Placement }
 
 with test_tabs
@@ -96,4 +96,29 @@ test "sleeping paints each remaining tide in turn, and a word in hand counts for
     wait(rising_time)
     expect painted(tab) == chart_of(night.game.forecast(tide))
   }
+}
+
+// How many rows of a phone's pixels have dark ink, in the corner where a square's height is
+// written.
+fn inked_rows(tab: BrowserTab, square: Square) -> Int {
+  var count = 0
+  for y in 0..16 {
+    colors = List.filled_by(7, x => color_of(tab, square, x: F64(x + 3) / 25.0, y: F64(y) / 25.0))
+    if colors.any(color => color.r + color.g + color.b < 270) { count += 1 }
+  }
+
+  count
+}
+
+test "on a phone, a height is tall and dark, under the blue, on dry sand and at a tent" {
+  set_time_limit(300s)
+  tab = open_daily("2027-01-04")
+  tab.resize(390, 844)
+  tab.click("Tide 3")
+  next_frame()
+  expect water_in_row(tab, 8).starts_with("~~~...")
+  for square in [at(1, 8), at(5, 8), at(7, 4)] { expect inked_rows(tab, square) >= 8 }
+
+  // The dunes have no figure.
+  expect inked_rows(tab, at(10, 9)) == 0
 }

@@ -3,9 +3,7 @@ import browser
 import ../beach { Beach, dune_height }
 import ../grid { Grid, Square, all_squares, region_where }
 import ../layout { cell, height, width }
-import ./shapes {
-  Pen, disc, label, line, on_square, oval, polygon, sans, scatter, stroke, trace_region,
-}
+import ./shapes { Pen, disc, line, on_square, oval, polygon, sans, scatter, stroke, trace_region }
 
 // One for each height above the sea's.
 const terrace_colors: [Str; _] = ["#b89a6e", "#cbb081", "#ddc697", "#eedcb2", "#9db27c"]
@@ -53,7 +51,26 @@ fn paint_details(pen: Pen, beach: Beach, square: Square) {
   y = 16.0 * scatter(seed, 21) + 4.0
   if beach.heights.at(square) == dune_height { return paint_grass(pen, x, y) }
   if scatter(seed, 22) < 0.05 { paint_starfish(pen, x, y) }
-  label(pen, "{beach.heights.at(square)}", "600 13px {sans}", "rgb(40 25 10 / 0.75)", -18.0, -17.0)
+}
+
+// Each figure is in its square's top left corner, with a pale rim that sets it off from the blue.
+pub fn paint_heights(pen: Pen, beach: Beach, squares: [Square], size: F64) {
+  pen.font = "bold {size}px {sans}"
+  pen.text_align = :center
+  pen.text_baseline = :middle
+  pen.fill_style = "#1c130a"
+  pen.stroke_style = "rgb(255 252 240 / 0.6)"
+  pen.line_width = size / 6.0
+  pen.line_join = :round
+  (x, y) = (0.35 * size - 25.0, 0.45 * size - 22.0)
+  for square in squares {
+    level = beach.heights.at(square)
+    if beach.is_sea(square) or beach.rocks.at(square) or level == dune_height { continue }
+    on_square(pen, square, () => {
+      pen.stroke_text("{level}", x, y)
+      pen.fill_text("{level}", x, y)
+    })
+  }
 }
 
 fn paint_grass(pen: Pen, x: F64, y: F64) {

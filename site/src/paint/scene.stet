@@ -5,7 +5,7 @@ import ../flood { Flood }
 import ../grid { Direction, Square }
 import ../layout { height, width }
 import ../surge { Surge }
-import ./ground { paint_rocks }
+import ./ground { paint_heights, paint_rocks }
 import ./shapes { Pen }
 import ./sky { darkness, paint_light, paint_sky }
 import ./tents { Pitch, paint_pitch }
@@ -27,7 +27,15 @@ pub data Scene {
 }
 
 // `hour` trails the scene's own, so that the sky changes gradually.
-pub fn paint_scene(pen: Pen, ground: HTMLCanvasElement, scene: Scene, hour: F64, seconds: F64) {
+pub fn paint_scene(
+  pen: Pen,
+  ground: HTMLCanvasElement,
+  heights: HTMLCanvasElement,
+  figure_size: F64,
+  scene: Scene,
+  hour: F64,
+  seconds: F64,
+) {
   pen.draw_image(ground, 0, 0, width, height)
   if scene.tidemark is some(flood) { paint_tidemark(pen, flood) }
   if scene.preview is some(flood) { paint_preview(pen, flood, seconds) }
@@ -37,8 +45,12 @@ pub fn paint_scene(pen: Pen, ground: HTMLCanvasElement, scene: Scene, hour: F64,
   paint_light(pen, hour)
   paint_sky(pen, hour, seconds)
   for leak in scene.leaks { paint_leak(pen, leak, seconds) }
+  pen.draw_image(heights, 0, 0, width, height)
   for piece in scene.laid { paint_piece(pen, piece) }
   for pitch in scene.pitches { paint_pitch(pen, pitch, darkness(hour), seconds) }
+
+  // A tent would hide its own height.
+  paint_heights(pen, scene.beach, scene.beach.tents, figure_size)
   for piece in scene.in_hand { paint_piece(pen, piece) }
   if scene.cursor is some(square) { paint_cursor(pen, square, scene.direction, seconds) }
 }
