@@ -8,6 +8,7 @@ There are six beaches, and a new one every day, with a calendar of those since J
     stet test           # needs Chromium
     stet prove
     stet release        # writes the site to site/dist
+    slow/models.sh      # charts every beach again, in a few minutes, and compares
 
 ## Playing
 
@@ -27,16 +28,16 @@ The brief left these open, and this is how they were decided:
 - The rack has seven consonants and three vowels, and is never dealt a J, a Q or a Z. A night has three new racks and three hints, and neither brings the tide nearer. Seeing a hint again is free. A word can be undone until a tide or a new rack follows it.
 - A new hint never makes a word from avoided.txt, across or down, and never lengthens a run into one. If nothing else fits, there's no hint and none is spent. A player may still lay those words, one that's in the wall doesn't stop hints, and a hint that was paid for earlier may be shown again.
 - A beach deals the same letters for the same moves. Its latest night and best score are kept in the browser. Two tabs on the same beach follow each other's moves, and one that has fallen behind catches up instead of saving.
-- A saved night, score, count of stars or mark of a watched model that can't be read is lost by itself, and the others come back. The page says so until the next move or visit, which drops the damaged entry. A logbook that can't be read at all gives a fresh start, and that includes any whose text is no longer JSON.
+- A saved night, score, count of stars or mark of a watched model that can't be read is lost by itself, and the others come back. The page says so until the next move or visit, which drops the damaged entry. Losing a mark lifts that beach's limit on copying. A logbook that can't be read at all gives a fresh start, and that includes any whose text is no longer JSON.
 - A square's height is written over the blue, and keeps a readable size on a phone.
 
 ### Models, stars and the calendar
 
-- **Models.** The six beaches and every day from 2026-01-01 to 2028-12-31 are charted: each has a fixed model night. It saves everyone in nine words or fewer, from the usual letters, and makes no word that hints avoid. Where hint after hint did that when the models were made, those are its words. A day's par is its model's words plus two. Other dates have no model and no par.
+- **Models.** The six beaches and every day from 2026-01-01 to 2028-12-31 are charted, with no stubborn day left out: each has a fixed model night. It saves everyone in nine words or fewer, from the usual letters, and makes no word that hints avoid. Where hint after hint did that when the models were made, those are its words. A day's par is its model's words plus two. Other dates have no model and no par.
 - **Watching.** At dawn on a charted beach, "Show a wall that holds" steps through the model, from the empty beach to its own dawn. Later tides can be previewed, but nothing can be played or started over. It's never scored, spends no hint, and changes neither the saved night nor the best score. If another tab plays meanwhile, the watching goes on, and "Back to my night" shows the night as it then stands.
 - **Stars.** Saving anyone earns one star, saving everyone two, and doing so within par three. Where there's no par, saving everyone earns three. Dawn shows that night's stars. The list and the calendar show the most that the beach has ever earned, which never goes down. The best score is the most dry, and then the fewest words.
 - **Copying.** Once a model has been opened, a night on that beach whose first word is the model's earns two stars at most, wherever the word is laid, and even after new letters. The page says so before it's laid, and at dawn if it cost a star. This doesn't apply on a beach that has three stars.
-- **Old scores.** A score with no count of stars beside it has the stars that it had before days had pars, so a day that was won then keeps three. A count that's damaged falls back on the same rule, which can raise it but never lowers it.
+- **Old scores.** A score with no count of stars beside it has the stars that it had before days had pars, so a day that was won then keeps three. A count that's damaged falls back on the same rule, which can raise it, but doesn't lower it unless that beach's best was lost too.
 - **The calendar** runs from January 2026 to the present month, and opens any day up to today, by the player's clock. A day shows its stars if it has a score. Otherwise it's begun if its night has a move or a hint, so a visit doesn't begin it, and starting over clears it. "Other days you've played" has the days with a night or a score that the calendar can't open.
 
 ## What's proved
@@ -51,10 +52,13 @@ These hold for every beach and every move, in calls that return. Nothing proves 
 - **Tides.** Until the player goes to sleep, there has been one tide for every three words. The flood that a third word brings is the one that `Game.preview` gave for it. A preview of any tide is that tide's flood against the wall with the word in it, and a word that can't be laid counts for nothing. Sleeping brings the floods that were forecast for the standing wall (game.stet).
 - **"The wall will hold!"** That's the prompt just when someone is still dry, and no tide to come would reach a dry tent. Sleeping soaks the tents that were counted as at risk and no others, so someone who's told this and then sleeps loses no tent (wording.stet, game.stet).
 - **Fates.** A camper is judged by the floods that have come and the previews of the rest. They're "safe" just when none of those reaches the tent. Otherwise the first that does is named, and they're "soaked" just when the page says that it has shown that tide (outlook.stet).
-- **Dawn.** The verdict and the score count just the tents that no flood reached, and the stars follow from the score by the rule above. Recording a night never makes a best score worse or touches another beach's, and only a finished night is scored (wording.stet, logbook.stet).
+- **Dawn.** The verdict and the score count just the tents that no flood reached, and the stars follow from the score by the rule above, copying apart. Recording a night never makes a best score worse or touches another beach's, and only a finished night is scored (wording.stet, logbook.stet).
+- **Stars.** No save lowers any beach's stars, counting those of an old score. A finished night leaves its beach with the stars that it had, or the night's if they're more. A night is held to two just when its beach is marked as watched, doesn't have three, and its first word is the model's. No save drops a mark (logbook.stet, night.stet).
+- **Watching.** A model is checked each time that it's opened, and isn't shown unless its moves are all allowed and keep everyone dry until dawn, within par. Each step's game is just the one that a player would have after the same moves (walkthrough.stet). Marking a model as watched changes no saved night, best score or star (logbook.stet).
+- **Days.** A day's par is its model's words plus two, and a day with no model has none (daily.stet). A day can be picked just if it's from 2026 up to today, and is given its beach's stars just if it has been scored (almanac.stet).
 - **Resuming and undo.** Within one version of the page, a night's moves rebuild exactly that night. A saved night comes back whole unless one of its moves is refused. Undo works just when the last move was a word that brought no tide. It takes off only that word, and never gives back a swap or a hint (night.stet, logbook.stet).
 - **Saving.** A save is refused, and changes nothing, just when the beach's saved night isn't the one that the tab says it last saw (logbook.stet). The compiler checks that only a move, an undo, a hint or starting over calls that save (app.stet).
-- **Reading.** An undamaged logbook is read whole. Once a damaged one has been split into its nights and scores, each that can be read by itself is kept, whatever is wrong with the others, and none is made up. If two have the same name, one is kept (logbook.stet).
+- **Reading.** An undamaged logbook is read whole. Once a damaged one has been split into its entries, each that can be read by itself is kept, whatever is wrong with the others, and none is made up. If two have the same name, one is kept (logbook.stet).
 - **Hints.** Taking one changes nothing in the game. Each is paid for once, at most three are, and when they've run out the last is still given for as long as it can be laid. A new hint puts no new letter in a run, across or down, that spells a word which hints avoid (night.stet, runs.stet).
 
 ## What's only tested
@@ -65,10 +69,13 @@ The proofs stop at the files that have vars or views, and at the browser's stora
 - That the page asks before sleeping if a tent is at risk, and that a third word's warning names the right campers. The compiler checks that only the action which asks calls `session.turn_in`.
 - That the search finds every listed word, that a spent letter is replaced by a fresh draw, and that a trail is a shortest one.
 - That no beach has a pond of height 0, which would count as sea. The six beaches and a year of daily ones are tried.
-- That each of the six beaches can be won within par.
+- That each charted beach has a model which passes that check, in nine words or fewer and with no avoided word. All 1,102 are replayed. That a model is the hints' night wherever they win is tested for the six beaches and twelve days, and by slow/models.sh for all.
+- That the page shows each step of a model as a player would see it, lets nothing be played meanwhile, marks the model as watched, and warns of its opening.
+- The stars that an old score is given, which days are begun, a month's days and total, and which are "other days".
+- That the heights are dark and at least eight pixels tall on a phone, at three squares, and that the calendar and the watching controls fit one.
 - That saves from an earlier version still replay. old_saves.tests holds fixed the six beaches, each daily beach of 2027, their letters after every swap, the word list and one saved night. A change to any of those, even taking one word off the list, can cut a saved night short. The player is then told, and the whole save is kept until their next move.
-- Splitting a damaged logbook into its nights and scores, putting those that were kept back together, and telling the player. Drawn junk is put at every depth of a night or a score.
-- That a tab keeps track of the night that it last saw, follows other tabs, and changes nothing else in the logbook but which beach is open. A browser has no lock on its storage, so if two tabs save within a few milliseconds, one move can still be lost.
+- Splitting a damaged logbook into its entries, putting those that were kept back together, and telling the player. Drawn junk is put at every depth of a night or a score, and in place of a count of stars or a mark.
+- That a tab keeps track of the night that it last saw, follows other tabs, and changes nothing else in the logbook but which beach is open and which models were watched. A browser has no lock on its storage, so if two tabs save within a few milliseconds, one move can still be lost.
 - That the words which hints avoid are those in avoided.txt, and that it has each one's regular forms.
 - Which word a hint suggests, and that there is one whenever a short word that isn't avoided fits. Its search for words and its count of sandbags are each compared with a plain search.
 - The postcard, keys, gestures, and that the beach and the rack fit together in 62 shapes of window.
@@ -79,21 +86,23 @@ The sounds run during the tests, but nothing checks how they sound.
 
 ## The code
 
-It's all in site/src.
+The page is all in site/src.
 
 | | |
 |-|-|
 | The rules | words, grid, beach, runs, wall, flood, rack, game |
-| Built on them, with no state | coast, daily, night, logbook, draft, outlook, wording, postcard, and for hints, choices, gaps and hints |
+| Built on them, with no state | coast, daily, models, walkthrough, night, logbook, almanac, draft, outlook, wording, postcard, and for hints, choices, gaps and hints |
 | Lemmas | proofs/ |
 | State | session, input, sound |
 | The picture | staging makes a scene, paint/ paints it, and picture has the canvas |
-| Views | app, controls, panels, dawn, menu, chooser, help |
+| Views | app, controls, panels, dawn, menu, chooser, calendar, help |
 
-The dialogs, toasts, tooltips, shortcuts and icons are Stet's own. extra/undo isn't used, because a night is saved as its moves, and replaying all but the last gives an undo that survives a reload. extra/zoomable isn't used, because a drag on the beach moves the word, and the browser's own pinch still zooms. extra/sortable isn't used, because the rack keeps its consonants and vowels apart.
+survey/ is the program that wrote models.txt. It follows the hints, and where they lose, it keeps several of the best walls after each word. The page only reads its answers, so a par takes no wait. **The models are fixed,** since pars and watched openings depend on them. If the hints change, slow/models.sh will differ, and the old lines should stay. To chart more days, move `last_day` and add just the new lines.
+
+The dialogs, toasts, tooltips, shortcuts and icons are Stet's own. extra/undo isn't used, because a night is saved as its moves, and replaying all but the last gives an undo that survives a reload. extra/zoomable isn't used, because a drag on the beach moves the word, and the browser's own pinch still zooms. extra/sortable isn't used, because the rack keeps its consonants and vowels apart. extra/data_table isn't used for the calendar, which is a grid of buttons with no rows to sort or filter, and this copy of Stet has no date picker.
 
 words.txt has about 52,000 words of two to nine letters. It was taken from Vim's English spelling dictionary, with a two-letter list written by hand. Entries that it spells only with capitals were taken off, along with the other abbreviations and the worst slurs that were noticed, and a few second spellings such as LEARNT were added. **That dictionary's license notice wasn't to hand, so check it and add it before publishing.**
 
 avoided.txt has about 700 of those words, which hints avoid: swearing, sexual words and slurs, with their other forms. They were picked by hand, and some have an innocent meaning too.
 
-**Neither list can be perfect.** Some names and abbreviations will still count as words, some plain words will be refused, and a hint may still offer a word that someone finds coarse. Adding a word to either list does no harm to saved nights. If one is taken off words.txt, a saved night that used it stops there with a warning, and keeps its best score.
+**Neither list can be perfect.** Some names and abbreviations will still count as words, some plain words will be refused, and a hint may still offer a word that someone finds coarse. Adding a word to either list does no harm to saved nights. If one is taken off words.txt, a saved night that used it stops there with a warning, and keeps its best score. A model that used it, or that makes a newly avoided word, fails its test.
