@@ -10,9 +10,13 @@ There are six beaches, and a new one every day, with a calendar of those since J
     stet release        # writes the site to site/dist
     slow/models.sh      # charts every beach again, in a few minutes, and compares
 
+## An open question
+
+**May a dig leave a run that isn't a word?** The spade's ticket lets any letter be dug out, but the brief says that every run of adjacent letters must be a word, and the ticket doesn't lift that. So the brief's rule is kept, and just those digs are refused. The last S of STERNS can go, but not its R, which would leave STE and NS. Allowing them would mean changing that rule, and saying what a later word may do beside such a run.
+
 ## Playing
 
-Pick a square, and type a word or tap its letters. Drag it or use the arrows to move it, tap it or press Space to turn it, and press Enter to lay it. Blue shows what the next tide will flood, counting your word as soon as it's legal, and dotted trails show how the water will reach each tent. When no trail is left, sleep till dawn.
+Pick a square, and type a word or tap its letters. Drag it or use the arrows to move it, tap it or press Space to turn it, and press Enter to lay it. Blue shows what the next tide will flood, counting your word as soon as it's legal, and dotted trails show how the water will reach each tent. When no trail is left, sleep till dawn. Once a night, pick a letter of the wall and dig it out.
 
 ## The rules
 
@@ -25,11 +29,19 @@ The brief left these open, and this is how they were decided:
 - A vowel that the water touches leaks even on high ground. Y is always a consonant.
 - A tent that's flooded once stays soaked. The water drains between tides, and letters are never washed away.
 - Sleeping till dawn lets the remaining tides come with no more words, so a finished wall needs no padding and nobody can be stuck.
-- The rack has seven consonants and three vowels, and is never dealt a J, a Q or a Z. A night has three new racks and three hints, and neither brings the tide nearer. Seeing a hint again is free. A word can be undone until a tide or a new rack follows it.
+- The rack has seven consonants and three vowels, and is never dealt a J, a Q or a Z. A night has three new racks and three hints, and neither brings the tide nearer. Seeing a hint again is free. A word can be undone until a tide, a new rack or a dig follows it.
 - A new hint never makes a word from avoided.txt, across or down, and never lengthens a run into one. If nothing else fits, there's no hint and none is spent. A player may still lay those words, one that's in the wall doesn't stop hints, and a hint that was paid for earlier may be shown again.
 - A beach deals the same letters for the same moves. Its latest night and best score are kept in the browser. Two tabs on the same beach follow each other's moves, and one that has fallen behind catches up instead of saving.
 - A saved night, score, count of stars or mark of a watched model that can't be read is lost by itself, and the others come back. The page says so until the next move or visit, which drops the damaged entry. Losing a mark lifts that beach's limit on copying. A logbook that can't be read at all gives a fresh start, and that includes any whose text is no longer JSON.
 - A square's height is written over the blue, and keeps a readable size on a phone.
+
+### The spade
+
+- **Digging.** A night has one dig. With no word in hand and a letter picked, "Dig (1)" reads "Dig out the L", and throws that letter away. The square is bare sand again, at its old height. The wall may end up in pieces, and a later word may touch any of them. There's no digging while a tide comes in, at dawn or while watching.
+- **What's left has to spell words.** A dig that would leave a run which isn't a word, across or down, is refused. Pressing the button then names that run, and the spade isn't spent. A letter that's left by itself is fine.
+- **A dig isn't a word.** It brings no tide nearer, doesn't count against par, and costs no hint, new letters or star. It changes neither the rack nor what an earlier tide did. It can't be undone, and nor can the words before it.
+- **It's saved with the night,** and other tabs follow it. Starting over or trying again gives the spade back, and a night that was saved before there were spades has its spade unused.
+- **Hints** work from the wall as it stands, and never suggest digging. No model digs.
 
 ### Models, stars and the calendar
 
