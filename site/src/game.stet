@@ -4,18 +4,28 @@ import ./beach { Beach, Tide, last_tide }
 import ./flood { Flood, Shore, higher_tides_reach_farther, is_flood_of, is_joined_to_sea }
 import ./grid { Square }
 import ./rack { Rack, can_supply, is_balanced, is_refill_of }
-import ./wall { Misfit, Placement, Wall, has_room, interlocks, is_written_over }
+import ./wall {
+  Misfit, Placement, Wall, has_room, interlocks, is_dug_from, is_written_over, leaves_only_words,
+}
 import ./words { Letter }
 
 part proofs/game
 
 pub const words_per_tide = 3
 pub const swaps_per_night = 3
+const digs_per_night = 1
 
-pub type Move = lay(Placement) | swap | turn_in
+pub type Move = lay(Placement) | swap | turn_in | dig(Square)
 pub Move is Json
 
-pub type Refusal = misfit(Misfit) | not_on_rack(Letter) | no_swaps_left | night_is_over
+pub type Refusal =
+  | misfit(Misfit)
+  | not_on_rack(Letter)
+  | no_swaps_left
+  | no_digs_left
+  | nothing_to_dig
+  | breaks_a_word(run: Text)
+  | night_is_over
 
 pub type Game {
   pub readonly beach: Beach,
@@ -23,6 +33,7 @@ pub type Game {
   pub readonly rack: Rack,
   pub readonly words_laid: Size = 0,
   pub readonly swaps_left: Size = swaps_per_night,
+  pub readonly digs_left: Size = digs_per_night,
 
   // One for each tide that has come in.
   pub readonly floods: List<Flood> = [],
@@ -37,6 +48,7 @@ pub type Game {
 pub fn Game.new(take beach: Beach, take rack: Rack) -> Game {
   claim result.beach == beach and result.rack.letters == rack.letters
   claim result.words_laid == 0 and result.floods.is_empty() and result.swaps_left == 3
+  claim result.digs_left == 1
   claim every square: Square { not result.wall.has_letter(square) }
 
   Game { beach, rack }
@@ -73,11 +85,16 @@ pub spec fn can_lay(game: Game, placement: Placement) -> Bool {
     and game.wall.with_word(placement, game.beach) succeeds
 }
 
+pub spec fn can_dig(game: Game, hole: Square) -> Bool {
+  game.digs_left > 0 and game.wall.has_letter(hole) and leaves_only_words(hole, game.wall)
+}
+
 pub spec fn is_allowed(game: Game, move: Move) -> Bool {
   game.floods.size < last_tide and match move {
     :lay(placement) => can_lay(game, placement)
     :swap => game.swaps_left > 0
     :turn_in => true
+    :dig(hole) => can_dig(game, hole)
   }
 }
 
@@ -163,6 +180,15 @@ pub fn Game.play(edit self, move: Move) {
       and is_balanced(@rack.letters)
   }
 
+  // A dig empties one square. The rack, its later draws, the floods and the count of words stay.
+  claim if succeeds and move is :dig(hole) {
+    identical(self, Game { ..old self, wall: @wall, digs_left: @digs_left })
+      and is_dug_from(@wall.letters, hole, old @wall)
+  }
+
+  // Only a dig spends the spade, and no move gives it back.
+  claim @digs_left == old @digs_left - (if succeeds and move is :dig(_) { 1 } else { 0 })
+
   // Sleeping brings the floods that were forecast, and changes nothing else.
   claim if succeeds and move is :turn_in {
     identical(self, Game { ..old self, floods: @floods, has_turned_in: true })
@@ -183,6 +209,7 @@ pub fn Game.play(edit self, move: Move) {
     :lay(placement) => @lay(placement, tide)
     :swap => @swap()
     :turn_in => @turn_in()
+    :dig(hole) => @dig(hole)
   }
 }
 
@@ -216,6 +243,13 @@ fn Game.swap(edit self) {
   if @swaps_left == 0 { fail Refusal.no_swaps_left }
   @swaps_left -= 1
   @rack.swap_all()
+}
+
+fn Game.dig(edit self, hole: Square) {
+  if @digs_left == 0 { fail Refusal.no_digs_left }
+  if not @wall.has_letter(hole) { fail Refusal.nothing_to_dig }
+  @wall = @wall.without_letter(hole) catch broken { fail Refusal.breaks_a_word(broken.run) }
+  @digs_left -= 1
 }
 
 // Lays no more words, and lets the remaining tides come.

@@ -1,4 +1,4 @@
-import ./helpers { across, at, down, test_cove }
+import ./helpers { across, at, down, test_cove, wall_of }
 import ./rack { rack_of }
 import ./words { text_of }
 
@@ -88,4 +88,27 @@ test "a tent that's already soaked isn't at risk, and nor is one that no tide re
   expect new_game().tents_at_risk() == [at(4, 4), at(5, 5)]
   game = leaky_game()
   expect game.tents_at_risk() == [at(5, 5)] and game.dry_tents() == [at(5, 5), at(8, 6)]
+}
+
+test "there's one dig, and one that's refused doesn't spend it" {
+  var game = game_after([across(0, 8, "CARTS")], "DMT")
+  expect game.play(:dig(each(at(5, 8), at(0, 0), at(4, 4)))) fails Refusal.nothing_to_dig
+  expect game.play(:dig(at(1, 8))) fails Refusal.breaks_a_word("RTS")
+  game.play(:dig(at(4, 8)))
+  expect game.wall == wall_of([across(0, 8, "CART")]) and game.words_until_tide() == 2
+  expect game.play(:dig(at(3, 8))) fails Refusal.no_digs_left
+}
+
+test "a dig lets later tides in, but not one that has been held back" {
+  var game = game_after([across(4, 2, "DRY"), down(6, 2, "YE"), down(6, 2, "YET")], "H")
+  game.play(:dig(at(5, 2)))
+  expect game.is_everyone_dry() and game.floods.size == 1
+  game.play(:turn_in)
+  expect test_cove.tents.map(tent => soaked_by(game.floods, tent)) == [some(2), some(3), none]
+}
+
+test "there's no digging once the night is over" {
+  var game = game_after([across(0, 8, "CARTS")], "DMT")
+  game.play(:turn_in)
+  expect game.play(:dig(at(4, 8))) fails Refusal.night_is_over
 }

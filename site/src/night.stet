@@ -31,6 +31,8 @@ pub type Night { pub readonly site: Site, pub readonly diary: Diary, pub readonl
   // The diary is all that it takes to rebuild the game.
   claim replayed(@site, @diary.moves) is some(rebuilt) and identical(rebuilt, @game)
   claim @game.beach == @site.beach and is_balanced(@game.rack.letters)
+  // A night never has two digs, and one that has had none still has its spade.
+  claim @diary.moves.count(move => move is :dig(_)) + @game.digs_left == 1
 
 // The game that these moves lead to, or none if one of them is refused.
 pub spec fn replayed(site: Site, moves: [Move]) -> Game? {
@@ -80,7 +82,7 @@ pub fn Night.play(edit self, move: Move) {
   @diary.moves.push(move)
 }
 
-// A word can be taken back until a tide or a swap has followed it.
+// A word can be taken back until a tide, a swap or a dig has followed it.
 pub fn Night.word_to_undo(self) -> Placement? {
   claim if @diary.moves.last() is some(:lay(word)) and @game.words_laid % 3 != 0 {
     result == word
@@ -100,8 +102,9 @@ pub fn Night.undo(edit self) -> Placement? {
     identical(self, old self)
   }
 
-  // Undoing never takes back a tide, or gives back a swap or a hint.
+  // Undoing never takes back a tide, or gives back a swap, a hint or the spade.
   claim @game.floods == old @game.floods and @game.swaps_left == old @game.swaps_left
+  claim @game.digs_left == old @game.digs_left
   claim @site == old @site and @diary.hints == old @diary.hints
 
   placement = try @word_to_undo()

@@ -4,10 +4,11 @@ import ./campers { camper_in }
 import ./choices { distinct_choices }
 import ./coast { sites, solutions }
 import ./daily
-import ./grid { all_squares }
-import ./helpers { across }
+import ./grid { Square, all_squares, columns, rows }
+import ./helpers { across, at }
 import ./postcard { postcard }
 import ./wording { about_good_draft }
+import ./words { all_words }
 
 pub fn after_words(count: Int) -> Night {
   Night(sites[0], diary: Diary {
@@ -36,6 +37,21 @@ test "a tide can't be undone, and nor can a swap" {
 test "a diary is replayed only as far as it keeps the rules" {
   night = Night(sites[0], diary: Diary { moves: [:swap, :lay(across(4, 4, "ZZZ")), :swap] })
   expect night.diary.moves == [:swap]
+}
+
+test "a dig can't be undone, and undoing a later word doesn't give the spade back" {
+  var night = after_words(1)
+  night.play(:dig(at(9, 4)))
+  dug = copy night.game.wall
+  expect night.undo() is none
+  night.play(:lay(solutions[0][0]))
+  expect night.undo() == solutions[0][0] and night.undo() is none
+  expect night.game.wall == dug and night.game.digs_left == 0
+}
+
+test "a diary with two digs is replayed only as far as the second" {
+  moves: List<Move> = [:lay(solutions[0][0]), :dig(at(9, 4)), :lay(solutions[0][0]), :dig(at(9, 4))]
+  expect Night(sites[0], diary: Diary { moves }).diary.moves == moves[..3]
 }
 
 test "there are three hints, and a repeat is free" {
@@ -84,4 +100,33 @@ test "in a night of random words, each warning names just its victims and no tra
   }
 
   expect postcard(night).lines().size == 12
+}
+
+// Writes out each row and column with one square bare, and looks up what's between the gaps.
+fn spells_words_without(game: Game, hole: Square) -> Bool {
+  lines = List.filled_by(rows, row => all_squares.filter(square => square.row == row))
+    + List.filled_by(columns, column => all_squares.filter(square => square.column == column))
+  lines.all(line => {
+    marks = line.map(square => if square == hole { u8(' ') } else { game.wall.letters.at(square) })
+    marks.utf8_lossy().words().list().all(run => run.size == 1 or all_words.has(run))
+  })
+}
+
+test "a letter of a model's wall can be dug out just if what's left spells words" {
+  set_time_limit(120s)
+  site = sites[each(0..6)]
+  words = site.model else panic("it's charted")
+  before = Night(site, diary: Diary { moves: words.map(word => Move.lay(word)) })
+  var outcomes = Set<Bool>()
+  for hole in all_squares.filter(square => before.game.wall.has_letter(square)) {
+    after = Night(site, diary: Diary { moves: before.diary.moves + [Move.dig(hole)] }).game
+    is_dug = after.digs_left == 0
+    expect is_dug == spells_words_without(before.game, hole)
+    expect all_squares.filter(
+      square => after.wall.letter_at(square) != before.game.wall.letter_at(square)
+    ) == if is_dug { [hole] } else { [] }
+    outcomes.add(is_dug)
+  }
+
+  expect outcomes.size == 2
 }

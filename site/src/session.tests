@@ -94,7 +94,8 @@ const two_beaches = [
   `"bests":{"Bucket Cove":{"dry":3,"words":4},"Sea View":{"dry":5,"words":9}}}`,
 ].join("")
 
-const with_unknown_move = two_beaches.replace(`View":{"moves":["swap"]`, `View":{"moves":["dig"]`)
+const with_unknown_move =
+  two_beaches.replace(`View":{"moves":["swap"]`, `View":{"moves":["paddle"]`)
 
 // What the list says of Bucket Cove and of Sea View.
 fn both_cards(tab: BrowserTab) -> List<Text> {

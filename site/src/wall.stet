@@ -1,4 +1,4 @@
-// The letters on the beach, and where a word may be added to them.
+// The letters on the beach, where a word may be added to them, and which may be dug out.
 import json { Json }
 import ./beach { Beach }
 import ./grid {
@@ -21,6 +21,9 @@ pub type Misfit =
   | too_short
   | not_joined
   | not_a_word(Text)
+
+// A run that a dig would leave, and that isn't a word.
+pub data BrokenWord { run: Text }
 
 pub type Wall { pub readonly letters: Grid<u8> }
   claim is_crossword(@letters)
@@ -56,6 +59,22 @@ pub spec fn stays_on_the_beach(placement: Placement) -> Bool {
 pub spec fn is_written_over(letters: Grid<u8>, placement: Placement, wall: Wall) -> Bool {
   every square: Square {
     letters.at(square) == (letter_on(placement, square) else wall.letters.at(square))
+  }
+}
+
+// Whether `letters` is bare on one square, and is the wall everywhere else.
+pub spec fn is_dug_from(letters: Grid<u8>, hole: Square, wall: Wall) -> Bool {
+  every square: Square {
+    letters.at(square) == if square == hole { blank } else { wall.letters.at(square) }
+  }
+}
+
+// Whether every run would still be a word, with one square bare.
+pub spec fn leaves_only_words(hole: Square, wall: Wall) -> Bool {
+  opaque
+
+  every dug: Grid<u8> {
+    if is_dug_from(dug, hole, wall) { is_crossword(dug) }
   }
 }
 
@@ -185,6 +204,17 @@ fn Wall.letters_with(self, placement: Placement, beach: Beach) -> Grid<u8> {
   }
 
   letters
+}
+
+// What's left may be in pieces, but each of its runs has to be a word.
+pub fn Wall.without_letter(self, hole: Square) -> Wall {
+  claim succeeds == leaves_only_words(hole, self)
+  claim if succeeds { is_dug_from(result.letters, hole, self) }
+
+  var letters = @letters
+  letters.set(hole, blank)
+  if find_misspelling(letters) is some(run) { fail BrokenWord { run } }
+  Wall { letters }
 }
 
 // Whether there's room for a word, and it would make none that hints avoid.

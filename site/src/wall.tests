@@ -1,4 +1,4 @@
-import ./helpers { across, at, down, wall_of }
+import ./helpers { across, at, down, test_cove, wall_of }
 
 fn after_sand(placement: Placement) -> Wall { wall_of([across(0, 8, "SAND"), placement]) }
 
@@ -36,4 +36,22 @@ test "a word has to add to the wall, and interlock with it" {
 
   // This one meets the D only at a corner.
   expect after_sand(across(4, 7, "AT")) fails Misfit.not_joined
+}
+
+test "a dig may leave the wall in pieces, and a word may then touch any of them" {
+  pieces = wall_of([across(0, 8, "CARS"), down(3, 7, "ASK")]).without_letter(at(3, 8))
+  expect pieces.letters.cells[7..].map(row => row[..5].utf8_lossy()) == ["   A ", "CAR  ", "   K "]
+  _ = pieces.with_word(each(down(1, 7, "HAT"), across(3, 7, "AN"), across(3, 9, "KIT")), test_cove)
+}
+
+test "every run that a dig leaves has to be a word, on either side and both ways" {
+  built = wall_of([across(0, 8, "CARS"), down(3, 5, "KISS"), across(3, 6, "INTO")])
+  for (hole, run) in [(at(1, 8), "RS"), (at(6, 6), "INT"), (at(3, 5), "ISS"), (at(3, 8), "KIS")] {
+    expect built.without_letter(hole) fails BrokenWord { run }
+  }
+}
+
+test "a word still has to touch a wall that's down to one letter" {
+  last = wall_of([across(0, 8, "AT")]).without_letter(at(1, 8))
+  expect last.with_word(across(4, 8, "AT"), test_cove) fails Misfit.not_joined
 }

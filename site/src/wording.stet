@@ -35,6 +35,9 @@ pub fn about_refusal(refusal: Refusal) -> Text {
     :misfit(misfit) => about_misfit(misfit)
     :not_on_rack(letter) => "You have no {Char(letter)} to spare."
     :no_swaps_left => "You have no swaps left."
+    :no_digs_left => "You've had your dig for tonight."
+    :nothing_to_dig => "There's no letter there to dig out."
+    :breaks_a_word(run) => "Digging there would leave {run}, which isn't in the word list."
     :night_is_over => "The night is over."
   }
 }
