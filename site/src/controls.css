@@ -34,6 +34,7 @@
 
 .tools { display: grid; grid-template-columns: 1fr 1fr; gap: 0.4rem }
 .tools button { height: 2.5rem; padding-inline: 0.4rem }
+.tools .sleep { grid-column: span 2 }
 
 /* In a short window, style.css puts these beside the beach. */
 @media (max-height: 37rem) and (min-width: 35rem) {

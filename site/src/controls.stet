@@ -5,6 +5,7 @@ import widgets/toasts
 import ./input { focus_beach }
 import ./session
 import ./walkthrough { Walkthrough }
+import ./wording
 import ./words { is_vowel }
 
 pub view Hand() {
@@ -97,6 +98,10 @@ fn ask_for_hint() {
   }
 }
 
+fn dig() {
+  if session.dig() is some(refusal) { toasts.show(wording.about_refusal(refusal)) }
+}
+
 action turn_in() {
   skip if running
 
@@ -129,6 +134,14 @@ pub view Tools() {
     >
       <Icon name={icons.undo_2}/>"Undo"
     </button>
+    <button disabled={session.letter_to_dig is none} on.click={dig()}>
+      <Icon name={icons.shovel}/>
+      if session.letter_to_dig is some(letter) {
+        "Dig out the {Char(letter)}"
+      } else {
+        "Dig ({session.game.digs_left})"
+      }
+    </button>
     <button
       disabled={not session.can_play or (@hints_left == 0 and not @repeats_hint)}
       on.click={ask_for_hint()}
@@ -142,7 +155,12 @@ pub view Tools() {
     >
       <Icon name={icons.shuffle}/>"New letters ({session.game.swaps_left})"
     </button>
-    <button class.primary={@is_finished} disabled={not session.can_play} on.click={turn_in()}>
+    <button
+      class="sleep"
+      class.primary={@is_finished}
+      disabled={not session.can_play}
+      on.click={turn_in()}
+    >
       <Icon name={icons.moon}/>"Sleep till dawn"
     </button>
   </div>

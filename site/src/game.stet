@@ -120,6 +120,22 @@ pub fn Game.objection_to(self, placement: Placement) -> Refusal? {
   none
 }
 
+// The wall as it would be with this square dug out.
+fn Game.wall_without(self, hole: Square) -> Wall {
+  claim succeeds == can_dig(self, hole)
+
+  if @digs_left == 0 { fail Refusal.no_digs_left }
+  if not @wall.has_letter(hole) { fail Refusal.nothing_to_dig }
+  @wall.without_letter(hole) catch broken { fail Refusal.breaks_a_word(broken.run) }
+}
+
+pub fn Game.objection_to_digging(self, hole: Square) -> Refusal? {
+  claim (result is none) == can_dig(self, hole)
+
+  _ = @wall_without(hole) catch refusal { return refusal }
+  none
+}
+
 // What a tide would flood if the draft were laid. A draft that can't be laid counts for nothing.
 pub fn Game.preview(self, draft: Placement, tide: Tide) -> Flood {
   claim if can_lay(self, draft) {
@@ -246,9 +262,7 @@ fn Game.swap(edit self) {
 }
 
 fn Game.dig(edit self, hole: Square) {
-  if @digs_left == 0 { fail Refusal.no_digs_left }
-  if not @wall.has_letter(hole) { fail Refusal.nothing_to_dig }
-  @wall = @wall.without_letter(hole) catch broken { fail Refusal.breaks_a_word(broken.run) }
+  @wall = @wall_without(hole)
   @digs_left -= 1
 }
 

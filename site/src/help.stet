@@ -38,6 +38,9 @@ pub view Help(on.close) {
         "Dotted trails show how the water will get to each tent. When there are none left, sleep till dawn. The fewer words you've used, the better."
       </li>
       <li>"Before you lay a word, you can drag it about, or tap it to turn it."</li>
+      <li>
+        "Once a night, you can pick a letter and dig it out with the spade, so long as every run that's left is a word. A dig brings no tide nearer, and can't be undone."
+      </li>
     </ul>
     <shortcuts.Sheet class="keys" commands={all_keys}/>
   </dialog.Dialog>

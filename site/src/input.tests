@@ -3,7 +3,7 @@ import test_tabs { BrowserTab, css }
 import ./helpers { at, down }
 import ./logbook { logbook_of }
 import ./night { after_words }
-import ./player { draft, open_game, open_saved_game, position, remark, spell, spot }
+import ./player { draft, open_game, open_saved_game, position, remark, saved_logbook, spell, spot }
 
 with test_tabs
 
@@ -42,12 +42,32 @@ test "no button in the side panel lays the word in hand, and each gives the keys
     draft(tab, down(9, 5, "O"))
     expect remark(tab) == "SO fits."
 
+    // The spade can't be pressed with a word in hand, so it has the next test.
+    if button == "Dig (1)" {
+      expect tab.is_disabled(button)
+      continue
+    }
+
     tab.focus(button)
     hold_enter(tab)
     if tab.count(css("dialog")) > 0 { tab.press("escape") }
     expect tab.count(css(".laid")) == if button == "Undo" { 0 } else { 1 }
     expect tab.is_focused(css("#beach"))
   }
+}
+
+test "a letter can be picked and dug out by keys alone, and the keys then go back to the beach" {
+  set_time_limit(180s)
+  tab = open_saved_game(logbook_of(after_words(1)))
+  expect position(tab) == "across from column 5, row 4."
+  for key in ["down", "right", "right", "right", "right", "right"] { tab.press(key) }
+  for _ in 0..20 {
+    if not tab.is_focused("Dig out the S") { tab.press("tab") }
+  }
+
+  if each(true, false) { hold_enter(tab) } else { tab.press("space") }
+  expect tab.is_disabled("Dig (0)") and tab.is_focused(css("#beach"))
+  expect saved_logbook(tab).diaries["Bucket Cove"].moves[1..] == [:dig(at(9, 4))]
 }
 
 fn touch(tab: BrowserTab, square: Square, finger: Int) {

@@ -1,4 +1,4 @@
-import test_tabs { role }
+import test_tabs { css, role }
 import ./player { open_game, position, remark, spell }
 
 with test_tabs
@@ -18,6 +18,13 @@ test "keys don't reach the beach while the help is open, and do again afterward"
   tab.key_repeat("left")
   tab.key_up("left")
   expect position(tab) == "down from column 3, row 5."
+}
+
+test "the help tells of the spade" {
+  set_time_limit(180s)
+  tab = open_game()
+  tab.click("How to play")
+  expect tab.has_text(css(".help"), "dig it out with the spade")
 }
 
 test "sound stays off once it's been turned off" {

@@ -5,7 +5,7 @@ import ./beach { Tide, last_tide }
 import ./coast { Site, sites }
 import ./daily
 import ./draft as drafting
-import ./game { Move }
+import ./game { Move, Refusal }
 import ./grid { Direction, Square }
 import ./logbook { Logbook, read_logbook }
 import ./night { Night }
@@ -49,6 +49,13 @@ pub live is_dawn = @tides_seen == last_tide
 pub live has_preview = not @is_tide_in and not @is_dawn
 pub live can_play = @has_preview and not @is_watching
 pub live surge = @game.floods.get(@tides_seen).map(flood => Surge(flood, @surge_progress))
+
+// The picked letter, while the spade is free to be used on it.
+pub live letter_to_dig = if @can_play and @draft.word.is_empty() and @game.digs_left > 0 {
+  @game.wall.letter_at(@draft.start)
+} else {
+  none
+}
 
 pub live outlook = Outlook(@game, @draft, @tides_seen)
 
@@ -115,6 +122,13 @@ pub fn take_hint() -> Bool {
 }
 
 pub fn swap() { play(:swap) }
+
+// Returns the reason if the picked letter has to stay.
+pub fn dig() -> Refusal? {
+  if @game.objection_to_digging(@draft.start) is some(refusal) { return refusal }
+  play(:dig(@draft.start))
+  none
+}
 
 pub fn turn_in() { play(:turn_in) }
 

@@ -1,0 +1,167 @@
+// The spade, as a player uses it.
+import test_tabs { BrowserTab, css, wait }
+import ./grid { Square }
+import ./helpers { across, at, down, four_words }
+import ./player {
+  campers, click_square, color_of, dawn_stars, draft, lay, next_frame, open_daily, rack, remark,
+  saved_logbook, spell, water_in_row,
+}
+import ./wall { Placement }
+
+with test_tabs
+
+const will_hold = "The wall will hold! You can sleep till dawn."
+
+// The last letter of STERNS.
+const keystone = at(5, 4)
+
+// Lays three words, waits for their tide, and lays the rest.
+fn build(tab: BrowserTab, words: [Placement]) {
+  lay(tab, words[..3])
+  wait(4s)
+  lay(tab, words[3..])
+}
+
+fn open_four_words() -> BrowserTab {
+  tab = open_daily("2027-01-04")
+  build(tab, four_words)
+  tab
+}
+
+fn dig(tab: BrowserTab, square: Square, letter: Str) {
+  click_square(tab, square)
+  tab.click("Dig out the {letter}")
+}
+
+fn countdown(tab: BrowserTab) -> Text { tab.texts(css("#countdown")).join("") }
+
+// A reload saves waiting for the tides.
+fn sleep_soundly(tab: BrowserTab) {
+  tab.click("Sleep till dawn")
+  tab.reload()
+}
+
+test "a dig makes room for a better letter, and costs no word or star" {
+  set_time_limit(180s)
+  tab = open_daily("2026-03-25")
+  build(tab, [
+    across(9, 5, "LAPDOG"), across(5, 6, "PANDAS"), across(1, 7, "LOOFAH"), down(2, 4, "ALTO"),
+  ])
+  expect rack(tab) == "RDKCFTVEUU"
+  expect campers(tab)[1..3] == ["Otto floods at tide 3", "Priya floods at tide 3"]
+  dig(tab, at(2, 5), "L")
+  expect rack(tab) == "RDKCFTVEUU" and countdown(tab) == "Tide 2 in 2 words"
+
+  lay(tab, [across(0, 5, "TRUCK")])
+  expect remark(tab) == will_hold
+  sleep_soundly(tab)
+  expect dawn_stars(tab) == "3 of 3 stars"
+  expect tab.is_visible("You laid 5 words. Par is 8, with everyone dry.")
+}
+
+// The corner of a square where its height is written, with # for dark ink.
+fn figure_on(tab: BrowserTab, square: Square) -> List<Text> {
+  List.filled_by(9, y => {
+    colors =
+      List.filled_by(7, x => color_of(tab, square, x: F64(x + 3) / 30.0, y: F64(y + 3) / 30.0))
+    colors.map(color => if color.r + color.g + color.b < 200 { "#" } else { "." }).join("")
+  })
+}
+
+test "the blue and the fates follow a dig at once, and the tides then come through the hole" {
+  set_time_limit(180s)
+  tab = open_daily("2027-01-04")
+  tab.click("Tide 2")
+  click_square(tab, at(0, 9))
+  next_frame()
+  old_height = figure_on(tab, keystone)
+  build(tab, four_words)
+  next_frame()
+  expect figure_on(tab, keystone) != old_height
+  expect remark(tab) == will_hold and water_in_row(tab, 4).starts_with("........")
+  dig(tab, keystone, "S")
+  next_frame()
+  expect water_in_row(tab, 4).starts_with(".....~..")
+    and tab.is_visible("Blue shows what tide 2 will flood. Pick a later tide to look ahead.")
+
+  expect figure_on(tab, keystone) == old_height
+  expect campers(tab) == [
+    "Mabel floods at tide 3",
+    "Otto floods at tide 3",
+    "Priya floods at tide 3",
+    "Dev floods at tide 4",
+  ]
+  expect rack(tab) == "NMSNLLTUIU" and tab.is_disabled("Undo")
+  expect tab.is_enabled("Hint (3)") and tab.is_enabled("New letters (3)")
+
+  tab.click("Sleep till dawn")
+  expect tab.is_visible("You'll lay no more words, and 4 dry tents will flood.")
+  tab.click("Sleep anyway")
+  tab.reload()
+  expect tab.texts(css(".dawn h2")) == ["Nobody slept dry."]
+  expect tab.is_visible("You laid 4 words. Par is 6, with everyone dry.")
+}
+
+test "a hole can be filled again, and undoing that stops at the dig" {
+  set_time_limit(180s)
+  tab = open_four_words()
+  dig(tab, keystone, "S")
+  draft(tab, four_words[0])
+  expect rack(tab) == "NMNLLTUIU"
+  tab.press("enter")
+  expect remark(tab) == will_hold
+
+  tab.click("Undo")
+  expect remark(tab) == "STERNS fits." and rack(tab) == "NMNLLTUIU"
+  expect tab.is_disabled("Undo") and tab.is_disabled("Dig (0)")
+  tab.press("enter")
+  sleep_soundly(tab)
+  expect dawn_stars(tab) == "3 of 3 stars"
+  expect tab.is_visible("You laid 5 words. Par is 6, with everyone dry.")
+}
+
+test "the spade needs a picked letter and an empty hand, and leaves the tides and the deal alone" {
+  set_time_limit(180s)
+  tab = open_daily("2027-01-04")
+  expect tab.is_disabled("Dig (1)")
+  lay(tab, four_words[..2])
+  click_square(tab, at(5, 5))
+  expect tab.is_disabled("Dig (1)")
+  click_square(tab, keystone)
+  spell(tab, "T")
+  expect tab.is_disabled("Dig (1)")
+
+  tab.click("Erase a letter")
+  tab.click("Dig out the S")
+  expect countdown(tab) == "Tide 1 after this word" and tab.is_disabled("Dig (0)")
+  lay(tab, [four_words[2]])
+  expect countdown(tab) == "Here comes tide 1"
+  wait(4s)
+  expect rack(tab) == "SMSNXTTIIU"
+}
+
+test "a dig that would break a word is explained, and spends nothing" {
+  set_time_limit(180s)
+  tab = open_four_words()
+  before = saved_logbook(tab)
+  (square, letter, run) = each((at(3, 4), "R", "STE"), (at(8, 2), "B", "URPED"))
+  dig(tab, square, letter)
+  expect tab.is_visible("Digging there would leave {run}, which isn't in the word list.")
+  expect saved_logbook(tab) == before and remark(tab) == will_hold and tab.is_enabled("Undo")
+  dig(tab, keystone, "S")
+  expect tab.is_disabled("Dig (0)")
+}
+
+test "there's no digging while a tide comes in, at dawn or while watching" {
+  set_time_limit(180s)
+  tab = open_four_words()
+  expect tab.count(css(".tools button")) == 5
+  tab.click("Sleep till dawn")
+  click_square(tab, keystone)
+  expect countdown(tab) == "Here comes tide 2" and tab.is_disabled("Dig (1)")
+  tab.reload()
+  expect tab.is_visible("Everyone slept dry!") and not tab.has_text(css("main"), "Dig")
+  for name in ["Show a wall that holds", "Next"] { tab.click(name) }
+  click_square(tab, keystone)
+  expect remark(tab) == "Word 1 of 4: STERNS." and not tab.has_text(css("main"), "Dig")
+}
