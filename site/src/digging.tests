@@ -1,10 +1,12 @@
 // The spade, as a player uses it.
-import test_tabs { BrowserTab, css, wait }
+import json
+import test_tabs { BrowserTab, css, open_blank_tab, wait }
 import ./grid { Square }
 import ./helpers { across, at, down, four_words }
+import ./logbook { fourth }
 import ./player {
-  campers, click_square, color_of, dawn_stars, draft, lay, next_frame, open_daily, rack, remark,
-  saved_logbook, spell, water_in_row,
+  campers, click_square, color_of, dawn_stars, draft, lay, next_frame, open_daily, open_game,
+  open_stored_text, spot, rack, remark, saved_logbook, spell, water_in_row,
 }
 import ./wall { Placement }
 
@@ -164,4 +166,101 @@ test "there's no digging while a tide comes in, at dawn or while watching" {
   for name in ["Show a wall that holds", "Next"] { tab.click(name) }
   click_square(tab, keystone)
   expect remark(tab) == "Word 1 of 4: STERNS." and not tab.has_text(css("main"), "Dig")
+}
+
+// The last letter of EXISTS, which the wall can do without.
+const spare = at(13, 6)
+
+fn is_bare(tab: BrowserTab, square: Square) -> Bool {
+  next_frame()
+  color_of(tab, square).b > 100
+}
+
+test "a dig outlasts a reload, reaches another tab, and is given back by starting over" {
+  set_time_limit(300s)
+  tab = open_daily("2027-01-04")
+  other = open_game()
+  build(tab, four_words)
+  expect not is_bare(tab, spare) and not is_bare(other, spare)
+  dig(tab, spare, "S")
+  expect remark(tab) == will_hold
+  tab.reload()
+  for shown in [tab, other] {
+    expect is_bare(shown, spare) and remark(shown) == will_hold
+    click_square(shown, keystone)
+    expect shown.is_disabled("Dig (0)")
+  }
+
+  if each(true, false) {
+    for name in ["Start over", "Clear the wall"] { tab.click(name) }
+  } else {
+    sleep_soundly(tab)
+    tab.click("Try again")
+  }
+
+  expect tab.is_visible("Dig (1)") and other.is_visible("Dig (1)")
+}
+
+test "a tab that missed another's dig can't dig too, or undo its way back to the spade" {
+  set_time_limit(180s)
+  tab = open_four_words()
+  var newer = saved_logbook(tab)
+  newer.diaries[fourth].moves.push(:dig(spare))
+  tab.store(:local, "logbook", json.encode(newer), is_heard: false)
+  if each(true, false) { dig(tab, keystone, "S") } else { tab.click("Undo") }
+  expect tab.is_visible("Another tab has played on this beach, so here's how it stands now.")
+  expect saved_logbook(tab) == newer and tab.is_disabled("Dig (0)") and tab.is_disabled("Undo")
+
+  // Undo has left its word in hand, over the hole.
+  tab.press("escape")
+  expect is_bare(tab, spare) and not is_bare(tab, keystone)
+}
+
+test "a hint after a dig mends the wall as it stands" {
+  set_time_limit(180s)
+  tab = open_four_words()
+  dig(tab, keystone, "S")
+  tab.click("Hint (3)")
+  tab.press("enter")
+  expect remark(tab) == will_hold and tab.is_enabled("Hint (2)") and tab.is_disabled("Dig (0)")
+}
+
+// The page wrote this before it had a spade.
+const old_four_words = [
+  `{"last_site":"Daily Sands, 2027-01-04","diaries":{"Daily Sands, 2027-01-04":{"moves":[`,
+  `{"lay":{"start":{"column":0,"row":4},"direction":"across","word":[83,84,69,82,78,83]}},`,
+  `{"lay":{"start":{"column":5,"row":3},"direction":"across","word":[73,77,80,85,82,69]}},`,
+  `{"lay":{"start":{"column":8,"row":2},"direction":"down","word":[66,85,82,80,69,68]}},`,
+  `{"lay":{"start":{"column":8,"row":6},"direction":"across","word":[69,88,73,83,84,83]}}],`,
+  `"hints":[]}},"bests":{},"stars":{},"watched":{}}`,
+].join("")
+
+test "a night from before the spade opens as it did, with the spade unused" {
+  set_time_limit(180s)
+  tab = open_stored_text(old_four_words)
+  expect rack(tab) == "NMSNLLTUIU" and tab.is_visible("Dig (1)") and remark(tab) == will_hold
+  tab.click("Undo")
+  expect remark(tab) == "EXISTS fits." and countdown(tab) == "Tide 2 in 3 words"
+}
+
+test "on a phone, a letter is dug out by touch alone, and nothing scrolls sideways" {
+  set_time_limit(180s)
+  tab = open_blank_tab()
+  tab.add_touch_screen()
+  tab.resize(390, 844)
+  tab.visit("/")
+  tab.set_frame_rate(4)
+  tab.store(:local, "logbook", old_four_words)
+  tab.reload()
+
+  (x, y) = spot(tab, keystone)
+  tab.finger_down(css("#beach"), x, y)
+  tab.finger_up()
+  (undo, spade) = (tab.bounding_box("Undo"), tab.bounding_box("Dig out the S"))
+  expect spade.y == undo.y and spade.y + spade.height <= 844.0
+  expect not tab.overflows_horizontally(css("html"))
+    and not tab.overflows_horizontally("Dig out the S")
+  tab.tap("Dig out the S")
+  expect tab.is_disabled("Dig (0)") and campers(tab)[0] == "Mabel floods at tide 3"
+  expect not tab.overflows_horizontally(css("html"))
 }

@@ -3,7 +3,7 @@ import ./coast { sites, solutions }
 import ./daily
 import ./game { game_after }
 import ./grid { Direction, all_squares }
-import ./helpers { across, down, test_cove }
+import ./helpers { across, at, down, test_cove }
 import ./rack { Rack, rack_of }
 import ./words { all_words, is_avoided, is_vowel, letters_of }
 
@@ -78,9 +78,12 @@ fn shape_of(placement: Placement) -> Placement {
 }
 
 test "every short word that a hint may lay has a choice of its shape" {
-  set_time_limit(120s)
+  set_time_limit(240s)
   var game = Game(sites[0].beach, Rack(sites[0].seed))
   for placement in solutions[0][..2] { game.play(:lay(placement)) }
+
+  // This dig cuts SLANTS in two.
+  if each(false, true) { game.play(:dig(at(5, 4))) }
 
   to_hand = game.rack.letters + all_squares.filter_map(square => game.wall.letter_at(square))
   var shapes = Set<Placement>()
