@@ -213,6 +213,14 @@ pub fn Wall.without_letter(self, hole: Square) -> Wall {
 
   var letters = @letters
   letters.set(hole, blank)
+
+  // There's only one way to dig the square out.
+  prove every dug: Grid<u8> {
+    if is_dug_from(dug, hole, self) { dug == letters }
+  } by {
+    same_squares_same_grid(dug, letters)
+  }
+
   if find_misspelling(letters) is some(run) { fail BrokenWord { run } }
   Wall { letters }
 }
