@@ -5,7 +5,8 @@ import ./flood { Flood, Shore, higher_tides_reach_farther, is_flood_of, is_joine
 import ./grid { Square }
 import ./rack { Rack, can_supply, is_balanced, is_refill_of }
 import ./wall {
-  Misfit, Placement, Wall, has_room, interlocks, is_dug_from, is_written_over, leaves_only_words,
+  Misfit, Placement, Wall, has_room, has_two_letters, interlocks, is_dug_from, is_written_over,
+  leaves_only_words,
 }
 import ./words { Letter }
 
@@ -44,6 +45,9 @@ pub type Game {
   claim @floods.size == if @has_turned_in { last_tide } else { @words_laid / 3 }
   // No letter is ever on a tent, on a rock or in the sea.
   claim every square: Square { not @wall.has_letter(square) or @beach.is_open_sand(square) }
+  // A dig never clears the beach, so only the first word can go anywhere.
+  claim @words_laid == 0 or not @wall.is_empty()
+  claim @digs_left == 0 or (@digs_left == 1 and (@wall.is_empty() or has_two_letters(@wall)))
 
 pub fn Game.new(take beach: Beach, take rack: Rack) -> Game {
   claim result.beach == beach and result.rack.letters == rack.letters

@@ -8,6 +8,8 @@ import ./grid {
 import ./runs { blank, find_misspelling, gains_avoided_word, is_crossword, is_tactful_change }
 import ./words { Letter, text_of }
 
+part proofs/wall
+
 // A word and where it goes. It includes any letters that it crosses.
 pub data Placement is Json { start: Square, direction: Direction, word: List<Letter> = [] }
 
@@ -39,6 +41,12 @@ pub fn Wall.is_empty(self) -> Bool {
 
   proof lists_every_square()
   not all_squares.any(square => @has_letter(square))
+}
+
+pub spec fn has_two_letters(wall: Wall) -> Bool {
+  any first: Square {
+    wall.has_letter(first) and any second: Square { second != first and wall.has_letter(second) }
+  }
 }
 
 // The letter that a word has on a square, or none if it doesn't cover that square.
@@ -149,6 +157,8 @@ pub fn Wall.with_word(self, placement: Placement, beach: Beach) -> Wall {
     has_room(placement, self, beach) and interlocks(placement, self)
   }
 
+  claim if succeeds { has_two_letters(result) }
+
   // No word that keeps the rules is refused.
   claim if fails and has_room(placement, self, beach) and interlocks(placement, self) {
     every written: Grid<u8> {
@@ -175,6 +185,7 @@ pub fn Wall.with_word(self, placement: Placement, beach: Beach) -> Wall {
   }
 
   if find_misspelling(letters) is some(run) { fail Misfit.not_a_word(run) }
+  proof leaves_two_letters(placement, self, Wall { letters })
   Wall { letters }
 }
 
