@@ -7,16 +7,9 @@ proof fn leaves_two_letters(placement: Placement, before: Wall, after: Wall) {
   claim has_two_letters(after)
 
   if every square: Square { not before.has_letter(square) } {
-    prove after.has_letter(placement.start)
     prove placement.start.moved(placement.direction, 1) is some(second)
       and second != placement.start
       and letter_on(placement, second) == placement.word[1]
       and after.has_letter(second)
-  } else {
-    prove every square: Square {
-      if before.has_letter(square) or adds_letter(placement, before, square) {
-        after.has_letter(square)
-      }
-    }
   }
 }
