@@ -40,7 +40,7 @@ The brief left these open, and this is how they were decided:
 - **Digging.** A night has one dig. With no word in hand and a letter picked, "Dig (1)" reads "Dig out the L", and throws that letter away. The square is bare sand again, at its old height. The wall may end up in pieces, and a later word may touch any of them. There's no digging while a tide comes in, at dawn or while watching.
 - **What's left has to spell words.** A dig that would leave a run which isn't a word, across or down, is refused. Pressing the button then names that run, and the spade isn't spent. A letter that's left by itself is fine.
 - **A dig isn't a word.** It brings no tide nearer, doesn't count against par, and costs no hint, new letters or star. It changes neither the rack nor what an earlier tide did. It can't be undone, and nor can the words before it.
-- **It's saved with the night,** and other tabs follow it. Starting over or trying again gives the spade back, and a night that was saved before there were spades has its spade unused.
+- **It's saved with the night,** and other tabs follow it. Starting over or trying again gives the spade back, and a night that was saved before there were spades has its spade unused. A tab that still runs a version from before then can't read a night with a dig, and treats it as damaged.
 - **Hints** work from the wall as it stands, and never suggest digging. No model digs.
 
 ### Models, stars and the calendar
@@ -60,7 +60,8 @@ These hold for every beach and every move, in calls that return. Nothing proves 
 - **Trails.** A flooded tent has a route, and a dry one has none. It starts in the sea, ends at the tent, keeps to wet squares and never takes a diagonal, so it crosses no sandbag (flood.stet).
 - **Words.** In every wall, each run of two or more letters, across or down, is in the word list (runs.stet, words.stet). A word's letters land where they were put, and no other square changes. Each word after the first puts a new letter beside an old one, and no letter is ever on a tent, on a rock or in the sea (wall.stet, game.stet).
 - **The rack.** A word's new letters have to be on the rack, twice if they're used twice, and every other slot keeps its letter. So a crossing letter isn't spent. A night's rack always has seven consonants and three vowels (rack.stet, game.stet, night.stet).
-- **Moves.** A night starts with no letters laid and three swaps. Until the night is over, no move that keeps the rules is refused, so long as the search of the word list finds its words. A refused move changes nothing, and no move changes the beach or a past flood. A swap changes only the rack and uses up one swap, and sleeping only brings tides (game.stet).
+- **Moves.** A night starts with no letters laid, three swaps and one dig. Until the night is over, no move that keeps the rules is refused, so long as the search of the word list finds its words. A refused move changes nothing, and no move changes the beach or a past flood. A swap changes only the rack and uses up one swap, and sleeping only brings tides (game.stet).
+- **The spade.** A dig is allowed just when the night isn't over, the spade is unused, the square holds a letter, and every run that's left is found in the word list. It empties that square and spends the spade. Nothing else changes: not the rack or its later draws, a past flood, the swaps, the hints or the count of words. It never leaves the beach with no letters (wall.stet, game.stet). A night's moves never include two digs, however it was undone or resumed, and a night with none has its spade (night.stet).
 - **Tides.** Until the player goes to sleep, there has been one tide for every three words. The flood that a third word brings is the one that `Game.preview` gave for it. A preview of any tide is that tide's flood against the wall with the word in it, and a word that can't be laid counts for nothing. Sleeping brings the floods that were forecast for the standing wall (game.stet).
 - **"The wall will hold!"** That's the prompt just when someone is still dry, and no tide to come would reach a dry tent. Sleeping soaks the tents that were counted as at risk and no others, so someone who's told this and then sleeps loses no tent (wording.stet, game.stet).
 - **Fates.** A camper is judged by the floods that have come and the previews of the rest. They're "safe" just when none of those reaches the tent. Otherwise the first that does is named, and they're "soaked" just when the page says that it has shown that tide (outlook.stet).
@@ -68,7 +69,7 @@ These hold for every beach and every move, in calls that return. Nothing proves 
 - **Stars.** No save lowers any beach's stars, counting those of an old score. A finished night leaves its beach with the stars that it had, or the night's if they're more. A night is held to two just when its beach is marked as watched, doesn't have three, and its first word is the model's. No save drops a mark (logbook.stet, night.stet).
 - **Watching.** A model is checked each time that it's opened, and isn't shown unless its moves are all allowed and keep everyone dry until dawn, within par. Each step's game is just the one that a player would have after the same moves (walkthrough.stet). Marking a model as watched changes no saved night, best score or star (logbook.stet).
 - **Days.** A day's par is its model's words plus two, and a day with no model has none (daily.stet). A day can be picked just if it's from 2026 up to today, and is given its beach's stars just if it has been scored (almanac.stet).
-- **Resuming and undo.** Within one version of the page, a night's moves rebuild exactly that night. A saved night comes back whole unless one of its moves is refused. Undo works just when the last move was a word that brought no tide. It takes off only that word, and never gives back a swap or a hint (night.stet, logbook.stet).
+- **Resuming and undo.** Within one version of the page, a night's moves rebuild exactly that night. A saved night comes back whole unless one of its moves is refused. Undo works just when the last move was a word that brought no tide. It takes off only that word, and never gives back a swap, a hint or the spade (night.stet, logbook.stet).
 - **Saving.** A save is refused, and changes nothing, just when the beach's saved night isn't the one that the tab says it last saw (logbook.stet). The compiler checks that only a move, an undo, a hint or starting over calls that save (app.stet).
 - **Reading.** An undamaged logbook is read whole. Once a damaged one has been split into its entries, each that can be read by itself is kept, whatever is wrong with the others, and none is made up. If two have the same name, one is kept (logbook.stet).
 - **Hints.** Taking one changes nothing in the game. Each is paid for once, at most three are, and when they've run out the last is still given for as long as it can be laid. A new hint puts no new letter in a run, across or down, that spells a word which hints avoid (night.stet, runs.stet).
@@ -79,17 +80,18 @@ The proofs stop at the files that have vars or views, and at the browser's stora
 
 - That the page gives those rules the right game, draft and tide, and paints and describes their answers. For one whole night, page tests read the preview and the arriving water back from the canvas, on every square but the tents', for each of the four tides. They also do that with a later tide picked, and while asleep. The trails and the tents are read back at a few points.
 - That the page asks before sleeping if a tent is at risk, and that a third word's warning names the right campers. The compiler checks that only the action which asks calls `session.turn_in`.
+- That the spade's button digs the picked square, says why it won't, and can't be pressed with a word in hand, while a tide comes in, at dawn or while watching. That a dig is written to storage and read back, reaches other tabs, and can't be repeated from one that missed it.
 - That the search finds every listed word, that a spent letter is replaced by a fresh draw, and that a trail is a shortest one.
 - That no beach has a pond of height 0, which would count as sea. The six beaches and a year of daily ones are tried.
 - That each charted beach has a model which passes that check, in nine words or fewer and with no avoided word. All 1,102 are replayed. That a model is the hints' night wherever they win is tested for the six beaches and twelve days, and by slow/models.sh for all.
 - That the page shows each step of a model as a player would see it, lets nothing be played meanwhile, marks the model as watched, and warns of its opening.
 - The stars that an old score is given, which days are begun, a month's days and total, and which are "other days".
 - That the heights are dark and at least eight pixels tall on a phone, at three squares, and that the calendar and the watching controls fit one.
-- That saves from an earlier version still replay. old_saves.tests holds fixed the six beaches, each daily beach of 2027, their letters after every swap, the word list and one saved night. A change to any of those, even taking one word off the list, can cut a saved night short. The player is then told, and the whole save is kept until their next move.
+- That saves from an earlier version still replay. old_saves.tests holds fixed the six beaches, each daily beach of 2027, their letters after every swap, the word list and one saved night, and digging.tests has another from before the spade. A change to any of those, even taking one word off the list, can cut a saved night short. The player is then told, and the whole save is kept until their next move.
 - Splitting a damaged logbook into its entries, putting those that were kept back together, and telling the player. Drawn junk is put at every depth of a night or a score, and in place of a count of stars or a mark.
 - That a tab keeps track of the night that it last saw, follows other tabs, and changes nothing else in the logbook but which beach is open and which models were watched. A browser has no lock on its storage, so if two tabs save within a few milliseconds, one move can still be lost.
 - That the words which hints avoid are those in avoided.txt, and that it has each one's regular forms.
-- Which word a hint suggests, and that there is one whenever a short word that isn't avoided fits. Its search for words and its count of sandbags are each compared with a plain search.
+- Which word a hint suggests, and that there is one whenever a short word that isn't avoided fits. Its search for words and its count of sandbags are each compared with a plain search, and the first also on a wall that a dig has cut in two.
 - The postcard, keys, gestures, and that the beach and the rack fit together in 62 shapes of window.
 
 Nothing is left to a `tested claim`. At run time, each saved move is checked against the rules as it's replayed, and a daily beach is redrawn until its count of sandbags looks fair.
@@ -117,4 +119,4 @@ words.txt has about 52,000 words of two to nine letters. It was taken from Vim's
 
 avoided.txt has about 700 of those words, which hints avoid: swearing, sexual words and slurs, with their other forms. They were picked by hand, and some have an innocent meaning too.
 
-**Neither list can be perfect.** Some names and abbreviations will still count as words, some plain words will be refused, and a hint may still offer a word that someone finds coarse. Adding a word to either list does no harm to saved nights. If one is taken off words.txt, a saved night that used it stops there with a warning, and keeps its best score. A model that used it, or that makes a newly avoided word, fails its test.
+**Neither list can be perfect.** Some names and abbreviations will still count as words, some plain words will be refused, and a hint may still offer a word that someone finds coarse. Adding a word to either list does no harm to saved nights. If one is taken off words.txt, a saved night that laid it, or left it by a dig, stops there with a warning, and keeps its best score. A model that used it, or that makes a newly avoided word, fails its test.
