@@ -12,7 +12,7 @@ There are six beaches, and a new one every day, with a calendar of those since J
 
 ## An open question
 
-**May a dig leave a run that isn't a word?** The spade's ticket lets any letter be dug out, but the brief says that every run of adjacent letters must be a word, and the ticket doesn't lift that. So the brief's rule is kept, and just those digs are refused. The last S of STERNS can go, but not its R, which would leave STE and NS. Allowing them would mean changing that rule, and saying what a later word may do beside such a run.
+**May a dig leave a run that isn't a word?** The spade's ticket lets any letter be dug out, but the brief says that every run of adjacent letters must be a word, and the ticket doesn't lift that. So the brief's rule is kept, and just those digs are refused. The last S of STERNS can go, but not its R, which would leave STE and NS. That rules out most letters: of the 182 in the six beaches' model walls, 32 can be dug out. Allowing the rest would mean changing that rule, and saying what a later word may do beside such a run.
 
 ## Playing
 
