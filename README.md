@@ -54,25 +54,29 @@ The brief left these open, and this is how they were decided:
 
 ## What's proved
 
-These hold for every beach and every move, in calls that return. Nothing proves that a call can't panic or run forever.
+These hold for every beach and every move. They're about the rules: that the page uses them rightly, and draws their answers, is only tested. Nothing proves that the page can't panic or run forever.
 
-- **Water.** A square is flooded if and only if some route leads to it from the sea, from side to side, over bare low ground and vowels. A square of beach with no wet square beside it stays dry, and a higher tide reaches all that a lower one does. "The sea" is every square of height 0 (flood.stet).
-- **Trails.** A flooded tent has a route, and a dry one has none. It starts in the sea, ends at the tent, keeps to wet squares and never takes a diagonal, so it crosses no sandbag (flood.stet).
+- **Water.** A square floods just when a route leads to it from the sea, over bare low ground and vowels, with no diagonal step. A square of beach with no wet square beside it stays dry, and a higher tide reaches all that a lower one does. "The sea" is every square of height 0 (flood.stet).
+- **Trails.** A flooded tent has a trail, and a dry one has none. It starts in the sea, ends at the tent, keeps to wet squares and never takes a diagonal, so it crosses no sandbag (flood.stet).
 - **Words.** In every wall, each run of two or more letters, across or down, is in the word list (runs.stet, words.stet). A word's letters land where they were put, and no other square changes. Each word after the first puts a new letter beside an old one, and no letter is ever on a tent, on a rock or in the sea (wall.stet, game.stet).
-- **The rack.** A word's new letters have to be on the rack, twice if they're used twice, and every other slot keeps its letter. So a crossing letter isn't spent. A night's rack always has seven consonants and three vowels (rack.stet, game.stet, night.stet).
-- **Moves.** A night starts with no letters laid, three swaps and one dig. Until the night is over, no move that keeps the rules is refused, so long as the search of the word list finds its words. A refused move changes nothing, and no move changes the beach or a past flood. A swap changes only the rack and uses up one swap, and sleeping only brings tides (game.stet).
-- **The spade.** A dig is allowed just when the night isn't over, the spade is unused, the square holds a letter, and every run that's left is found in the word list. It empties that square and spends the spade. Nothing else changes: not the rack or its later draws, a past flood, the swaps, the hints or the count of words. It never leaves the beach with no letters (wall.stet, game.stet). A night's moves never include two digs, however it was undone or resumed, and a night with none has its spade (night.stet).
-- **Tides.** Until the player goes to sleep, there has been one tide for every three words. The flood that a third word brings is the one that `Game.preview` gave for it. A preview of any tide is that tide's flood against the wall with the word in it, and a word that can't be laid counts for nothing. Sleeping brings the floods that were forecast for the standing wall (game.stet).
-- **"The wall will hold!"** That's the prompt just when someone is still dry, and no tide to come would reach a dry tent. Sleeping soaks the tents that were counted as at risk and no others, so someone who's told this and then sleeps loses no tent (wording.stet, game.stet).
-- **Fates.** A camper is judged by the floods that have come and the previews of the rest. They're "safe" just when none of those reaches the tent. Otherwise the first that does is named, and they're "soaked" just when the page says that it has shown that tide (outlook.stet).
-- **Dawn.** The verdict and the score count just the tents that no flood reached, and the stars follow from the score by the rule above, copying apart. Recording a night never makes a best score worse or touches another beach's, and only a finished night is scored (wording.stet, logbook.stet).
-- **Stars.** No save lowers any beach's stars, counting those of an old score. A finished night leaves its beach with the stars that it had, or the night's if they're more. A night is held to two just when its beach is marked as watched, doesn't have three, and its first word is the model's. No save drops a mark (logbook.stet, night.stet).
-- **Watching.** A model is checked each time that it's opened, and isn't shown unless its moves are all allowed and keep everyone dry until dawn, within par. Each step's game is just the one that a player would have after the same moves (walkthrough.stet). Marking a model as watched changes no saved night, best score or star (logbook.stet).
-- **Days.** A day's par is its model's words plus two, and a day with no model has none (daily.stet). A day can be picked just if it's from 2026 up to today, and is given its beach's stars just if it has been scored (almanac.stet).
-- **Resuming and undo.** Within one version of the page, a night's moves rebuild exactly that night. A saved night comes back whole unless one of its moves is refused. Undo works just when the last move was a word that brought no tide. It takes off only that word, and never gives back a swap, a hint or the spade (night.stet, logbook.stet).
-- **Saving.** A save is refused, and changes nothing, just when the beach's saved night isn't the one that the tab says it last saw (logbook.stet). The compiler checks that only a move, an undo, a hint or starting over calls that save (app.stet).
-- **Reading.** An undamaged logbook is read whole. Once a damaged one has been split into its entries, each that can be read by itself is kept, whatever is wrong with the others, and none is made up. If two have the same name, one is kept (logbook.stet).
-- **Hints.** Taking one changes nothing in the game. Each is paid for once, at most three are, and when they've run out the last is still given for as long as it can be laid. A new hint puts no new letter in a run, across or down, that spells a word which hints avoid (night.stet, runs.stet).
+- **The rack.** A word's new letters have to be on the rack, twice if they're used twice. The rest of the rack stays as it is, so a crossing letter isn't spent. The rack always has seven consonants and three vowels (rack.stet, game.stet, night.stet).
+- **Moves.** A move is a word, new letters, a dig or sleeping. A night starts with a bare beach, three new racks and one dig. Until it's over, no move that keeps the rules is refused. That a listed word is always found in the list is only tested. A refused move changes nothing, and no move changes the beach or a past flood. Taking new letters changes only the rack and uses up one of the three, and sleeping only brings tides (game.stet).
+- **The spade.** A dig is allowed just when the night isn't over, the spade is unused, the square holds a letter, and every run that's left is a word. It empties that square and spends the spade. Nothing else changes: not the rack or its later letters, a past flood, the new racks, the hints or the count of words. It never takes the beach's last letter (wall.stet, game.stet). A night never has two digs, however it's undone or resumed, and a night with none has its spade (night.stet).
+- **Tides and the preview.** Until the player sleeps, a tide comes after every third word, and brings the flood that was previewed for that word. The preview of any tide counts the word in hand if it fits, and otherwise ignores it. Sleeping brings the floods that were previewed for the wall alone, without the word in hand (game.stet).
+- **"The wall will hold!"** That's the prompt just when someone is still dry, and no tide to come would reach a dry tent. It isn't shown with a word in hand, or over a warning about the save. Sleeping soaks the tents that were counted as at risk and no others, so someone who's told this and then sleeps loses no more tents (wording.stet, game.stet).
+- **Fates.** Campers are judged by the floods that have come and the previews of the rest, so a word in hand counts before it's laid. They're "safe" just when none of those reaches the tent. Otherwise the first tide that does is named, and they're "soaked" once it has been shown coming in (outlook.stet).
+- **Dawn.** The verdict and the score count just the tents that no flood reached. The stars follow from the score by the rules above. The limit for copying applies just when the beach is marked as watched, doesn't have three stars, and the night's first word is the model's (wording.stet, logbook.stet, night.stet).
+- **Watching.** A model is checked each time that it's opened, and isn't shown unless its moves are all allowed and keep everyone dry until dawn, within par. Each step is just what a player would have after the same moves (walkthrough.stet). Marking a model as watched changes no saved night, best score or star (logbook.stet).
+- **Days.** A day's par is its model's words plus two, and a day with no model has none (daily.stet). The calendar opens just the days from 2026 up to today, and shows a day's stars just when it has been scored (almanac.stet).
+- **Undo.** It works just when the last move was a word that brought no tide. It takes off only that word, and never gives back a new rack, a hint or the spade (night.stet).
+- **Hints.** Taking one changes nothing in the game. Each is paid for once, and there's no fourth. When they've run out, the last is still given for as long as it can be laid. A new hint never makes a word that hints avoid, across or down, or lengthens a run into one (night.stet, runs.stet). That a new hint can be laid is only tested.
+
+The rest are about saves, within one version of the page. They don't stop a damaged entry, or a tab that runs an older version, from losing a night, a count of stars or a watched mark.
+
+- **Resuming.** A night's moves rebuild exactly that night. A saved night comes back whole unless one of its moves is refused (night.stet, logbook.stet).
+- **Saving.** A save is refused, and changes nothing, just when the beach has a saved night other than the one that this tab last saw. Otherwise this night becomes the beach's saved night, if the browser can store it. No save lowers any beach's stars, even those of an old score, or drops a watched mark (logbook.stet). Only a move, an undo, a hint or starting over saves a night (app.stet).
+- **Scores.** Only a finished night is scored. It never makes the best score worse, and leaves its beach with the stars that it had, or the night's if they're more. No other beach's night, score or stars change. This is proved of the step that records a night (logbook.stet). That a save takes that step, and does nothing else, is only tested.
+- **Damage.** Once a damaged logbook has been split into its entries, each that can be read by itself is kept, whatever is wrong with the others, and none is made up. If two have the same name, one is kept (logbook.stet). That a logbook reads back just as it was written is only tested.
 
 ## What's only tested
 
@@ -87,7 +91,7 @@ The proofs stop at the files that have vars or views, and at the browser's stora
 - That the page shows each step of a model as a player would see it, lets nothing be played meanwhile, marks the model as watched, and warns of its opening.
 - The stars that an old score is given, which days are begun, a month's days and total, and which are "other days".
 - That the heights are dark and at least eight pixels tall on a phone, at three squares, and that the calendar and the watching controls fit one.
-- That saves from an earlier version still replay. old_saves.tests holds fixed the six beaches, each daily beach of 2027, their letters after every swap, the word list and one saved night, and digging.tests has another from before the spade. A change to any of those, even taking one word off the list, can cut a saved night short. The player is then told, and the whole save is kept until their next move.
+- That saves from an earlier version still replay. old_saves.tests holds fixed the six beaches, each daily beach of 2027, their letters after every swap, the word list and one saved night, and digging.tests has another from before the spade. A change to any of those, even taking one word off the list, can cut a saved night short. The player is then told, and the whole save is kept until their next move, undo or hint.
 - Splitting a damaged logbook into its entries, putting those that were kept back together, and telling the player. Drawn junk is put at every depth of a night or a score, and in place of a count of stars or a mark.
 - That a tab keeps track of the night that it last saw, follows other tabs, and changes nothing else in the logbook but which beach is open and which models were watched. A browser has no lock on its storage, so if two tabs save within a few milliseconds, one move can still be lost.
 - That the words which hints avoid are those in avoided.txt, and that it has each one's regular forms.
