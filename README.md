@@ -4,11 +4,12 @@ The campers have pitched below the high-water line. Build a crossword sea wall r
 
 There are six beaches, and a new one every day, with a calendar of those since January 2026. Each charted beach has a par, and a wall that holds, which can be watched at dawn. The page is written in Stet, whose pages are experimental. It has been tried only in Chromium.
 
-    stet run --watch    # serves the page, and prints its address
-    stet test           # needs Chromium
+    stet run --watch           # serves the page, and prints its address
+    stet test --scripts        # needs Chromium
     stet prove
-    stet release        # writes the site to site/dist
-    slow/models.sh      # charts every beach again, in a few minutes, and compares
+    stet release               # writes the site to site/dist
+    slow/models.sh             # charts every beach again, in a few minutes, and compares
+    slow/graphics_reset.mjs    # crashes Chromium's GPU process under the page, in about a minute
 
 ## An open question
 
@@ -34,6 +35,7 @@ The brief left these open, and this is how they were decided:
 - A beach deals the same letters for the same moves. Its latest night and best score are kept in the browser. Two tabs on the same beach follow each other's moves, and one that has fallen behind catches up instead of saving.
 - A saved night, score, count of stars or mark of a watched model that can't be read is lost by itself, and the others come back. The page says so until the next move or visit, which drops the damaged entry. Losing a mark lifts that beach's limit on copying. A logbook that can't be read at all gives a fresh start, and that includes any whose text is no longer JSON.
 - A square's height is written over the blue, and keeps a readable size on a phone.
+- After the browser resets its graphics, the beach and the pictures in "Beaches" come back as soon as it's drawing again. The night and the word in hand are kept.
 
 ### The spade
 
@@ -91,6 +93,7 @@ The proofs stop at the files that have vars or views, and at the browser's stora
 - That the page shows each step of a model as a player would see it, lets nothing be played meanwhile, marks the model as watched, and warns of its opening.
 - The stars that an old score is given, which days are begun, a month's days and total, and which are "other days".
 - That the heights are dark and at least eight pixels tall on a phone, at three squares, and that the calendar and the watching controls fit one.
+- That the pictures come back after a graphics reset, pixel for pixel and within two frames, and that a click then picks the right square. test/wiped_canvases.mjs wipes each canvas in turn, and slow/graphics_reset.mjs has real resets. They drive Chromium themselves, since a page test can't reset a 2D canvas.
 - That saves from an earlier version still replay. old_saves.tests holds fixed the six beaches, each daily beach of 2027, their letters after every swap, the word list and one saved night, and digging.tests has another from before the spade. A change to any of those, even taking one word off the list, can cut a saved night short. The player is then told, and the whole save is kept until their next move, undo or hint.
 - Splitting a damaged logbook into its entries, putting those that were kept back together, and telling the player. Drawn junk is put at every depth of a night or a score, and in place of a count of stars or a mark.
 - That a tab keeps track of the night that it last saw, follows other tabs, and changes nothing else in the logbook but which beach is open and which models were watched. A browser has no lock on its storage, so if two tabs save within a few milliseconds, one move can still be lost.

@@ -15,6 +15,10 @@ import ./session
 import ./staging
 import ./wording
 
+// When a browser resets its graphics, it gives each canvas back in its own time, blank and with an
+// unscaled pen. This counts the times that it has done so to one of the beach's.
+var wipes = 0
+
 // Sizes a canvas, which wipes it, and scales its pen to the picture's units.
 fn resize(pen: Pen, pixels: Int) {
   scale = F64(pixels) / width
@@ -31,14 +35,16 @@ fn figure_size(canvas: HTMLCanvasElement) -> F64 {
 fn animate(canvas: HTMLCanvasElement) {
   pen = canvas.get_context("2d") else return
 
-  // The ground has thousands of grains, so it's painted only when the beach or the size changes.
+  // The ground has thousands of grains, so it's painted only for a new beach, size or wipe.
   ground = document.create_element("canvas")
   ground_pen = ground.get_context("2d") else return
 
   // So are the heights, which go over the water.
   heights = document.create_element("canvas")
   heights_pen = heights.get_context("2d") else return
-  var painted: (Beach, Int)? = none
+  for layer in [canvas, ground, heights] { layer.on_contextrestored(_ => @wipes += 1) }
+
+  var painted: (Beach, Int, Int)? = none
   var hour = staging.scene.hour
   var last_frame = 0.0
   is_calm = Window.matches_media("(prefers-reduced-motion: reduce)")
@@ -50,13 +56,13 @@ fn animate(canvas: HTMLCanvasElement) {
 
     pixels =
       (F64(canvas.client_width) * min(window.device_pixel_ratio, 2.0)).to_int_clamped(300, 2400)
-    if painted != (staging.scene.beach, pixels) {
+    if painted != (staging.scene.beach, pixels, @wipes) {
       resize(pen, pixels)
       resize(ground_pen, pixels)
       paint_ground(ground_pen, staging.scene.beach)
       resize(heights_pen, pixels)
       paint_heights(heights_pen, staging.scene.beach, all_squares, figure_size(canvas))
-      painted = (staging.scene.beach, pixels)
+      painted = (staging.scene.beach, pixels, @wipes)
     }
 
     paint_scene(
@@ -101,6 +107,11 @@ fn paint_thumbnail(canvas: HTMLCanvasElement, beach: Beach) {
   }
 }
 
+fn keep_thumbnail_painted(canvas: HTMLCanvasElement, beach: Beach) {
+  paint_thumbnail(canvas, beach)
+  canvas.on_contextrestored(_ => paint_thumbnail(canvas, beach))
+}
+
 pub view Thumbnail(beach: Beach) {
-  <canvas aria-hidden="true" on.mount={paint_thumbnail(element, beach)}></canvas>
+  <canvas aria-hidden="true" on.mount={keep_thumbnail_painted(element, beach)}></canvas>
 }
