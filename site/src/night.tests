@@ -16,6 +16,17 @@ pub fn after_words(count: Int) -> Night {
   })
 }
 
+// Nine little words at the back of Soggy Bottom leave everyone soaked, with a tide still to come.
+pub fn soaked_night() -> Night {
+  var night = Night(sites[1])
+  for _ in 0..9 {
+    word = distinct_choices(night.game).min_by(word => (word.word.size, -word.start.row))
+    night.play(:lay(word else panic("no word fits")))
+  }
+
+  night
+}
+
 test "undoing a word restores the wall and the rack" {
   count = each(1, 2, 4)
   var night = after_words(count)
