@@ -2,7 +2,7 @@
 // that it takes to rebuild a game, whether to undo one or to resume it.
 import json { Json }
 import ./coast { Site }
-import ./game { Game, Move, can_lay, words_per_tide }
+import ./game { Game, Move, can_lay, has_stayed_dry, will_flood, words_per_tide }
 import ./hints { suggest }
 import ./rack { Rack, is_balanced }
 import ./wall { Placement, is_tactful }
@@ -122,6 +122,11 @@ pub fn Night.last_hint(self) -> Placement? {
   if @game.objection_to(hint) is none { hint } else { none }
 }
 
+// Whether sleeping now would flood a tent that's still dry.
+spec fn is_anyone_at_risk(game: Game) -> Bool {
+  any tent in game.beach.tents { has_stayed_dry(game.floods, tent) and will_flood(game, tent) }
+}
+
 // Seeing the same hint again costs nothing.
 pub fn Night.take_hint(edit self) -> Placement? {
   spec paid = old @diary.hints
@@ -133,6 +138,9 @@ pub fn Night.take_hint(edit self) -> Placement? {
   } else {
     @diary.hints == paid
   }
+
+  // Nobody is given a word that they don't need, or charged for one.
+  claim if not is_anyone_at_risk(@game) { result is none and @diary.hints == paid }
 
   // A new hint never makes a word that hints avoid.
   claim if result is some(hint) and not paid.has(hint) { is_tactful(hint, @game.wall) }
