@@ -125,7 +125,7 @@ task withdraw_question {
 pub view Tools() {
   live is_finished = session.can_play and session.game.tents_at_risk().is_empty()
   live hints_left = session.night.hints_left()
-  live repeats_hint = @hints_left == 0 and session.night.last_hint() is not none
+  live can_hint = session.night.can_hint()
 
   <div class="tools" role="presentation" on.click={focus_beach()}>
     <button
@@ -142,12 +142,9 @@ pub view Tools() {
         "Dig ({session.game.digs_left})"
       }
     </button>
-    <button
-      disabled={not session.can_play or (@hints_left == 0 and not @repeats_hint)}
-      on.click={ask_for_hint()}
-    >
+    <button disabled={not session.can_play or not @can_hint} on.click={ask_for_hint()}>
       <Icon name={icons.lightbulb}/>
-      if @repeats_hint { "Last hint" } else { "Hint ({@hints_left})" }
+      if @can_hint and @hints_left == 0 { "Last hint" } else { "Hint ({@hints_left})" }
     </button>
     <button
       disabled={not session.can_play or session.game.swaps_left == 0}

@@ -127,6 +127,15 @@ spec fn is_anyone_at_risk(game: Game) -> Bool {
   any tent in game.beach.tents { has_stayed_dry(game.floods, tent) and will_flood(game, tent) }
 }
 
+// Whether a hint is needed, and there's one left or one to see again.
+pub fn Night.can_hint(self) -> Bool {
+  claim result
+    == (is_anyone_at_risk(@game) and (@diary.hints.size < 3 or @last_hint() is not none))
+
+  if @game.is_over() or @game.tents_at_risk().is_empty() { return false }
+  @hints_left() > 0 or @last_hint() is not none
+}
+
 // Seeing the same hint again costs nothing.
 pub fn Night.take_hint(edit self) -> Placement? {
   spec paid = old @diary.hints
@@ -146,8 +155,14 @@ pub fn Night.take_hint(edit self) -> Placement? {
   claim if result is some(hint) and not paid.has(hint) { is_tactful(hint, @game.wall) }
 
   // Running out doesn't take away the last one, for as long as it can be laid.
-  claim if paid.size >= 3 and paid.last() is some(last) and can_lay(@game, last) { result == last }
+  claim if is_anyone_at_risk(@game) and paid.size >= 3 {
+    if paid.last() is some(last) and can_lay(@game, last) { result == last }
+  }
 
+  // While there are hints left, someone who's at risk gets whatever the search suggests.
+  claim if is_anyone_at_risk(@game) and paid.size < 3 { result == suggest(@game) }
+
+  if not @can_hint() { return none }
   if @hints_left() == 0 { return @last_hint() }
   placement = try suggest(@game)
   if not @diary.hints.has(placement) { @diary.hints.push(placement) }
