@@ -1,8 +1,9 @@
 // When the Hint button can be pressed, and what it then offers and costs.
 import test_tabs { BrowserTab, wait }
-import ./helpers { at, four_words }
-import ./logbook { fourth, logbook_of }
-import ./night { soaked_night }
+import ./game { Move }
+import ./helpers { at, four_words, seven_words }
+import ./logbook { Logbook, fourth, logbook_of }
+import ./night { Diary, soaked_night }
 import ./player {
   click_square, draft, lay, open_daily, open_saved_game, position, remark, saved_logbook, spell,
 }
@@ -63,4 +64,59 @@ test "Hint is disabled once everyone is soaked" {
   tab = open_saved_game(logbook_of(soaked_night()))
   expect remark(tab) == "Everyone is soaked. You may as well sleep till dawn."
   expect tab.is_disabled("Hint (3)") and tab.is_enabled("New letters (3)")
+}
+
+fn take_and_lay(tab: BrowserTab, buttons: [Str]) {
+  for button in buttons {
+    tab.click(button)
+    tab.press("enter")
+  }
+}
+
+test "with no hints left, an earlier one that fits is offered again, for nothing" {
+  set_time_limit(180s)
+  tab = open_daily("2027-01-04")
+  take_and_lay(tab, ["Hint (3)", "Hint (2)"])
+  tab.click("Hint (1)")
+  expect offer(tab) == "BURPED down from column 9, row 3."
+  undo_and_erase(tab)
+  tab.click("Last hint")
+  expect offer(tab) == "IMPURE across from column 6, row 4."
+
+  undo_and_erase(tab)
+  tab.reload()
+  tab.click("Last hint")
+  expect offer(tab) == "STERNS across from column 1, row 5."
+  expect saved_logbook(tab).diaries[fourth].hints == four_words[..3]
+}
+
+test "a hint that has been laid is offered again once a dig makes room for it" {
+  set_time_limit(180s)
+  tab = open_daily("2027-01-04")
+  take_and_lay(tab, ["Hint (3)", "Hint (2)", "Hint (1)"])
+  wait(4s)
+  expect tab.is_disabled("Hint (0)")
+  dig_out_the_s(tab)
+  tab.click("Last hint")
+  expect offer(tab) == "STERNS across from column 1, row 5."
+}
+
+test "of two paid hints that fit, the later is offered, but neither is while the wall will hold" {
+  set_time_limit(180s)
+  (sterns, stills) = (four_words[0], seven_words[4])
+  (earlier, later, expected) = each(
+    (sterns, stills, "STILLS down from column 1, row 5."),
+    (stills, sterns, "STERNS across from column 1, row 5."),
+  )
+  var book = Logbook { last_site: fourth }
+  book.diaries[fourth] = Diary {
+    moves: four_words.map(word => Move.lay(word)),
+    hints: [earlier, later, four_words[3]],
+  }
+
+  tab = open_saved_game(book)
+  expect tab.is_disabled("Hint (0)")
+  dig_out_the_s(tab)
+  tab.click("Last hint")
+  expect offer(tab) == expected
 }
