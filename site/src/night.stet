@@ -129,8 +129,8 @@ spec fn is_anyone_at_risk(game: Game) -> Bool {
 
 // Whether a hint is needed, and there's one left or one to see again.
 pub fn Night.can_hint(self) -> Bool {
-  claim result
-    == (is_anyone_at_risk(@game) and (@diary.hints.size < 3 or @last_hint() is not none))
+  spec has_one_that_fits = any hint in @diary.hints { can_lay(@game, hint) }
+  claim result == (is_anyone_at_risk(@game) and (@diary.hints.size < 3 or has_one_that_fits))
 
   if @game.is_over() or @game.tents_at_risk().is_empty() { return false }
   @hints_left() > 0 or @last_hint() is not none
@@ -154,10 +154,15 @@ pub fn Night.take_hint(edit self) -> Placement? {
   // A new hint never makes a word that hints avoid.
   claim if result is some(hint) and not paid.has(hint) { is_tactful(hint, @game.wall) }
 
-  // Running out doesn't take away the last one, for as long as it can be laid.
+  // Once they've run out, a paid hint that can be laid is given again, or else a later one is.
   claim if is_anyone_at_risk(@game) and paid.size >= 3 {
-    if paid.last() is some(last) and can_lay(@game, last) { result == last }
+    every at, hint in paid {
+      if can_lay(@game, hint) { result is some(given) and paid[at..].has(given) }
+    }
   }
+
+  // One that's given then can be laid, just as it was first offered.
+  claim if paid.size >= 3 and result is some(hint) { paid.has(hint) and can_lay(@game, hint) }
 
   // While there are hints left, someone who's at risk gets whatever the search suggests.
   claim if is_anyone_at_risk(@game) and paid.size < 3 { result == suggest(@game) }
