@@ -32,6 +32,7 @@ The brief left these open, and this is how they were decided:
 - Sleeping till dawn lets the remaining tides come with no more words, so a finished wall needs no padding and nobody can be stuck.
 - The rack has seven consonants and three vowels, and is never dealt a J, a Q or a Z. A night has three new racks and three hints, and neither brings the tide nearer. Seeing a hint again is free. A word can be undone until a tide, a new rack or a dig follows it.
 - Hint is disabled, and still shows its count, whenever sleeping now would flood no dry tent. That includes when everyone is soaked. Only the wall as laid counts, and not a word in hand.
+- With no hints left, the button reads "Last hint", and offers the most recently paid hint that can be laid now, just where it was first offered. If none can, or no dry tent is at risk, it's a disabled "Hint (0)".
 - A new hint never makes a word from avoided.txt, across or down, and never lengthens a run into one. If nothing else fits, there's no hint and none is spent. A player may still lay those words, one that's in the wall doesn't stop hints, and a hint that was paid for earlier may be shown again.
 - A beach deals the same letters for the same moves. Its latest night and best score are kept in the browser. Two tabs on the same beach follow each other's moves, and one that has fallen behind catches up instead of saving.
 - A saved night, score, count of stars or mark of a watched model that can't be read is lost by itself, and the others come back. The page says so until the next move or visit, which drops the damaged entry. Losing a mark lifts that beach's limit on copying. A logbook that can't be read at all gives a fresh start, and that includes any whose text is no longer JSON.
@@ -72,7 +73,7 @@ These hold for every beach and every move. They're about the rules: that the pag
 - **Watching.** A model is checked each time that it's opened, and isn't shown unless its moves are all allowed and keep everyone dry until dawn, within par. Each step is just what a player would have after the same moves (walkthrough.stet). Marking a model as watched changes no saved night, best score or star (logbook.stet).
 - **Days.** A day's par is its model's words plus two, and a day with no model has none (daily.stet). The calendar opens just the days from 2026 up to today, and shows a day's stars just when it has been scored (almanac.stet).
 - **Undo.** It works just when the last move was a word that brought no tide. It takes off only that word, and never gives back a new rack, a hint or the spade (night.stet).
-- **Hints.** Taking one changes nothing in the game. None is given or paid for unless a tide to come would reach a dry tent, with the wall as it's laid. Each is paid for once, and there's no fourth. When they've run out, the last is still given for as long as it can be laid. A new hint never makes a word that hints avoid, across or down, or lengthens a run into one (night.stet, runs.stet). That a new hint can be laid is only tested.
+- **Hints.** Taking one changes nothing in the game. None is given or paid for unless a tide to come would reach a dry tent, with the wall as it's laid. Each is paid for once, and there's no fourth. When they've run out and someone is at risk, the most recently paid one that can be laid is given again, if there is one. A new hint never makes a word that hints avoid, across or down, or lengthens a run into one (night.stet, runs.stet). That a new hint can be laid is only tested.
 
 The rest are about saves, within one version of the page. They don't stop a damaged entry, or a tab that runs an older version, from losing a night, a count of stars or a watched mark.
 
@@ -99,6 +100,7 @@ The proofs stop at the files that have vars or views, and at the browser's stora
 - Splitting a damaged logbook into its entries, putting those that were kept back together, and telling the player. Drawn junk is put at every depth of a night or a score, and in place of a count of stars or a mark.
 - That a tab keeps track of the night that it last saw, follows other tabs, and changes nothing else in the logbook but which beach is open and which models were watched. A browser has no lock on its storage, so if two tabs save within a few milliseconds, one move can still be lost.
 - That the words which hints avoid are those in avoided.txt, and that it has each one's regular forms.
+- That the Hint button is enabled and labeled as those rules say.
 - Which word a hint suggests, and that there is one whenever a short word that isn't avoided fits. Its search for words and its count of sandbags are each compared with a plain search, and the first also on a wall that a dig has cut in two.
 - The postcard, keys, gestures, and that the beach and the rack fit together in 62 shapes of window.
 

@@ -116,10 +116,13 @@ pub fn Night.undo(edit self) -> Placement? {
 
 pub fn Night.hints_left(self) -> Int { max(hints_per_night - @diary.hints.size, 0) }
 
-// Returns none once it can't be laid.
+// The most recently paid hint that can be laid now.
 pub fn Night.last_hint(self) -> Placement? {
-  hint = try @diary.hints.last()
-  if @game.objection_to(hint) is none { hint } else { none }
+  for hint in reverse @diary.hints {
+    if @game.objection_to(hint) is none { return hint }
+  }
+
+  none
 }
 
 // Whether sleeping now would flood a tent that's still dry.
