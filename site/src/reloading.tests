@@ -1,5 +1,7 @@
 // Which beach a tab opens on, when it's new and when it's reloaded.
+import random
 import test_tabs { BrowserTab, css }
+import ./coast { sites }
 import ./logbook { fourth }
 import ./player { open_daily, open_game, play_night, remark, visit_beach }
 
@@ -24,4 +26,40 @@ test "a reload stays on its tab's beach, and a new tab starts on the last that w
   first.click("Try again")
   second.reload()
   expect beach_in(second) == "Soggy Bottom" and second.is_enabled("New letters (2)")
+}
+
+type Deed = open_anew | visit | swap
+
+// Each tab takes every kind of step, in a drawn order, and they're all reloaded after each.
+test "whatever the tabs do, each comes back to its own beach, with the night as it stands" {
+  set_time_limit(600s)
+  var dice = random.new(1)
+  var tabs = List.filled_by(3, _ => open_game())
+  var beaches = List.filled(3, 0), last_used = 0, swaps_left = List.filled(sites.size, 3)
+  var steps = [0, 1, 2].flat_map(at => Deed.all.map(deed => (at, deed)))
+  dice.shuffle(edit steps)
+  for (at, deed) in steps {
+    match deed {
+      :open_anew => {
+        tabs[at].close()
+        tabs[at] = open_game()
+        beaches[at] = last_used
+      }
+      :visit => {
+        beaches[at] = (last_used + 1 + dice.below(sites.size - 1)) % sites.size
+        visit_beach(tabs[at], sites[beaches[at]].name)
+      }
+      :swap => {
+        tabs[at].click("New letters ({swaps_left[beaches[at]]})")
+        swaps_left[beaches[at]] -= 1
+      }
+    }
+
+    last_used = beaches[at]
+    for number, tab in tabs {
+      tab.reload()
+      expect beach_in(tab) == sites[beaches[number]].name
+      expect tab.is_visible("New letters ({swaps_left[beaches[number]]})")
+    }
+  }
 }
