@@ -35,6 +35,7 @@ The brief left these open, and this is how they were decided:
 - With no hints left, the button reads "Last hint", and offers the most recently paid hint that can be laid now, just where it was first offered. If none can, or no dry tent is at risk, it's a disabled "Hint (0)".
 - A new hint never makes a word from avoided.txt, across or down, and never lengthens a run into one. If nothing else fits, there's no hint and none is spent. A player may still lay those words, one that's in the wall doesn't stop hints, and a hint that was paid for earlier may be shown again.
 - A beach deals the same letters for the same moves. Its latest night and best score are kept in the browser. Two tabs on the same beach follow each other's moves, and one that has fallen behind catches up instead of saving.
+- A reload stays on that tab's beach, with its night as it now stands, and doesn't count as using the beach. A newly opened tab starts on the beach that any tab last used, and so does a reload if the browser lets a tab remember nothing. A tab that the browser duplicates or restores keeps its beach.
 - A saved night, score, count of stars or mark of a watched model that can't be read is lost by itself, and the others come back. The page says so until the next move or visit, which drops the damaged entry. Losing a mark lifts that beach's limit on copying. A logbook that can't be read at all gives a fresh start, and that includes any whose text is no longer JSON.
 - A square's height is written over the blue, and keeps a readable size on a phone.
 - After the browser resets its graphics, the beach and the pictures in "Beaches" come back as soon as it's drawing again. The night and the word in hand are kept.
@@ -99,6 +100,7 @@ The proofs stop at the files that have vars or views, and at the browser's stora
 - That saves from an earlier version still replay. old_saves.tests holds fixed the six beaches, each daily beach of 2027, their letters after every swap, the word list and one saved night, and digging.tests has another from before the spade. A change to any of those, even taking one word off the list, can cut a saved night short. The player is then told, and the whole save is kept until their next move, undo or hint.
 - Splitting a damaged logbook into its entries, putting those that were kept back together, and telling the player. Drawn junk is put at every depth of a night or a score, and in place of a count of stars or a mark.
 - That a tab keeps track of the night that it last saw, follows other tabs, and changes nothing else in the logbook but which beach is open and which models were watched. A browser has no lock on its storage, so if two tabs save within a few milliseconds, one move can still be lost.
+- Which beach a new or a reloaded tab opens on.
 - That the words which hints avoid are those in avoided.txt, and that it has each one's regular forms.
 - That the Hint button is enabled and labeled as those rules say.
 - Which word a hint suggests, and that there is one whenever a short word that isn't avoided fits. Its search for words and its count of sandbags are each compared with a plain search, and the first also on a wall that a dig has cut in two.

@@ -248,10 +248,9 @@ test "on a phone, a letter is dug out by touch alone, and nothing scrolls sidewa
   tab = open_blank_tab()
   tab.add_touch_screen()
   tab.resize(390, 844)
+  tab.store(:local, "logbook", old_four_words)
   tab.visit("/")
   tab.set_frame_rate(4)
-  tab.store(:local, "logbook", old_four_words)
-  tab.reload()
 
   (x, y) = spot(tab, keystone)
   tab.finger_down(css("#beach"), x, y)

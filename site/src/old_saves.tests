@@ -12,7 +12,7 @@ import ./grid { all_squares }
 import ./helpers { across, at }
 import ./logbook { Logbook, Score }
 import ./night { Diary, Night }
-import ./player { open_game, open_saved_game, rack, remark, saved_logbook }
+import ./player { open_saved_game, open_stored_text, rack, remark, saved_logbook }
 import ./words { all_words, text_of }
 
 // PESTLE, a swap, SEPTA, CON, two more swaps, APE and THREAT.
@@ -113,9 +113,7 @@ test "an old save is dealt the same letters after each of its moves" {
 // The page runs as JavaScript, and the tests above don't.
 test "the page resumes an old save at its last move" with test_tabs {
   set_time_limit(180s)
-  tab = open_game()
-  tab.store(:local, "logbook", old_logbook)
-  tab.reload()
+  tab = open_stored_text(old_logbook)
   expect tab.texts(css("aside h2")) == ["Tide 2 after this word", "Daily Sands, 2027-01-07"]
   expect rack(tab) == "SFKXSTBEIA"
   expect tab.is_enabled("Hint (2)") and tab.is_disabled("New letters (0)")

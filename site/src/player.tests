@@ -1,6 +1,6 @@
 // The steps and questions that the page tests share.
 import json
-import test_tabs { BrowserTab, TestColor, css, open_tab, wait }
+import test_tabs { BrowserTab, TestColor, css, open_blank_tab, open_tab, wait }
 import ./grid { Square }
 import ./logbook { Logbook }
 import ./wall { Placement }
@@ -19,9 +19,10 @@ pub fn open_daily(date: Str) -> BrowserTab {
 pub fn open_saved_game(book: Logbook) -> BrowserTab { open_stored_text(json.encode(book)) }
 
 pub fn open_stored_text(text: Str) -> BrowserTab {
-  tab = open_game()
+  tab = open_blank_tab()
   tab.store(:local, "logbook", text)
-  tab.reload()
+  tab.visit("/")
+  tab.set_frame_rate(4)
   tab
 }
 

@@ -1,8 +1,9 @@
 // Which beach a tab opens on, when it's new and when it's reloaded.
+import json
 import random
 import test_tabs { BrowserTab, css }
 import ./coast { sites }
-import ./logbook { fourth }
+import ./logbook { Logbook, fourth }
 import ./player { open_daily, open_game, play_night, remark, visit_beach }
 
 with test_tabs
@@ -62,4 +63,25 @@ test "whatever the tabs do, each comes back to its own beach, with the night as 
       expect tab.is_visible("New letters ({swaps_left[beaches[number]]})")
     }
   }
+}
+
+test "a tab that remembers no beach, or one that doesn't exist, reloads on the last that was used" {
+  set_time_limit(180s)
+  (tab, other) = (open_game(), open_game())
+  visit_beach(other, "Sea View")
+  expect tab.stored(:session, "site") == "Bucket Cove"
+  tab.store(:session, "site", each(none, some("Atlantis")))
+  tab.reload()
+  expect beach_in(tab) == "Sea View"
+}
+
+test "a tab that had no room to remember its beach doesn't go back to the one before" {
+  set_time_limit(180s)
+  tab = open_game()
+  tab.set_storage_full(true)
+  visit_beach(tab, "Sea View")
+  tab.set_storage_full(false)
+  tab.store(:local, "logbook", json.encode(Logbook { last_site: "Two Creeks" }))
+  tab.reload()
+  expect beach_in(tab) == "Two Creeks"
 }

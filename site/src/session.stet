@@ -17,13 +17,16 @@ import ./words { Letter }
 
 const surge_milliseconds = 3000.0
 
+// Each tab keeps the name of its own beach under this key.
+const tab_site_key = "site"
+
 live saved =
   storage.slot("logbook", Logbook {}, from_text: read_logbook, on.outside_change: catch_up())
 
 pub live logbook = @saved.value
 pub live is_logbook_unreadable = @saved.is_unreadable
 
-pub var night = @logbook.resume(site_named(@logbook.last_site))
+pub var night = @logbook.resume(opening_site())
 
 // This beach's saved diary, as this tab last read or wrote it.
 var diary_seen = @logbook.diary_of(@night.site)
@@ -82,8 +85,26 @@ task show_tides {
   if @is_dawn { sound.morning(@game.is_everyone_dry()) }
 }
 
-fn site_named(name: Str) -> Site {
-  daily.site_named(name) else sites.first_where(site => site.name == name) else sites[0]
+task remember_site {
+  restart on @site.name
+
+  // If there's no room for this beach, a reload mustn't go back to the one before.
+  if not Storage.set(:session, tab_site_key, @site.name) {
+    _ = Storage.set(:session, tab_site_key, none)
+  }
+}
+
+// A reload stays on its tab's beach, and a new tab starts on the one that any tab last used.
+fn opening_site() -> Site {
+  if Storage.get(:session, tab_site_key) is some(name) and site_named(name) is some(own) {
+    return own
+  }
+
+  site_named(@logbook.last_site) else sites[0]
+}
+
+fn site_named(name: Str) -> Site? {
+  daily.site_named(name) else sites.first_where(site => site.name == name)
 }
 
 pub fn look_at(tide: Tide) { @tide_picked = tide }
