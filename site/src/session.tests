@@ -87,6 +87,7 @@ test "a night that can't all be replayed says so, and stays saved until the next
 }
 
 const some_were_lost = "Some of your saved nights or scores couldn't be read. The rest are safe."
+const usual_prompt = "Pick a square, then type a word or tap its letters."
 
 const two_beaches = [
   `{"last_site":"Bucket Cove","diaries":{"Bucket Cove":{"moves":["swap"],"hints":[]},`,
@@ -133,6 +134,37 @@ test "a score that can't be read loses only itself" {
   expect both_cards(tab) == ["Best: 3 of 3 dry, in 4 words", "5 tents, par 9"]
   visit_beach(tab, "Sea View")
   expect tab.is_enabled("New letters (2)")
+}
+
+test "a night with no list of moves is reported, and one with an empty list isn't" {
+  set_time_limit(180s)
+  (moves, expected) = each((`"mover":["swap"]`, some_were_lost), (`"moves":[]`, usual_prompt))
+  tab = open_stored_text(
+    [
+      `{"last_site":"Bucket Cove","diaries":{"Bucket Cove":{`,
+      moves,
+      `,"hints":[]},`,
+      `"Soggy Bottom":{"moves":["swap"],"hints":[]}},"bests":{}}`,
+    ].join("")
+  )
+  expect remark(tab) == expected and tab.is_enabled("New letters (3)")
+  visit_beach(tab, "Soggy Bottom")
+  expect tab.is_enabled("New letters (2)")
+}
+
+test "a section that's null is reported, and one that's empty isn't" {
+  set_time_limit(180s)
+  (diaries, expected) = each(("null", some_were_lost), ("\{}", usual_prompt))
+  tab = open_stored_text(
+    [
+      `{"last_site":"Bucket Cove","diaries":`,
+      diaries,
+      `,"bests":{"Bucket Cove":{"dry":3,"words":4}}}`,
+    ].join("")
+  )
+  expect remark(tab) == expected and both_cards(tab)[0] == "Best: 3 of 3 dry, in 4 words"
+  tab.click("Beaches")
+  expect tab.name_of(css(".beach-card[aria-current=true] .stars")) == "3 of 3 stars"
 }
 
 test "a page that opens at dawn still tells of the damage" {
