@@ -179,6 +179,29 @@ test "junk at any depth of one night or score costs no other" (
   }
 }
 
+// None of this junk is a value that the page could have written, so it can all be noticed.
+test "junk at any depth never costs a move, a score, a star or a mark without a warning" (
+  path: [u8; 6],
+) {
+  set_time_limit(120s)
+  book = full_logbook()
+  stored = json.parse(json.encode(book))
+  for depth in 1..=path.size {
+    for junk in ["null", "-1", `"junk"`, "[null]", `{"junk":null}`] {
+      found = read_logbook(damaged(stored.root(), path[..depth], junk)) else panic("it's all lost")
+      if found.has_lost_entries { continue }
+      expect (found.bests, found.stars, found.watched) == (book.bests, book.stars, book.watched)
+      for site in sites[..3] {
+        expect found.diary_of(site).moves == book.diary_of(site).moves or is_cut_short(found, site)
+      }
+    }
+  }
+}
+
+fn is_cut_short(book: Logbook, site: Site) -> Bool {
+  book.resume(site).diary != book.diary_of(site)
+}
+
 test "junk for one beach's stars costs no beach a star, a night or a score" (
   beach: u8,
   junk: json.Sample,
