@@ -37,6 +37,7 @@ The brief left these open, and this is how they were decided:
 - A beach deals the same letters for the same moves. Its latest night and best score are kept in the browser. Two tabs on the same beach follow each other's moves, and one that has fallen behind catches up instead of saving.
 - A reload stays on that tab's beach, with its night as it now stands, and doesn't count as using the beach. A newly opened tab starts on the beach that any tab last used, and so does a reload if the browser lets a tab remember nothing. A tab that the browser duplicates or restores keeps its beach.
 - A saved night, score, count of stars or mark of a watched model that can't be read is lost by itself, and the others come back. The page says so until the next move or visit, which drops the damaged entry. Losing a mark lifts that beach's limit on copying. A logbook that can't be read at all gives a fresh start, and that includes any whose text is no longer JSON.
+- A night with no list of moves is damaged, and so is a section of the logbook that's null. A section that's absent, as in older saves, isn't. **Damage that leaves a valid logbook can't be noticed,** such as an entry or a last move that's cut out, a changed number, or a misspelled name of a beach or a section. A night whose list of hints is missing or null opens with none spent.
 - A square's height is written over the blue, and keeps a readable size on a phone.
 - After the browser resets its graphics, the beach and the pictures in "Beaches" come back as soon as it's drawing again. The night and the word in hand are kept.
 
@@ -81,7 +82,7 @@ The rest are about saves, within one version of the page. They don't stop a dama
 - **Resuming.** A night's moves rebuild exactly that night. A saved night comes back whole unless one of its moves is refused (night.stet, logbook.stet).
 - **Saving.** A save is refused, and changes nothing, just when the beach has a saved night other than the one that this tab last saw. Otherwise this night becomes the beach's saved night, if the browser can store it. No save lowers any beach's stars, even those of an old score, or drops a watched mark (logbook.stet). Only a move, an undo, a hint or starting over saves a night (app.stet).
 - **Scores.** Only a finished night is scored. It never makes the best score worse, and leaves its beach with the stars that it had, or the night's if they're more. No other beach's night, score or stars change. This is proved of the step that records a night (logbook.stet). That a save takes that step, and does nothing else, is only tested.
-- **Damage.** Once a damaged logbook has been split into its entries, each that can be read by itself is kept, whatever is wrong with the others, and none is made up. If two have the same name, one is kept (logbook.stet). That a logbook reads back just as it was written is only tested.
+- **Damage.** Once a damaged logbook has been split into its entries, and any night with no list of moves set aside, each that can be read by itself is kept, whatever is wrong with the others, and none is made up. If two have the same name, one is kept (logbook.stet). That a logbook reads back just as it was written is only tested.
 
 ## What's only tested
 
@@ -98,7 +99,7 @@ The proofs stop at the files that have vars or views, and at the browser's stora
 - That the heights are dark and at least eight pixels tall on a phone, at three squares, and that the calendar and the watching controls fit one.
 - That the pictures come back after a graphics reset, pixel for pixel and within two frames, and that a click then picks the right square. test/wiped_canvases.mjs wipes each canvas in turn, and slow/graphics_reset.mjs has real resets. They drive Chromium themselves, since a page test can't reset a 2D canvas.
 - That saves from an earlier version still replay. old_saves.tests holds fixed the six beaches, each daily beach of 2027, their letters after every swap, the word list and one saved night, and digging.tests has another from before the spade. A change to any of those, even taking one word off the list, can cut a saved night short. The player is then told, and the whole save is kept until their next move, undo or hint.
-- Splitting a damaged logbook into its entries, putting those that were kept back together, and telling the player. Drawn junk is put at every depth of a night or a score, and in place of a count of stars or a mark.
+- Noticing a null section or a night with no list of moves, splitting a damaged logbook into its entries, putting those that were kept back together, and telling the player. Drawn junk is put at every depth of a night or a score, and in place of a count of stars or a mark. Five kinds of junk are put at every depth of the logbook, and none may cost a move, a score, a star or a mark without a warning.
 - That a tab keeps track of the night that it last saw, follows other tabs, and changes nothing else in the logbook but which beach is open and which models were watched. A browser has no lock on its storage, so if two tabs save within a few milliseconds, one move can still be lost.
 - Which beach a new or a reloaded tab opens on.
 - That the words which hints avoid are those in avoided.txt, and that it has each one's regular forms.

@@ -242,14 +242,24 @@ fn tally(text: Str) -> (Int, Int, Bool)? {
 }
 
 test tally {
-  `{"last_site":7,"diaries":{"A":{}}}`      => some((1, 0, false))
+  `{"last_site":7,"diaries":{"A":{"moves":[]}}}` => some((1, 0, false))
   `{"diaries":7,"bests":{"A":{"dry":1,"words":2}}}` => some((0, 1, true))
-  `{"diaries":{"A":{}},"bests":[]}`         => some((1, 0, true))
-  `{"diaries":{"A":{},"B":{},"B":{}}}`      => some((2, 0, true))
-  `{"diaries":{"A":null}}`                  => some((0, 0, true))
-  `{"diaries":{"A":{}},"stars":7}`          => some((1, 0, true))
-  `{"diaries":7,"bests":7,"stars":{"A":3}}` => some((0, 0, true))
-  `{"diaries":7,"bests":7}`                 => none
-  `{"diaries":{"A":{}`                      => none
-  `[]`                                      => none
+  `{"diaries":{"A":{"moves":[]}},"bests":[]}` => some((1, 0, true))
+  `{"diaries":{"A":{"moves":[]},"B":{"moves":[]},"B":{"moves":[]}}}` => some((2, 0, true))
+  `{"diaries":{"A":null}}`                    => some((0, 0, true))
+  `{"diaries":{"A":{"moves":[]}},"stars":7}`  => some((1, 0, true))
+  `{"diaries":7,"bests":7,"stars":{"A":3}}`   => some((0, 0, true))
+  `{"diaries":7,"bests":7}`                   => none
+  `{"diaries":{"A":{}`                        => none
+  `[]`                                        => none
+
+  // A night needs its moves, and a section may be absent but not null.
+  `{"diaries":{"A":{},"B":{"moves":[]}}}`     => some((1, 0, true))
+  `{"diaries":{"A":{"moves":null}}}`          => some((0, 0, true))
+  `{"diaries":{"A":{"moves":[],"hints":null}}}` => some((1, 0, false))
+  `{"diaries":null,"bests":null}`             => some((0, 0, true))
+  `{"watched":null}`                          => some((0, 0, true))
+  `{"last_site":7,"diaries":{},"stars":null}` => some((0, 0, true))
+  `{"last_site":null}`                        => some((0, 0, false))
+  `{}`                                        => some((0, 0, false))
 }
