@@ -11,10 +11,6 @@ There are six beaches, and a new one every day, with a calendar of those since J
     slow/models.sh             # charts every beach again, in a few minutes, and compares
     slow/graphics_reset.mjs    # crashes Chromium's GPU process under the page, in about a minute
 
-## An open question
-
-**May a dig leave a run that isn't a word?** The spade's ticket lets any letter be dug out, but the brief says that every run of adjacent letters must be a word, and the ticket doesn't lift that. So the brief's rule is kept, and just those digs are refused. The last S of STERNS can go, but not its R, which would leave STE and NS. That rules out most letters: of the 182 in the six beaches' model walls, 32 can be dug out. Allowing the rest would mean changing that rule, and saying what a later word may do beside such a run.
-
 ## Playing
 
 Pick a square, and type a word or tap its letters. Drag it or use the arrows to move it, tap it or press Space to turn it, and press Enter to lay it. Blue shows what the next tide will flood, counting your word as soon as it's legal, and dotted trails show how the water will reach each tent. When no trail is left, sleep till dawn. Once a night, pick a letter of the wall and dig it out.
