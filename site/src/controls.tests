@@ -1,4 +1,4 @@
-import test_tabs { BrowserTab, css }
+import test_tabs { BrowserTab, css, wait }
 import ./coast { sites, solutions }
 import ./daily
 import ./helpers { across }
@@ -78,15 +78,19 @@ test "a player may lay a coarse word and keep it, and the next hint doesn't leng
   expect is_daily_hint_clean(tab)
 }
 
-test "the third hint can be fetched again after a reload, until it's laid" {
+test "each paid hint can be fetched again after a reload, until it's laid" {
   set_time_limit(180s)
   tab = open_saved_game(logbook_of(Night(sites[0], diary: Diary { hints: solutions[0][1..3] })))
   tab.click("Hint (1)")
   tab.reload()
-  tab.click("Last hint")
-  expect remark(tab) == "SLANTS fits."
-  tab.press("enter")
-  expect tab.is_disabled("Hint (0)")
+  for expected in ["SLANTS fits.", "ORDERS fits.", "RELOAD fits. The tide will follow it."] {
+    tab.click("Last hint")
+    expect remark(tab) == expected
+    tab.press("enter")
+  }
+
+  wait(4s)
+  expect tab.is_disabled("Hint (0)") and tab.is_enabled("New letters (3)")
 }
 
 test "a reload doesn't bring back a word that was undone, a hint or a swap" {

@@ -222,7 +222,7 @@ test "a hint after a dig mends the wall as it stands" {
   dig(tab, keystone, "S")
   tab.click("Hint (3)")
   tab.press("enter")
-  expect remark(tab) == will_hold and tab.is_enabled("Hint (2)") and tab.is_disabled("Dig (0)")
+  expect remark(tab) == will_hold and tab.is_disabled("Hint (2)") and tab.is_disabled("Dig (0)")
 }
 
 // The page wrote this before it had a spade.
