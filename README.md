@@ -99,7 +99,7 @@ The proofs stop at the files that have vars or views, and at the browser's stora
 - That a tab keeps track of the night that it last saw, follows other tabs, and changes nothing else in the logbook but which beach is open and which models were watched. A browser has no lock on its storage, so if two tabs save within a few milliseconds, one move can still be lost.
 - Which beach a new or a reloaded tab opens on.
 - That the words which hints avoid are those in avoided.txt, and that it has each one's regular forms.
-- That the Hint button is enabled and labeled as those rules say.
+- That the Hint button is enabled just when a hint is needed and can be had, and reads "Last hint" just when it repeats one after they've run out.
 - Which word a hint suggests, and that there is one whenever a short word that isn't avoided fits. Its search for words and its count of sandbags are each compared with a plain search, and the first also on a wall that a dig has cut in two.
 - The postcard, keys, gestures, and that the beach and the rack fit together in 62 shapes of window.
 
