@@ -2,8 +2,8 @@ import test_tabs { BrowserTab, css, wait }
 import ./grid { Square }
 import ./helpers { across, at, down }
 import ./player {
-  campers, water_in_row, click_square, color_of, draft, lay, next_frame, open_game, point_at,
-  position, rack, remark, spell, spot,
+  campers, click_square, color_of, draft, lay, next_frame, open_game, point_at, position, rack,
+  remark, spell, spot, water_in_row,
 }
 
 with test_tabs

@@ -1,5 +1,4 @@
-import ./grid { all_squares }
-import ./helpers { at, test_cove }
+import ./helpers { at, has_only_open_sea, test_cove }
 
 test "a chart gives the heights, the rocks and the tents" {
   expect test_cove.tents == [at(4, 4), at(5, 5), at(8, 6)]
@@ -10,18 +9,6 @@ test "a chart gives the heights, the rocks and the tents" {
 test "the sea, a rock and a tent aren't open sand" {
   expect test_cove.is_open_sand(at(0, 1)) and test_cove.is_open_sand(at(0, 9))
   expect not test_cove.is_open_sand(each(at(0, 0), at(3, 2), at(4, 4)))
-}
-
-// The flood's proof takes every square of height 0 for the sea, so a beach mustn't have a pond. It
-// has none if each such square leads straight out to the top or a side.
-pub fn has_only_open_sea(beach: Beach) -> Bool {
-  land = all_squares.filter(square => not beach.is_sea(square))
-  all_squares.filter(square => beach.is_sea(square)).all(sea => {
-    is_shut_in = land.any(other => other.column == sea.column and other.row < sea.row)
-      and land.any(other => other.row == sea.row and other.column < sea.column)
-      and land.any(other => other.row == sea.row and other.column > sea.column)
-    not is_shut_in and not beach.rocks.at(sea) and not beach.tents.has(sea)
-  })
 }
 
 test "a pond isn't open sea" {

@@ -1,6 +1,6 @@
 import test_tabs { css, open_blank_tab }
-import ./helpers { seven_words }
-import ./logbook { Score, fourth, logbook_of, night_on_the_fourth }
+import ./helpers { january_4, logbook_of, night_after_sleeping, seven_words }
+import ./logbook { Score }
 import ./player {
   dawn_stars, open_calendar, open_game, open_saved_game, open_stored_text, play_night, remark,
   saved_logbook, spell,
@@ -58,7 +58,7 @@ test "the keys turn the months and pick a day, and none reaches the word in hand
 
 test "a day shows its stars, or that it's begun, and a visit leaves it untouched" {
   set_time_limit(300s)
-  tab = open_saved_game(logbook_of(night_on_the_fourth(seven_words[..6])))
+  tab = open_saved_game(logbook_of(night_after_sleeping(january_4, seven_words[..6])))
   open_calendar(tab, 2)
   tab.click("2027-01-05")
   tab.click("New letters (3)")
@@ -81,7 +81,7 @@ test "a day that was won before it had a par keeps its three stars" {
   tab.click("2027-01-04, 3 of 3 stars")
   play_night(tab, seven_words)
   expect dawn_stars(tab) == "2 of 3 stars"
-  expect saved_logbook(tab).bests[fourth] == Score { dry: 4, words: 7 }
+  expect saved_logbook(tab).bests[january_4.name] == Score { dry: 4, words: 7 }
   open_calendar(tab, 2)
   expect tab.texts(css(".day"))[3] == "4 ★★★"
 }

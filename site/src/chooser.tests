@@ -1,9 +1,10 @@
 import json
 import test_tabs { css, wait }
 import time { Date }
-import ./coast { sites, solutions }
+import ./coast { sites }
 import ./daily
-import ./logbook { Logbook, logbook_of, night_after }
+import ./helpers { bucket_cove, cove_words, date_of, logbook_of, night_after_sleeping, solutions }
+import ./logbook { Logbook }
 import ./night { Diary }
 import ./player { lay, open_game, open_saved_game, rack, remark, spell }
 
@@ -12,16 +13,16 @@ with test_tabs
 test "a night survives a reload, even in the middle of a tide" {
   set_time_limit(180s)
   tab = open_game()
-  lay(tab, solutions[0][..3])
+  lay(tab, cove_words[..3])
   tab.reload()
-  lay(tab, solutions[0][3..])
+  lay(tab, cove_words[3..])
   expect remark(tab) == "The wall will hold! You can sleep till dawn."
 }
 
 test "leaving during a tide doesn't flood the next beach, and the first is still there afterward" {
   set_time_limit(180s)
   tab = open_game()
-  lay(tab, solutions[0][..3])
+  lay(tab, cove_words[..3])
   tab.click("Beaches")
   tab.click(css(".beach-card", showing: "Sea View"))
   spell(tab, "THE")
@@ -44,7 +45,7 @@ test "leaving during a tide doesn't flood the next beach, and the first is still
 
 test "a won beach leads on to the next, and keeps its score" {
   set_time_limit(180s)
-  tab = open_saved_game(logbook_of(night_after(4)))
+  tab = open_saved_game(logbook_of(night_after_sleeping(bucket_cove, cove_words)))
   expect tab.name_of(css(".dawn .stars")) == "3 of 3 stars"
   tab.click("On to Soggy Bottom")
   tab.click("Beaches")
@@ -59,7 +60,7 @@ test "two tabs on different beaches keep both nights" {
   second.click("Beaches")
   second.click(css(".beach-card", showing: "Soggy Bottom"))
   lay(second, solutions[1][..2])
-  lay(first, solutions[0][..1])
+  lay(first, cove_words[..1])
   book = json.decode<Logbook>(first.stored(:local, "logbook") else "")
   expect sites[..2].map(site => book.resume(site).game.words_laid) == [1, 2]
 }
@@ -75,7 +76,7 @@ test "a damaged save gives a new game, and says so" {
 
 test "every saved night has a button in the list or the calendar, even after a year of daily beaches" {
   set_time_limit(180s)
-  today = (Date.parse("2027-03-01") else panic("that's a date")).day_number()
+  today = date_of("2027-03-01").day_number()
 
   // Someone who has flown west may have played tomorrow's.
   days = List.filled_by(365, ago => daily.site_for(Date.from_day_number(today + 1 - ago)))

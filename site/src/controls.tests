@@ -1,9 +1,6 @@
 import test_tabs { BrowserTab, css, wait }
-import ./coast { sites, solutions }
 import ./daily
-import ./helpers { across }
-import ./hints { avoided_words_made }
-import ./logbook { logbook_of }
+import ./helpers { across, avoided_words_made, bucket_cove, cove_words, logbook_of }
 import ./night { Diary, Night }
 import ./player { draft, lay, open_daily, open_game, open_saved_game, rack, remark, saved_logbook }
 
@@ -80,7 +77,7 @@ test "a player may lay a coarse word and keep it, and the next hint doesn't leng
 
 test "each paid hint can be fetched again after a reload, until it's laid" {
   set_time_limit(180s)
-  tab = open_saved_game(logbook_of(Night(sites[0], diary: Diary { hints: solutions[0][1..3] })))
+  tab = open_saved_game(logbook_of(Night(bucket_cove, diary: Diary { hints: cove_words[1..3] })))
   tab.click("Hint (1)")
   tab.reload()
   for expected in ["SLANTS fits.", "ORDERS fits.", "RELOAD fits. The tide will follow it."] {

@@ -1,17 +1,19 @@
 import json
 import test_tabs { BrowserTab, css }
-import ./helpers { across, five_words, four_words }
-import ./logbook { Score, fourth, logbook_of, night_on_the_fourth }
+import ./helpers { across, five_words, four_words, january_4, logbook_of, night_after_sleeping }
+import ./logbook { Score }
 import ./player {
-  dawn_stars, draft, lay, open_calendar, open_game, open_saved_game, play_night, remark,
-  saved_logbook, visit_beach,
+  dawn_stars, draft, open_calendar, open_game, open_saved_game, play_night, remark, saved_logbook,
+  visit_beach,
 }
 
 with test_tabs
 
 const warning = "STERNS fits. You've watched this opening, so it earns two stars at most."
 
-fn open_lost_night() -> BrowserTab { open_saved_game(logbook_of(night_on_the_fourth([]))) }
+fn open_lost_night() -> BrowserTab {
+  open_saved_game(logbook_of(night_after_sleeping(january_4, [])))
+}
 
 fn watch_and_try_again(tab: BrowserTab) {
   for button in ["Show a wall that holds", "Back to my night", "Try again"] { tab.click(button) }
@@ -47,9 +49,10 @@ test "a copied night earns two stars and is told why, until another opening has 
   watch_and_try_again(tab)
   for (words, stars) in [(four_words, 2), (five_words, 3)] {
     play_night(tab, words)
-    expect dawn_stars(tab) == "{stars} of 3 stars" and saved_logbook(tab).stars[fourth] == stars
+    expect dawn_stars(tab) == "{stars} of 3 stars"
+      and saved_logbook(tab).stars[january_4.name] == stars
     expect tab.has_text(css(".dawn"), "You've watched this opening") == (stars == 2)
-    expect saved_logbook(tab).bests[fourth] == Score { dry: 4, words: 4 }
+    expect saved_logbook(tab).bests[january_4.name] == Score { dry: 4, words: 4 }
     open_calendar(tab, 2)
     tab.click("2027-01-04, {stars} of 3 stars")
     tab.click("Try again")
@@ -61,7 +64,7 @@ test "a copied night earns two stars and is told why, until another opening has 
 
 test "watching after a win with the same opening takes nothing from it" {
   set_time_limit(180s)
-  tab = open_saved_game(logbook_of(night_on_the_fourth(four_words)))
+  tab = open_saved_game(logbook_of(night_after_sleeping(january_4, four_words)))
   tab.click("Show a wall that holds")
   tab.click("Back to my night")
   expect dawn_stars(tab) == "3 of 3 stars"
@@ -78,15 +81,16 @@ test "a model that's opened in one tab is warned of in another" {
 
 test "a tab that never heard of the watching still earns only two" {
   set_time_limit(180s)
-  var book = logbook_of(night_on_the_fourth(four_words))
-  _ = book.diaries[fourth].moves.pop()
+  var book = logbook_of(night_after_sleeping(january_4, four_words))
+  _ = book.diaries[january_4.name].moves.pop()
   book.bests.clear()
   book.stars.clear()
   tab = open_saved_game(book)
-  book.watched[fourth] = true
+  book.watched[january_4.name] = true
   tab.store(:local, "logbook", json.encode(book), is_heard: false)
   tab.click("Sleep till dawn")
-  expect saved_logbook(tab).stars[fourth] == 2 and saved_logbook(tab).watched == book.watched
+  expect saved_logbook(tab).stars[january_4.name] == 2
+    and saved_logbook(tab).watched == book.watched
 }
 
 test "watching is remembered while storage is full" {
@@ -96,5 +100,5 @@ test "watching is remembered while storage is full" {
   watch_and_try_again(tab)
   tab.set_storage_full(false)
   tab.click("Hint (3)")
-  expect remark(tab) == warning and saved_logbook(tab).watched.has(fourth)
+  expect remark(tab) == warning and saved_logbook(tab).watched.has(january_4.name)
 }

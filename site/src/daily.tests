@@ -1,7 +1,5 @@
 import test_tabs { css }
-import ./beach { has_only_open_sea }
-import ./helpers { date_of, seven_words }
-import ./logbook { logbook_of }
+import ./helpers { date_of, has_only_open_sea, logbook_of, seven_words }
 import ./night { Diary, Night }
 import ./player {
   dawn_stars, open_calendar, open_daily, open_game, open_saved_game, play_night, rack, visit_beach,

@@ -1,6 +1,5 @@
 import test_tabs { css, wait }
-import ./coast { solutions }
-import ./helpers { across, at, down }
+import ./helpers { across, at, cove_words, down, solutions }
 import ./player {
   campers, color_of, draft, lay, next_frame, open_game, rack, remark, spell, water_in_row,
 }
@@ -35,9 +34,9 @@ test "the third word brings the flood that was painted as its preview" {
 test "a good wall lets everyone sleep dry" {
   set_time_limit(180s)
   tab = open_game()
-  lay(tab, solutions[0][..3])
+  lay(tab, cove_words[..3])
   wait(4s)
-  lay(tab, solutions[0][3..])
+  lay(tab, cove_words[3..])
   expect remark(tab) == "The wall will hold! You can sleep till dawn."
   expect campers(tab) == ["Mabel safe all night", "Otto safe all night", "Priya safe all night"]
   tab.click("Sleep till dawn")
@@ -53,11 +52,11 @@ test "a good wall lets everyone sleep dry" {
 test "sleeping behind a leaky wall asks first, and dawn says who got wet" {
   set_time_limit(180s)
   tab = open_game()
-  lay(tab, solutions[0][..3])
+  lay(tab, cove_words[..3])
   wait(4s)
 
   // A word that hasn't been laid protects nobody.
-  draft(tab, solutions[0][3])
+  draft(tab, cove_words[3])
   tab.click("Sleep till dawn")
   expect tab.is_visible("You'll lay no more words, and 3 dry tents will flood.")
   tab.click("Cancel")
@@ -77,7 +76,7 @@ test "sleeping behind a leaky wall asks first, and dawn says who got wet" {
 test "sleeping asks first for a single tent too, and floods only that one" {
   set_time_limit(180s)
   tab = open_game()
-  lay(tab, solutions[0][..3])
+  lay(tab, cove_words[..3])
   tab.reload()
   lay(tab, [down(9, 4, "SONGS")])
   expect remark(tab) == "Pick a square, then type a word or tap its letters."

@@ -2,11 +2,10 @@
 import json
 import test_tabs { BrowserTab, css, open_blank_tab, wait }
 import ./grid { Square }
-import ./helpers { across, at, down, four_words }
-import ./logbook { fourth }
+import ./helpers { across, at, down, four_words, january_4 }
 import ./player {
   campers, click_square, color_of, dawn_stars, draft, lay, next_frame, open_daily, open_game,
-  open_stored_text, spot, rack, remark, saved_logbook, spell, water_in_row,
+  open_stored_text, rack, remark, saved_logbook, spell, spot, water_in_row,
 }
 import ./wall { Placement }
 
@@ -205,7 +204,7 @@ test "a tab that missed another's dig can't dig too, or undo its way back to the
   set_time_limit(180s)
   tab = open_four_words()
   var newer = saved_logbook(tab)
-  newer.diaries[fourth].moves.push(:dig(spare))
+  newer.diaries[january_4.name].moves.push(:dig(spare))
   tab.store(:local, "logbook", json.encode(newer), is_heard: false)
   if each(true, false) { dig(tab, keystone, "S") } else { tab.click("Undo") }
   expect tab.is_visible("Another tab has played on this beach, so here's how it stands now.")

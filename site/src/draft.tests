@@ -1,5 +1,5 @@
-import ./helpers { across, at, down, test_cove, wall_of }
-import ./rack { rack_of }
+import ./game { test_game }
+import ./helpers { across, at, down, wall_of }
 import ./words { letters_of, text_of }
 
 // The drafts here start two squares before this O.
@@ -38,7 +38,7 @@ test "a draft can't be nudged off the beach" {
 }
 
 test "a fresh draft keeps clear of tents and letters" {
-  var game = Game(test_cove, rack_of("AT"))
+  var game = test_game([], "AT")
   game.play(:lay(across(5, 3, "AT")))
   expect fresh(game) == across(5, 4, "")
 }

@@ -1,26 +1,22 @@
-import ./helpers { across, at, down, test_cove, wall_of }
-import ./rack { rack_of }
+import ./helpers { across, at, down, leaky_game, test_cove, wall_of }
+import ./rack { test_rack }
 import ./words { text_of }
 
 // Lays a word, after slipping its letters onto the rack.
 fn Game.conjure(edit self, placement: Placement) {
-  @rack = rack_of(text_of(placement.word))
+  @rack = test_rack(text_of(placement.word))
   @play(:lay(placement))
 }
 
-fn new_game() -> Game { Game(test_cove, rack_of("DMTHRYSAEO")) }
+fn new_game() -> Game { Game(test_cove, test_rack("DMTHRYSAEO")) }
 
-// A game in the test cove, with these words laid and these letters on the rack.
-pub fn game_after(placements: [Placement], letters: Str) -> Game {
+// A game in the test cove, with these words laid and these letters on the rack. This can't be in
+// helpers.tests, since only this module may change a game's rack.
+pub fn test_game(placements: [Placement], letters: Str) -> Game {
   var game = new_game()
   for placement in placements { game.conjure(placement) }
-  game.rack = rack_of(letters)
+  game.rack = test_rack(letters)
   game
-}
-
-// The first tide has come through the A of DAM, and an H would plug it.
-pub fn leaky_game() -> Game {
-  game_after([across(4, 2, "DAM"), down(6, 2, "ME"), down(6, 2, "MET")], "H")
 }
 
 test "the tide comes in after every third word, and the fourth tide ends the night" {
@@ -61,7 +57,7 @@ test "a preview counts a draft only if it can be laid" {
 test "a crossing letter needn't be on the rack" {
   var game = new_game()
   game.conjure(across(4, 2, "GUM"))
-  game.rack = rack_of("P")
+  game.rack = test_rack("P")
   game.play(:lay(down(5, 2, "UP")))
   expect game.words_laid == 2
 }
@@ -71,7 +67,7 @@ test "a crossing letter isn't spent, even if the rack has one too" {
   game.conjure(down(0, 7, "JAM"))
 
   // J and Z are never dealt, so a slot can't be refilled with the one that it lost.
-  game.rack = rack_of("JZZZA")
+  game.rack = test_rack("JZZZA")
   game.play(:lay(across(0, 7, "JAZZ")))
   held = text_of(game.rack.letters)
   expect held[0] == 'J' and not held[1..3].has('Z') and held[3] == 'Z'
@@ -91,7 +87,7 @@ test "a tent that's already soaked isn't at risk, and nor is one that no tide re
 }
 
 test "there's one dig, and one that's refused doesn't spend it" {
-  var game = game_after([across(0, 8, "CARTS")], "DMT")
+  var game = test_game([across(0, 8, "CARTS")], "DMT")
   expect game.play(:dig(each(at(5, 8), at(0, 0), at(4, 4)))) fails Refusal.nothing_to_dig
   expect game.play(:dig(at(1, 8))) fails Refusal.breaks_a_word("RTS")
   game.play(:dig(at(4, 8)))
@@ -100,7 +96,7 @@ test "there's one dig, and one that's refused doesn't spend it" {
 }
 
 test "a dig lets later tides in, but not one that has been held back" {
-  var game = game_after([across(4, 2, "DRY"), down(6, 2, "YE"), down(6, 2, "YET")], "H")
+  var game = test_game([across(4, 2, "DRY"), down(6, 2, "YE"), down(6, 2, "YET")], "H")
   game.play(:dig(at(5, 2)))
   expect game.is_everyone_dry() and game.floods.size == 1
   game.play(:turn_in)
@@ -108,7 +104,7 @@ test "a dig lets later tides in, but not one that has been held back" {
 }
 
 test "there's no digging once the night is over" {
-  var game = game_after([across(0, 8, "CARTS")], "DMT")
+  var game = test_game([across(0, 8, "CARTS")], "DMT")
   game.play(:turn_in)
   expect game.play(:dig(at(4, 8))) fails Refusal.night_is_over
 }

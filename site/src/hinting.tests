@@ -1,9 +1,8 @@
 // When the Hint button can be pressed, and what it then offers and costs.
 import test_tabs { BrowserTab, wait }
-import ./game { Move }
-import ./helpers { at, four_words, seven_words }
-import ./logbook { Logbook, fourth, logbook_of }
-import ./night { Diary, soaked_night }
+import ./helpers { at, four_words, january_4, logbook_of, moves_laying, seven_words, soaked_night }
+import ./logbook { Logbook }
+import ./night { Diary }
 import ./player {
   click_square, draft, lay, open_daily, open_saved_game, position, remark, saved_logbook, spell,
 }
@@ -56,7 +55,8 @@ test "Hint comes back when a dig puts a tent at risk, until the hole is mended" 
   tab.click("Hint (3)")
   expect offer(tab) == "STERNS across from column 1, row 5."
   tab.press("enter")
-  expect tab.is_disabled("Hint (2)") and saved_logbook(tab).diaries[fourth].hints == four_words[..1]
+  expect tab.is_disabled("Hint (2)")
+    and saved_logbook(tab).diaries[january_4.name].hints == four_words[..1]
 }
 
 test "Hint is disabled once everyone is soaked" {
@@ -87,7 +87,7 @@ test "with no hints left, an earlier one that fits is offered again, for nothing
   tab.reload()
   tab.click("Last hint")
   expect offer(tab) == "STERNS across from column 1, row 5."
-  expect saved_logbook(tab).diaries[fourth].hints == four_words[..3]
+  expect saved_logbook(tab).diaries[january_4.name].hints == four_words[..3]
 }
 
 test "a hint that has been laid is offered again once a dig makes room for it" {
@@ -108,9 +108,9 @@ test "of two paid hints that fit, the later is offered, but neither is while the
     (sterns, stills, "STILLS down from column 1, row 5."),
     (stills, sterns, "STERNS across from column 1, row 5."),
   )
-  var book = Logbook { last_site: fourth }
-  book.diaries[fourth] = Diary {
-    moves: four_words.map(word => Move.lay(word)),
+  var book = Logbook { last_site: january_4.name }
+  book.diaries[january_4.name] = Diary {
+    moves: moves_laying(four_words),
     hints: [earlier, later, four_words[3]],
   }
 

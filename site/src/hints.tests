@@ -1,14 +1,13 @@
 import time { Date }
-import ./coast { sites, solutions }
 import ./daily
-import ./game { game_after }
+import ./game { test_game }
 import ./grid { Direction, all_squares }
-import ./helpers { across, at, down, test_cove }
-import ./rack { Rack, rack_of }
-import ./words { all_words, is_avoided, is_vowel, letters_of }
+import ./helpers { across, at, avoided_words_made, bucket_cove, cove_words, down, test_cove }
+import ./rack { Rack }
+import ./words { all_words, is_vowel, letters_of }
 
 test "the suggestion plugs the last leak" {
-  var game = Game(test_cove, rack_of("DMTHRNSAEO"))
+  var game = test_game([], "DMTHRNSAEO")
   game.play(:lay(across(4, 2, "DAM")))
   game.play(:lay(suggest(game) else panic("there's no suggestion")))
   game.play(:turn_in)
@@ -16,8 +15,8 @@ test "the suggestion plugs the last leak" {
 }
 
 // This meets both rocks at a corner, which is as good as lying between them.
-expect suggest(Game(test_cove, rack_of("YRDA"))) == across(4, 1, "DRY")
-expect suggest(Game(test_cove, rack_of("XVV"))) is none
+expect suggest(test_game([], "YRDA")) == across(4, 1, "DRY")
+expect suggest(test_game([], "XVV")) is none
 
 test "every choice is a move that the game allows" {
   var game = Game(test_cove, Rack(each(1, 2)))
@@ -26,20 +25,6 @@ test "every choice is a move that the game allows" {
     expect choices.all(choice => game.objection_to(choice) is none)
     game.play(:lay(choices[choices.size / 2]))
   }
-}
-
-// Lays the word, and reads both ways through each letter that it added.
-pub fn avoided_words_made(game: Game, placement: Placement) -> List<Text> {
-  wall = game.wall.with_word(placement, game.beach)
-  var made = List<Text>()
-  for tile in game.wall.new_tiles(placement) {
-    for direction in Direction.all {
-      run = wall.whole_word(Placement { start: tile.square, direction, word: [tile.letter] })
-      if is_avoided(run) and not made.has(run) { made.push(run) }
-    }
-  }
-
-  made
 }
 
 test "following the hints through a daily beach makes no word that they avoid" (day: u16) {
@@ -55,19 +40,19 @@ test "following the hints through a daily beach makes no word that they avoid" (
 
 test "no choice makes an avoided word, along its line or across it, where one is a letter away" {
   (word, letters) = each(("DAMN", "SEDO"), ("FAR", "TOS"), ("RIG", "FOI"), ("SPAN", "ERMIK"))
-  game = game_after([each(across(9, 5, word), down(11, 3, word))], letters)
+  game = test_game([each(across(9, 5, word), down(11, 3, word))], letters)
   choices = distinct_choices(game)
   expect not choices.is_empty()
   for choice in choices { expect avoided_words_made(game, choice) == [] }
 }
 
 test "there's no suggestion if only an avoided word fits" {
-  game = Game(test_cove, rack_of("PEE"))
+  game = test_game([], "PEE")
   expect game.objection_to(across(4, 2, "PEE")) is none and suggest(game) is none
 }
 
 test "an avoided word doesn't hide a later one of the same shape" {
-  expect distinct_choices(Game(test_cove, rack_of("FRTA"))).has(across(3, 1, "RAFT"))
+  expect distinct_choices(test_game([], "FRTA")).has(across(3, 1, "RAFT"))
 }
 
 fn shape_of(placement: Placement) -> Placement {
@@ -79,8 +64,8 @@ fn shape_of(placement: Placement) -> Placement {
 
 test "every short word that a hint may lay has a choice of its shape" {
   set_time_limit(240s)
-  var game = Game(sites[0].beach, Rack(sites[0].seed))
-  for placement in solutions[0][..2] { game.play(:lay(placement)) }
+  var game = Game(bucket_cove.beach, Rack(bucket_cove.seed))
+  for placement in cove_words[..2] { game.play(:lay(placement)) }
 
   // This dig cuts SLANTS in two.
   if each(false, true) { game.play(:dig(at(5, 4))) }

@@ -1,8 +1,6 @@
 import json
 import test_tabs { BrowserTab, css }
-import ./helpers { at, down }
-import ./logbook { logbook_of }
-import ./night { after_words }
+import ./helpers { at, bucket_cove, cove_words, down, logbook_of, night_after_laying }
 import ./player { draft, open_game, open_saved_game, position, remark, saved_logbook, spell, spot }
 
 with test_tabs
@@ -15,7 +13,7 @@ fn hold_enter(tab: BrowserTab) {
 
 test "a slow press of Enter on Hint doesn't lay the hint too" {
   set_time_limit(180s)
-  tab = open_saved_game(logbook_of(after_words(2)))
+  tab = open_saved_game(logbook_of(night_after_laying(bucket_cove, cove_words[..2])))
   tab.focus("Hint (3)")
   hold_enter(tab)
   expect remark(tab) == "RELOAD fits. The tide will follow it."
@@ -32,7 +30,7 @@ test "Enter still lays the word after the sound has been turned off" {
 
 test "no button in the side panel lays the word in hand, and each gives the keys back to the beach" {
   set_time_limit(600s)
-  book = logbook_of(after_words(1))
+  book = logbook_of(night_after_laying(bucket_cove, cove_words[..1]))
   tab = open_saved_game(book)
   buttons = tab.texts(css("aside button"))
   expect buttons.size >= 12
@@ -58,7 +56,7 @@ test "no button in the side panel lays the word in hand, and each gives the keys
 
 test "a letter can be picked and dug out by keys alone, and the keys then go back to the beach" {
   set_time_limit(180s)
-  tab = open_saved_game(logbook_of(after_words(1)))
+  tab = open_saved_game(logbook_of(night_after_laying(bucket_cove, cove_words[..1])))
   expect position(tab) == "across from column 5, row 4."
   for key in ["down", "right", "right", "right", "right", "right"] { tab.press(key) }
   for _ in 0..20 {

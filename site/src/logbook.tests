@@ -1,40 +1,29 @@
-import ./coast { sites, solutions }
+import ./coast { sites }
 import ./game { Move }
-import ./helpers { across, date_of, five_words, four_words, seven_words }
+import ./helpers {
+  across, bucket_cove, cove_words, five_words, four_words, january_4, night_after_sleeping,
+  seven_words, solutions,
+}
 import ./wall { Placement }
-
-pub fn night_after(words: Int) -> Night {
-  moves = solutions[0][..words].map(placement => Move.lay(placement)) + [Move.turn_in]
-  Night(sites[0], diary: Diary { moves })
-}
-
-pub const fourth = "Daily Sands, 2027-01-04"
-
-pub fn night_on_the_fourth(words: [Placement]) -> Night {
-  moves = words.map(placement => Move.lay(placement)) + [Move.turn_in]
-  Night(daily.site_for(date_of("2027-01-04")), diary: Diary { moves })
-}
-
-pub fn logbook_of(night: Night) -> Logbook {
-  var book = Logbook {}
-  book.record(night)
-  book
-}
 
 test "only a finished night is scored, and a worse one doesn't replace the best" {
   var book = Logbook {}
-  book.record(Night(sites[0]))
+  book.record(Night(bucket_cove))
   expect book.bests.is_empty()
-  for words in [3, 4, 1] { book.record(night_after(words)) }
+  for words in [3, 4, 1] {
+    book.record(night_after_sleeping(bucket_cove, cove_words[..words]))
+  }
+
   expect book.bests.get("Bucket Cove") == Score { dry: 3, words: 4 }
-  expect book.resume(sites[0]).game.words_laid == 1 and book.resume(sites[1]).game.words_laid == 0
+  expect book.resume(bucket_cove).game.words_laid == 1
+    and book.resume(sites[1]).game.words_laid == 0
 }
 
 expect Score { dry: 3, words: 4 }.beats(Score { dry: 3, words: 5 })
 
 test "stars go by who's dry, and then by par" {
   stars =
-    [(0, 1), (2, 1), (3, 7), (3, 6)].map(((dry, words)) => Score { dry, words }.stars(sites[0]))
+    [(0, 1), (2, 1), (3, 7), (3, 6)].map(((dry, words)) => Score { dry, words }.stars(bucket_cove))
   expect stars == [0, 1, 2, 3]
 }
 
@@ -55,11 +44,11 @@ test "a score from before stars were saved has those that it had then" {
 
 test "a first win over par isn't taken for an old one, but an old one keeps its three" {
   var fresh = Logbook {}, old_book = Logbook {}
-  old_book.bests[fourth] = Score { dry: 4, words: 9 }
+  old_book.bests[january_4.name] = Score { dry: 4, words: 9 }
   for words in [7, 0, 7] {
-    fresh.record(night_on_the_fourth(seven_words[..words]))
-    old_book.record(night_on_the_fourth(seven_words[..words]))
-    expect fresh.most_stars(fourth) == 2 and old_book.most_stars(fourth) == 3
+    fresh.record(night_after_sleeping(january_4, seven_words[..words]))
+    old_book.record(night_after_sleeping(january_4, seven_words[..words]))
+    expect fresh.most_stars(january_4.name) == 2 and old_book.most_stars(january_4.name) == 3
   }
 }
 
@@ -72,7 +61,7 @@ test "in any order of watching and playing, with reloads, the stars follow the t
   set_time_limit(120s)
   var book = Logbook {}, most = 0, has_watched = false
   if was_won_before {
-    book.bests[fourth] = Score { dry: 4, words: 9 }
+    book.bests[january_4.name] = Score { dry: 4, words: 9 }
     most = 3
   }
 
@@ -84,7 +73,7 @@ test "in any order of watching and playing, with reloads, the stars follow the t
       :win_afresh => (five_words, 3)
     }
 
-    night = night_on_the_fourth(words)
+    night = night_after_sleeping(january_4, words)
     book.record(Night(night.site))
     book.record(night)
     if deed == :watch {
@@ -94,7 +83,7 @@ test "in any order of watching and playing, with reloads, the stars follow the t
 
     book = read_logbook(json.encode(book)) else Logbook {}
     most = max(most, earned)
-    expect book.stars_for(night) == earned and book.most_stars(fourth) == most
+    expect book.stars_for(night) == earned and book.most_stars(january_4.name) == most
   }
 }
 

@@ -3,11 +3,9 @@ import time { Date }
 import ./coast { Site, sites }
 import ./daily
 import ./game { Game }
-import ./helpers { across, date_of, down, four_words }
-import ./hints { avoided_words_made, suggest }
+import ./helpers { across, avoided_words_made, date_of, days_of, down, four_words }
+import ./hints { suggest }
 import ./rack { Rack }
-
-pub fn days_of(year: Int) -> List<Date> { date_of("{year}-01-01").through(date_of("{year}-12-31")) }
 
 // A refused word fails the test.
 fn is_sound(site: Site, model: [Placement]) -> Bool {

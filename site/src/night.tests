@@ -2,71 +2,54 @@ import random
 import time { Date }
 import ./campers { camper_in }
 import ./choices { distinct_choices }
-import ./coast { sites, solutions }
+import ./coast { sites }
 import ./daily
 import ./grid { Square, all_squares, columns, rows }
-import ./helpers { across, at }
+import ./helpers { across, at, bucket_cove, cove_words, date_of, night_after_laying }
 import ./postcard { postcard }
 import ./wording { about_good_draft }
 import ./words { all_words }
 
-pub fn after_words(count: Int) -> Night {
-  Night(sites[0], diary: Diary {
-    moves: solutions[0][..count].map(placement => Move.lay(placement)),
-  })
-}
-
-// Nine little words at the back of Soggy Bottom leave everyone soaked, with a tide still to come.
-pub fn soaked_night() -> Night {
-  var night = Night(sites[1])
-  for _ in 0..9 {
-    word = distinct_choices(night.game).min_by(word => (word.word.size, -word.start.row))
-    night.play(:lay(word else panic("no word fits")))
-  }
-
-  night
-}
-
 test "undoing a word restores the wall and the rack" {
   count = each(1, 2, 4)
-  var night = after_words(count)
-  earlier = after_words(count - 1).game
-  expect night.undo() == solutions[0][count - 1]
+  var night = night_after_laying(bucket_cove, cove_words[..count])
+  earlier = night_after_laying(bucket_cove, cove_words[..count - 1]).game
+  expect night.undo() == cove_words[count - 1]
   expect night.game.wall == earlier.wall and night.game.rack.letters == earlier.rack.letters
-  expect night.game.floods == after_words(count).game.floods
+  expect night.game.floods == night_after_laying(bucket_cove, cove_words[..count]).game.floods
 }
 
 test "a tide can't be undone, and nor can a swap" {
-  var flooded = after_words(each(0, 3))
+  var flooded = night_after_laying(bucket_cove, cove_words[..each(0, 3)])
   expect flooded.undo() is none
 
-  var night = after_words(1)
+  var night = night_after_laying(bucket_cove, cove_words[..1])
   night.play(each(Move.swap, Move.turn_in))
   expect night.undo() is none
 }
 
 test "a diary is replayed only as far as it keeps the rules" {
-  night = Night(sites[0], diary: Diary { moves: [:swap, :lay(across(4, 4, "ZZZ")), :swap] })
+  night = Night(bucket_cove, diary: Diary { moves: [:swap, :lay(across(4, 4, "ZZZ")), :swap] })
   expect night.diary.moves == [:swap]
 }
 
 test "a dig can't be undone, and undoing a later word doesn't give the spade back" {
-  var night = after_words(1)
+  var night = night_after_laying(bucket_cove, cove_words[..1])
   night.play(:dig(at(9, 4)))
   dug = copy night.game.wall
   expect night.undo() is none
-  night.play(:lay(solutions[0][0]))
-  expect night.undo() == solutions[0][0] and night.undo() is none
+  night.play(:lay(cove_words[0]))
+  expect night.undo() == cove_words[0] and night.undo() is none
   expect night.game.wall == dug and night.game.digs_left == 0
 }
 
 test "a diary with two digs is replayed only as far as the second" {
-  moves: List<Move> = [:lay(solutions[0][0]), :dig(at(9, 4)), :lay(solutions[0][0]), :dig(at(9, 4))]
-  expect Night(sites[0], diary: Diary { moves }).diary.moves == moves[..3]
+  moves: List<Move> = [:lay(cove_words[0]), :dig(at(9, 4)), :lay(cove_words[0]), :dig(at(9, 4))]
+  expect Night(bucket_cove, diary: Diary { moves }).diary.moves == moves[..3]
 }
 
 test "there are three hints, and a repeat is free" {
-  var night = after_words(0)
+  var night = Night(bucket_cove)
   for left in [2, 1, 0] {
     hint = night.take_hint() else panic("there's no hint")
     expect night.take_hint() == hint
@@ -78,7 +61,7 @@ test "there are three hints, and a repeat is free" {
 }
 
 test "a coarse hint in an old save is only given again as the last of three" {
-  site = daily.site_named("Daily Sands, 2027-01-05") else panic("that's a date")
+  site = daily.site_for(date_of("2027-01-05"))
   (coarse, paid) = (across(3, 3, "DAMN"), each(1, 2, 3))
   var night = Night(site, diary: Diary { hints: List.filled(paid, coarse) })
   expect (night.take_hint() == coarse) == (paid == 3)
@@ -127,7 +110,7 @@ test "a letter of a model's wall can be dug out just if what's left spells words
   set_time_limit(120s)
   site = sites[each(0..6)]
   words = site.model else panic("it's charted")
-  before = Night(site, diary: Diary { moves: words.map(word => Move.lay(word)) })
+  before = night_after_laying(site, words)
   var outcomes = Set<Bool>()
   for hole in all_squares.filter(square => before.game.wall.has_letter(square)) {
     after = Night(site, diary: Diary { moves: before.diary.moves + [Move.dig(hole)] }).game

@@ -9,10 +9,10 @@ import ./beach { Beach, from_chart }
 import ./coast { Site, sites }
 import ./daily
 import ./grid { all_squares }
-import ./helpers { across, at }
+import ./helpers { across, at, date_of }
 import ./logbook { Logbook, Score }
 import ./night { Diary, Night }
-import ./player { open_saved_game, open_stored_text, rack, remark, saved_logbook }
+import ./player { lay, open_saved_game, open_stored_text, rack, remark, saved_logbook }
 import ./words { all_words, text_of }
 
 // PESTLE, a swap, SEPTA, CON, two more swaps, APE and THREAT.
@@ -85,7 +85,7 @@ test "a past date keeps its beach" {
 
 // A change to what counts as fair, or to the hints' count of sandbags, may move only a few days.
 test "every day of 2027 keeps its beach and its letters" {
-  first = (Date.parse("2027-01-01") else panic("that's a date")).day_number()
+  first = date_of("2027-01-01").day_number()
   expect checksum(List.filled_by(365, day => daily.site_for(Date.from_day_number(first + day))))
     == 786_016_280
 }

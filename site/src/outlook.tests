@@ -1,5 +1,4 @@
-import ./game { leaky_game }
-import ./helpers { across, down, test_cove }
+import ./helpers { across, down, leaky_game, test_cove }
 
 fn fates(draft: Placement, tides_seen: Int) -> List<Fate> {
   outlook = Outlook(leaky_game(), draft, tides_seen)

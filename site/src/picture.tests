@@ -1,12 +1,9 @@
 // These read the whole beach back from the canvas, and compare it with the flood that's proved.
 import test_tabs { BrowserTab, becomes_true, css, wait }
-import ./coast { sites }
 import ./flood { Flood }
-import ./game { Move }
 import ./grid { Square, all_squares, columns, rows }
-import ./helpers { across, at, down }
-import ./logbook { logbook_of }
-import ./night { Diary, Night }
+import ./helpers { across, at, down, logbook_of, night_after_laying, soggy_bottom }
+import ./night { Night }
 import ./player { color_of, draft, next_frame, open_daily, open_saved_game, remark, water_in_row }
 import ./wall { Placement }
 
@@ -22,10 +19,6 @@ const long_night: List<Placement> = [
 // How long a tide takes to reach its height.
 const rising_time = 2250ms
 
-fn after_words(count: Int) -> Night {
-  Night(sites[1], diary: Diary { moves: long_night[..count].map(placement => Move.lay(placement)) })
-}
-
 fn resume(night: Night) -> BrowserTab { open_saved_game(logbook_of(night)) }
 
 // A tent hides the ground that it's on.
@@ -33,7 +26,7 @@ fn chart(is_wet: fn(Square) -> Bool) -> List<Text> {
   all_squares.chunks(columns).map(squares => {
     squares
       .map(square => {
-        if sites[1].beach.tents.has(square) { return "^" }
+        if soggy_bottom.beach.tents.has(square) { return "^" }
         if is_wet(square) { "~" } else { "." }
       })
       .join("")
@@ -50,12 +43,13 @@ fn chart_of(flood: Flood) -> List<Text> { chart(square => flood.is_wet(square)) 
 test "every tide is painted on just the squares that its preview was" {
   set_time_limit(600s)
   tide = each(1..=4)
-  before = after_words(3 * tide - 1)
+  before = night_after_laying(soggy_bottom, long_night[..3 * tide - 1])
   tab = resume(before)
   draft(tab, long_night[3 * tide - 1])
   next_frame()
   preview = painted(tab)
-  expect preview == chart_of(after_words(3 * tide).game.floods[tide - 1])
+  expect preview
+    == chart_of(night_after_laying(soggy_bottom, long_night[..3 * tide]).game.floods[tide - 1])
   expect preview != chart_of(before.game.forecast(tide))
 
   tab.press("enter")
@@ -65,11 +59,11 @@ test "every tide is painted on just the squares that its preview was" {
 
 test "a word that's laid while a later tide is picked brings only the tide that's due" {
   set_time_limit(300s)
-  after = after_words(6).game
+  after = night_after_laying(soggy_bottom, long_night[..6]).game
   (due, picked) = (chart_of(after.floods[1]), chart_of(after.forecast(4)))
   expect due != picked and chart_of(after.forecast(3)) != picked
 
-  tab = resume(after_words(5))
+  tab = resume(night_after_laying(soggy_bottom, long_night[..5]))
   tab.click("Tide 4")
   draft(tab, long_night[5])
   next_frame()
@@ -86,7 +80,7 @@ test "a word that's laid while a later tide is picked brings only the tide that'
 
 test "sleeping paints each remaining tide in turn, and a word in hand counts for nothing" {
   set_time_limit(300s)
-  night = after_words(8)
+  night = night_after_laying(soggy_bottom, long_night[..8])
   tab = resume(night)
   expect remark(tab) == "The wall will hold! You can sleep till dawn."
   draft(tab, long_night[8])

@@ -1,9 +1,12 @@
 import ./words { letters_of }
 
-pub fn rack_of(letters: Str) -> Rack { Rack { letters: letters_of(letters), dice: random.new(0) } }
+// This can't be in helpers.tests, since only this module may choose a rack's letters.
+pub fn test_rack(letters: Str) -> Rack {
+  Rack { letters: letters_of(letters), dice: random.new(0) }
+}
 
 test "a letter that's wanted twice has to be there twice" {
-  rack = rack_of("STTRNDMAEO")
+  rack = test_rack("STTRNDMAEO")
   expect rack.slots_for(letters_of("TOOT")) == [some(1), some(9), none, some(2)]
   expect rack.first_missing(letters_of("TOOT")) == 'O'
   expect rack.first_missing(letters_of("TOTE")) is none

@@ -3,7 +3,8 @@ import json
 import random
 import test_tabs { BrowserTab, css }
 import ./coast { sites }
-import ./logbook { Logbook, fourth }
+import ./helpers { january_4 }
+import ./logbook { Logbook }
 import ./player { open_daily, open_game, play_night, remark, visit_beach }
 
 with test_tabs
@@ -23,7 +24,7 @@ test "a reload stays on its tab's beach, and a new tab starts on the last that w
   expect beach_in(open_game()) == "Soggy Bottom"
 
   first.reload()
-  expect beach_in(first) == fourth and remark(first) == "Good morning. Nobody slept dry."
+  expect beach_in(first) == january_4.name and remark(first) == "Good morning. Nobody slept dry."
   first.click("Try again")
   second.reload()
   expect beach_in(second) == "Soggy Bottom" and second.is_enabled("New letters (2)")

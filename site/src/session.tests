@@ -1,9 +1,9 @@
 import json
 import test_tabs { BrowserTab, css }
-import ./coast { solutions }
-import ./helpers { across, down }
-import ./logbook { logbook_of, night_after }
-import ./night { Diary, after_words }
+import ./helpers {
+  across, bucket_cove, cove_words, down, logbook_of, night_after_laying, night_after_sleeping,
+}
+import ./night { Diary }
 import ./player {
   lay, open_game, open_saved_game, open_stored_text, remark, saved_logbook, spell, visit_beach,
 }
@@ -13,7 +13,7 @@ with test_tabs
 test "a move in a tab that was left open doesn't wipe out the words laid in another" {
   set_time_limit(180s)
   (forgotten, tab) = (open_game(), open_game())
-  lay(tab, solutions[0][..2])
+  lay(tab, cove_words[..2])
   forgotten.click("New letters (3)")
   tab.reload()
   expect tab.texts(css("#countdown")) == ["Tide 1 after this word"]
@@ -25,7 +25,7 @@ test "whatever is done in a tab that missed a save, it keeps the newer night and
   set_time_limit(300s)
   tab = open_game()
   lay(tab, [across(5, 8, "SAND")])
-  newer = logbook_of(after_words(4))
+  newer = logbook_of(night_after_laying(bucket_cove, cove_words))
   tab.store(:local, "logbook", json.encode(newer), is_heard: false)
   clicks = each(
     "Undo",
@@ -46,7 +46,11 @@ test "another tab's move withdraws a question about the old wall, and leaves the
   (asking, agreeing) = each(("Sleep till dawn", "Sleep anyway"), ("Start over", "Clear the wall"))
   tab.click(asking)
   expect tab.is_visible(agreeing)
-  tab.store(:local, "logbook", json.encode(logbook_of(after_words(3))))
+  tab.store(
+    :local,
+    "logbook",
+    json.encode(logbook_of(night_after_laying(bucket_cove, cove_words[..3]))),
+  )
   expect not tab.is_visible(agreeing) and tab.texts(css("#countdown")) == ["Tide 2 in 3 words"]
   expect remark(tab) == "Your Z is on top of a different letter."
 }
@@ -62,14 +66,14 @@ test "a night goes on while storage is full or after it's cleared, and is saved 
   tab.set_storage_full(false)
   tab.click("New letters (1)")
   expect saved_logbook(tab).diaries["Bucket Cove"].moves
-    == [:lay(solutions[0][0]), :swap, :swap, :swap]
+    == [:lay(cove_words[0]), :swap, :swap, :swap]
 }
 
 test "a night that can't all be replayed says so, and stays saved until the next move" {
   set_time_limit(180s)
 
   // DRS stands for a word that an earlier version's list had.
-  moves: List<Move> = [:lay(solutions[0][0]), :lay(down(4, 2, "DRS")), :swap]
+  moves: List<Move> = [:lay(cove_words[0]), :lay(down(4, 2, "DRS")), :swap]
   var book = Logbook { last_site: "Bucket Cove" }
   book.diaries["Bucket Cove"] = Diary { moves }
   warning = "Part of your saved night couldn't be restored. Your next move will replace it."
@@ -169,7 +173,7 @@ test "a section that's null is reported, and one that's empty isn't" {
 
 test "a page that opens at dawn still tells of the damage" {
   set_time_limit(180s)
-  won = json.encode(logbook_of(night_after(4)))
+  won = json.encode(logbook_of(night_after_sleeping(bucket_cove, cove_words)))
   tab = open_stored_text(won.replace(`"bests":{`, `"bests":{"Sea View":5,`))
   expect remark(tab) == some_were_lost and tab.is_visible("Everyone slept dry!")
 }
@@ -197,7 +201,7 @@ test "after a logbook that can't be read at all, a night can be played and saved
   set_time_limit(180s)
   tab = open_stored_text("not a logbook")
   expect remark(tab) == "Your saved nights and scores couldn't be read, so this is a fresh start."
-  lay(tab, solutions[0][..1])
+  lay(tab, cove_words[..1])
   tab.reload()
   expect tab.texts(css("#countdown")) == ["Tide 1 in 2 words"]
   expect remark(tab) == "Pick a square, then type a word or tap its letters."

@@ -1,7 +1,6 @@
-import ./coast { sites, solutions }
+import ./coast { sites }
 import ./daily
-import ./helpers { across, date_of }
-import ./models { days_of }
+import ./helpers { across, bucket_cove, cove_words, days_of, january_4 }
 import ./wording { about_step }
 
 test "every charted beach can be watched, and no other" {
@@ -16,15 +15,15 @@ test "every charted beach can be watched, and no other" {
 
 test "a model that leaks, has a refused word or is over par isn't shown" {
   site = each(
-    Site { ..sites[0], model: solutions[0][..3] },
-    Site { ..sites[0], model: solutions[0] + [across(0, 9, "ZOO")] },
-    Site { ..sites[0], par: 3 },
+    Site { ..bucket_cove, model: cove_words[..3] },
+    Site { ..bucket_cove, model: cove_words + [across(0, 9, "ZOO")] },
+    Site { ..bucket_cove, par: 3 },
   )
   expect walkthrough_of(site) is none
 }
 
 test "each step is named, from the empty beach to dawn" {
-  var shown = walkthrough_of(daily.site_for(date_of("2027-01-04"))) else panic("it's charted")
+  var shown = walkthrough_of(january_4) else panic("it's charted")
   for (words, tides, caption) in [
     (0, 0, "This wall takes 4 words. Press Next to see the first."),
     (1, 0, "Word 1 of 4: STERNS."),

@@ -1,8 +1,9 @@
 import json
 import test_tabs { BrowserTab, css }
-import ./helpers { at, four_words }
-import ./logbook { logbook_of, night_after, night_on_the_fourth }
-import ./night { after_words }
+import ./helpers {
+  at, bucket_cove, cove_words, four_words, january_4, logbook_of, night_after_laying,
+  night_after_sleeping,
+}
 import ./player {
   campers, click_square, lay, next_frame, open_daily, open_game, open_saved_game, play_night,
   position, rack, remark, saved_logbook, spell, visit_beach, water_in_row,
@@ -16,7 +17,7 @@ const show_wall = "Show a wall that holds"
 fn letters(tab: BrowserTab) -> Text { tab.texts(css(".rack button")).join("") }
 
 fn watch_the_fourth() -> BrowserTab {
-  tab = open_saved_game(logbook_of(night_on_the_fourth([])))
+  tab = open_saved_game(logbook_of(night_after_sleeping(january_4, [])))
   tab.click(show_wall)
   tab
 }
@@ -95,7 +96,7 @@ test "each step looks as it does to someone who lays the same words" {
 
 test "picking another beach ends the watching, and the first still has the player's own dawn" {
   set_time_limit(180s)
-  tab = open_saved_game(logbook_of(night_after(0)))
+  tab = open_saved_game(logbook_of(night_after_sleeping(bucket_cove, [])))
   tab.click(show_wall)
   for before, word in ["SLANTS", "ORDERS", "RELOAD", "AGENTS"] {
     tab.click("Next")
@@ -118,17 +119,21 @@ test "a word or a tide that was left picked isn't shown in the model" {
   at_dusk = sight(tab)
   tab.click("Tide 3")
   spell(tab, "SLANTS")
-  tab.store(:local, "logbook", json.encode(logbook_of(night_after(0))))
+  tab.store(:local, "logbook", json.encode(logbook_of(night_after_sleeping(bucket_cove, []))))
   tab.click(show_wall)
   expect sight(tab) == at_dusk
 }
 
 test "another tab's moves don't disturb the watching, and are there afterward" {
   set_time_limit(180s)
-  tab = open_saved_game(logbook_of(night_after(0)))
+  tab = open_saved_game(logbook_of(night_after_sleeping(bucket_cove, [])))
   tab.click(show_wall)
   tab.click("Next")
-  tab.store(:local, "logbook", json.encode(logbook_of(after_words(3))))
+  tab.store(
+    :local,
+    "logbook",
+    json.encode(logbook_of(night_after_laying(bucket_cove, cove_words[..3]))),
+  )
   expect remark(tab) == "Word 1 of 4: SLANTS."
     and tab.texts(css("#countdown")) == ["Tide 1 in 2 words"]
   tab.click("Back to my night")
