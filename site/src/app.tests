@@ -1,9 +1,9 @@
-import test_tabs { BrowserTab, css, wait }
+import test_tabs { BrowserTab, css }
 import ./grid { Square }
 import ./helpers { across, at, down }
 import ./player {
-  campers, click_square, color_of, draft, lay, next_frame, open_game, point_at, position, rack,
-  remark, spell, spot, water_in_row,
+  campers, click_square, color_of, countdown, draft, lay, next_frame, open_game, point_at, position,
+  rack, remark, spell, touch, usual_prompt, visit_beach, wait_out_tide, water_in_row,
 }
 
 with test_tabs
@@ -72,8 +72,7 @@ test "a draft is dragged by any letter, nudged by the arrows and turned by a tap
 test "an interrupted touch doesn't turn the draft" {
   set_time_limit(180s)
   tab = open_game()
-  (x, y) = spot(tab, at(4, 4))
-  tab.finger_down(css("#beach"), x, y)
+  touch(tab, at(4, 4))
   tab.cancel_touch()
   point_at(tab, at(9, 2))
   expect position(tab) == "across from column 5, row 5."
@@ -83,7 +82,7 @@ test "the browser's shortcuts and other keys aren't taken for letters" {
   set_time_limit(180s)
   tab = open_game()
   for key in ["ctrl+a", "1", "f2", "backspace"] { tab.press(key) }
-  expect remark(tab) == "Pick a square, then type a word or tap its letters."
+  expect remark(tab) == usual_prompt
 }
 
 test "the preview paints the next tide, or a later one that's picked" {
@@ -105,7 +104,7 @@ test "the preview follows the draft, as soon as it's a word" {
   set_time_limit(180s)
   tab = open_game()
   lay(tab, [across(4, 5, "STRAND")])
-  expect tab.texts(css("#countdown")) == ["Tide 1 in 2 words"] and tab.count(css(".laid")) == 1
+  expect countdown(tab) == "Tide 1 in 2 words" and tab.count(css(".laid")) == 1
   tab.click("Tide 2")
   draft(tab, down(7, 5, "A"))
   next_frame()
@@ -120,8 +119,7 @@ test "the preview follows the draft, as soon as it's a word" {
 test "the third word's victim is named beforehand, and is soaked afterward" {
   set_time_limit(180s)
   tab = open_game()
-  tab.click("Beaches")
-  tab.click(css(".beach-card", showing: "Sea View"))
+  visit_beach(tab, "Sea View")
   lay(tab, [across(8, 9, "HE"), across(7, 9, "T")])
   draft(tab, across(10, 9, "Y"))
   expect remark(tab) == "THEY fits. The tide will follow it, and soak Mabel!"
@@ -131,7 +129,7 @@ test "the third word's victim is named beforehand, and is soaked afterward" {
   badge = color_of(tab, at(3, 3), x: 0.96, y: 0.12)
   expect badge.r > 180 and badge.g < 90
   tab.press("enter")
-  wait(4s)
+  wait_out_tide()
   expect campers(tab)[..2] == ["Mabel soaked by tide 1", "Otto floods at tide 3"]
   (puddle, sand) =
     (color_of(tab, at(3, 3), x: 0.95, y: 0.78), color_of(tab, at(11, 5), x: 0.95, y: 0.78))
@@ -146,8 +144,7 @@ test "the beach and the rack fit the window together, and a tap lands on its squ
   button = tab.bounding_box("Lay word")
   expect not tab.overflows_horizontally(css("html")) and button.y + button.height <= F64(height)
 
-  (x, y) = spot(tab, at(14, 9))
-  tab.finger_down(css("#beach"), x, y)
+  touch(tab, at(14, 9))
   tab.finger_up()
   expect position(tab) == "across from column 15, row 10."
 }

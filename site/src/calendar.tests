@@ -1,8 +1,8 @@
 import test_tabs { css, open_blank_tab }
-import ./helpers { january_4, logbook_of, night_after_sleeping, seven_words }
+import ./helpers { january_4, night_after_sleeping, seven_words }
 import ./logbook { Score }
 import ./player {
-  dawn_stars, open_calendar, open_game, open_saved_game, open_stored_text, play_night, remark,
+  dawn_stars, open_calendar, open_game, open_night, open_stored_text, play_night, remark,
   saved_logbook, spell,
 }
 
@@ -58,7 +58,7 @@ test "the keys turn the months and pick a day, and none reaches the word in hand
 
 test "a day shows its stars, or that it's begun, and a visit leaves it untouched" {
   set_time_limit(300s)
-  tab = open_saved_game(logbook_of(night_after_sleeping(january_4, seven_words[..6])))
+  tab = open_night(night_after_sleeping(january_4, seven_words[..6]))
   open_calendar(tab, 2)
   tab.click("2027-01-05")
   tab.click("New letters (3)")

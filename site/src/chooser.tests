@@ -1,12 +1,14 @@
-import json
-import test_tabs { css, wait }
+import test_tabs { css }
 import time { Date }
 import ./coast { sites }
 import ./daily
-import ./helpers { bucket_cove, cove_words, date_of, logbook_of, night_after_sleeping, solutions }
+import ./helpers { bucket_cove, cove_words, date_of, night_after_sleeping, solutions }
 import ./logbook { Logbook }
 import ./night { Diary }
-import ./player { lay, open_game, open_saved_game, rack, remark, spell }
+import ./player {
+  beach_cards, dawn_stars, lay, open_game, open_night, open_saved_game, rack, remark, saved_logbook,
+  spell, visit_beach, wait_out_tide, will_hold,
+}
 
 with test_tabs
 
@@ -16,25 +18,23 @@ test "a night survives a reload, even in the middle of a tide" {
   lay(tab, cove_words[..3])
   tab.reload()
   lay(tab, cove_words[3..])
-  expect remark(tab) == "The wall will hold! You can sleep till dawn."
+  expect remark(tab) == will_hold
 }
 
 test "leaving during a tide doesn't flood the next beach, and the first is still there afterward" {
   set_time_limit(180s)
   tab = open_game()
   lay(tab, cove_words[..3])
-  tab.click("Beaches")
-  tab.click(css(".beach-card", showing: "Sea View"))
+  visit_beach(tab, "Sea View")
   spell(tab, "THE")
   tab.press("enter")
-  wait(4s)
+  wait_out_tide()
   expect tab.texts(css("aside h2")) == ["Tide 1 in 2 words", "Sea View"]
     and tab.is_enabled("Tide 1")
   tab.reload()
   expect tab.texts(css("aside h2")) == ["Tide 1 in 2 words", "Sea View"]
 
-  tab.click("Beaches")
-  tab.click(css(".beach-card", showing: "Bucket Cove"))
+  visit_beach(tab, "Bucket Cove")
   expect tab.texts(css("aside h2")) == ["Tide 2 in 3 words", "Bucket Cove"]
   tab.click("Tide 4")
   tab.click("Start over")
@@ -45,23 +45,21 @@ test "leaving during a tide doesn't flood the next beach, and the first is still
 
 test "a won beach leads on to the next, and keeps its score" {
   set_time_limit(180s)
-  tab = open_saved_game(logbook_of(night_after_sleeping(bucket_cove, cove_words)))
-  expect tab.name_of(css(".dawn .stars")) == "3 of 3 stars"
+  tab = open_night(night_after_sleeping(bucket_cove, cove_words))
+  expect dawn_stars(tab) == "3 of 3 stars"
   tab.click("On to Soggy Bottom")
   tab.click("Beaches")
-  expect tab.texts(css(".beach-card small"))[..2]
-    == ["Best: 3 of 3 dry, in 4 words", "4 tents, par 8"]
+  expect beach_cards(tab)[..2] == ["Best: 3 of 3 dry, in 4 words", "4 tents, par 8"]
   expect tab.texts(css(".beach-card[aria-current=true] b")) == ["Soggy Bottom"]
 }
 
 test "two tabs on different beaches keep both nights" {
   set_time_limit(180s)
   (first, second) = (open_game(), open_game())
-  second.click("Beaches")
-  second.click(css(".beach-card", showing: "Soggy Bottom"))
+  visit_beach(second, "Soggy Bottom")
   lay(second, solutions[1][..2])
   lay(first, cove_words[..1])
-  book = json.decode<Logbook>(first.stored(:local, "logbook") else "")
+  book = saved_logbook(first)
   expect sites[..2].map(site => book.resume(site).game.words_laid) == [1, 2]
 }
 

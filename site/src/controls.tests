@@ -1,8 +1,11 @@
-import test_tabs { BrowserTab, css, wait }
+import test_tabs { BrowserTab }
 import ./daily
-import ./helpers { across, avoided_words_made, bucket_cove, cove_words, logbook_of }
+import ./helpers { across, avoided_words_made, bucket_cove, cove_words }
 import ./night { Diary, Night }
-import ./player { draft, lay, open_daily, open_game, open_saved_game, rack, remark, saved_logbook }
+import ./player {
+  countdown, draft, lay, open_daily, open_game, open_night, rack, remark, saved_logbook,
+  usual_prompt, wait_out_tide,
+}
 
 with test_tabs
 
@@ -13,7 +16,7 @@ test "Undo puts the word back in hand" {
   lay(tab, [across(5, 8, "SAND")])
   tab.click("Undo")
   expect remark(tab) == "SAND fits." and rack(tab) == "TRSLEO"
-  expect tab.texts(css("#countdown")) == ["Tide 1 in 3 words"]
+  expect countdown(tab) == "Tide 1 in 3 words"
 }
 
 test "swaps count down, and each deals a new rack" {
@@ -34,7 +37,7 @@ test "a hint is put in hand, and Enter lays it" {
   tab.click("Hint (3)")
   expect remark(tab) == "SLANTS fits."
   tab.press("enter")
-  expect tab.is_enabled("Hint (2)") and tab.texts(css("#countdown")) == ["Tide 1 in 2 words"]
+  expect tab.is_enabled("Hint (2)") and countdown(tab) == "Tide 1 in 2 words"
 }
 
 fn is_daily_hint_clean(tab: BrowserTab) -> Bool {
@@ -68,8 +71,8 @@ test "a player may lay a coarse word and keep it, and the next hint doesn't leng
   expect remark(tab) == "DAMN fits."
   tab.press("enter")
   tab.reload()
-  expect remark(tab) == "Pick a square, then type a word or tap its letters."
-  expect tab.texts(css("#countdown")) == ["Tide 1 in 2 words"]
+  expect remark(tab) == usual_prompt
+  expect countdown(tab) == "Tide 1 in 2 words"
   tab.click("Hint (3)")
   expect remark(tab).ends_with(" fits.") and not remark(tab).contains("DAMN")
   expect is_daily_hint_clean(tab)
@@ -77,7 +80,7 @@ test "a player may lay a coarse word and keep it, and the next hint doesn't leng
 
 test "each paid hint can be fetched again after a reload, until it's laid" {
   set_time_limit(180s)
-  tab = open_saved_game(logbook_of(Night(bucket_cove, diary: Diary { hints: cove_words[1..3] })))
+  tab = open_night(Night(bucket_cove, diary: Diary { hints: cove_words[1..3] }))
   tab.click("Hint (1)")
   tab.reload()
   for expected in ["SLANTS fits.", "ORDERS fits.", "RELOAD fits. The tide will follow it."] {
@@ -86,7 +89,7 @@ test "each paid hint can be fetched again after a reload, until it's laid" {
     tab.press("enter")
   }
 
-  wait(4s)
+  wait_out_tide()
   expect tab.is_disabled("Hint (0)") and tab.is_enabled("New letters (3)")
 }
 
@@ -96,7 +99,7 @@ test "a reload doesn't bring back a word that was undone, a hint or a swap" {
   lay(tab, [across(5, 8, "SAND")])
   tab.click("Undo")
   tab.reload()
-  expect rack(tab) == "SDTRSNLEOA" and tab.texts(css("#countdown")) == ["Tide 1 in 3 words"]
+  expect rack(tab) == "SDTRSNLEOA" and countdown(tab) == "Tide 1 in 3 words"
   tab.click("Hint (3)")
   tab.reload()
   expect tab.is_enabled("Hint (2)")

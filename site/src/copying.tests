@@ -3,17 +3,13 @@ import test_tabs { BrowserTab, css }
 import ./helpers { across, five_words, four_words, january_4, logbook_of, night_after_sleeping }
 import ./logbook { Score }
 import ./player {
-  dawn_stars, draft, open_calendar, open_game, open_saved_game, play_night, remark, saved_logbook,
-  visit_beach,
+  dawn_stars, draft, open_calendar, open_game, open_night, open_saved_game, play_night, remark,
+  saved_logbook, store_logbook, visit_beach,
 }
 
 with test_tabs
 
 const warning = "STERNS fits. You've watched this opening, so it earns two stars at most."
-
-fn open_lost_night() -> BrowserTab {
-  open_saved_game(logbook_of(night_after_sleeping(january_4, [])))
-}
 
 fn watch_and_try_again(tab: BrowserTab) {
   for button in ["Show a wall that holds", "Back to my night", "Try again"] { tab.click(button) }
@@ -21,7 +17,7 @@ fn watch_and_try_again(tab: BrowserTab) {
 
 test "a watched opening is warned of wherever it's put, typed or hinted, but only as a first word" {
   set_time_limit(300s)
-  tab = open_lost_night()
+  tab = open_night(night_after_sleeping(january_4, []))
   watch_and_try_again(tab)
   tab.reload()
   for column in [0, 1] {
@@ -45,7 +41,7 @@ test "a watched opening is warned of wherever it's put, typed or hinted, but onl
 
 test "a copied night earns two stars and is told why, until another opening has earned three" {
   set_time_limit(600s)
-  tab = open_lost_night()
+  tab = open_night(night_after_sleeping(january_4, []))
   watch_and_try_again(tab)
   for (words, stars) in [(four_words, 2), (five_words, 3)] {
     play_night(tab, words)
@@ -64,7 +60,7 @@ test "a copied night earns two stars and is told why, until another opening has 
 
 test "watching after a win with the same opening takes nothing from it" {
   set_time_limit(180s)
-  tab = open_saved_game(logbook_of(night_after_sleeping(january_4, four_words)))
+  tab = open_night(night_after_sleeping(january_4, four_words))
   tab.click("Show a wall that holds")
   tab.click("Back to my night")
   expect dawn_stars(tab) == "3 of 3 stars"
@@ -72,7 +68,7 @@ test "watching after a win with the same opening takes nothing from it" {
 
 test "a model that's opened in one tab is warned of in another" {
   set_time_limit(180s)
-  (watcher, player) = (open_lost_night(), open_game())
+  (watcher, player) = (open_night(night_after_sleeping(january_4, [])), open_game())
   watcher.click("Show a wall that holds")
   player.click("Try again")
   player.click("Hint (3)")
@@ -87,7 +83,7 @@ test "a tab that never heard of the watching still earns only two" {
   book.stars.clear()
   tab = open_saved_game(book)
   book.watched[january_4.name] = true
-  tab.store(:local, "logbook", json.encode(book), is_heard: false)
+  store_logbook(tab, book, is_heard: false)
   tab.click("Sleep till dawn")
   expect saved_logbook(tab).stars[january_4.name] == 2
     and saved_logbook(tab).watched == book.watched
@@ -95,7 +91,7 @@ test "a tab that never heard of the watching still earns only two" {
 
 test "watching is remembered while storage is full" {
   set_time_limit(180s)
-  tab = open_lost_night()
+  tab = open_night(night_after_sleeping(january_4, []))
   tab.set_storage_full(true)
   watch_and_try_again(tab)
   tab.set_storage_full(false)

@@ -1,8 +1,9 @@
 import test_tabs { css }
-import ./helpers { date_of, has_only_open_sea, logbook_of, seven_words }
+import ./helpers { date_of, has_only_open_sea, seven_words }
 import ./night { Diary, Night }
 import ./player {
-  dawn_stars, open_calendar, open_daily, open_game, open_saved_game, play_night, rack, visit_beach,
+  beach_cards, dawn_stars, open_calendar, open_daily, open_game, open_night, play_night, rack,
+  visit_beach,
 }
 
 test "each day of a year has a beach of its own, which is the same whenever it's asked for" {
@@ -21,8 +22,7 @@ test "each day of a year has a beach of its own, which is the same whenever it's
 test "the daily beach is in the list, and is still there after a reload" with test_tabs {
   set_time_limit(180s)
   tab = open_game()
-  tab.click("Beaches")
-  tab.click(css(".beach-card", showing: "Daily Sands"))
+  visit_beach(tab, "Daily Sands")
   letters = rack(tab)
   tab.reload()
   expect tab.is_visible("Daily Sands, 2027-03-01") and rack(tab) == letters
@@ -31,7 +31,7 @@ test "the daily beach is in the list, and is still there after a reload" with te
 test "yesterday's night can be picked up again after a look at today's beach" with test_tabs {
   set_time_limit(180s)
   yesterday = site_named("Daily Sands, 2027-02-28") else panic("that's a date")
-  tab = open_saved_game(logbook_of(Night(yesterday, diary: Diary { moves: [:swap] })))
+  tab = open_night(Night(yesterday, diary: Diary { moves: [:swap] }))
   visit_beach(tab, "Daily Sands, 2027-03-01")
   open_calendar(tab, 1)
   tab.click("2027-02-28, begun")
@@ -64,7 +64,7 @@ test "today's card shows its par" with test_tabs {
   set_time_limit(180s)
   tab = open_game()
   tab.click("Beaches")
-  expect tab.texts(css(".beach-card small"))[6] == "4 tents, par {par_on("2027-03-01") else 0}"
+  expect beach_cards(tab)[6] == "4 tents, par {par_on("2027-03-01") else 0}"
 }
 
 test "a day that's won over par earns two stars, and within it three" with test_tabs {

@@ -1,7 +1,8 @@
 import test_tabs { css, wait }
 import ./helpers { across, at, cove_words, down, solutions }
 import ./player {
-  campers, color_of, draft, lay, next_frame, open_game, rack, remark, spell, water_in_row,
+  campers, color_of, countdown, dawn_stars, draft, lay, lay_through_tide, next_frame, open_game,
+  rack, remark, spell, usual_prompt, visit_beach, wait_out_tide, water_in_row, will_hold,
 }
 
 with test_tabs
@@ -17,7 +18,7 @@ test "the third word brings the flood that was painted as its preview" {
   next_frame()
   flood: List<Text> = ["..~~~~~.~~~~...", "...............", "..............."]
   expect [2, 3, 4].map(row => water_in_row(tab, row)) == flood
-  expect tab.texts(css("#countdown")) == ["Tide 1 after this word"]
+  expect countdown(tab) == "Tide 1 after this word"
 
   tab.press("enter")
   wait(2250ms)
@@ -27,17 +28,15 @@ test "the third word brings the flood that was painted as its preview" {
   spell(tab, "NO")
   expect remark(tab) == "Tide 1 is coming in…" and rack(tab) == ""
   wait(2s)
-  expect rack(tab).size == 10 and tab.texts(css("#countdown")) == ["Tide 2 in 3 words"]
+  expect rack(tab).size == 10 and countdown(tab) == "Tide 2 in 3 words"
   expect tab.is_disabled("Tide 1")
 }
 
 test "a good wall lets everyone sleep dry" {
   set_time_limit(180s)
   tab = open_game()
-  lay(tab, cove_words[..3])
-  wait(4s)
-  lay(tab, cove_words[3..])
-  expect remark(tab) == "The wall will hold! You can sleep till dawn."
+  lay_through_tide(tab, cove_words)
+  expect remark(tab) == will_hold
   expect campers(tab) == ["Mabel safe all night", "Otto safe all night", "Priya safe all night"]
   tab.click("Sleep till dawn")
   wait(11s)
@@ -53,7 +52,7 @@ test "sleeping behind a leaky wall asks first, and dawn says who got wet" {
   set_time_limit(180s)
   tab = open_game()
   lay(tab, cove_words[..3])
-  wait(4s)
+  wait_out_tide()
 
   // A word that hasn't been laid protects nobody.
   draft(tab, cove_words[3])
@@ -70,7 +69,7 @@ test "sleeping behind a leaky wall asks first, and dawn says who got wet" {
     == ["Mabel was soaked by tide 4.", "Otto was soaked by tide 4.", "Priya was soaked by tide 4."]
 
   tab.click("Try again")
-  expect rack(tab) == "SDTRSNLEOA" and tab.texts(css("#countdown")) == ["Tide 1 in 3 words"]
+  expect rack(tab) == "SDTRSNLEOA" and countdown(tab) == "Tide 1 in 3 words"
 }
 
 test "sleeping asks first for a single tent too, and floods only that one" {
@@ -79,7 +78,7 @@ test "sleeping asks first for a single tent too, and floods only that one" {
   lay(tab, cove_words[..3])
   tab.reload()
   lay(tab, [down(9, 4, "SONGS")])
-  expect remark(tab) == "Pick a square, then type a word or tap its letters."
+  expect remark(tab) == usual_prompt
   tab.click("Sleep till dawn")
   expect tab.is_visible("You'll lay no more words, and 1 dry tent will flood.")
   tab.click("Sleep anyway")
@@ -93,8 +92,7 @@ test "sleeping asks first for a single tent too, and floods only that one" {
 test "when only some are saved, dawn and its postcard both say who" {
   set_time_limit(180s)
   tab = open_game()
-  tab.click("Beaches")
-  tab.click(css(".beach-card", showing: "Two Creeks"))
+  visit_beach(tab, "Two Creeks")
   lay(tab, solutions[4][..3])
   tab.reload()
   lay(tab, solutions[4][3..6])
@@ -106,7 +104,7 @@ test "when only some are saved, dawn and its postcard both say who" {
   // These six words box in Mabel, and leave both flanks open.
   expect tab.texts(css(".dawn h2, .dawn b"))[..3]
     == ["1 of 5 slept dry.", "Mabel slept dry.", "Otto was soaked by tide 3."]
-  expect tab.name_of(css(".dawn .stars")) == "1 of 3 stars"
+  expect dawn_stars(tab) == "1 of 3 stars"
 
   tab.click("Copy a postcard")
   copied = tab.copied() else ""

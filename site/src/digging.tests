@@ -1,51 +1,20 @@
 // The spade, as a player uses it.
 import json
-import test_tabs { BrowserTab, css, open_blank_tab, wait }
+import test_tabs { BrowserTab, css, open_blank_tab }
 import ./grid { Square }
-import ./helpers { across, at, down, four_words, january_4 }
+import ./helpers { across, at, down, four_words, january_4, keystone }
 import ./player {
-  campers, click_square, color_of, dawn_stars, draft, lay, next_frame, open_daily, open_game,
-  open_stored_text, rack, remark, saved_logbook, spell, spot, water_in_row,
+  campers, click_square, color_of, countdown, dawn_stars, dig, draft, lay, lay_through_tide,
+  next_frame, open_daily, open_game, open_january_4, open_stored_text, rack, remark, saved_logbook,
+  sleep_soundly, spell, store_logbook, touch, wait_out_tide, water_in_row, will_hold,
 }
-import ./wall { Placement }
 
 with test_tabs
-
-const will_hold = "The wall will hold! You can sleep till dawn."
-
-// The last letter of STERNS.
-const keystone = at(5, 4)
-
-// Lays three words, waits for their tide, and lays the rest.
-fn build(tab: BrowserTab, words: [Placement]) {
-  lay(tab, words[..3])
-  wait(4s)
-  lay(tab, words[3..])
-}
-
-fn open_four_words() -> BrowserTab {
-  tab = open_daily("2027-01-04")
-  build(tab, four_words)
-  tab
-}
-
-fn dig(tab: BrowserTab, square: Square, letter: Str) {
-  click_square(tab, square)
-  tab.click("Dig out the {letter}")
-}
-
-fn countdown(tab: BrowserTab) -> Text { tab.texts(css("#countdown")).join("") }
-
-// A reload saves waiting for the tides.
-fn sleep_soundly(tab: BrowserTab) {
-  tab.click("Sleep till dawn")
-  tab.reload()
-}
 
 test "a dig makes room for a better letter, and costs no word or star" {
   set_time_limit(180s)
   tab = open_daily("2026-03-25")
-  build(tab, [
+  lay_through_tide(tab, [
     across(9, 5, "LAPDOG"), across(5, 6, "PANDAS"), across(1, 7, "LOOFAH"), down(2, 4, "ALTO"),
   ])
   expect rack(tab) == "RDKCFTVEUU"
@@ -76,7 +45,7 @@ test "the blue and the fates follow a dig at once, and the tides then come throu
   click_square(tab, at(0, 9))
   next_frame()
   old_height = figure_on(tab, keystone)
-  build(tab, four_words)
+  lay_through_tide(tab, four_words)
   next_frame()
   expect figure_on(tab, keystone) != old_height
   expect remark(tab) == will_hold and water_in_row(tab, 4).starts_with("........")
@@ -105,7 +74,7 @@ test "the blue and the fates follow a dig at once, and the tides then come throu
 
 test "a hole can be filled again, and undoing that stops at the dig" {
   set_time_limit(180s)
-  tab = open_four_words()
+  tab = open_january_4(four_words)
   dig(tab, keystone, "S")
   draft(tab, four_words[0])
   expect rack(tab) == "NMNLLTUIU"
@@ -137,13 +106,13 @@ test "the spade needs a picked letter and an empty hand, and leaves the tides an
   expect countdown(tab) == "Tide 1 after this word" and tab.is_disabled("Dig (0)")
   lay(tab, [four_words[2]])
   expect countdown(tab) == "Here comes tide 1"
-  wait(4s)
+  wait_out_tide()
   expect rack(tab) == "SMSNXTTIIU"
 }
 
 test "a dig that would break a word is explained, and spends nothing" {
   set_time_limit(180s)
-  tab = open_four_words()
+  tab = open_january_4(four_words)
   before = saved_logbook(tab)
   (square, letter, run) = each((at(3, 4), "R", "STE"), (at(8, 2), "B", "URPED"))
   dig(tab, square, letter)
@@ -155,7 +124,7 @@ test "a dig that would break a word is explained, and spends nothing" {
 
 test "there's no digging while a tide comes in, at dawn or while watching" {
   set_time_limit(180s)
-  tab = open_four_words()
+  tab = open_january_4(four_words)
   expect tab.count(css(".tools button")) == 5
   tab.click("Sleep till dawn")
   click_square(tab, keystone)
@@ -179,7 +148,7 @@ test "a dig outlasts a reload, reaches another tab, and is given back by startin
   set_time_limit(300s)
   tab = open_daily("2027-01-04")
   other = open_game()
-  build(tab, four_words)
+  lay_through_tide(tab, four_words)
   expect not is_bare(tab, spare) and not is_bare(other, spare)
   dig(tab, spare, "S")
   expect remark(tab) == will_hold
@@ -202,10 +171,10 @@ test "a dig outlasts a reload, reaches another tab, and is given back by startin
 
 test "a tab that missed another's dig can't dig too, or undo its way back to the spade" {
   set_time_limit(180s)
-  tab = open_four_words()
+  tab = open_january_4(four_words)
   var newer = saved_logbook(tab)
   newer.diaries[january_4.name].moves.push(:dig(spare))
-  tab.store(:local, "logbook", json.encode(newer), is_heard: false)
+  store_logbook(tab, newer, is_heard: false)
   if each(true, false) { dig(tab, keystone, "S") } else { tab.click("Undo") }
   expect tab.is_visible("Another tab has played on this beach, so here's how it stands now.")
   expect saved_logbook(tab) == newer and tab.is_disabled("Dig (0)") and tab.is_disabled("Undo")
@@ -217,7 +186,7 @@ test "a tab that missed another's dig can't dig too, or undo its way back to the
 
 test "a hint after a dig mends the wall as it stands" {
   set_time_limit(180s)
-  tab = open_four_words()
+  tab = open_january_4(four_words)
   dig(tab, keystone, "S")
   tab.click("Hint (3)")
   tab.press("enter")
@@ -251,8 +220,7 @@ test "on a phone, a letter is dug out by touch alone, and nothing scrolls sidewa
   tab.visit("/")
   tab.set_frame_rate(4)
 
-  (x, y) = spot(tab, keystone)
-  tab.finger_down(css("#beach"), x, y)
+  touch(tab, keystone)
   tab.finger_up()
   (undo, spade) = (tab.bounding_box("Undo"), tab.bounding_box("Dig out the S"))
   expect spade.y == undo.y and spade.y + spade.height <= 844.0

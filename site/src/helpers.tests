@@ -91,7 +91,10 @@ pub const four_words: List<Placement> = [
   across(0, 4, "STERNS"), across(5, 3, "IMPURE"), down(8, 2, "BURPED"), across(8, 6, "EXISTS"),
 ]
 
-// This wins that day within par, from another opening.
+// The last letter of STERNS, without which that wall leaks.
+pub const keystone = at(5, 4)
+
+// This wins January 4 within par, from another opening.
 pub const five_words: List<Placement> = [
   across(3, 3, "SMITES"), down(8, 3, "SPRUCE"), across(0, 4, "TRIO"), down(5, 2, "MINION"),
   across(7, 6, "MUSTER"),

@@ -1,28 +1,17 @@
 // When the Hint button can be pressed, and what it then offers and costs.
-import test_tabs { BrowserTab, wait }
-import ./helpers { at, four_words, january_4, logbook_of, moves_laying, seven_words, soaked_night }
+import test_tabs { BrowserTab }
+import ./helpers { four_words, january_4, keystone, moves_laying, seven_words, soaked_night }
 import ./logbook { Logbook }
 import ./night { Diary }
 import ./player {
-  click_square, draft, lay, open_daily, open_saved_game, position, remark, saved_logbook, spell,
+  dig, draft, open_daily, open_january_4, open_night, open_saved_game, position, remark,
+  saved_logbook, spell, wait_out_tide,
 }
 
 with test_tabs
 
-fn open_three_words() -> BrowserTab {
-  tab = open_daily("2027-01-04")
-  lay(tab, four_words[..3])
-  wait(4s)
-  tab
-}
-
 // The word that's in hand, and where.
 fn offer(tab: BrowserTab) -> Text { "{remark(tab).cut(' ').0} {position(tab)}" }
-
-fn dig_out_the_s(tab: BrowserTab) {
-  click_square(tab, at(5, 4))
-  tab.click("Dig out the S")
-}
 
 fn undo_and_erase(tab: BrowserTab) {
   tab.click("Undo")
@@ -31,7 +20,7 @@ fn undo_and_erase(tab: BrowserTab) {
 
 test "Hint is disabled while the wall will hold, and a word in hand makes no difference" {
   set_time_limit(180s)
-  tab = open_three_words()
+  tab = open_january_4(four_words[..3])
   draft(tab, four_words[3])
   expect tab.is_enabled("Hint (3)")
   tab.press("enter")
@@ -49,9 +38,8 @@ test "Hint is disabled while the wall will hold, and a word in hand makes no dif
 
 test "Hint comes back when a dig puts a tent at risk, until the hole is mended" {
   set_time_limit(180s)
-  tab = open_three_words()
-  lay(tab, four_words[3..])
-  dig_out_the_s(tab)
+  tab = open_january_4(four_words)
+  dig(tab, keystone, "S")
   tab.click("Hint (3)")
   expect offer(tab) == "STERNS across from column 1, row 5."
   tab.press("enter")
@@ -61,7 +49,7 @@ test "Hint comes back when a dig puts a tent at risk, until the hole is mended" 
 
 test "Hint is disabled once everyone is soaked" {
   set_time_limit(180s)
-  tab = open_saved_game(logbook_of(soaked_night()))
+  tab = open_night(soaked_night())
   expect remark(tab) == "Everyone is soaked. You may as well sleep till dawn."
   expect tab.is_disabled("Hint (3)") and tab.is_enabled("New letters (3)")
 }
@@ -94,9 +82,9 @@ test "a hint that has been laid is offered again once a dig makes room for it" {
   set_time_limit(180s)
   tab = open_daily("2027-01-04")
   take_and_lay(tab, ["Hint (3)", "Hint (2)", "Hint (1)"])
-  wait(4s)
+  wait_out_tide()
   expect tab.is_disabled("Hint (0)")
-  dig_out_the_s(tab)
+  dig(tab, keystone, "S")
   tab.click("Last hint")
   expect offer(tab) == "STERNS across from column 1, row 5."
 }
@@ -116,7 +104,7 @@ test "of two paid hints that fit, the later is offered, but neither is while the
 
   tab = open_saved_game(book)
   expect tab.is_disabled("Hint (0)")
-  dig_out_the_s(tab)
+  dig(tab, keystone, "S")
   tab.click("Last hint")
   expect offer(tab) == expected
 }

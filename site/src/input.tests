@@ -1,7 +1,9 @@
-import json
 import test_tabs { BrowserTab, css }
 import ./helpers { at, bucket_cove, cove_words, down, logbook_of, night_after_laying }
-import ./player { draft, open_game, open_saved_game, position, remark, saved_logbook, spell, spot }
+import ./player {
+  countdown, dig, draft, open_game, open_night, open_saved_game, position, remark, saved_logbook,
+  spell, spot, store_logbook, touch,
+}
 
 with test_tabs
 
@@ -13,7 +15,7 @@ fn hold_enter(tab: BrowserTab) {
 
 test "a slow press of Enter on Hint doesn't lay the hint too" {
   set_time_limit(180s)
-  tab = open_saved_game(logbook_of(night_after_laying(bucket_cove, cove_words[..2])))
+  tab = open_night(night_after_laying(bucket_cove, cove_words[..2]))
   tab.focus("Hint (3)")
   hold_enter(tab)
   expect remark(tab) == "RELOAD fits. The tide will follow it."
@@ -25,7 +27,7 @@ test "Enter still lays the word after the sound has been turned off" {
   spell(tab, "SAND")
   tab.click("Sound is on")
   tab.press("enter")
-  expect tab.texts(css("#countdown")) == ["Tide 1 in 2 words"] and tab.is_visible("Sound is off")
+  expect countdown(tab) == "Tide 1 in 2 words" and tab.is_visible("Sound is off")
 }
 
 test "no button in the side panel lays the word in hand, and each gives the keys back to the beach" {
@@ -35,7 +37,7 @@ test "no button in the side panel lays the word in hand, and each gives the keys
   buttons = tab.texts(css("aside button"))
   expect buttons.size >= 12
   for button in buttons {
-    tab.store(:local, "logbook", json.encode(book))
+    store_logbook(tab, book)
     tab.press("escape")
     draft(tab, down(9, 5, "O"))
     expect remark(tab) == "SO fits."
@@ -56,7 +58,7 @@ test "no button in the side panel lays the word in hand, and each gives the keys
 
 test "a letter can be picked and dug out by keys alone, and the keys then go back to the beach" {
   set_time_limit(180s)
-  tab = open_saved_game(logbook_of(night_after_laying(bucket_cove, cove_words[..1])))
+  tab = open_night(night_after_laying(bucket_cove, cove_words[..1]))
   expect position(tab) == "across from column 5, row 4."
   for key in ["down", "right", "right", "right", "right", "right"] { tab.press(key) }
   for _ in 0..20 {
@@ -68,17 +70,12 @@ test "a letter can be picked and dug out by keys alone, and the keys then go bac
   expect saved_logbook(tab).diaries["Bucket Cove"].moves[1..] == [:dig(at(9, 4))]
 }
 
-fn touch(tab: BrowserTab, square: Square, finger: Int) {
-  (x, y) = spot(tab, square)
-  tab.finger_down(css("#beach"), x, y, finger: finger)
-}
-
 test "pinching to zoom leaves the word where it was" {
   set_time_limit(180s)
   tab = open_game()
   spell(tab, "SAND")
-  touch(tab, at(2, 2), 1)
-  touch(tab, at(9, 7), 2)
+  touch(tab, at(2, 2))
+  touch(tab, at(9, 7), finger: 2)
   tab.cancel_touch()
   expect position(tab) == "across from column 5, row 5."
 }
@@ -92,10 +89,10 @@ test "a touch that's interrupted or joined by another changes nothing, wherever 
   for first in [on_word, off_word] {
     for end in [first, at(3, 2)] {
       for (second, is_canceled) in endings {
-        touch(tab, first, 1)
+        touch(tab, first)
         (x, y) = spot(tab, end)
         tab.finger_move(css("#beach"), x, y)
-        if second is some(square) { touch(tab, square, 2) }
+        if second is some(square) { touch(tab, square, finger: 2) }
         if is_canceled {
           tab.cancel_touch()
         } else {

@@ -12,7 +12,7 @@ import ./grid { all_squares }
 import ./helpers { across, at, date_of }
 import ./logbook { Logbook, Score }
 import ./night { Diary, Night }
-import ./player { lay, open_saved_game, open_stored_text, rack, remark, saved_logbook }
+import ./player { beach_cards, lay, open_saved_game, open_stored_text, rack, remark, saved_logbook }
 import ./words { all_words, text_of }
 
 // PESTLE, a swap, SEPTA, CON, two more swaps, APE and THREAT.
@@ -118,7 +118,7 @@ test "the page resumes an old save at its last move" with test_tabs {
   expect rack(tab) == "SFKXSTBEIA"
   expect tab.is_enabled("Hint (2)") and tab.is_disabled("New letters (0)")
   tab.click("Beaches")
-  expect tab.texts(css(".beach-card small"))[0] == "Best: 3 of 3 dry, in 4 words"
+  expect beach_cards(tab)[0] == "Best: 3 of 3 dry, in 4 words"
 }
 
 test "a night that used a word which has been removed stops there, and keeps its best"

@@ -1,10 +1,11 @@
 // These read the whole beach back from the canvas, and compare it with the flood that's proved.
-import test_tabs { BrowserTab, becomes_true, css, wait }
+import test_tabs { BrowserTab, becomes_true, wait }
 import ./flood { Flood }
 import ./grid { Square, all_squares, columns, rows }
-import ./helpers { across, at, down, logbook_of, night_after_laying, soggy_bottom }
-import ./night { Night }
-import ./player { color_of, draft, next_frame, open_daily, open_saved_game, remark, water_in_row }
+import ./helpers { across, at, down, night_after_laying, soggy_bottom }
+import ./player {
+  color_of, countdown, draft, next_frame, open_daily, open_night, remark, water_in_row, will_hold,
+}
 import ./wall { Placement }
 
 with test_tabs
@@ -18,8 +19,6 @@ const long_night: List<Placement> = [
 
 // How long a tide takes to reach its height.
 const rising_time = 2250ms
-
-fn resume(night: Night) -> BrowserTab { open_saved_game(logbook_of(night)) }
 
 // A tent hides the ground that it's on.
 fn chart(is_wet: fn(Square) -> Bool) -> List<Text> {
@@ -44,7 +43,7 @@ test "every tide is painted on just the squares that its preview was" {
   set_time_limit(600s)
   tide = each(1..=4)
   before = night_after_laying(soggy_bottom, long_night[..3 * tide - 1])
-  tab = resume(before)
+  tab = open_night(before)
   draft(tab, long_night[3 * tide - 1])
   next_frame()
   preview = painted(tab)
@@ -63,7 +62,7 @@ test "a word that's laid while a later tide is picked brings only the tide that'
   (due, picked) = (chart_of(after.floods[1]), chart_of(after.forecast(4)))
   expect due != picked and chart_of(after.forecast(3)) != picked
 
-  tab = resume(night_after_laying(soggy_bottom, long_night[..5]))
+  tab = open_night(night_after_laying(soggy_bottom, long_night[..5]))
   tab.click("Tide 4")
   draft(tab, long_night[5])
   next_frame()
@@ -72,17 +71,17 @@ test "a word that's laid while a later tide is picked brings only the tide that'
 
   tab.press("enter")
   wait(rising_time)
-  expect tab.texts(css("#countdown")) == ["Here comes tide 2"] and painted(tab) == due
+  expect countdown(tab) == "Here comes tide 2" and painted(tab) == due
 
   wait(2s)
-  expect tab.texts(css("#countdown")) == ["Tide 3 in 3 words"] and painted(tab) == picked
+  expect countdown(tab) == "Tide 3 in 3 words" and painted(tab) == picked
 }
 
 test "sleeping paints each remaining tide in turn, and a word in hand counts for nothing" {
   set_time_limit(300s)
   night = night_after_laying(soggy_bottom, long_night[..8])
-  tab = resume(night)
-  expect remark(tab) == "The wall will hold! You can sleep till dawn."
+  tab = open_night(night)
+  expect remark(tab) == will_hold
   draft(tab, long_night[8])
   tab.click("Sleep till dawn")
   for tide in [3, 4] {

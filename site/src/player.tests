@@ -2,9 +2,14 @@
 import json
 import test_tabs { BrowserTab, TestColor, css, open_blank_tab, open_tab, wait }
 import ./grid { Square }
+import ./helpers { logbook_of }
 import ./logbook { Logbook }
+import ./night { Night }
 import ./wall { Placement }
 import ./words { text_of }
+
+pub const usual_prompt = "Pick a square, then type a word or tap its letters."
+pub const will_hold = "The wall will hold! You can sleep till dawn."
 
 pub fn open_game() -> BrowserTab {
   tab = open_tab("/")
@@ -15,6 +20,15 @@ pub fn open_game() -> BrowserTab {
 pub fn open_daily(date: Str) -> BrowserTab {
   open_saved_game(Logbook { last_site: "Daily Sands, {date}" })
 }
+
+// Plays these words on January 4's beach, and waits for the first tide.
+pub fn open_january_4(words: [Placement]) -> BrowserTab {
+  tab = open_daily("2027-01-04")
+  lay_through_tide(tab, words)
+  tab
+}
+
+pub fn open_night(night: Night) -> BrowserTab { open_saved_game(logbook_of(night)) }
 
 pub fn open_saved_game(book: Logbook) -> BrowserTab { open_stored_text(json.encode(book)) }
 
@@ -30,10 +44,18 @@ pub fn saved_logbook(tab: BrowserTab) -> Logbook {
   json.decode<Logbook>(tab.stored(:local, "logbook") else "")
 }
 
+// Saves as another tab would. A tab that the browser has frozen doesn't hear of that.
+pub fn store_logbook(tab: BrowserTab, book: Logbook, is_heard: Bool = true) {
+  tab.store(:local, "logbook", json.encode(book), is_heard: is_heard)
+}
+
 pub fn visit_beach(tab: BrowserTab, name: Str) {
   tab.click("Beaches")
   tab.click(css(".beach-card", showing: name))
 }
+
+// The score or the par on each card, once "Beaches" is open.
+pub fn beach_cards(tab: BrowserTab) -> List<Text> { tab.texts(css(".beach-card small")) }
 
 // Opens "Beaches", where the month is March 2027, and turns the calendar back.
 pub fn open_calendar(tab: BrowserTab, months_back: Int) {
@@ -58,6 +80,12 @@ pub fn click_square(tab: BrowserTab, square: Square) {
   tab.pointer_up()
 }
 
+// Puts a finger on a square, and leaves it there.
+pub fn touch(tab: BrowserTab, square: Square, finger: Int = 1) {
+  (x, y) = spot(tab, square)
+  tab.finger_down(css("#beach"), x, y, finger: finger)
+}
+
 pub fn spell(tab: BrowserTab, word: Str) {
   for letter in word.lower_ascii().chars { tab.press("{letter}") }
 }
@@ -73,6 +101,26 @@ pub fn lay(tab: BrowserTab, placements: [Placement]) {
     draft(tab, placement)
     tab.press("enter")
   }
+}
+
+pub fn wait_out_tide() { wait(4s) }
+
+// Lays three words, waits for their tide, and lays the rest.
+pub fn lay_through_tide(tab: BrowserTab, words: [Placement]) {
+  lay(tab, words[..3])
+  wait_out_tide()
+  lay(tab, words[3..])
+}
+
+pub fn dig(tab: BrowserTab, square: Square, letter: Str) {
+  click_square(tab, square)
+  tab.click("Dig out the {letter}")
+}
+
+// Sleeps behind a wall that holds, so nothing is asked. A reload saves waiting for the tides.
+pub fn sleep_soundly(tab: BrowserTab) {
+  tab.click("Sleep till dawn")
+  tab.reload()
 }
 
 // Plays a night from dusk to dawn. A reload saves waiting for each tide.
@@ -94,6 +142,8 @@ pub fn position(tab: BrowserTab) -> Text {
 }
 
 pub fn remark(tab: BrowserTab) -> Text { tab.texts(css(".remark")).join("") }
+
+pub fn countdown(tab: BrowserTab) -> Text { tab.texts(css("#countdown")).join("") }
 
 pub fn rack(tab: BrowserTab) -> Text { tab.texts(css(".rack button:enabled")).join("") }
 

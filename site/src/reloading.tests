@@ -5,7 +5,7 @@ import test_tabs { BrowserTab, css }
 import ./coast { sites }
 import ./helpers { january_4 }
 import ./logbook { Logbook }
-import ./player { open_daily, open_game, play_night, remark, visit_beach }
+import ./player { open_daily, open_game, play_night, remark, store_logbook, visit_beach }
 
 with test_tabs
 
@@ -82,7 +82,7 @@ test "a tab that had no room to remember its beach doesn't go back to the one be
   tab.set_storage_full(true)
   visit_beach(tab, "Sea View")
   tab.set_storage_full(false)
-  tab.store(:local, "logbook", json.encode(Logbook { last_site: "Two Creeks" }))
+  store_logbook(tab, Logbook { last_site: "Two Creeks" })
   tab.reload()
   expect beach_in(tab) == "Two Creeks"
 }

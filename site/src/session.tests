@@ -5,7 +5,8 @@ import ./helpers {
 }
 import ./night { Diary }
 import ./player {
-  lay, open_game, open_saved_game, open_stored_text, remark, saved_logbook, spell, visit_beach,
+  beach_cards, countdown, lay, open_game, open_saved_game, open_stored_text, remark, saved_logbook,
+  spell, store_logbook, usual_prompt, visit_beach,
 }
 
 with test_tabs
@@ -16,17 +17,16 @@ test "a move in a tab that was left open doesn't wipe out the words laid in anot
   lay(tab, cove_words[..2])
   forgotten.click("New letters (3)")
   tab.reload()
-  expect tab.texts(css("#countdown")) == ["Tide 1 after this word"]
+  expect countdown(tab) == "Tide 1 after this word"
   expect tab.is_enabled("New letters (2)")
 }
 
-// A tab that the browser has frozen isn't told what the others save.
 test "whatever is done in a tab that missed a save, it keeps the newer night and shows it" {
   set_time_limit(300s)
   tab = open_game()
   lay(tab, [across(5, 8, "SAND")])
   newer = logbook_of(night_after_laying(bucket_cove, cove_words))
-  tab.store(:local, "logbook", json.encode(newer), is_heard: false)
+  store_logbook(tab, newer, is_heard: false)
   clicks = each(
     "Undo",
     "Hint (3)",
@@ -35,7 +35,7 @@ test "whatever is done in a tab that missed a save, it keeps the newer night and
     "Start over,Clear the wall",
   )
   for name in clicks.split(',') { tab.click(name) }
-  expect saved_logbook(tab) == newer and tab.texts(css("#countdown")) == ["Tide 2 in 2 words"]
+  expect saved_logbook(tab) == newer and countdown(tab) == "Tide 2 in 2 words"
   expect tab.is_visible("Another tab has played on this beach, so here's how it stands now.")
 }
 
@@ -46,12 +46,8 @@ test "another tab's move withdraws a question about the old wall, and leaves the
   (asking, agreeing) = each(("Sleep till dawn", "Sleep anyway"), ("Start over", "Clear the wall"))
   tab.click(asking)
   expect tab.is_visible(agreeing)
-  tab.store(
-    :local,
-    "logbook",
-    json.encode(logbook_of(night_after_laying(bucket_cove, cove_words[..3]))),
-  )
-  expect not tab.is_visible(agreeing) and tab.texts(css("#countdown")) == ["Tide 2 in 3 words"]
+  store_logbook(tab, logbook_of(night_after_laying(bucket_cove, cove_words[..3])))
+  expect not tab.is_visible(agreeing) and countdown(tab) == "Tide 2 in 3 words"
   expect remark(tab) == "Your Z is on top of a different letter."
 }
 
@@ -78,20 +74,19 @@ test "a night that can't all be replayed says so, and stays saved until the next
   book.diaries["Bucket Cove"] = Diary { moves }
   warning = "Part of your saved night couldn't be restored. Your next move will replace it."
   tab = open_saved_game(book)
-  expect remark(tab) == warning and tab.texts(css("#countdown")) == ["Tide 1 in 2 words"]
+  expect remark(tab) == warning and countdown(tab) == "Tide 1 in 2 words"
 
   visit_beach(tab, "Sea View")
-  expect remark(tab) == "Pick a square, then type a word or tap its letters."
+  expect remark(tab) == usual_prompt
   visit_beach(tab, "Bucket Cove")
   expect remark(tab) == warning and saved_logbook(tab) == book
 
   tab.click("New letters (3)")
-  expect remark(tab) == "Pick a square, then type a word or tap its letters."
+  expect remark(tab) == usual_prompt
   expect saved_logbook(tab).diaries["Bucket Cove"].moves == [moves[0], :swap]
 }
 
 const some_were_lost = "Some of your saved nights or scores couldn't be read. The rest are safe."
-const usual_prompt = "Pick a square, then type a word or tap its letters."
 
 const two_beaches = [
   `{"last_site":"Bucket Cove","diaries":{"Bucket Cove":{"moves":["swap"],"hints":[]},`,
@@ -105,7 +100,7 @@ const with_unknown_move =
 // What the list says of Bucket Cove and of Sea View.
 fn both_cards(tab: BrowserTab) -> List<Text> {
   tab.click("Beaches")
-  cards = tab.texts(css(".beach-card small"))
+  cards = beach_cards(tab)
   tab.click("Close")
   [cards[0], cards[3]]
 }
@@ -119,7 +114,7 @@ test "an unknown move loses only its own night, and the rest outlast later visit
 
   visit_beach(tab, "Soggy Bottom")
   tab.click("New letters (3)")
-  expect remark(tab) == "Pick a square, then type a word or tap its letters."
+  expect remark(tab) == usual_prompt
   tab.reload()
   expect both_cards(tab) == bests
   visit_beach(tab, "Bucket Cove")
@@ -203,6 +198,6 @@ test "after a logbook that can't be read at all, a night can be played and saved
   expect remark(tab) == "Your saved nights and scores couldn't be read, so this is a fresh start."
   lay(tab, cove_words[..1])
   tab.reload()
-  expect tab.texts(css("#countdown")) == ["Tide 1 in 2 words"]
-  expect remark(tab) == "Pick a square, then type a word or tap its letters."
+  expect countdown(tab) == "Tide 1 in 2 words"
+  expect remark(tab) == usual_prompt
 }

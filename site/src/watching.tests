@@ -5,8 +5,8 @@ import ./helpers {
   night_after_sleeping,
 }
 import ./player {
-  campers, click_square, lay, next_frame, open_daily, open_game, open_saved_game, play_night,
-  position, rack, remark, saved_logbook, spell, visit_beach, water_in_row,
+  campers, click_square, countdown, lay, next_frame, open_daily, open_game, open_night, play_night,
+  position, rack, remark, saved_logbook, spell, store_logbook, visit_beach, water_in_row,
 }
 
 with test_tabs
@@ -17,7 +17,7 @@ const show_wall = "Show a wall that holds"
 fn letters(tab: BrowserTab) -> Text { tab.texts(css(".rack button")).join("") }
 
 fn watch_the_fourth() -> BrowserTab {
-  tab = open_saved_game(logbook_of(night_after_sleeping(january_4, [])))
+  tab = open_night(night_after_sleeping(january_4, []))
   tab.click(show_wall)
   tab
 }
@@ -65,10 +65,7 @@ test "nothing can be played or started over while watching" {
 // The rack, the tide table, the campers, and the blue along the wall.
 fn sight(tab: BrowserTab) -> List<Text> {
   next_frame()
-  [letters(tab)]
-    + tab.texts(css("#countdown"))
-    + campers(tab)
-    + [3, 4, 6].map(row => water_in_row(tab, row))
+  [letters(tab), countdown(tab)] + campers(tab) + [3, 4, 6].map(row => water_in_row(tab, row))
 }
 
 test "each step looks as it does to someone who lays the same words" {
@@ -96,7 +93,7 @@ test "each step looks as it does to someone who lays the same words" {
 
 test "picking another beach ends the watching, and the first still has the player's own dawn" {
   set_time_limit(180s)
-  tab = open_saved_game(logbook_of(night_after_sleeping(bucket_cove, [])))
+  tab = open_night(night_after_sleeping(bucket_cove, []))
   tab.click(show_wall)
   for before, word in ["SLANTS", "ORDERS", "RELOAD", "AGENTS"] {
     tab.click("Next")
@@ -119,25 +116,20 @@ test "a word or a tide that was left picked isn't shown in the model" {
   at_dusk = sight(tab)
   tab.click("Tide 3")
   spell(tab, "SLANTS")
-  tab.store(:local, "logbook", json.encode(logbook_of(night_after_sleeping(bucket_cove, []))))
+  store_logbook(tab, logbook_of(night_after_sleeping(bucket_cove, [])))
   tab.click(show_wall)
   expect sight(tab) == at_dusk
 }
 
 test "another tab's moves don't disturb the watching, and are there afterward" {
   set_time_limit(180s)
-  tab = open_saved_game(logbook_of(night_after_sleeping(bucket_cove, [])))
+  tab = open_night(night_after_sleeping(bucket_cove, []))
   tab.click(show_wall)
   tab.click("Next")
-  tab.store(
-    :local,
-    "logbook",
-    json.encode(logbook_of(night_after_laying(bucket_cove, cove_words[..3]))),
-  )
-  expect remark(tab) == "Word 1 of 4: SLANTS."
-    and tab.texts(css("#countdown")) == ["Tide 1 in 2 words"]
+  store_logbook(tab, logbook_of(night_after_laying(bucket_cove, cove_words[..3])))
+  expect remark(tab) == "Word 1 of 4: SLANTS." and countdown(tab) == "Tide 1 in 2 words"
   tab.click("Back to my night")
-  expect tab.texts(css("#countdown")) == ["Tide 2 in 3 words"] and rack(tab).size == 10
+  expect countdown(tab) == "Tide 2 in 3 words" and rack(tab).size == 10
 }
 
 test "the beach and the watching controls are in view together, on a phone too" {
