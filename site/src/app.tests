@@ -9,7 +9,6 @@ import ./player {
 with test_tabs
 
 test "a typed word takes its letters from the rack, and is painted where it's laid" {
-  set_time_limit(180s)
   tab = open_game()
   expect rack(tab) == "SDTRSNLEOA" and tab.is_disabled("Lay word")
   draft(tab, across(5, 8, "SAND"))
@@ -24,7 +23,6 @@ test "a typed word takes its letters from the rack, and is painted where it's la
 }
 
 test "a word can be laid with the buttons, and Enter doesn't press the last one again" {
-  set_time_limit(180s)
   tab = open_game()
   for name in ["D", "O", "N", "Erase a letter", "T", "Across"] { tab.click(name) }
   expect position(tab) == "down from column 5, row 5." and remark(tab).starts_with("DOT fits.")
@@ -33,7 +31,6 @@ test "a word can be laid with the buttons, and Enter doesn't press the last one 
 }
 
 test "each mistake is explained, and can't be laid" {
-  set_time_limit(180s)
   tab = open_game()
   lay(tab, [across(4, 4, "SLANTS")])
   for (placement, reason) in [
@@ -54,7 +51,6 @@ test "each mistake is explained, and can't be laid" {
 }
 
 test "a draft is dragged by any letter, nudged by the arrows and turned by a tap" {
-  set_time_limit(180s)
   tab = open_game()
   spell(tab, "SAND")
   point_at(tab, at(6, 4))
@@ -70,7 +66,6 @@ test "a draft is dragged by any letter, nudged by the arrows and turned by a tap
 }
 
 test "an interrupted touch doesn't turn the draft" {
-  set_time_limit(180s)
   tab = open_game()
   touch(tab, at(4, 4))
   tab.cancel_touch()
@@ -79,14 +74,12 @@ test "an interrupted touch doesn't turn the draft" {
 }
 
 test "the browser's shortcuts and other keys aren't taken for letters" {
-  set_time_limit(180s)
   tab = open_game()
   for key in ["ctrl+a", "1", "f2", "backspace"] { tab.press(key) }
   expect remark(tab) == usual_prompt
 }
 
 test "the preview paints the next tide, or a later one that's picked" {
-  set_time_limit(180s)
   tab = open_game()
   expect campers(tab)
     == ["Mabel floods at tide 2", "Otto floods at tide 3", "Priya floods at tide 4"]
@@ -101,7 +94,6 @@ test "the preview paints the next tide, or a later one that's picked" {
 }
 
 test "the preview follows the draft, as soon as it's a word" {
-  set_time_limit(180s)
   tab = open_game()
   lay(tab, [across(4, 5, "STRAND")])
   expect countdown(tab) == "Tide 1 in 2 words" and tab.count(css(".laid")) == 1
@@ -117,7 +109,6 @@ test "the preview follows the draft, as soon as it's a word" {
 }
 
 test "the third word's victim is named beforehand, and is soaked afterward" {
-  set_time_limit(180s)
   tab = open_game()
   visit_beach(tab, "Sea View")
   lay(tab, [across(8, 9, "HE"), across(7, 9, "T")])
@@ -137,7 +128,6 @@ test "the third word's victim is named beforehand, and is soaked afterward" {
 }
 
 test "the beach and the rack fit the window together, and a tap lands on its square" {
-  set_time_limit(180s)
   tab = open_game()
   (width, height) = each((360, 640), (844, 390), (1280, 720))
   tab.resize(width, height)
@@ -187,7 +177,6 @@ fn has_trail(tab: BrowserTab, square: Square) -> Bool {
 }
 
 test "a trail leads to a tent that only a later tide will reach" {
-  set_time_limit(180s)
   tab = open_game()
   next_frame()
   expect has_trail(tab, at(3, 5)) and not has_trail(tab, at(8, 5))

@@ -33,7 +33,6 @@ test "the calendar runs from January 2026 to today, Monday first, and fits a pho
 }
 
 test "today goes by the player's own clock" {
-  set_time_limit(180s)
   tab = open_blank_tab()
   tab.set_time_zone("Pacific/Pago_Pago")
   tab.visit("/")
@@ -42,7 +41,6 @@ test "today goes by the player's own clock" {
 }
 
 test "the keys turn the months and pick a day, and none reaches the word in hand" {
-  set_time_limit(180s)
   tab = open_game()
   spell(tab, "SAND")
   open_calendar(tab, 1)
@@ -87,7 +85,6 @@ test "a day that was won before it had a par keeps its three stars" {
 }
 
 test "a scored day from before the calendar is listed, and has no par and nothing to watch" {
-  set_time_limit(180s)
   tab = open_stored_text(old_scores)
   tab.click("Beaches")
   expect tab.is_visible("Other days you've played")

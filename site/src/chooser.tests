@@ -13,7 +13,6 @@ import ./player {
 with test_tabs
 
 test "a night survives a reload, even in the middle of a tide" {
-  set_time_limit(180s)
   tab = open_game()
   lay(tab, cove_words[..3])
   tab.reload()
@@ -22,7 +21,6 @@ test "a night survives a reload, even in the middle of a tide" {
 }
 
 test "leaving during a tide doesn't flood the next beach, and the first is still there afterward" {
-  set_time_limit(180s)
   tab = open_game()
   lay(tab, cove_words[..3])
   visit_beach(tab, "Sea View")
@@ -44,7 +42,6 @@ test "leaving during a tide doesn't flood the next beach, and the first is still
 }
 
 test "a won beach leads on to the next, and keeps its score" {
-  set_time_limit(180s)
   tab = open_night(night_after_sleeping(bucket_cove, cove_words))
   expect dawn_stars(tab) == "3 of 3 stars"
   tab.click("On to Soggy Bottom")
@@ -64,7 +61,6 @@ test "two tabs on different beaches keep both nights" {
 }
 
 test "a damaged save gives a new game, and says so" {
-  set_time_limit(180s)
   tab = open_game()
   tab.store(:local, "logbook", "seaweed")
   tab.reload()
@@ -73,7 +69,6 @@ test "a damaged save gives a new game, and says so" {
 }
 
 test "every saved night has a button in the list or the calendar, even after a year of daily beaches" {
-  set_time_limit(180s)
   today = date_of("2027-03-01").day_number()
 
   // Someone who has flown west may have played tomorrow's.

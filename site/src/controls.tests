@@ -10,7 +10,6 @@ import ./player {
 with test_tabs
 
 test "Undo puts the word back in hand" {
-  set_time_limit(180s)
   tab = open_game()
   expect tab.is_disabled("Undo")
   lay(tab, [across(5, 8, "SAND")])
@@ -20,7 +19,6 @@ test "Undo puts the word back in hand" {
 }
 
 test "swaps count down, and each deals a new rack" {
-  set_time_limit(180s)
   tab = open_game()
   for left in [3, 2, 1] {
     before = rack(tab)
@@ -32,7 +30,6 @@ test "swaps count down, and each deals a new rack" {
 }
 
 test "a hint is put in hand, and Enter lays it" {
-  set_time_limit(180s)
   tab = open_game()
   tab.click("Hint (3)")
   expect remark(tab) == "SLANTS fits."
@@ -47,7 +44,6 @@ fn is_daily_hint_clean(tab: BrowserTab) -> Bool {
 }
 
 test "a beach whose best first word is coarse gives another as its hint" {
-  set_time_limit(180s)
   (date, coarse) = each(("2027-04-13", "FAGGED"), ("2027-01-05", "DAMN"), ("2027-01-11", "FRIG"))
   tab = open_daily(date)
   tab.click("Hint (3)")
@@ -56,7 +52,6 @@ test "a beach whose best first word is coarse gives another as its hint" {
 }
 
 test "a hint for a third word isn't coarse either" {
-  set_time_limit(180s)
   tab = open_daily("2027-01-07")
   lay(tab, [across(7, 3, "PESTLE"), across(3, 4, "KORMA")])
   tab.click("Hint (3)")
@@ -65,7 +60,6 @@ test "a hint for a third word isn't coarse either" {
 }
 
 test "a player may lay a coarse word and keep it, and the next hint doesn't lengthen it" {
-  set_time_limit(180s)
   tab = open_daily("2027-01-05")
   draft(tab, across(3, 3, "DAMN"))
   expect remark(tab) == "DAMN fits."
@@ -79,7 +73,6 @@ test "a player may lay a coarse word and keep it, and the next hint doesn't leng
 }
 
 test "each paid hint can be fetched again after a reload, until it's laid" {
-  set_time_limit(180s)
   tab = open_night(Night(bucket_cove, diary: Diary { hints: cove_words[1..3] }))
   tab.click("Hint (1)")
   tab.reload()
@@ -94,7 +87,6 @@ test "each paid hint can be fetched again after a reload, until it's laid" {
 }
 
 test "a reload doesn't bring back a word that was undone, a hint or a swap" {
-  set_time_limit(180s)
   tab = open_game()
   lay(tab, [across(5, 8, "SAND")])
   tab.click("Undo")

@@ -59,7 +59,6 @@ test "a copied night earns two stars and is told why, until another opening has 
 }
 
 test "watching after a win with the same opening takes nothing from it" {
-  set_time_limit(180s)
   tab = open_night(night_after_sleeping(january_4, four_words))
   tab.click("Show a wall that holds")
   tab.click("Back to my night")
@@ -67,7 +66,6 @@ test "watching after a win with the same opening takes nothing from it" {
 }
 
 test "a model that's opened in one tab is warned of in another" {
-  set_time_limit(180s)
   (watcher, player) = (open_night(night_after_sleeping(january_4, [])), open_game())
   watcher.click("Show a wall that holds")
   player.click("Try again")
@@ -76,7 +74,6 @@ test "a model that's opened in one tab is warned of in another" {
 }
 
 test "a tab that never heard of the watching still earns only two" {
-  set_time_limit(180s)
   var book = logbook_of(night_after_sleeping(january_4, four_words))
   _ = book.diaries[january_4.name].moves.pop()
   book.bests.clear()
@@ -90,7 +87,6 @@ test "a tab that never heard of the watching still earns only two" {
 }
 
 test "watching is remembered while storage is full" {
-  set_time_limit(180s)
   tab = open_night(night_after_sleeping(january_4, []))
   tab.set_storage_full(true)
   watch_and_try_again(tab)

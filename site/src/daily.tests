@@ -20,7 +20,6 @@ test "each day of a year has a beach of its own, which is the same whenever it's
 }
 
 test "the daily beach is in the list, and is still there after a reload" with test_tabs {
-  set_time_limit(180s)
   tab = open_game()
   visit_beach(tab, "Daily Sands")
   letters = rack(tab)
@@ -29,7 +28,6 @@ test "the daily beach is in the list, and is still there after a reload" with te
 }
 
 test "yesterday's night can be picked up again after a look at today's beach" with test_tabs {
-  set_time_limit(180s)
   yesterday = site_named("Daily Sands, 2027-02-28") else panic("that's a date")
   tab = open_night(Night(yesterday, diary: Diary { moves: [:swap] }))
   visit_beach(tab, "Daily Sands, 2027-03-01")
@@ -52,7 +50,6 @@ test par_on {
 expect par_on(each("2027-01-02", "2028-02-29", "2028-12-31")) is some(par) and par <= 11
 
 test "only a charted day shows a par, and says that it can be held" with test_tabs {
-  set_time_limit(180s)
   (date, is_charted) = each(("2026-01-01", true), ("2025-12-31", false))
   tab = open_daily(date)
   expect tab.is_visible("Par: 9 words") == is_charted
@@ -61,7 +58,6 @@ test "only a charted day shows a par, and says that it can be held" with test_ta
 }
 
 test "today's card shows its par" with test_tabs {
-  set_time_limit(180s)
   tab = open_game()
   tab.click("Beaches")
   expect beach_cards(tab)[6] == "4 tents, par {par_on("2027-03-01") else 0}"

@@ -8,7 +8,6 @@ import ./player {
 with test_tabs
 
 test "the third word brings the flood that was painted as its preview" {
-  set_time_limit(180s)
   tab = open_game()
   lay(tab, [across(4, 3, "STRAND"), down(8, 3, "NO")])
   next_frame()
@@ -33,7 +32,6 @@ test "the third word brings the flood that was painted as its preview" {
 }
 
 test "a good wall lets everyone sleep dry" {
-  set_time_limit(180s)
   tab = open_game()
   lay_through_tide(tab, cove_words)
   expect remark(tab) == will_hold
@@ -49,7 +47,6 @@ test "a good wall lets everyone sleep dry" {
 }
 
 test "sleeping behind a leaky wall asks first, and dawn says who got wet" {
-  set_time_limit(180s)
   tab = open_game()
   lay(tab, cove_words[..3])
   wait_out_tide()
@@ -73,7 +70,6 @@ test "sleeping behind a leaky wall asks first, and dawn says who got wet" {
 }
 
 test "sleeping asks first for a single tent too, and floods only that one" {
-  set_time_limit(180s)
   tab = open_game()
   lay(tab, cove_words[..3])
   tab.reload()

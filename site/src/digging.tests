@@ -12,7 +12,6 @@ import ./player {
 with test_tabs
 
 test "a dig makes room for a better letter, and costs no word or star" {
-  set_time_limit(180s)
   tab = open_daily("2026-03-25")
   lay_through_tide(tab, [
     across(9, 5, "LAPDOG"), across(5, 6, "PANDAS"), across(1, 7, "LOOFAH"), down(2, 4, "ALTO"),
@@ -39,7 +38,6 @@ fn figure_on(tab: BrowserTab, square: Square) -> List<Text> {
 }
 
 test "the blue and the fates follow a dig at once, and the tides then come through the hole" {
-  set_time_limit(180s)
   tab = open_daily("2027-01-04")
   tab.click("Tide 2")
   click_square(tab, at(0, 9))
@@ -73,7 +71,6 @@ test "the blue and the fates follow a dig at once, and the tides then come throu
 }
 
 test "a hole can be filled again, and undoing that stops at the dig" {
-  set_time_limit(180s)
   tab = open_january_4(four_words)
   dig(tab, keystone, "S")
   draft(tab, four_words[0])
@@ -91,7 +88,6 @@ test "a hole can be filled again, and undoing that stops at the dig" {
 }
 
 test "the spade needs a picked letter and an empty hand, and leaves the tides and the deal alone" {
-  set_time_limit(180s)
   tab = open_daily("2027-01-04")
   expect tab.is_disabled("Dig (1)")
   lay(tab, four_words[..2])
@@ -123,7 +119,6 @@ test "a dig that would break a word is explained, and spends nothing" {
 }
 
 test "there's no digging while a tide comes in, at dawn or while watching" {
-  set_time_limit(180s)
   tab = open_january_4(four_words)
   expect tab.count(css(".tools button")) == 5
   tab.click("Sleep till dawn")
@@ -185,7 +180,6 @@ test "a tab that missed another's dig can't dig too, or undo its way back to the
 }
 
 test "a hint after a dig mends the wall as it stands" {
-  set_time_limit(180s)
   tab = open_january_4(four_words)
   dig(tab, keystone, "S")
   tab.click("Hint (3)")
@@ -204,7 +198,6 @@ const old_four_words = [
 ].join("")
 
 test "a night from before the spade opens as it did, with the spade unused" {
-  set_time_limit(180s)
   tab = open_stored_text(old_four_words)
   expect rack(tab) == "NMSNLLTUIU" and tab.is_visible("Dig (1)") and remark(tab) == will_hold
   tab.click("Undo")
@@ -212,7 +205,6 @@ test "a night from before the spade opens as it did, with the spade unused" {
 }
 
 test "on a phone, a letter is dug out by touch alone, and nothing scrolls sideways" {
-  set_time_limit(180s)
   tab = open_blank_tab()
   tab.add_touch_screen()
   tab.resize(390, 844)

@@ -19,7 +19,6 @@ fn undo_and_erase(tab: BrowserTab) {
 }
 
 test "Hint is disabled while the wall will hold, and a word in hand makes no difference" {
-  set_time_limit(180s)
   tab = open_january_4(four_words[..3])
   draft(tab, four_words[3])
   expect tab.is_enabled("Hint (3)")
@@ -37,7 +36,6 @@ test "Hint is disabled while the wall will hold, and a word in hand makes no dif
 }
 
 test "Hint comes back when a dig puts a tent at risk, until the hole is mended" {
-  set_time_limit(180s)
   tab = open_january_4(four_words)
   dig(tab, keystone, "S")
   tab.click("Hint (3)")
@@ -48,7 +46,6 @@ test "Hint comes back when a dig puts a tent at risk, until the hole is mended" 
 }
 
 test "Hint is disabled once everyone is soaked" {
-  set_time_limit(180s)
   tab = open_night(soaked_night())
   expect remark(tab) == "Everyone is soaked. You may as well sleep till dawn."
   expect tab.is_disabled("Hint (3)") and tab.is_enabled("New letters (3)")
@@ -62,7 +59,6 @@ fn take_and_lay(tab: BrowserTab, buttons: [Str]) {
 }
 
 test "with no hints left, an earlier one that fits is offered again, for nothing" {
-  set_time_limit(180s)
   tab = open_daily("2027-01-04")
   take_and_lay(tab, ["Hint (3)", "Hint (2)"])
   tab.click("Hint (1)")
@@ -79,7 +75,6 @@ test "with no hints left, an earlier one that fits is offered again, for nothing
 }
 
 test "a hint that has been laid is offered again once a dig makes room for it" {
-  set_time_limit(180s)
   tab = open_daily("2027-01-04")
   take_and_lay(tab, ["Hint (3)", "Hint (2)", "Hint (1)"])
   wait_out_tide()
@@ -90,7 +85,6 @@ test "a hint that has been laid is offered again once a dig makes room for it" {
 }
 
 test "of two paid hints that fit, the later is offered, but neither is while the wall will hold" {
-  set_time_limit(180s)
   (sterns, stills) = (four_words[0], seven_words[4])
   (earlier, later, expected) = each(
     (sterns, stills, "STILLS down from column 1, row 5."),

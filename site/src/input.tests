@@ -14,7 +14,6 @@ fn hold_enter(tab: BrowserTab) {
 }
 
 test "a slow press of Enter on Hint doesn't lay the hint too" {
-  set_time_limit(180s)
   tab = open_night(night_after_laying(bucket_cove, cove_words[..2]))
   tab.focus("Hint (3)")
   hold_enter(tab)
@@ -22,7 +21,6 @@ test "a slow press of Enter on Hint doesn't lay the hint too" {
 }
 
 test "Enter still lays the word after the sound has been turned off" {
-  set_time_limit(180s)
   tab = open_game()
   spell(tab, "SAND")
   tab.click("Sound is on")
@@ -57,7 +55,6 @@ test "no button in the side panel lays the word in hand, and each gives the keys
 }
 
 test "a letter can be picked and dug out by keys alone, and the keys then go back to the beach" {
-  set_time_limit(180s)
   tab = open_night(night_after_laying(bucket_cove, cove_words[..1]))
   expect position(tab) == "across from column 5, row 4."
   for key in ["down", "right", "right", "right", "right", "right"] { tab.press(key) }
@@ -71,7 +68,6 @@ test "a letter can be picked and dug out by keys alone, and the keys then go bac
 }
 
 test "pinching to zoom leaves the word where it was" {
-  set_time_limit(180s)
   tab = open_game()
   spell(tab, "SAND")
   touch(tab, at(2, 2))

@@ -4,7 +4,6 @@ import ./player { open_game, position, remark, spell }
 with test_tabs
 
 test "keys don't reach the beach while the help is open, and do again afterward" {
-  set_time_limit(180s)
   tab = open_game()
   spell(tab, "SAND")
   tab.click("How to play")
@@ -21,14 +20,12 @@ test "keys don't reach the beach while the help is open, and do again afterward"
 }
 
 test "the help tells of the spade" {
-  set_time_limit(180s)
   tab = open_game()
   tab.click("How to play")
   expect tab.has_text(css(".help"), "dig it out with the spade")
 }
 
 test "sound stays off once it's been turned off" {
-  set_time_limit(180s)
   tab = open_game()
   tab.click("Sound is on")
   tab.reload()

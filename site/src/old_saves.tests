@@ -112,7 +112,6 @@ test "an old save is dealt the same letters after each of its moves" {
 
 // The page runs as JavaScript, and the tests above don't.
 test "the page resumes an old save at its last move" with test_tabs {
-  set_time_limit(180s)
   tab = open_stored_text(old_logbook)
   expect tab.texts(css("aside h2")) == ["Tide 2 after this word", "Daily Sands, 2027-01-07"]
   expect rack(tab) == "SFKXSTBEIA"
@@ -123,7 +122,6 @@ test "the page resumes an old save at its last move" with test_tabs {
 
 test "a night that used a word which has been removed stops there, and keeps its best"
     with test_tabs {
-  set_time_limit(180s)
   (day, best) = ("Daily Sands, 2027-02-26", Score { dry: 4, words: 7 })
   var book = Logbook { last_site: day }
   book.diaries[day] = Diary { moves: [:lay(across(2, 3, "TRANSL"))] }

@@ -67,7 +67,6 @@ test "whatever the tabs do, each comes back to its own beach, with the night as 
 }
 
 test "a tab that remembers no beach, or one that doesn't exist, reloads on the last that was used" {
-  set_time_limit(180s)
   (tab, other) = (open_game(), open_game())
   visit_beach(other, "Sea View")
   expect tab.stored(:session, "site") == "Bucket Cove"
@@ -77,7 +76,6 @@ test "a tab that remembers no beach, or one that doesn't exist, reloads on the l
 }
 
 test "a tab that had no room to remember its beach doesn't go back to the one before" {
-  set_time_limit(180s)
   tab = open_game()
   tab.set_storage_full(true)
   visit_beach(tab, "Sea View")

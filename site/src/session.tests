@@ -12,7 +12,6 @@ import ./player {
 with test_tabs
 
 test "a move in a tab that was left open doesn't wipe out the words laid in another" {
-  set_time_limit(180s)
   (forgotten, tab) = (open_game(), open_game())
   lay(tab, cove_words[..2])
   forgotten.click("New letters (3)")
@@ -40,7 +39,6 @@ test "whatever is done in a tab that missed a save, it keeps the newer night and
 }
 
 test "another tab's move withdraws a question about the old wall, and leaves the word in hand" {
-  set_time_limit(180s)
   tab = open_game()
   spell(tab, "ZOO")
   (asking, agreeing) = each(("Sleep till dawn", "Sleep anyway"), ("Start over", "Clear the wall"))
@@ -52,7 +50,6 @@ test "another tab's move withdraws a question about the old wall, and leaves the
 }
 
 test "a night goes on while storage is full or after it's cleared, and is saved again" {
-  set_time_limit(180s)
   tab = open_game()
   tab.click("Hint (3)")
   tab.press("enter")
@@ -66,8 +63,6 @@ test "a night goes on while storage is full or after it's cleared, and is saved 
 }
 
 test "a night that can't all be replayed says so, and stays saved until the next move" {
-  set_time_limit(180s)
-
   // DRS stands for a word that an earlier version's list had.
   moves: List<Move> = [:lay(cove_words[0]), :lay(down(4, 2, "DRS")), :swap]
   var book = Logbook { last_site: "Bucket Cove" }
@@ -106,7 +101,6 @@ fn both_cards(tab: BrowserTab) -> List<Text> {
 }
 
 test "an unknown move loses only its own night, and the rest outlast later visits and moves" {
-  set_time_limit(180s)
   bests: List<Text> = ["Best: 3 of 3 dry, in 4 words", "Best: 5 of 5 dry, in 9 words"]
   tab = open_stored_text(with_unknown_move)
   expect remark(tab) == some_were_lost and tab.is_enabled("New letters (2)")
@@ -127,7 +121,6 @@ test "an unknown move loses only its own night, and the rest outlast later visit
 }
 
 test "a score that can't be read loses only itself" {
-  set_time_limit(180s)
   tab = open_stored_text(two_beaches.replace(`{"dry":5,"words":9}`, `{"dry":"five"}`))
   expect remark(tab) == some_were_lost and tab.is_enabled("New letters (2)")
   expect both_cards(tab) == ["Best: 3 of 3 dry, in 4 words", "5 tents, par 9"]
@@ -136,7 +129,6 @@ test "a score that can't be read loses only itself" {
 }
 
 test "a night with no list of moves is reported, and one with an empty list isn't" {
-  set_time_limit(180s)
   (moves, expected) = each((`"mover":["swap"]`, some_were_lost), (`"moves":[]`, usual_prompt))
   tab = open_stored_text(
     [
@@ -152,7 +144,6 @@ test "a night with no list of moves is reported, and one with an empty list isn'
 }
 
 test "a section that's null is reported, and one that's empty isn't" {
-  set_time_limit(180s)
   (diaries, expected) = each(("null", some_were_lost), ("\{}", usual_prompt))
   tab = open_stored_text(
     [
@@ -167,21 +158,18 @@ test "a section that's null is reported, and one that's empty isn't" {
 }
 
 test "a page that opens at dawn still tells of the damage" {
-  set_time_limit(180s)
   won = json.encode(logbook_of(night_after_sleeping(bucket_cove, cove_words)))
   tab = open_stored_text(won.replace(`"bests":{`, `"bests":{"Sea View":5,`))
   expect remark(tab) == some_were_lost and tab.is_visible("Everyone slept dry!")
 }
 
 test "a night that's cut short in a damaged logbook gets both warnings" {
-  set_time_limit(180s)
   tab = open_stored_text(with_unknown_move.replace(`"swap"`, `"swap","swap","swap","swap"`))
   expect remark(tab)
     == "{some_were_lost} Part of your saved night couldn't be restored. Your next move will replace it."
 }
 
 test "two open tabs go on saving after a night is damaged, and keep the rest" {
-  set_time_limit(180s)
   (first, second) = (open_stored_text(two_beaches), open_game())
   visit_beach(second, "Sea View")
   first.store(:local, "logbook", with_unknown_move, is_heard: each(true, false))
@@ -193,7 +181,6 @@ test "two open tabs go on saving after a night is damaged, and keep the rest" {
 }
 
 test "after a logbook that can't be read at all, a night can be played and saved" {
-  set_time_limit(180s)
   tab = open_stored_text("not a logbook")
   expect remark(tab) == "Your saved nights and scores couldn't be read, so this is a fresh start."
   lay(tab, cove_words[..1])

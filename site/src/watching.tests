@@ -50,7 +50,6 @@ test "a model is offered only at dawn, is stepped through, and leaves the player
 }
 
 test "nothing can be played or started over while watching" {
-  set_time_limit(180s)
   tab = watch_the_fourth()
   tab.press("enter")
   (before, place) = (saved_logbook(tab), position(tab))
@@ -92,7 +91,6 @@ test "each step looks as it does to someone who lays the same words" {
 }
 
 test "picking another beach ends the watching, and the first still has the player's own dawn" {
-  set_time_limit(180s)
   tab = open_night(night_after_sleeping(bucket_cove, []))
   tab.click(show_wall)
   for before, word in ["SLANTS", "ORDERS", "RELOAD", "AGENTS"] {
@@ -111,7 +109,6 @@ test "picking another beach ends the watching, and the first still has the playe
 }
 
 test "a word or a tide that was left picked isn't shown in the model" {
-  set_time_limit(180s)
   tab = open_game()
   at_dusk = sight(tab)
   tab.click("Tide 3")
@@ -122,7 +119,6 @@ test "a word or a tide that was left picked isn't shown in the model" {
 }
 
 test "another tab's moves don't disturb the watching, and are there afterward" {
-  set_time_limit(180s)
   tab = open_night(night_after_sleeping(bucket_cove, []))
   tab.click(show_wall)
   tab.click("Next")
@@ -133,7 +129,6 @@ test "another tab's moves don't disturb the watching, and are there afterward" {
 }
 
 test "the beach and the watching controls are in view together, on a phone too" {
-  set_time_limit(180s)
   tab = watch_the_fourth()
   for (width, height) in [(390, 844), (360, 640), (568, 320), (844, 390), (1280, 720)] {
     tab.resize(width, height)

@@ -44,7 +44,6 @@ test "a word with two everyday spellings has both" {
 }
 
 test "the page refuses a surname and an abbreviation" with test_tabs {
-  set_time_limit(180s)
   (date, word) = each(("2027-11-19", across(1, 5, "MCCOY")), ("2027-02-26", across(2, 3, "TRANSL")))
   tab = open_daily(date)
   draft(tab, word)
@@ -52,7 +51,6 @@ test "the page refuses a surname and an abbreviation" with test_tabs {
 }
 
 test "Bucket Cove's first rack can lay LEARNT" with test_tabs {
-  set_time_limit(180s)
   tab = open_game()
   draft(tab, across(4, 8, "LEARNT"))
   expect remark(tab) == "LEARNT fits."
