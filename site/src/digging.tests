@@ -179,14 +179,6 @@ test "a tab that missed another's dig can't dig too, or undo its way back to the
   expect is_bare(tab, spare) and not is_bare(tab, keystone)
 }
 
-test "a hint after a dig mends the wall as it stands" {
-  tab = open_january_4(four_words)
-  dig(tab, keystone, "S")
-  tab.click("Hint (3)")
-  tab.press("enter")
-  expect remark(tab) == will_hold and tab.is_disabled("Hint (2)") and tab.is_disabled("Dig (0)")
-}
-
 // The page wrote this before it had a spade.
 const old_four_words = [
   `{"last_site":"Daily Sands, 2027-01-04","diaries":{"Daily Sands, 2027-01-04":{"moves":[`,

@@ -1,3 +1,4 @@
+// Which word the search suggests. The button that asks for one is in hint_button.tests.
 import time { Date }
 import ./daily
 import ./game { test_game }
