@@ -1,10 +1,6 @@
 import test_tabs { css, open_blank_tab }
 import ./helpers { january_4, night_after_sleeping, seven_words }
-import ./logbook { Score }
-import ./player {
-  dawn_stars, open_calendar, open_game, open_night, open_stored_text, play_night, remark,
-  saved_logbook, spell,
-}
+import ./player { open_calendar, open_game, open_night, remark, spell }
 
 with test_tabs
 
@@ -65,32 +61,4 @@ test "a day shows its stars, or that it's begun, and a visit leaves it untouched
   open_calendar(tab, 2)
   expect tab.texts(css(".day"))[3..6] == ["4 ★★★", "5 begun", "6"]
   expect tab.is_visible("3 stars this month") and not tab.is_visible("Other days you've played")
-}
-
-const old_scores = [
-  `{"last_site":"Bucket Cove","diaries":{},"bests":{"Daily Sands, 2027-01-04":{"dry":4,"words":9},`,
-  `"Daily Sands, 2025-12-31":{"dry":2,"words":12}}}`,
-].join("")
-
-test "a day that was won before it had a par keeps its three stars" {
-  set_time_limit(300s)
-  tab = open_stored_text(old_scores)
-  open_calendar(tab, 2)
-  tab.click("2027-01-04, 3 of 3 stars")
-  play_night(tab, seven_words)
-  expect dawn_stars(tab) == "2 of 3 stars"
-  expect saved_logbook(tab).bests[january_4.name] == Score { dry: 4, words: 7 }
-  open_calendar(tab, 2)
-  expect tab.texts(css(".day"))[3] == "4 ★★★"
-}
-
-test "a scored day from before the calendar is listed, and has no par and nothing to watch" {
-  tab = open_stored_text(old_scores)
-  tab.click("Beaches")
-  expect tab.is_visible("Other days you've played")
-    and tab.texts(css(".days button")) == ["2025-12-31"]
-  tab.click("2025-12-31")
-  play_night(tab, [])
-  expect tab.texts(css(".dawn p")) == ["You laid 0 words."]
-  expect tab.texts(css(".choices button")) == ["Try again", "Copy a postcard"]
 }

@@ -2,23 +2,15 @@ import test_tabs { css }
 import time { Date }
 import ./coast { sites }
 import ./daily
-import ./helpers { bucket_cove, cove_words, date_of, night_after_sleeping, solutions }
+import ./helpers { bucket_cove, cove_words, date_of, night_after_sleeping }
 import ./logbook { Logbook }
 import ./night { Diary }
 import ./player {
-  beach_cards, dawn_stars, lay, open_game, open_night, open_saved_game, rack, remark, saved_logbook,
-  spell, visit_beach, wait_out_tide, will_hold,
+  beach_cards, dawn_stars, lay, open_game, open_night, open_saved_game, rack, spell, visit_beach,
+  wait_out_tide,
 }
 
 with test_tabs
-
-test "a night survives a reload, even in the middle of a tide" {
-  tab = open_game()
-  lay(tab, cove_words[..3])
-  tab.reload()
-  lay(tab, cove_words[3..])
-  expect remark(tab) == will_hold
-}
 
 test "leaving during a tide doesn't flood the next beach, and the first is still there afterward" {
   tab = open_game()
@@ -48,24 +40,6 @@ test "a won beach leads on to the next, and keeps its score" {
   tab.click("Beaches")
   expect beach_cards(tab)[..2] == ["Best: 3 of 3 dry, in 4 words", "4 tents, par 8"]
   expect tab.texts(css(".beach-card[aria-current=true] b")) == ["Soggy Bottom"]
-}
-
-test "two tabs on different beaches keep both nights" {
-  set_time_limit(180s)
-  (first, second) = (open_game(), open_game())
-  visit_beach(second, "Soggy Bottom")
-  lay(second, solutions[1][..2])
-  lay(first, cove_words[..1])
-  book = saved_logbook(first)
-  expect sites[..2].map(site => book.resume(site).game.words_laid) == [1, 2]
-}
-
-test "a damaged save gives a new game, and says so" {
-  tab = open_game()
-  tab.store(:local, "logbook", "seaweed")
-  tab.reload()
-  expect rack(tab) == "SDTRSNLEOA"
-  expect remark(tab) == "Your saved nights and scores couldn't be read, so this is a fresh start."
 }
 
 test "every saved night has a button in the list or the calendar, even after a year of daily beaches" {

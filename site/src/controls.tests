@@ -24,17 +24,3 @@ test "swaps count down, and each deals a new rack" {
 
   expect tab.is_disabled("New letters (0)")
 }
-
-test "a reload doesn't bring back a word that was undone, a hint or a swap" {
-  tab = open_game()
-  lay(tab, [across(5, 8, "SAND")])
-  tab.click("Undo")
-  tab.reload()
-  expect rack(tab) == "SDTRSNLEOA" and countdown(tab) == "Tide 1 in 3 words"
-  tab.click("Hint (3)")
-  tab.reload()
-  expect tab.is_enabled("Hint (2)")
-  tab.click("New letters (3)")
-  tab.reload()
-  expect rack(tab) == "SSLGNNFEEO" and tab.is_enabled("New letters (2)")
-}

@@ -2,11 +2,13 @@
 import json
 import test_tabs { BrowserTab, css, open_blank_tab }
 import ./grid { Square }
-import ./helpers { across, at, down, four_words, january_4, keystone }
+import ./helpers {
+  across, at, down, four_words, january_4, keystone, logbook_of, night_after_laying,
+}
 import ./player {
   campers, click_square, color_of, countdown, dawn_stars, dig, draft, lay, lay_through_tide,
-  next_frame, open_daily, open_game, open_january_4, open_stored_text, rack, remark, saved_logbook,
-  sleep_soundly, spell, store_logbook, touch, wait_out_tide, water_in_row, will_hold,
+  next_frame, open_daily, open_game, open_january_4, rack, remark, saved_logbook, sleep_soundly,
+  spell, store_logbook, touch, wait_out_tide, water_in_row, will_hold,
 }
 
 with test_tabs
@@ -179,28 +181,11 @@ test "a tab that missed another's dig can't dig too, or undo its way back to the
   expect is_bare(tab, spare) and not is_bare(tab, keystone)
 }
 
-// The page wrote this before it had a spade.
-const old_four_words = [
-  `{"last_site":"Daily Sands, 2027-01-04","diaries":{"Daily Sands, 2027-01-04":{"moves":[`,
-  `{"lay":{"start":{"column":0,"row":4},"direction":"across","word":[83,84,69,82,78,83]}},`,
-  `{"lay":{"start":{"column":5,"row":3},"direction":"across","word":[73,77,80,85,82,69]}},`,
-  `{"lay":{"start":{"column":8,"row":2},"direction":"down","word":[66,85,82,80,69,68]}},`,
-  `{"lay":{"start":{"column":8,"row":6},"direction":"across","word":[69,88,73,83,84,83]}}],`,
-  `"hints":[]}},"bests":{},"stars":{},"watched":{}}`,
-].join("")
-
-test "a night from before the spade opens as it did, with the spade unused" {
-  tab = open_stored_text(old_four_words)
-  expect rack(tab) == "NMSNLLTUIU" and tab.is_visible("Dig (1)") and remark(tab) == will_hold
-  tab.click("Undo")
-  expect remark(tab) == "EXISTS fits." and countdown(tab) == "Tide 2 in 3 words"
-}
-
 test "on a phone, a letter is dug out by touch alone, and nothing scrolls sideways" {
   tab = open_blank_tab()
   tab.add_touch_screen()
   tab.resize(390, 844)
-  tab.store(:local, "logbook", old_four_words)
+  store_logbook(tab, logbook_of(night_after_laying(january_4, four_words)))
   tab.visit("/")
   tab.set_frame_rate(4)
 

@@ -9,10 +9,13 @@ import ./beach { Beach, from_chart }
 import ./coast { Site, sites }
 import ./daily
 import ./grid { all_squares }
-import ./helpers { across, at, date_of }
+import ./helpers { across, at, date_of, january_4, seven_words }
 import ./logbook { Logbook, Score }
 import ./night { Diary, Night }
-import ./player { beach_cards, lay, open_saved_game, open_stored_text, rack, remark, saved_logbook }
+import ./player {
+  beach_cards, countdown, dawn_stars, lay, open_calendar, open_saved_game, open_stored_text,
+  play_night, rack, remark, saved_logbook, will_hold,
+}
 import ./words { all_words, text_of }
 
 // PESTLE, a swap, SEPTA, CON, two more swaps, APE and THREAT.
@@ -132,4 +135,50 @@ test "a night that used a word which has been removed stops there, and keeps its
     == "Part of your saved night couldn't be restored. Your next move will replace it."
   tab.click("New letters (3)")
   expect saved_logbook(tab).diaries[day].moves == [:swap] and saved_logbook(tab).bests[day] == best
+}
+
+// The page wrote this before it had a spade.
+const old_four_words = [
+  `{"last_site":"Daily Sands, 2027-01-04","diaries":{"Daily Sands, 2027-01-04":{"moves":[`,
+  `{"lay":{"start":{"column":0,"row":4},"direction":"across","word":[83,84,69,82,78,83]}},`,
+  `{"lay":{"start":{"column":5,"row":3},"direction":"across","word":[73,77,80,85,82,69]}},`,
+  `{"lay":{"start":{"column":8,"row":2},"direction":"down","word":[66,85,82,80,69,68]}},`,
+  `{"lay":{"start":{"column":8,"row":6},"direction":"across","word":[69,88,73,83,84,83]}}],`,
+  `"hints":[]}},"bests":{},"stars":{},"watched":{}}`,
+].join("")
+
+test "a night from before the spade opens as it did, with the spade unused" with test_tabs {
+  tab = open_stored_text(old_four_words)
+  expect rack(tab) == "NMSNLLTUIU" and tab.is_visible("Dig (1)") and remark(tab) == will_hold
+  tab.click("Undo")
+  expect remark(tab) == "EXISTS fits." and countdown(tab) == "Tide 2 in 3 words"
+}
+
+const old_scores = [
+  `{"last_site":"Bucket Cove","diaries":{},"bests":{"Daily Sands, 2027-01-04":{"dry":4,"words":9},`,
+  `"Daily Sands, 2025-12-31":{"dry":2,"words":12}}}`,
+].join("")
+
+test "a day that was won before it had a par keeps its three stars" with test_tabs {
+  set_time_limit(300s)
+  tab = open_stored_text(old_scores)
+  open_calendar(tab, 2)
+  tab.click("2027-01-04, 3 of 3 stars")
+  play_night(tab, seven_words)
+  expect dawn_stars(tab) == "2 of 3 stars"
+  expect saved_logbook(tab).bests[january_4.name] == Score { dry: 4, words: 7 }
+  open_calendar(tab, 2)
+  expect tab.texts(css(".day"))[3] == "4 ★★★"
+}
+
+test "a scored day from before the calendar is listed, and has no par and nothing to watch"
+    with test_tabs {
+  tab = open_stored_text(old_scores)
+  tab.click("Beaches")
+  expect tab.is_visible("Other days you've played")
+    and tab.texts(css(".days button")) == ["2025-12-31"]
+  tab.click("2025-12-31")
+  play_night(tab, [])
+  expect tab.texts(css(".dawn p")) == ["You laid 0 words."]
+  expect tab.texts(css(".choices button")) == ["Try again", "Copy a postcard"]
 }

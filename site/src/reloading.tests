@@ -1,13 +1,39 @@
-// Which beach a tab opens on, when it's new and when it's reloaded.
+// What comes back after a reload, and which beach a new or a reloaded tab opens on.
 import json
 import random
 import test_tabs { BrowserTab, css }
 import ./coast { sites }
-import ./helpers { january_4 }
+import ./daily
+import ./helpers { across, cove_words, january_4 }
 import ./logbook { Logbook }
-import ./player { open_daily, open_game, play_night, remark, store_logbook, visit_beach }
+import ./player {
+  countdown, lay, open_daily, open_game, play_night, rack, remark, store_logbook, visit_beach,
+  will_hold,
+}
 
 with test_tabs
+
+test "a night survives a reload, even in the middle of a tide" {
+  tab = open_game()
+  lay(tab, cove_words[..3])
+  tab.reload()
+  lay(tab, cove_words[3..])
+  expect remark(tab) == will_hold
+}
+
+test "a reload doesn't bring back a word that was undone, a hint or a swap" {
+  tab = open_game()
+  lay(tab, [across(5, 8, "SAND")])
+  tab.click("Undo")
+  tab.reload()
+  expect rack(tab) == "SDTRSNLEOA" and countdown(tab) == "Tide 1 in 3 words"
+  tab.click("Hint (3)")
+  tab.reload()
+  expect tab.is_enabled("Hint (2)")
+  tab.click("New letters (3)")
+  tab.reload()
+  expect rack(tab) == "SSLGNNFEEO" and tab.is_enabled("New letters (2)")
+}
 
 fn beach_in(tab: BrowserTab) -> Text {
   tab.texts(css("aside .row h2, .dawn > small")).join("").replace("Dawn at ", "")

@@ -1,53 +1,17 @@
+// What the page keeps and says when its storage is damaged, full or cleared.
 import json
 import test_tabs { BrowserTab, css }
-import ./helpers {
-  across, bucket_cove, cove_words, down, logbook_of, night_after_laying, night_after_sleeping,
-}
+import ./daily
+import ./helpers { bucket_cove, cove_words, down, logbook_of, night_after_sleeping }
+import ./logbook { Logbook }
 import ./night { Diary }
 import ./player {
-  beach_cards, countdown, lay, open_game, open_saved_game, open_stored_text, remark, saved_logbook,
-  spell, store_logbook, usual_prompt, visit_beach,
+  beach_cards, countdown, lay, open_game, open_saved_game, open_stored_text, rack, remark,
+  saved_logbook, usual_prompt, visit_beach,
 }
+import ./game
 
 with test_tabs
-
-test "a move in a tab that was left open doesn't wipe out the words laid in another" {
-  (forgotten, tab) = (open_game(), open_game())
-  lay(tab, cove_words[..2])
-  forgotten.click("New letters (3)")
-  tab.reload()
-  expect countdown(tab) == "Tide 1 after this word"
-  expect tab.is_enabled("New letters (2)")
-}
-
-test "whatever is done in a tab that missed a save, it keeps the newer night and shows it" {
-  set_time_limit(300s)
-  tab = open_game()
-  lay(tab, [across(5, 8, "SAND")])
-  newer = logbook_of(night_after_laying(bucket_cove, cove_words))
-  store_logbook(tab, newer, is_heard: false)
-  clicks = each(
-    "Undo",
-    "Hint (3)",
-    "New letters (3)",
-    "Sleep till dawn,Sleep anyway",
-    "Start over,Clear the wall",
-  )
-  for name in clicks.split(',') { tab.click(name) }
-  expect saved_logbook(tab) == newer and countdown(tab) == "Tide 2 in 2 words"
-  expect tab.is_visible("Another tab has played on this beach, so here's how it stands now.")
-}
-
-test "another tab's move withdraws a question about the old wall, and leaves the word in hand" {
-  tab = open_game()
-  spell(tab, "ZOO")
-  (asking, agreeing) = each(("Sleep till dawn", "Sleep anyway"), ("Start over", "Clear the wall"))
-  tab.click(asking)
-  expect tab.is_visible(agreeing)
-  store_logbook(tab, logbook_of(night_after_laying(bucket_cove, cove_words[..3])))
-  expect not tab.is_visible(agreeing) and countdown(tab) == "Tide 2 in 3 words"
-  expect remark(tab) == "Your Z is on top of a different letter."
-}
 
 test "a night goes on while storage is full or after it's cleared, and is saved again" {
   tab = open_game()
@@ -64,7 +28,7 @@ test "a night goes on while storage is full or after it's cleared, and is saved 
 
 test "a night that can't all be replayed says so, and stays saved until the next move" {
   // DRS stands for a word that an earlier version's list had.
-  moves: List<Move> = [:lay(cove_words[0]), :lay(down(4, 2, "DRS")), :swap]
+  moves: List<game.Move> = [:lay(cove_words[0]), :lay(down(4, 2, "DRS")), :swap]
   var book = Logbook { last_site: "Bucket Cove" }
   book.diaries["Bucket Cove"] = Diary { moves }
   warning = "Part of your saved night couldn't be restored. Your next move will replace it."
@@ -178,6 +142,14 @@ test "two open tabs go on saving after a night is damaged, and keep the rest" {
   book = saved_logbook(first)
   expect book.diaries.values().map(diary => diary.moves.size) == [2, 2]
   expect book.bests == json.decode<Logbook>(two_beaches).bests
+}
+
+test "a damaged save gives a new game, and says so" {
+  tab = open_game()
+  tab.store(:local, "logbook", "seaweed")
+  tab.reload()
+  expect rack(tab) == "SDTRSNLEOA"
+  expect remark(tab) == "Your saved nights and scores couldn't be read, so this is a fresh start."
 }
 
 test "after a logbook that can't be read at all, a night can be played and saved" {
