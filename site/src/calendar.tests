@@ -1,6 +1,9 @@
+// The calendar of daily beaches.
 import test_tabs { css, open_blank_tab }
-import ./helpers { january_4, night_after_sleeping, seven_words }
-import ./player { open_calendar, open_game, open_night, remark, spell }
+import ./daily
+import ./helpers { date_of, january_4, night_after_sleeping, seven_words }
+import ./night { Diary, Night }
+import ./player { open_calendar, open_game, open_night, remark, spell, visit_beach }
 
 with test_tabs
 
@@ -61,4 +64,13 @@ test "a day shows its stars, or that it's begun, and a visit leaves it untouched
   open_calendar(tab, 2)
   expect tab.texts(css(".day"))[3..6] == ["4 ★★★", "5 begun", "6"]
   expect tab.is_visible("3 stars this month") and not tab.is_visible("Other days you've played")
+}
+
+test "yesterday's night can be picked up again after a look at today's beach" {
+  yesterday = daily.site_for(date_of("2027-02-28"))
+  tab = open_night(Night(yesterday, diary: Diary { moves: [:swap] }))
+  visit_beach(tab, "Daily Sands, 2027-03-01")
+  open_calendar(tab, 1)
+  tab.click("2027-02-28, begun")
+  expect tab.is_visible(yesterday.name) and tab.is_enabled("New letters (2)")
 }

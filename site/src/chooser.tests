@@ -1,13 +1,13 @@
+// The list of beaches.
 import test_tabs { css }
 import time { Date }
 import ./coast { sites }
 import ./daily
-import ./helpers { bucket_cove, cove_words, date_of, night_after_sleeping }
+import ./helpers { cove_words, date_of }
 import ./logbook { Logbook }
 import ./night { Diary }
 import ./player {
-  beach_cards, dawn_stars, lay, open_game, open_night, open_saved_game, rack, spell, visit_beach,
-  wait_out_tide,
+  beach_cards, lay, open_game, open_saved_game, rack, spell, visit_beach, wait_out_tide,
 }
 
 with test_tabs
@@ -33,15 +33,6 @@ test "leaving during a tide doesn't flood the next beach, and the first is still
   expect rack(tab) == "SDTRSNLEOA"
 }
 
-test "a won beach leads on to the next, and keeps its score" {
-  tab = open_night(night_after_sleeping(bucket_cove, cove_words))
-  expect dawn_stars(tab) == "3 of 3 stars"
-  tab.click("On to Soggy Bottom")
-  tab.click("Beaches")
-  expect beach_cards(tab)[..2] == ["Best: 3 of 3 dry, in 4 words", "4 tents, par 8"]
-  expect tab.texts(css(".beach-card[aria-current=true] b")) == ["Soggy Bottom"]
-}
-
 test "every saved night has a button in the list or the calendar, even after a year of daily beaches" {
   today = date_of("2027-03-01").day_number()
 
@@ -63,4 +54,19 @@ test "every saved night has a button in the list or the calendar, even after a y
       == played.reversed().map(date => "{date.day}")
     tab.click("Previous month")
   }
+}
+
+test "the daily beach is in the list, and is still there after a reload" {
+  tab = open_game()
+  visit_beach(tab, "Daily Sands")
+  letters = rack(tab)
+  tab.reload()
+  expect tab.is_visible("Daily Sands, 2027-03-01") and rack(tab) == letters
+}
+
+test "today's card shows its par" {
+  tab = open_game()
+  tab.click("Beaches")
+  today = daily.site_for(date_of("2027-03-01"))
+  expect beach_cards(tab)[6] == "4 tents, par {today.par else 0}"
 }

@@ -1,10 +1,6 @@
 import test_tabs { css }
-import ./helpers { date_of, has_only_open_sea, seven_words }
-import ./night { Diary, Night }
-import ./player {
-  beach_cards, dawn_stars, open_calendar, open_daily, open_game, open_night, play_night, rack,
-  visit_beach,
-}
+import ./helpers { date_of, has_only_open_sea }
+import ./player { open_daily }
 
 test "each day of a year has a beach of its own, which is the same whenever it's asked for" {
   var seen = Set<List<Square>>()
@@ -17,23 +13,6 @@ test "each day of a year has a beach of its own, which is the same whenever it's
   }
 
   expect seen.size == 365
-}
-
-test "the daily beach is in the list, and is still there after a reload" with test_tabs {
-  tab = open_game()
-  visit_beach(tab, "Daily Sands")
-  letters = rack(tab)
-  tab.reload()
-  expect tab.is_visible("Daily Sands, 2027-03-01") and rack(tab) == letters
-}
-
-test "yesterday's night can be picked up again after a look at today's beach" with test_tabs {
-  yesterday = site_named("Daily Sands, 2027-02-28") else panic("that's a date")
-  tab = open_night(Night(yesterday, diary: Diary { moves: [:swap] }))
-  visit_beach(tab, "Daily Sands, 2027-03-01")
-  open_calendar(tab, 1)
-  tab.click("2027-02-28, begun")
-  expect tab.is_visible(yesterday.name) and tab.is_enabled("New letters (2)")
 }
 
 fn par_on(date: Str) -> Int? { site_for(date_of(date)).par }
@@ -55,21 +34,4 @@ test "only a charted day shows a par, and says that it can be held" with test_ta
   expect tab.is_visible("Par: 9 words") == is_charted
   expect tab.has_text(css("aside"), "Par") == is_charted
   expect tab.has_text(css("aside"), "nobody knows") != is_charted
-}
-
-test "today's card shows its par" with test_tabs {
-  tab = open_game()
-  tab.click("Beaches")
-  expect beach_cards(tab)[6] == "4 tents, par {par_on("2027-03-01") else 0}"
-}
-
-test "a day that's won over par earns two stars, and within it three" with test_tabs {
-  set_time_limit(300s)
-  tab = open_daily("2027-01-04")
-  play_night(tab, seven_words)
-  expect dawn_stars(tab) == "2 of 3 stars"
-  expect tab.texts(css(".dawn p")) == ["You laid 7 words. Par is 6, with everyone dry."]
-  tab.click("Try again")
-  play_night(tab, seven_words[..6])
-  expect dawn_stars(tab) == "3 of 3 stars"
 }

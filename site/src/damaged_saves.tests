@@ -2,6 +2,7 @@
 import json
 import test_tabs { BrowserTab, css }
 import ./daily
+import ./game
 import ./helpers { bucket_cove, cove_words, down, logbook_of, night_after_sleeping }
 import ./logbook { Logbook }
 import ./night { Diary }
@@ -9,7 +10,6 @@ import ./player {
   beach_cards, countdown, lay, open_game, open_saved_game, open_stored_text, rack, remark,
   saved_logbook, usual_prompt, visit_beach,
 }
-import ./game
 
 with test_tabs
 

@@ -1,35 +1,13 @@
+// Sleeping till dawn, and what the morning shows and offers.
 import test_tabs { css, wait }
-import ./helpers { across, at, cove_words, down, solutions }
+import ./helpers { at, bucket_cove, cove_words, down, night_after_sleeping, seven_words, solutions }
 import ./player {
-  campers, color_of, countdown, dawn_stars, draft, lay, lay_through_tide, next_frame, open_game,
-  rack, remark, spell, usual_prompt, visit_beach, wait_out_tide, water_in_row, will_hold,
+  beach_cards, campers, color_of, countdown, dawn_stars, draft, lay, lay_through_tide, open_daily,
+  open_game, open_night, play_night, rack, remark, usual_prompt, visit_beach, wait_out_tide,
+  will_hold,
 }
 
 with test_tabs
-
-test "the third word brings the flood that was painted as its preview" {
-  tab = open_game()
-  lay(tab, [across(4, 3, "STRAND"), down(8, 3, "NO")])
-  next_frame()
-  expect water_in_row(tab, 4) == ".....~~~~......"
-
-  draft(tab, down(7, 2, "HA"))
-  next_frame()
-  flood: List<Text> = ["..~~~~~.~~~~...", "...............", "..............."]
-  expect [2, 3, 4].map(row => water_in_row(tab, row)) == flood
-  expect countdown(tab) == "Tide 1 after this word"
-
-  tab.press("enter")
-  wait(2250ms)
-  expect [2, 3, 4].map(row => water_in_row(tab, row)) == flood
-
-  // Nothing can be played until the water has gone.
-  spell(tab, "NO")
-  expect remark(tab) == "Tide 1 is coming in…" and rack(tab) == ""
-  wait(2s)
-  expect rack(tab).size == 10 and countdown(tab) == "Tide 2 in 3 words"
-  expect tab.is_disabled("Tide 1")
-}
 
 test "a good wall lets everyone sleep dry" {
   tab = open_game()
@@ -109,4 +87,24 @@ test "when only some are saved, dawn and its postcard both say who" {
   expect lines[5] == "🟦🟦🟦🟦🟦🟦🟫⛺🟫🟦🟦🟦🟦🟦🟦"
   expect lines[7] == "🟦🟦⬛🟫🟫🧽🟫🟨⬛🟦🟦🟦🟦🟦🟦"
   expect lines[8].starts_with("🟦🟦🏊")
+}
+
+test "a won beach leads on to the next, and keeps its score" {
+  tab = open_night(night_after_sleeping(bucket_cove, cove_words))
+  expect dawn_stars(tab) == "3 of 3 stars"
+  tab.click("On to Soggy Bottom")
+  tab.click("Beaches")
+  expect beach_cards(tab)[..2] == ["Best: 3 of 3 dry, in 4 words", "4 tents, par 8"]
+  expect tab.texts(css(".beach-card[aria-current=true] b")) == ["Soggy Bottom"]
+}
+
+test "a day that's won over par earns two stars, and within it three" {
+  set_time_limit(300s)
+  tab = open_daily("2027-01-04")
+  play_night(tab, seven_words)
+  expect dawn_stars(tab) == "2 of 3 stars"
+  expect tab.texts(css(".dawn p")) == ["You laid 7 words. Par is 6, with everyone dry."]
+  tab.click("Try again")
+  play_night(tab, seven_words[..6])
+  expect dawn_stars(tab) == "3 of 3 stars"
 }

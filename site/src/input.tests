@@ -1,11 +1,34 @@
+// Keys, the pointer and touch.
 import test_tabs { BrowserTab, css }
+import ./grid { Square }
 import ./helpers { at, bucket_cove, cove_words, down, logbook_of, night_after_laying }
 import ./player {
-  countdown, dig, draft, open_game, open_night, open_saved_game, position, remark, saved_logbook,
-  spell, spot, store_logbook, touch,
+  click_square, countdown, dig, draft, open_game, open_night, open_saved_game, point_at, position,
+  remark, saved_logbook, spell, spot, store_logbook, touch, usual_prompt,
 }
 
 with test_tabs
+
+test "a draft is dragged by any letter, nudged by the arrows and turned by a tap" {
+  tab = open_game()
+  spell(tab, "SAND")
+  point_at(tab, at(6, 4))
+  tab.pointer_down()
+  point_at(tab, at(9, 2))
+  tab.pointer_up()
+  point_at(tab, at(5, 5))
+  expect position(tab) == "across from column 8, row 3."
+  tab.press("left")
+  tab.press("down")
+  click_square(tab, at(8, 3))
+  expect position(tab) == "down from column 7, row 4."
+}
+
+test "the browser's shortcuts and other keys aren't taken for letters" {
+  tab = open_game()
+  for key in ["ctrl+a", "1", "f2", "backspace"] { tab.press(key) }
+  expect remark(tab) == usual_prompt
+}
 
 fn hold_enter(tab: BrowserTab) {
   tab.key_down("enter")
@@ -65,6 +88,14 @@ test "a letter can be picked and dug out by keys alone, and the keys then go bac
   if each(true, false) { hold_enter(tab) } else { tab.press("space") }
   expect tab.is_disabled("Dig (0)") and tab.is_focused(css("#beach"))
   expect saved_logbook(tab).diaries["Bucket Cove"].moves[1..] == [:dig(at(9, 4))]
+}
+
+test "an interrupted touch doesn't turn the draft" {
+  tab = open_game()
+  touch(tab, at(4, 4))
+  tab.cancel_touch()
+  point_at(tab, at(9, 2))
+  expect position(tab) == "across from column 5, row 5."
 }
 
 test "pinching to zoom leaves the word where it was" {

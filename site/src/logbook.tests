@@ -54,7 +54,7 @@ test "a first win over par isn't taken for an old one, but an old one keeps its 
 
 type Deed = watch | lose | copy_model | win_over_par | win_afresh
 
-test "in any order of watching and playing, with reloads, the stars follow the ticket's rules" (
+test "in any order of watching, playing and reloading, copying is capped and no star is lost" (
   was_won_before: Bool,
   deeds: [Deed; 6],
 ) {

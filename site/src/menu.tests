@@ -1,3 +1,4 @@
+// The help, starting over and the sound.
 import test_tabs { css, role }
 import ./player { open_game, position, remark, spell }
 

@@ -1,24 +1,110 @@
-// These read the whole beach back from the canvas, and compare it with the flood that's proved.
-import test_tabs { BrowserTab, becomes_true, wait }
+// The preview, the tides and the heights, read back from the canvas.
+import test_tabs { BrowserTab, becomes_true, css, wait }
 import ./flood { Flood }
 import ./grid { Square, all_squares, columns, rows }
 import ./helpers { across, at, down, night_after_laying, soggy_bottom }
 import ./player {
-  color_of, countdown, draft, next_frame, open_daily, open_night, remark, water_in_row, will_hold,
+  campers, color_of, countdown, draft, lay, next_frame, open_daily, open_game, open_night, rack,
+  remark, spell, visit_beach, wait_out_tide, water_in_row, will_hold,
 }
 import ./wall { Placement }
 
 with test_tabs
 
-// A whole night at Soggy Bottom, in which each third word changes the flood that it brings.
+// How long a tide takes to reach its height.
+const rising_time = 2250ms
+
+test "the preview paints the next tide, or a later one that's picked" {
+  tab = open_game()
+  expect campers(tab)
+    == ["Mabel floods at tide 2", "Otto floods at tide 3", "Priya floods at tide 4"]
+  next_frame()
+  expect water_in_row(tab, 4) == ".....~~~~......"
+  tab.click("Tide 2")
+  next_frame()
+  expect water_in_row(tab, 4) == "...~~~~~~~~...."
+  tab.press("4")
+  next_frame()
+  expect water_in_row(tab, 4) == "~~.~~~~~~~~~~.~"
+}
+
+test "the preview follows the draft, as soon as it's a word" {
+  tab = open_game()
+  lay(tab, [across(4, 5, "STRAND")])
+  expect countdown(tab) == "Tide 1 in 2 words" and tab.count(css(".laid")) == 1
+  tab.click("Tide 2")
+  draft(tab, down(7, 5, "A"))
+  next_frame()
+  expect [water_in_row(tab, 5), water_in_row(tab, 6)] == [".......~.......", ".....~.~~......"]
+
+  spell(tab, "S")
+  next_frame()
+  expect [water_in_row(tab, 5), water_in_row(tab, 6)] == [".......~.......", "..............."]
+  expect campers(tab)[0] == "Mabel floods at tide 3"
+}
+
+test "the third word's victim is named beforehand, and is soaked afterward" {
+  tab = open_game()
+  visit_beach(tab, "Sea View")
+  lay(tab, [across(8, 9, "HE"), across(7, 9, "T")])
+  draft(tab, across(10, 9, "Y"))
+  expect remark(tab) == "THEY fits. The tide will follow it, and soak Mabel!"
+
+  // Her tent has a red badge, and then a puddle.
+  next_frame()
+  badge = color_of(tab, at(3, 3), x: 0.96, y: 0.12)
+  expect badge.r > 180 and badge.g < 90
+  tab.press("enter")
+  wait_out_tide()
+  expect campers(tab)[..2] == ["Mabel soaked by tide 1", "Otto floods at tide 3"]
+  (puddle, sand) =
+    (color_of(tab, at(3, 3), x: 0.95, y: 0.78), color_of(tab, at(11, 5), x: 0.95, y: 0.78))
+  expect (puddle.r, puddle.g, puddle.b) == (0x3d, 0x93, 0xb8) and sand.r > sand.b
+}
+
+// The dots move, so this looks along the whole distance from one to the next.
+fn has_trail(tab: BrowserTab, square: Square) -> Bool {
+  colors = List.filled_by(5, step => color_of(tab, square, x: 0.5, y: 0.3 + 0.05 * F64(step)))
+  colors.any(color => color.b > color.r + 60)
+}
+
+test "a trail leads to a tent that only a later tide will reach" {
+  tab = open_game()
+  next_frame()
+  expect has_trail(tab, at(3, 5)) and not has_trail(tab, at(8, 5))
+}
+
+test "the third word brings the flood that was painted as its preview" {
+  tab = open_game()
+  lay(tab, [across(4, 3, "STRAND"), down(8, 3, "NO")])
+  next_frame()
+  expect water_in_row(tab, 4) == ".....~~~~......"
+
+  draft(tab, down(7, 2, "HA"))
+  next_frame()
+  flood: List<Text> = ["..~~~~~.~~~~...", "...............", "..............."]
+  expect [2, 3, 4].map(row => water_in_row(tab, row)) == flood
+  expect countdown(tab) == "Tide 1 after this word"
+
+  tab.press("enter")
+  wait(rising_time)
+  expect [2, 3, 4].map(row => water_in_row(tab, row)) == flood
+
+  // Nothing can be played until the water has gone.
+  spell(tab, "NO")
+  expect remark(tab) == "Tide 1 is coming in…" and rack(tab) == ""
+  wait(2s)
+  expect rack(tab).size == 10 and countdown(tab) == "Tide 2 in 3 words"
+  expect tab.is_disabled("Tide 1")
+}
+
+// A whole night at Soggy Bottom, in which each third word changes the flood that it brings. Its
+// tests read the whole beach back, and compare it with the flood that's proved.
 const long_night: List<Placement> = [
   across(11, 5, "CYST"), down(11, 1, "ASPECT"), across(7, 1, "SORTA"), across(7, 4, "BUDGE"),
   across(3, 5, "NAVIES"), across(0, 6, "SCION"), down(3, 5, "NOW"), down(4, 5, "ANEW"),
   across(3, 2, "COMMON"), across(4, 8, "WIFELY"), across(9, 9, "ONLINE"), down(1, 3, "BATCH"),
 ]
-
-// How long a tide takes to reach its height.
-const rising_time = 2250ms
 
 // A tent hides the ground that it's on.
 fn chart(is_wet: fn(Square) -> Bool) -> List<Text> {

@@ -1,3 +1,4 @@
+// Watching a model, a step at a time.
 import json
 import test_tabs { BrowserTab, css }
 import ./helpers {
