@@ -1,9 +1,11 @@
 // The calendar of daily beaches.
+import clock { FakeClock }
 import test_tabs { css, open_blank_tab }
+import time
 import ./daily
 import ./helpers { date_of, january_4, night_after_sleeping, seven_words }
 import ./night { Diary, Night }
-import ./player { open_calendar, open_game, open_night, remark, spell, visit_beach }
+import ./player { beach_cards, open_calendar, open_game, open_night, remark, spell, visit_beach }
 
 with test_tabs
 
@@ -37,6 +39,17 @@ test "today goes by the player's own clock" {
   tab.visit("/")
   open_calendar(tab, 0)
   expect tab.is_visible("February 2027") and tab.is_disabled("Next month")
+}
+
+const new_year_2029 = time.parse("2029-01-01T09:00:00Z") else panic("that's a time")
+
+test "once the charted days have run out, today's beach still opens, and has no par"
+    with Clock = FakeClock { ms: new_year_2029.ms() } {
+  tab = open_game()
+  open_calendar(tab, 0)
+  expect tab.is_visible("January 2029") and beach_cards(tab)[6] == "4 tents, uncharted"
+  tab.click(css(".beach-card", showing: "Daily Sands"))
+  expect tab.is_visible("Daily Sands, 2029-01-01") and not tab.has_text(css("aside"), "Par")
 }
 
 test "the keys turn the months and pick a day, and none reaches the word in hand" {

@@ -47,6 +47,16 @@ test "each mistake is explained, and can't be laid" {
   expect remark(tab) == "Your E is on top of a different letter."
 }
 
+test "a first word needs two letters, and a later one needs a letter of its own" {
+  tab = open_game()
+  draft(tab, across(4, 4, "S"))
+  expect remark(tab) == "A word needs at least two letters." and tab.is_disabled("Lay word")
+  tab.click("Erase a letter")
+  lay(tab, [across(4, 4, "SLANTS")])
+  draft(tab, across(4, 4, "SLANTS"))
+  expect remark(tab) == "Add a letter of your own." and tab.is_disabled("Lay word")
+}
+
 test "Undo puts the word back in hand" {
   tab = open_game()
   expect tab.is_disabled("Undo")

@@ -3,12 +3,12 @@ import json
 import test_tabs { BrowserTab, css }
 import ./daily
 import ./game
-import ./helpers { bucket_cove, cove_words, down, logbook_of, night_after_sleeping }
+import ./helpers { across, bucket_cove, cove_words, down, logbook_of, night_after_sleeping }
 import ./logbook { Logbook }
 import ./night { Diary }
 import ./player {
-  beach_cards, countdown, lay, open_game, open_saved_game, open_stored_text, rack, remark,
-  saved_logbook, usual_prompt, visit_beach,
+  all_was_lost, beach_cards, countdown, draft, lay, open_game, open_saved_game, open_stored_text,
+  rack, remark, saved_logbook, some_were_lost, usual_prompt, visit_beach, was_cut_short,
 }
 
 with test_tabs
@@ -31,21 +31,18 @@ test "a night that can't all be replayed says so, and stays saved until the next
   moves: List<game.Move> = [:lay(cove_words[0]), :lay(down(4, 2, "DRS")), :swap]
   var book = Logbook { last_site: "Bucket Cove" }
   book.diaries["Bucket Cove"] = Diary { moves }
-  warning = "Part of your saved night couldn't be restored. Your next move will replace it."
   tab = open_saved_game(book)
-  expect remark(tab) == warning and countdown(tab) == "Tide 1 in 2 words"
+  expect remark(tab) == was_cut_short and countdown(tab) == "Tide 1 in 2 words"
 
   visit_beach(tab, "Sea View")
   expect remark(tab) == usual_prompt
   visit_beach(tab, "Bucket Cove")
-  expect remark(tab) == warning and saved_logbook(tab) == book
+  expect remark(tab) == was_cut_short and saved_logbook(tab) == book
 
   tab.click("New letters (3)")
   expect remark(tab) == usual_prompt
   expect saved_logbook(tab).diaries["Bucket Cove"].moves == [moves[0], :swap]
 }
-
-const some_were_lost = "Some of your saved nights or scores couldn't be read. The rest are safe."
 
 const two_beaches = [
   `{"last_site":"Bucket Cove","diaries":{"Bucket Cove":{"moves":["swap"],"hints":[]},`,
@@ -121,6 +118,27 @@ test "a section that's null is reported, and one that's empty isn't" {
   expect tab.name_of(css(".beach-card[aria-current=true] .stars")) == "3 of 3 stars"
 }
 
+test "a night whose list of hints is null opens with none spent, and with no warning" {
+  tab = open_stored_text(
+    `{"last_site":"Bucket Cove","diaries":{"Bucket Cove":{"moves":["swap"],"hints":null}}}`
+  )
+  expect remark(tab) == usual_prompt
+  expect tab.is_enabled("Hint (3)") and tab.is_enabled("New letters (2)")
+}
+
+test "stars outlast the loss of every night and score, and a word in hand hides the warning" {
+  tab = open_stored_text(`{"last_site":"Sea View","diaries":7,"bests":7,"stars":{"Sea View":2}}`)
+  expect tab.is_visible("Sea View") and remark(tab) == some_were_lost
+  draft(tab, across(8, 9, "THE"))
+  expect remark(tab) == "THE fits."
+  tab.press("escape")
+  expect remark(tab) == some_were_lost
+
+  tab.click("Beaches")
+  expect tab.name_of(css(".beach-card[aria-current=true] .stars")) == "2 of 3 stars"
+  expect beach_cards(tab)[3] == "5 tents, par 9"
+}
+
 test "a page that opens at dawn still tells of the damage" {
   won = json.encode(logbook_of(night_after_sleeping(bucket_cove, cove_words)))
   tab = open_stored_text(won.replace(`"bests":{`, `"bests":{"Sea View":5,`))
@@ -129,8 +147,7 @@ test "a page that opens at dawn still tells of the damage" {
 
 test "a night that's cut short in a damaged logbook gets both warnings" {
   tab = open_stored_text(with_unknown_move.replace(`"swap"`, `"swap","swap","swap","swap"`))
-  expect remark(tab)
-    == "{some_were_lost} Part of your saved night couldn't be restored. Your next move will replace it."
+  expect remark(tab) == "{some_were_lost} {was_cut_short}"
 }
 
 test "two open tabs go on saving after a night is damaged, and keep the rest" {
@@ -144,17 +161,24 @@ test "two open tabs go on saving after a night is damaged, and keep the rest" {
   expect book.bests == json.decode<Logbook>(two_beaches).bests
 }
 
+test "a logbook with nothing left but its watched marks gives a fresh start" {
+  tab = open_stored_text(
+    `{"last_site":"Sea View","diaries":7,"bests":7,"watched":{"Sea View":true}}`
+  )
+  expect tab.is_visible("Bucket Cove") and remark(tab) == all_was_lost
+}
+
 test "a damaged save gives a new game, and says so" {
   tab = open_game()
   tab.store(:local, "logbook", "seaweed")
   tab.reload()
   expect rack(tab) == "SDTRSNLEOA"
-  expect remark(tab) == "Your saved nights and scores couldn't be read, so this is a fresh start."
+  expect remark(tab) == all_was_lost
 }
 
 test "after a logbook that can't be read at all, a night can be played and saved" {
   tab = open_stored_text("not a logbook")
-  expect remark(tab) == "Your saved nights and scores couldn't be read, so this is a fresh start."
+  expect remark(tab) == all_was_lost
   lay(tab, cove_words[..1])
   tab.reload()
   expect countdown(tab) == "Tide 1 in 2 words"

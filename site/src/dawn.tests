@@ -2,9 +2,9 @@
 import test_tabs { css, wait }
 import ./helpers { at, bucket_cove, cove_words, down, night_after_sleeping, seven_words, solutions }
 import ./player {
-  beach_cards, campers, color_of, countdown, dawn_stars, draft, lay, lay_through_tide, open_daily,
-  open_game, open_night, play_night, rack, remark, usual_prompt, visit_beach, wait_out_tide,
-  will_hold,
+  beach_cards, campers, color_of, countdown, dawn_stars, dig, draft, lay, lay_through_tide,
+  open_daily, open_game, open_night, play_night, rack, remark, usual_prompt, visit_beach,
+  wait_out_tide, will_hold,
 }
 
 with test_tabs
@@ -89,6 +89,24 @@ test "when only some are saved, dawn and its postcard both say who" {
   expect lines[8].starts_with("🟦🟦🏊")
 }
 
+test "a postcard counts a hint that was seen twice as one, and shows the hole that was dug" {
+  tab = open_game()
+  tab.click("Hint (3)")
+  tab.press("escape")
+  tab.click("Hint (2)")
+  expect remark(tab) == "SLANTS fits." and tab.is_enabled("Hint (2)")
+  tab.press("enter")
+  dig(tab, at(9, 4), "S")
+  play_night(tab, [])
+
+  tab.click("Copy a postcard")
+  expect tab.is_visible("Your postcard is ready to paste.")
+  copied = tab.copied() else ""
+  lines = copied.lines()
+  expect lines[1] == "Nobody slept dry. 1 word, 1 hint."
+  expect lines[6] == "🟦🟦⬛🟦🟫🟫🧽🟫🟫🟦🟦🟦🟦⬛🟦"
+}
+
 test "a won beach leads on to the next, and keeps its score" {
   tab = open_night(night_after_sleeping(bucket_cove, cove_words))
   expect dawn_stars(tab) == "3 of 3 stars"
@@ -96,6 +114,17 @@ test "a won beach leads on to the next, and keeps its score" {
   tab.click("Beaches")
   expect beach_cards(tab)[..2] == ["Best: 3 of 3 dry, in 4 words", "4 tents, par 8"]
   expect tab.texts(css(".beach-card[aria-current=true] b")) == ["Soggy Bottom"]
+}
+
+test "the last beach leads on to no other, and starting over at dawn asks nothing" {
+  tab = open_game()
+  visit_beach(tab, "Canute's Point")
+  play_night(tab, [])
+  expect tab.texts(css(".choices button"))
+    == ["Try again", "Copy a postcard", "Show a wall that holds"]
+  tab.click("Start over")
+  expect tab.count(css("dialog")) == 0
+  expect countdown(tab) == "Tide 1 in 3 words" and rack(tab) == "BNMRFLDOEU"
 }
 
 test "a day that's won over par earns two stars, and within it three" {

@@ -1,6 +1,7 @@
 // The help, starting over and the sound.
 import test_tabs { css, role }
-import ./player { open_game, position, remark, spell }
+import ./helpers { across }
+import ./player { countdown, draft, lay, open_game, position, remark, spell }
 
 with test_tabs
 
@@ -24,6 +25,15 @@ test "the help tells of the spade" {
   tab = open_game()
   tab.click("How to play")
   expect tab.has_text(css(".help"), "dig it out with the spade")
+}
+
+test "thinking better of starting over keeps the wall and the word in hand" {
+  tab = open_game()
+  lay(tab, [across(4, 4, "SLANTS")])
+  draft(tab, across(9, 5, "ORDERS"))
+  tab.click("Start over")
+  tab.click("Cancel")
+  expect remark(tab) == "ORDERS fits." and countdown(tab) == "Tide 1 in 2 words"
 }
 
 test "sound stays off once it's been turned off" {

@@ -14,7 +14,7 @@ import ./logbook { Logbook, Score }
 import ./night { Diary, Night }
 import ./player {
   beach_cards, countdown, dawn_stars, lay, open_calendar, open_saved_game, open_stored_text,
-  play_night, rack, remark, saved_logbook, will_hold,
+  play_night, rack, remark, saved_logbook, was_cut_short, will_hold,
 }
 import ./words { all_words, text_of }
 
@@ -131,8 +131,7 @@ test "a night that used a word which has been removed stops there, and keeps its
   book.bests[day] = best
   tab = open_saved_game(book)
   expect tab.texts(css("aside h2")) == ["Tide 1 in 3 words", day]
-  expect remark(tab)
-    == "Part of your saved night couldn't be restored. Your next move will replace it."
+  expect remark(tab) == was_cut_short
   tab.click("New letters (3)")
   expect saved_logbook(tab).diaries[day].moves == [:swap] and saved_logbook(tab).bests[day] == best
 }

@@ -8,8 +8,17 @@ import ./night { Night }
 import ./wall { Placement }
 import ./words { text_of }
 
+// These are written out again, so that a slip in wording.stet fails a test.
 pub const usual_prompt = "Pick a square, then type a word or tap its letters."
 pub const will_hold = "The wall will hold! You can sleep till dawn."
+
+pub const some_were_lost =
+  "Some of your saved nights or scores couldn't be read. The rest are safe."
+
+pub const all_was_lost = "Your saved nights and scores couldn't be read, so this is a fresh start."
+
+pub const was_cut_short =
+  "Part of your saved night couldn't be restored. Your next move will replace it."
 
 pub fn open_game() -> BrowserTab {
   tab = open_tab("/")
