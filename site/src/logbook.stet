@@ -28,87 +28,6 @@ pub data Logbook {
 
 pub Logbook is Json { skip has_lost_entries }
 
-// One thing that's kept about a site, as JSON that hasn't been read yet.
-data Entry { name: Text, text: Text }
-
-// Without these, a repeated name or deep nesting in one entry would fail the whole text.
-const lenient = json.Options { allow_duplicates: true, keep_deeper_raw: true }
-
-// Leaves out each entry that's damaged. Returns none if the text isn't a logbook at all.
-pub fn read_logbook(text: Str) -> Logbook? {
-  claim if json.try_decode<Logbook>(text) is some(whole) { result == whole or has_blanks(text) }
-
-  if json.try_decode<Logbook>(text) is some(whole) and not has_blanks(text) { return whole }
-
-  stored = json.parse_with(text, lenient) catch _ { return none }
-  (nights, scores, counts) = (stored.at("diaries"), stored.at("bests"), stored.at("stars"))
-  has_entries = [nights, scores, counts].any(section => section.as_object() is not none)
-  if not has_entries and not has_null_section(stored.root()) { return none }
-
-  (diaries, has_lost_night) = salvage<Diary>(nights, is_complete: has_moves)
-  (bests, has_lost_score) = salvage<Score>(scores)
-  (stars, has_lost_stars) = salvage<StarCount>(counts)
-  (watched, has_lost_mark) = salvage<Bool>(stored.at("watched"))
-  Logbook {
-    last_site: stored.at("last_site").as_text() else "",
-    diaries,
-    bests,
-    stars,
-    watched,
-    has_lost_entries: has_lost_night or has_lost_score or has_lost_stars or has_lost_mark,
-  }
-}
-
-// Whether there's damage that decoding would take for an empty section or an empty night.
-fn has_blanks(text: Str) -> Bool {
-  // The moves themselves are most of a logbook, and needn't be read for this.
-  stored = json.parse_with(text, json.Options { ..lenient, max_depth: 4 }) catch _ { return false }
-  if has_null_section(stored.root()) { return true }
-  nights = stored.at("diaries").as_object() else return false
-  nights.any(night => not has_moves(night.value))
-}
-
-fn has_null_section(stored: json.Node) -> Bool {
-  ["diaries", "bests", "stars", "watched"].any(name => stored.at(name).value() is :null)
-}
-
-fn has_moves(night: json.Node) -> Bool { night.at("moves").as_list() is not none }
-
-fn has_value(entry: json.Node) -> Bool { entry.has_value() }
-
-// Also returns whether anything was lost. An older save lacks some sections, which is no loss.
-fn salvage<T: Json + Copy + Owned>(
-  section: json.Node,
-  is_complete: fn(json.Node) -> Bool = has_value,
-) -> (Map<Text, T>, Bool) {
-  members = section.as_object()?.list() else return (Map(), section.value() is not :missing)
-  entries = members
-    .filter(member => is_complete(member.value))
-    .map(member => Entry { name: member.name, text: member.value.json() })
-  kept = readable<T>(entries)
-  (kept, kept.size < members.size)
-}
-
-fn readable<T: Json + Copy + Owned>(entries: [Entry]) -> Map<Text, T> {
-  // No entry is lost for what's wrong with another, and none is made up.
-  claim every entry in entries {
-    if json.try_decode<T>(entry.text) is not none { result.has(entry.name) }
-  }
-
-  claim every name, value in result {
-    any entry in entries {
-      entry.name == name and identical(json.try_decode<T>(entry.text), some(value))
-    }
-  }
-
-  var kept = Map<Text, T>()
-  for entry in entries {
-    if json.try_decode<T>(entry.text) is some(value) { kept[entry.name] = value }
-  }
-
-  kept
-}
-
 // A dry camper counts for more than any number of words.
 fn Score.beats(self, other: Score) -> Bool { (@dry, -@words) > (other.dry, -other.words) }
 

@@ -4,16 +4,17 @@ import widgets/toasts
 import ./beach { Tide, last_tide }
 import ./coast { Site, sites }
 import ./daily
-import ./draft as drafting
 import ./game { Move, Refusal }
 import ./grid { Direction, Square }
-import ./logbook { Logbook, read_logbook }
+import ./logbook { Logbook }
 import ./night { Night }
 import ./outlook { Outlook }
+import ./salvage { read_logbook }
 import ./sound
 import ./surge { Surge }
 import ./walkthrough { Walkthrough, walkthrough_of }
 import ./words { Letter }
+import ./draft as drafting
 
 const surge_milliseconds = 3000.0
 
