@@ -1,11 +1,13 @@
 // What's kept between visits: the latest night on each beach, the best, its stars, and whether its
-// model has been watched.
+// model has been watched. salvage.stet reads it back.
 import json { Json }
 import ./coast { Site, sites }
 import ./daily
 import ./game { has_stayed_dry }
 import ./night { Diary, Night, replayed }
 import ./words { Letter }
+
+part stars
 
 pub data Score is Json { dry: Size, words: Size }
 pub type StarCount = Int where 0 <= it <= 3
@@ -31,68 +33,11 @@ pub Logbook is Json { skip has_lost_entries }
 // A dry camper counts for more than any number of words.
 fn Score.beats(self, other: Score) -> Bool { (@dry, -@words) > (other.dry, -other.words) }
 
-// One star for saving anyone, two for saving everyone, and three for doing it within par.
-pub fn Score.stars(self, site: Site) -> StarCount {
-  spec has_saved_all = @dry >= site.beach.tents.size
-  claim 0 <= result <= 3 and (result >= 1) == (@dry > 0 or has_saved_all)
-  claim (result >= 2) == has_saved_all
-  claim (result == 3) == (has_saved_all and @words <= (site.par else @words))
-
-  if @dry < site.beach.tents.size { return min(@dry, 1) }
-  if site.par is some(par) and @words > par { 2 } else { 3 }
-}
-
-// What a score was worth before stars were saved, when no daily beach had a par.
-fn Score.old_stars(self, name: Str) -> StarCount {
-  if sites.first_where(site => site.name == name) is some(site) { return @stars(site) }
-  if @dry >= daily.tent_count { 3 } else { min(@dry, 1) }
-}
-
-// Returns none for a site that has never been scored.
-pub fn Logbook.most_stars(self, name: Str) -> StarCount? {
-  claim (result is none) == not (@stars.has(name) or @bests.has(name))
-
-  if @stars.get(name) is some(count) { return count }
-  @bests.get(name)?.old_stars(name)
-}
-
-spec fn keeps_every_star(now: Logbook, was: Logbook) -> Bool {
-  every name: Text {
-    (now.most_stars(name) else -1) >= (was.most_stars(name) else -1)
-  }
-}
-
 pub fn score_of(night: Night) -> Score {
   claim result.dry == night.game.beach.tents.count(tent => has_stayed_dry(night.game.floods, tent))
   claim result.words == night.game.words_laid
 
   Score { dry: night.game.dry_tents().size, words: night.game.words_laid }
-}
-
-// The first word that would hold a night here to two stars, if there is one.
-pub fn Logbook.capped_opening(self, site: Site) -> List<Letter>? {
-  claim if @watched.get(site.name) == true and @most_stars(site.name) != 3 {
-    result == site.model?.first()?.word
-  } else {
-    result is none
-  }
-
-  if @watched.get(site.name) != true or @most_stars(site.name) == 3 { return none }
-  site.model?.first()?.word
-}
-
-// Whether a night would have had three stars, but for its first word.
-pub fn Logbook.docks_a_star(self, night: Night) -> Bool {
-  opening = @capped_opening(night.site) else return false
-  night.diary.opens_with(opening) and score_of(night).stars(night.site) == 3
-}
-
-pub fn Logbook.stars_for(self, night: Night) -> StarCount {
-  spec usual = score_of(night).stars(night.site)
-  spec is_copied = @capped_opening(night.site) is some(word) and night.diary.opens_with(word)
-  claim result == if is_copied { min(usual, 2) } else { usual }
-
-  if @docks_a_star(night) { 2 } else { score_of(night).stars(night.site) }
 }
 
 spec fn is_as_good(score: Score, other: Score) -> Bool {
@@ -104,8 +49,9 @@ pub fn Logbook.has_moved_on(self, site: Site, seen: Diary) -> Bool {
   @diaries.get(site.name) is some(kept) and kept != seen
 }
 
-// Every save goes through here, and leaves the damaged entries behind.
-pub fn Logbook.open_at(edit self, site: Site) {
+// Every write to storage goes through here. It leaves the damaged entries behind, so there's
+// nothing more to warn of.
+pub fn Logbook.open_and_forget_damage(edit self, site: Site) {
   claim identical(self, Logbook { ..old self, last_site: site.name, has_lost_entries: false })
 
   @last_site = site.name
@@ -121,7 +67,7 @@ pub fn Logbook.mark_watched(edit self, site: Site) {
   // Watching changes no saved night, best score or star.
   claim @diaries == old @diaries and @bests == old @bests and @stars == old @stars
 
-  @open_at(site)
+  @open_and_forget_damage(site)
   @watched[site.name] = true
 }
 
@@ -176,7 +122,7 @@ fn Logbook.record(edit self, night: Night) {
   claim @stars_for(night) == (old self).stars_for(night)
 
   name = night.site.name
-  @open_at(night.site)
+  @open_and_forget_damage(night.site)
   @diaries[name] = night.diary
   if not night.game.is_over() { return }
 

@@ -157,7 +157,7 @@ pub fn turn_in() { play(:turn_in) }
 pub fn visit(site: Site) {
   @diary_seen = @logbook.diary_of(site)
   begin(@logbook.resume(site))
-  @saved.change(book => book.open_at(site))
+  @saved.change(book => book.open_and_forget_damage(site))
 }
 
 pub fn start_over() {
