@@ -10,6 +10,7 @@ import ./menu { Menu }
 import ./panels { Campers, TideTable }
 import ./picture { Picture }
 import ./session
+import ./tides
 import ./wording
 
 const config = site.Config { base: "./" }
@@ -49,7 +50,7 @@ fn current_remark() -> Text {
     return "Good morning. {wording.verdict(session.game)}"
   }
 
-  if session.is_tide_in { return "Tide {session.tide_shown} is coming in…" }
+  if tides.is_coming_in { return "Tide {session.tide_shown} is coming in…" }
   if session.draft.word.is_empty() {
     return warning_about_save() else wording.prompt(session.game)
   }

@@ -5,12 +5,13 @@ import ./campers { camper_in }
 import ./game { words_per_tide }
 import ./input { focus_beach }
 import ./session
+import ./tides
 import ./wording
 
 pub view TideTable() {
   <section>
     <h2 id="countdown">
-      if session.is_tide_in {
+      if tides.is_coming_in {
         "Here comes tide {session.tide_shown}"
       } else {
         {wording.countdown(session.game)}

@@ -2,7 +2,7 @@
 import storage
 import widgets/toasts
 import ./beach { Tide, last_tide }
-import ./coast { Site, sites }
+import ./coast { Site }
 import ./daily
 import ./game { Move, Refusal }
 import ./grid { Direction, Square }
@@ -11,15 +11,11 @@ import ./night { Night }
 import ./outlook { Outlook }
 import ./salvage { read_logbook }
 import ./sound
-import ./surge { Surge }
+import ./tab_site
+import ./tides
 import ./walkthrough { Walkthrough, walkthrough_of }
 import ./words { Letter }
 import ./draft as drafting
-
-const surge_milliseconds = 3000.0
-
-// Each tab keeps the name of its own beach under this key.
-const tab_site_key = "site"
 
 live saved =
   storage.slot("logbook", Logbook {}, from_text: read_logbook, on.outside_change: catch_up())
@@ -27,7 +23,7 @@ live saved =
 pub live logbook = @saved.value
 pub live is_logbook_unreadable = @saved.is_unreadable
 
-pub var night = @logbook.resume(opening_site())
+pub var night = @logbook.resume(tab_site.to_open(@logbook))
 
 // This beach's saved diary, as this tab last read or wrote it.
 var diary_seen = @logbook.diary_of(@night.site)
@@ -35,24 +31,18 @@ var diary_seen = @logbook.diary_of(@night.site)
 pub var draft = drafting.fresh(@night.game)
 var tide_picked: Tide = 1
 
-// The game settles a tide at once. The page then shows it arriving, and catches up afterward.
-var own_tides_seen = @night.game.floods.size
-var surge_progress = 0.0
-
 // While a model is watched, the page shows its game in place of the player's own night.
 pub var watching: Walkthrough? = none
 
 pub live is_watching = @watching is not none
 pub live site = @night.site
 pub live game = @watching?.game() else @night.game
-live tides_seen = if @is_watching { @game.floods.size } else { @own_tides_seen }
+live tides_seen = @game.floods.size - tides.waiting.size
 pub live is_cut_short = @night.diary != @diary_seen
 pub live objection = @game.objection_to(@draft)
-pub live is_tide_in = @tides_seen < @game.floods.size
 pub live is_dawn = @tides_seen == last_tide
-pub live has_preview = not @is_tide_in and not @is_dawn
+pub live has_preview = not tides.is_coming_in and not @is_dawn
 pub live can_play = @has_preview and not @is_watching
-pub live surge = @game.floods.get(@tides_seen).map(flood => Surge(flood, @surge_progress))
 
 // The picked letter, while the spade is free to be used on it.
 pub live letter_to_dig = if @can_play and @draft.word.is_empty() and @game.digs_left > 0 {
@@ -70,42 +60,10 @@ pub live tide_shown: Tide = if @has_preview {
   min(@tides_seen + 1, last_tide)
 }
 
-task show_tides {
-  run while @is_tide_in
-  restart on @tides_seen
-
-  sound.wave()
-  began = await Window.next_frame()
-  while @surge_progress < 1.0 {
-    now = await Window.next_frame()
-    @surge_progress = (now - began) / surge_milliseconds
-  }
-
-  @surge_progress = 0.0
-  @own_tides_seen += 1
-  if @is_dawn { sound.morning(@game.is_everyone_dry()) }
-}
-
 task remember_site {
   restart on @site.name
 
-  // If there's no room for this beach, a reload mustn't go back to the one before.
-  if not Storage.set(:session, tab_site_key, @site.name) {
-    _ = Storage.set(:session, tab_site_key, none)
-  }
-}
-
-// A reload stays on its tab's beach, and a new tab starts on the one that any tab last used.
-fn opening_site() -> Site {
-  if Storage.get(:session, tab_site_key) is some(name) and site_named(name) is some(own) {
-    return own
-  }
-
-  site_named(@logbook.last_site) else sites[0]
-}
-
-fn site_named(name: Str) -> Site? {
-  daily.site_named(name) else sites.first_where(site => site.name == name)
+  tab_site.remember(@site)
 }
 
 pub fn look_at(tide: Tide) { @tide_picked = tide }
@@ -197,8 +155,7 @@ fn switch_to(take model: Walkthrough?) {
 
 fn show(take night: Night) {
   @night = night
-  @own_tides_seen = @night.game.floods.size
-  @surge_progress = 0.0
+  tides.skip()
 }
 
 // Takes up whatever another tab has played on this beach.
@@ -209,8 +166,11 @@ fn catch_up() {
 }
 
 fn play(move: Move) {
+  already_in = @night.game.floods.size
+
   // The page is already showing why a move would be refused.
   @night.play(move) catch _ { return }
+  tides.bring_in(@night.game, already_in)
   @draft = drafting.fresh(@game)
   save()
 }

@@ -10,6 +10,7 @@ import ./paint/tents { Mood, Pitch }
 import ./paint/tiles { Piece, Standing }
 import ./paint/water { Leak }
 import ./session
+import ./tides
 import ./wall { Tile }
 
 live preview: Flood? = if session.has_preview {
@@ -28,7 +29,7 @@ pub live scene = Scene {
   hour: @hour,
   tidemark: if session.is_dawn { session.game.floods.last() } else { none },
   preview: @preview,
-  surge: session.surge,
+  surge: tides.surge,
   leaks: if session.has_preview {
     session.game.beach.tents.filter_map(tent => leak_to(tent))
   } else {
@@ -46,7 +47,7 @@ fn pitch(number: Int) -> Pitch {
 }
 
 fn looks_wet(square: Square) -> Bool {
-  if session.surge is some(surge) { return surge.has_reached(square) }
+  if tides.surge is some(surge) { return surge.has_reached(square) }
   @preview?.is_wet(square) else false
 }
 
@@ -54,7 +55,7 @@ fn mood_in(tent: Square) -> Mood {
   if session.outlook.fate_of(tent) is :soaked(_) { return :soaked }
   if session.is_dawn { return :rested }
   if not looks_wet(tent) { return :asleep }
-  if session.is_tide_in { :soaked } else { :threatened }
+  if tides.is_coming_in { :soaked } else { :threatened }
 }
 
 fn leak_to(tent: Square) -> Leak? {
