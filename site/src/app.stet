@@ -7,6 +7,7 @@ import ./dawn { Dawn, MorningChoices }
 import ./input
 import ./logbook
 import ./menu { Menu }
+import ./own_night
 import ./panels { Campers, TideTable }
 import ./picture { Picture }
 import ./session
@@ -19,6 +20,7 @@ const some_were_lost = "Some of your saved nights or scores couldn't be read. Th
 
 // Nothing sends the player to sleep but the action that warns them first.
 claim never uses session.turn_in except [controls.turn_in]
+claim never uses own_night.play except [session.play]
 
 // Only playing replaces a saved night. Opening the page, looking at a beach or watching never does.
 claim never uses logbook.Logbook.save except [
@@ -29,13 +31,13 @@ claim never uses logbook.Logbook.save except [
 ]
 
 fn warning_about_save() -> Text? {
-  if session.is_logbook_unreadable {
+  if own_night.is_logbook_unreadable {
     return "Your saved nights and scores couldn't be read, so this is a fresh start."
   }
 
   var warnings = List<Text>()
-  if session.logbook.has_lost_entries { warnings.push(some_were_lost) }
-  if session.is_cut_short {
+  if own_night.logbook.has_lost_entries { warnings.push(some_were_lost) }
+  if own_night.is_cut_short {
     warnings.push("Part of your saved night couldn't be restored. Your next move will replace it.")
   }
 
@@ -46,7 +48,7 @@ fn current_remark() -> Text {
   if session.watching is some(shown) { return wording.about_step(shown) }
   if session.is_dawn {
     // The page may open on a finished night, and the side panel has the verdict too.
-    if session.logbook.has_lost_entries { return some_were_lost }
+    if own_night.logbook.has_lost_entries { return some_were_lost }
     return "Good morning. {wording.verdict(session.game)}"
   }
 
@@ -57,7 +59,7 @@ fn current_remark() -> Text {
 
   if session.objection is some(refusal) { return wording.about_refusal(refusal) }
   if session.game.words_laid == 0
-      and session.logbook.capped_opening(session.site) == session.draft.word {
+      and own_night.logbook.capped_opening(own_night.site) == session.draft.word {
     return wording.about_watched_opening(session.draft)
   }
 
@@ -95,10 +97,10 @@ view Page() {
         if not session.is_watching { <Tools/> }
         <section>
           <div class="row">
-            <h2>{session.site.name}</h2>
-            if session.site.par is some(par) { <span class="end muted">"Par: {par} words"</span> }
+            <h2>{own_night.site.name}</h2>
+            if own_night.site.par is some(par) { <span class="end muted">"Par: {par} words"</span> }
           </div>
-          <p class="muted">{session.site.notice}</p>
+          <p class="muted">{own_night.site.notice}</p>
           <Campers/>
         </section>
       }

@@ -3,6 +3,7 @@ import icons { Icon }
 import time { Date }
 import ./almanac { Progress, can_pick, days_in, first_month, progress_on, stars_in }
 import ./daily
+import ./own_night
 import ./panels { Stars }
 import ./session
 
@@ -41,7 +42,7 @@ pub view Calendar(today: Date, on.pick: Date) {
       <div aria-live="polite">
         <h3 id="month" tabindex="-1">"{month_names[@month.month - 1]} {@month.year}"</h3>
         <p class="muted">
-          "{stars_in(@month, session.logbook).with_noun("star", "stars")} this month"
+          "{stars_in(@month, own_night.logbook).with_noun("star", "stars")} this month"
         </p>
       </div>
       <button class="icon" aria-label="Next month" disabled={@is_last} on.click={turn(1)}>
@@ -58,13 +59,13 @@ pub view Calendar(today: Date, on.pick: Date) {
 }
 
 view Day(date: Date, is_open: Bool, on.pick) {
-  live progress = progress_on(date, session.logbook)
+  live progress = progress_on(date, own_night.logbook)
 
   <button
     class="plain day"
     style.grid-column-start={date.day_number() - date.monday().day_number() + 1}
     aria-label={about_day(date, @progress)}
-    aria-current={daily.name_for(date) == session.site.name}
+    aria-current={daily.name_for(date) == own_night.site.name}
     disabled={not is_open}
     on.click={on.pick()}
   >

@@ -5,6 +5,7 @@ import ./almanac
 import ./calendar { Calendar }
 import ./coast { Site, sites }
 import ./daily
+import ./own_night
 import ./panels { Stars }
 import ./picture { Thumbnail }
 import ./session
@@ -13,7 +14,7 @@ import ./wording
 pub view Chooser(on.close) {
   var today = locale.local_date(Clock.now())
   live choices = if @today is some(date) { sites + [daily.site_for(date)] } else { sites }
-  live other_days = almanac.other_days(session.logbook, @today)
+  live other_days = almanac.other_days(own_night.logbook, @today)
 
   fn choose(site: Site) {
     session.visit(site)
@@ -45,16 +46,16 @@ pub view Chooser(on.close) {
 }
 
 view BeachCard(site: Site, on.choose) {
-  live best = session.logbook.bests.get(site.name)
+  live best = own_night.logbook.bests.get(site.name)
 
   <button
     class="plain beach-card"
-    aria-current={site.name == session.site.name}
+    aria-current={site.name == own_night.site.name}
     on.click={on.choose()}
   >
     <Thumbnail beach={site.beach}/>
     <b>{site.name}</b>
-    <Stars count={session.logbook.most_stars(site.name) else 0}/>
+    <Stars count={own_night.logbook.most_stars(site.name) else 0}/>
     <small class="muted">{wording.about_best(site, @best)}</small>
   </button>
 }

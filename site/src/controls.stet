@@ -3,6 +3,7 @@ import icons { Icon }
 import widgets/dialog
 import widgets/toasts
 import ./input { focus_beach }
+import ./own_night
 import ./session
 import ./walkthrough { Walkthrough }
 import ./wording
@@ -117,19 +118,19 @@ action turn_in() {
 
 // Another tab may move while the question is open, and its count would then be wrong.
 task withdraw_question {
-  restart on session.night.diary
+  restart on own_night.night.diary
 
   turn_in.stop()
 }
 
 pub view Tools() {
   live is_finished = session.can_play and session.game.tents_at_risk().is_empty()
-  live hints_left = session.night.hints_left()
-  live can_hint = session.night.can_hint()
+  live hints_left = own_night.night.hints_left()
+  live can_hint = own_night.night.can_hint()
 
   <div class="tools" role="presentation" on.click={focus_beach()}>
     <button
-      disabled={not session.can_play or session.night.word_to_undo() is none}
+      disabled={not session.can_play or own_night.night.word_to_undo() is none}
       on.click={session.undo()}
     >
       <Icon name={icons.undo_2}/>"Undo"

@@ -2,6 +2,7 @@
 import widgets/toasts
 import ./campers { camper_in }
 import ./coast { site_after }
+import ./own_night
 import ./panels { Stars }
 import ./postcard { postcard }
 import ./session
@@ -9,14 +10,14 @@ import ./wording
 
 pub view Dawn() {
   <section class="dawn" aria-label="Dawn">
-    <small>"Dawn at {session.site.name}"</small>
+    <small>"Dawn at {own_night.site.name}"</small>
     <h2>{wording.verdict(session.game)}</h2>
     if session.is_watching {
       <p>"This wall took {session.game.words_laid} words. Watching isn't scored."</p>
     } else {
-      <div class="award"><Stars count={session.logbook.stars_for(session.night)}/></div>
-      <p>{wording.tally(session.game.words_laid, session.site.par)}</p>
-      if session.logbook.docks_a_star(session.night) {
+      <div class="award"><Stars count={own_night.logbook.stars_for(own_night.night)}/></div>
+      <p>{wording.tally(session.game.words_laid, own_night.site.par)}</p>
+      if own_night.logbook.docks_a_star(own_night.night) {
         <p>
           "You've watched this opening, so it earns two stars at most. Try another first word for three."
         </p>
@@ -43,7 +44,7 @@ pub view Dawn() {
 action copy_postcard() {
   skip if running
 
-  if await Clipboard.write(postcard(session.night)) {
+  if await Clipboard.write(postcard(own_night.night)) {
     toasts.show("Your postcard is ready to paste.", kind: :success)
   } else {
     toasts.show("This browser wouldn't copy it.", kind: :error)
@@ -57,10 +58,10 @@ pub view MorningChoices() {
   <div class="choices">
     <button class.primary={not @is_all_dry} on.click={session.start_over()}>"Try again"</button>
     <button on.click={copy_postcard()}>"Copy a postcard"</button>
-    if session.site.model is not none {
+    if own_night.site.model is not none {
       <button on.click={session.watch()}>"Show a wall that holds"</button>
     }
-    if site_after(session.site) is some(next) {
+    if site_after(own_night.site) is some(next) {
       <button class.primary={@is_all_dry} on.click={session.visit(next)}>
         "On to {next.name}"
       </button>

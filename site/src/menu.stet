@@ -4,6 +4,7 @@ import widgets/dialog
 import ./chooser { Chooser }
 import ./help { Help }
 import ./input { focus_beach }
+import ./own_night
 import ./session
 import ./sound
 
@@ -23,7 +24,7 @@ action start_over() {
 
 // Another tab may move while the question is open, and the player wasn't asked about that wall.
 task withdraw_question {
-  restart on session.night.diary
+  restart on own_night.night.diary
 
   start_over.stop()
 }

@@ -1,15 +1,11 @@
 // The game that's being played or watched, and the word that's being spelled.
-import storage
-import widgets/toasts
 import ./beach { Tide, last_tide }
 import ./coast { Site }
 import ./daily
 import ./game { Move, Refusal }
 import ./grid { Direction, Square }
-import ./logbook { Logbook }
-import ./night { Night }
 import ./outlook { Outlook }
-import ./salvage { read_logbook }
+import ./own_night
 import ./sound
 import ./tab_site
 import ./tides
@@ -17,28 +13,15 @@ import ./walkthrough { Walkthrough, walkthrough_of }
 import ./words { Letter }
 import ./draft as drafting
 
-live saved =
-  storage.slot("logbook", Logbook {}, from_text: read_logbook, on.outside_change: catch_up())
-
-pub live logbook = @saved.value
-pub live is_logbook_unreadable = @saved.is_unreadable
-
-pub var night = @logbook.resume(tab_site.to_open(@logbook))
-
-// This beach's saved diary, as this tab last read or wrote it.
-var diary_seen = @logbook.diary_of(@night.site)
-
-pub var draft = drafting.fresh(@night.game)
+pub var draft = drafting.fresh(own_night.night.game)
 var tide_picked: Tide = 1
 
 // While a model is watched, the page shows its game in place of the player's own night.
 pub var watching: Walkthrough? = none
 
 pub live is_watching = @watching is not none
-pub live site = @night.site
-pub live game = @watching?.game() else @night.game
+pub live game = @watching?.game() else own_night.night.game
 live tides_seen = @game.floods.size - tides.waiting.size
-pub live is_cut_short = @night.diary != @diary_seen
 pub live objection = @game.objection_to(@draft)
 pub live is_dawn = @tides_seen == last_tide
 pub live has_preview = not tides.is_coming_in and not @is_dawn
@@ -58,12 +41,6 @@ pub live tide_shown: Tide = if @has_preview {
   max(@tide_picked, @tides_seen + 1)
 } else {
   min(@tides_seen + 1, last_tide)
-}
-
-task remember_site {
-  restart on @site.name
-
-  tab_site.remember(@site)
 }
 
 pub fn look_at(tide: Tide) { @tide_picked = tide }
@@ -90,14 +67,14 @@ pub fn lay_word() {
 }
 
 pub fn undo() {
-  @draft = @night.undo() else return
-  save()
+  @draft = own_night.undo() else return
+  own_night.save()
 }
 
 // Returns false if there's no word to suggest.
 pub fn take_hint() -> Bool {
-  @draft = @night.take_hint() else return false
-  save()
+  @draft = own_night.take_hint() else return false
+  own_night.save()
   true
 }
 
@@ -113,21 +90,20 @@ pub fn dig() -> Refusal? {
 pub fn turn_in() { play(:turn_in) }
 
 pub fn visit(site: Site) {
-  @diary_seen = @logbook.diary_of(site)
-  begin(@logbook.resume(site))
-  @saved.change(book => book.open_and_forget_damage(site))
+  own_night.visit(site)
+  switch_to(none)
 }
 
 pub fn start_over() {
-  begin(Night(@site))
-  save()
+  own_night.start_over()
+  switch_to(none)
+  own_night.save()
 }
 
 pub fn watch() {
-  if not @night.game.is_over() { return }
-  here = @site
-  model = walkthrough_of(here) else return
-  @saved.change(book => book.mark_watched(here))
+  if not own_night.night.game.is_over() { return }
+  model = walkthrough_of(own_night.site) else return
+  own_night.mark_model_watched()
   switch_to(model)
 }
 
@@ -141,11 +117,6 @@ pub fn watch_previous() {
 
 pub fn stop_watching() { switch_to(none) }
 
-fn begin(take night: Night) {
-  show(night)
-  switch_to(none)
-}
-
 // Shows a model, or else the player's own night, with nothing in hand.
 fn switch_to(take model: Walkthrough?) {
   @watching = model
@@ -153,34 +124,9 @@ fn switch_to(take model: Walkthrough?) {
   @tide_picked = 1
 }
 
-fn show(take night: Night) {
-  @night = night
-  tides.skip()
-}
-
-// Takes up whatever another tab has played on this beach.
-fn catch_up() {
-  if not @logbook.has_moved_on(@site, @diary_seen) { return }
-  @diary_seen = @logbook.diary_of(@site)
-  show(@logbook.resume(@site))
-}
-
 fn play(move: Move) {
-  already_in = @night.game.floods.size
-
   // The page is already showing why a move would be refused.
-  @night.play(move) catch _ { return }
-  tides.bring_in(@night.game, already_in)
+  if not own_night.play(move) { return }
   @draft = drafting.fresh(@game)
-  save()
-}
-
-fn save() {
-  (latest, seen) = (@night, @diary_seen)
-  if @saved.change(book => book.save(latest, seen)) {
-    @diary_seen = latest.diary
-  } else {
-    catch_up()
-    toasts.show("Another tab has played on this beach, so here's how it stands now.")
-  }
+  own_night.save()
 }
