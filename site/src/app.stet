@@ -4,6 +4,7 @@ import widgets/toasts
 import widgets/tooltips
 import ./controls { Hand, Tools, WatchControls }
 import ./dawn { Dawn, MorningChoices }
+import ./hand
 import ./input
 import ./logbook
 import ./menu { Menu }
@@ -11,7 +12,9 @@ import ./own_night
 import ./panels { Campers, TideTable }
 import ./picture { Picture }
 import ./session
+import ./shown
 import ./tides
+import ./watching
 import ./wording
 
 const config = site.Config { base: "./" }
@@ -45,25 +48,23 @@ fn warning_about_save() -> Text? {
 }
 
 fn current_remark() -> Text {
-  if session.watching is some(shown) { return wording.about_step(shown) }
-  if session.is_dawn {
+  if watching.walkthrough is some(walkthrough) { return wording.about_step(walkthrough) }
+  if shown.is_dawn {
     // The page may open on a finished night, and the side panel has the verdict too.
     if own_night.logbook.has_lost_entries { return some_were_lost }
-    return "Good morning. {wording.verdict(session.game)}"
+    return "Good morning. {wording.verdict(shown.game)}"
   }
 
-  if tides.is_coming_in { return "Tide {session.tide_shown} is coming in…" }
-  if session.draft.word.is_empty() {
-    return warning_about_save() else wording.prompt(session.game)
+  if tides.is_coming_in { return "Tide {shown.tide} is coming in…" }
+  if hand.is_empty { return warning_about_save() else wording.prompt(shown.game) }
+
+  if hand.objection is some(refusal) { return wording.about_refusal(refusal) }
+  if shown.game.words_laid == 0
+      and own_night.logbook.capped_opening(own_night.site) == hand.draft.word {
+    return wording.about_watched_opening(hand.draft)
   }
 
-  if session.objection is some(refusal) { return wording.about_refusal(refusal) }
-  if session.game.words_laid == 0
-      and own_night.logbook.capped_opening(own_night.site) == session.draft.word {
-    return wording.about_watched_opening(session.draft)
-  }
-
-  wording.about_good_draft(session.draft, session.game)
+  wording.about_good_draft(hand.draft, shown.game)
 }
 
 view Page() {
@@ -81,20 +82,20 @@ view Page() {
     <div class="table">
       <Picture/>
       <p class="remark" role="status">{current_remark()}</p>
-      if session.watching is some(shown) {
-        <WatchControls walkthrough={shown}/>
-      } else if session.is_dawn {
+      if watching.walkthrough is some(walkthrough) {
+        <WatchControls walkthrough={walkthrough}/>
+      } else if shown.is_dawn {
         <MorningChoices/>
       } else {
         <Hand/>
       }
     </div>
     <aside>
-      if session.is_dawn {
+      if shown.is_dawn {
         <Dawn/>
       } else {
         <TideTable/>
-        if not session.is_watching { <Tools/> }
+        if not watching.is_on { <Tools/> }
         <section>
           <div class="row">
             <h2>{own_night.site.name}</h2>

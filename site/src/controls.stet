@@ -2,16 +2,17 @@
 import icons { Icon }
 import widgets/dialog
 import widgets/toasts
+import ./hand
 import ./input { focus_beach }
 import ./own_night
 import ./session
+import ./shown
 import ./walkthrough { Walkthrough }
+import ./watching
 import ./wording
 import ./words { is_vowel }
 
 pub view Hand() {
-  live is_blank = session.draft.word.is_empty()
-
   <div class="hand" role="presentation" on.click={focus_beach()}>
     <Rack/>
     <div class="actions">
@@ -20,8 +21,8 @@ pub view Hand() {
         aria-label="Erase a letter"
         data-tip="Erase a letter"
         data-tip-keys="Backspace"
-        disabled={not session.can_play or @is_blank}
-        on.click={session.erase_letter()}
+        disabled={not shown.can_play or hand.is_empty}
+        on.click={hand.erase_letter()}
       >
         <Icon name={icons.delete}/>
       </button>
@@ -29,17 +30,17 @@ pub view Hand() {
         class="turn"
         data-tip="Turn the word"
         data-tip-keys="Space"
-        disabled={not session.can_play}
-        on.click={session.turn_draft()}
+        disabled={not shown.can_play}
+        on.click={hand.turn()}
       >
-        match session.draft.direction {
+        match hand.draft.direction {
           :across => { <Icon name={icons.arrow_right}/> "Across" }
           :down => { <Icon name={icons.arrow_down}/> "Down" }
         }
       </button>
       <button
         class="primary"
-        disabled={not session.can_play or session.objection is not none}
+        disabled={not shown.can_play or hand.objection is not none}
         on.click={session.lay_word()}
       >
         "Lay word"
@@ -53,20 +54,20 @@ pub view WatchControls(walkthrough: Walkthrough) {
   <div class="hand watching">
     <Rack/>
     <div class="actions">
-      <button disabled={walkthrough.step == 0} on.click={session.watch_previous()}>
+      <button disabled={walkthrough.step == 0} on.click={watching.go_back()}>
         <Icon name={icons.chevron_left}/>"Back"
       </button>
       <button
         class="primary"
         autofocus
         disabled={walkthrough.is_at_end()}
-        on.click={session.watch_next()}
+        on.click={watching.go_on()}
       >
         "Next"<Icon name={icons.chevron_right}/>
       </button>
       <button
         on.click={
-          session.stop_watching()
+          session.show_own_night()
           focus_beach()
         }
       >
@@ -77,15 +78,15 @@ pub view WatchControls(walkthrough: Walkthrough) {
 }
 
 view Rack() {
-  live in_use = session.game.rack.slots_for(session.game.letters_needed(session.draft))
+  live in_use = shown.game.rack.slots_for(shown.game.letters_needed(hand.draft))
 
   <div class="rack" role="group" aria-label="Your letters">
-    for slot, letter in session.game.rack.letters key slot {
+    for slot, letter in shown.game.rack.letters key slot {
       <button
         class="plain tile"
         class.vowel={is_vowel(letter)}
-        disabled={not session.can_play or @in_use.has(slot)}
-        on.click={session.add_tile(letter)}
+        disabled={not shown.can_play or @in_use.has(slot)}
+        on.click={hand.add_tile(letter)}
       >
         "{Char(letter)}"
       </button>
@@ -106,7 +107,7 @@ fn dig() {
 action turn_in() {
   skip if running
 
-  at_risk = session.game.tents_at_risk().size
+  at_risk = shown.game.tents_at_risk().size
   detail = "You'll lay no more words, and {at_risk.with_noun("dry tent", "dry tents")} will flood."
   if at_risk == 0
       or await dialog.confirm("Sleep till dawn?", detail: detail, accept: "Sleep anyway") {
@@ -124,39 +125,36 @@ task withdraw_question {
 }
 
 pub view Tools() {
-  live is_finished = session.can_play and session.game.tents_at_risk().is_empty()
+  live is_finished = shown.can_play and shown.game.tents_at_risk().is_empty()
   live hints_left = own_night.night.hints_left()
   live can_hint = own_night.night.can_hint()
 
   <div class="tools" role="presentation" on.click={focus_beach()}>
     <button
-      disabled={not session.can_play or own_night.night.word_to_undo() is none}
+      disabled={not shown.can_play or own_night.night.word_to_undo() is none}
       on.click={session.undo()}
     >
       <Icon name={icons.undo_2}/>"Undo"
     </button>
-    <button disabled={session.letter_to_dig is none} on.click={dig()}>
+    <button disabled={hand.letter_to_dig is none} on.click={dig()}>
       <Icon name={icons.shovel}/>
-      if session.letter_to_dig is some(letter) {
+      if hand.letter_to_dig is some(letter) {
         "Dig out the {Char(letter)}"
       } else {
-        "Dig ({session.game.digs_left})"
+        "Dig ({shown.game.digs_left})"
       }
     </button>
-    <button disabled={not session.can_play or not @can_hint} on.click={ask_for_hint()}>
+    <button disabled={not shown.can_play or not @can_hint} on.click={ask_for_hint()}>
       <Icon name={icons.lightbulb}/>
       if @can_hint and @hints_left == 0 { "Last hint" } else { "Hint ({@hints_left})" }
     </button>
-    <button
-      disabled={not session.can_play or session.game.swaps_left == 0}
-      on.click={session.swap()}
-    >
-      <Icon name={icons.shuffle}/>"New letters ({session.game.swaps_left})"
+    <button disabled={not shown.can_play or shown.game.swaps_left == 0} on.click={session.swap()}>
+      <Icon name={icons.shuffle}/>"New letters ({shown.game.swaps_left})"
     </button>
     <button
       class="sleep"
       class.primary={@is_finished}
-      disabled={not session.can_play}
+      disabled={not shown.can_play}
       on.click={turn_in()}
     >
       <Icon name={icons.moon}/>"Sleep till dawn"

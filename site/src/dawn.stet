@@ -2,21 +2,24 @@
 import widgets/toasts
 import ./campers { camper_in }
 import ./coast { site_after }
+import ./hand
 import ./own_night
 import ./panels { Stars }
 import ./postcard { postcard }
 import ./session
+import ./shown
+import ./watching
 import ./wording
 
 pub view Dawn() {
   <section class="dawn" aria-label="Dawn">
     <small>"Dawn at {own_night.site.name}"</small>
-    <h2>{wording.verdict(session.game)}</h2>
-    if session.is_watching {
-      <p>"This wall took {session.game.words_laid} words. Watching isn't scored."</p>
+    <h2>{wording.verdict(shown.game)}</h2>
+    if watching.is_on {
+      <p>"This wall took {shown.game.words_laid} words. Watching isn't scored."</p>
     } else {
       <div class="award"><Stars count={own_night.logbook.stars_for(own_night.night)}/></div>
-      <p>{wording.tally(session.game.words_laid, own_night.site.par)}</p>
+      <p>{wording.tally(shown.game.words_laid, own_night.site.par)}</p>
       if own_night.logbook.docks_a_star(own_night.night) {
         <p>
           "You've watched this opening, so it earns two stars at most. Try another first word for three."
@@ -24,9 +27,9 @@ pub view Dawn() {
       }
     }
     <ul>
-      for number, tent in session.game.beach.tents key number {
+      for number, tent in shown.game.beach.tents key number {
         camper = camper_in(number)
-        fate = session.outlook.fate_of(tent)
+        fate = hand.outlook.fate_of(tent)
         <li style.border-color={camper.color}>
           if fate is :safe {
             <b>"{camper.called} slept dry."</b>
@@ -53,13 +56,13 @@ action copy_postcard() {
 
 // These take the rack's place.
 pub view MorningChoices() {
-  live is_all_dry = session.game.is_everyone_dry()
+  live is_all_dry = shown.game.is_everyone_dry()
 
   <div class="choices">
     <button class.primary={not @is_all_dry} on.click={session.start_over()}>"Try again"</button>
     <button on.click={copy_postcard()}>"Copy a postcard"</button>
     if own_night.site.model is not none {
-      <button on.click={session.watch()}>"Show a wall that holds"</button>
+      <button on.click={session.show_model()}>"Show a wall that holds"</button>
     }
     if site_after(own_night.site) is some(next) {
       <button class.primary={@is_all_dry} on.click={session.visit(next)}>

@@ -3,8 +3,10 @@ import widgets/shortcuts { Command, Listener }
 import ./beach { Tide }
 import ./draft { offset_of }
 import ./grid { Direction, Square }
+import ./hand
 import ./layout { Point, square_under, width }
 import ./session
+import ./shown
 import ./words { letters_of }
 
 pub type Order = lay | turn | erase | clear | nudge(Direction, Int) | look_at(Tide)
@@ -45,59 +47,59 @@ fn square_of(event: PointerEvent) -> Square? {
 }
 
 pub fn press(event: PointerEvent) {
-  if event.button != 0 or not session.can_play { return }
+  if event.button != 0 or not shown.can_play { return }
 
   // A second finger is the start of a pinch.
   if @grip is some(held) and held.pointer != event.id { return put_back() }
 
   square = square_of(event) else return
-  (origin, offset) = (session.draft.start, offset_of(session.draft, square))
-  if offset is none { session.move_draft(square) }
+  (origin, offset) = (hand.draft.start, offset_of(hand.draft, square))
+  if offset is none { hand.move_to(square) }
   @grip = Grip { pointer: event.id, offset: offset else 0, origin, is_tap: offset is not none }
 }
 
 fn grip_of(event: PointerEvent) -> Grip? {
-  if session.can_play and @grip?.pointer == event.id { @grip } else { none }
+  if shown.can_play and @grip?.pointer == event.id { @grip } else { none }
 }
 
 pub fn drag(event: PointerEvent) {
   held = grip_of(event) else return
   square = square_of(event) else return
-  start = square.moved(session.draft.direction, -held.offset) else return
-  if start == session.draft.start { return }
-  session.move_draft(start)
+  start = square.moved(hand.draft.direction, -held.offset) else return
+  if start == hand.draft.start { return }
+  hand.move_to(start)
   @grip = Grip { ..held, is_tap: false }
 }
 
 pub fn release(event: PointerEvent) {
-  if grip_of(event) is some(held) and held.is_tap { session.turn_draft() }
+  if grip_of(event) is some(held) and held.is_tap { hand.turn() }
   @grip = none
 }
 
 // Undoes a touch that turns out not to be meant for the draft.
 pub fn put_back() {
-  if @grip is some(held) { session.move_draft(held.origin) }
+  if @grip is some(held) { hand.move_to(held.origin) }
   @grip = none
 }
 
 pub fn press_anywhere(event: KeyEvent) {
-  if not session.has_preview { return }
+  if not shown.has_preview { return }
   if @listener.press(event, page_keys) is some(order) {
     // Someone who's watching can still look ahead.
-    if session.can_play or order is :look_at(_) { run(order) }
+    if shown.can_play or order is :look_at(_) { run(order) }
     return
   }
 
-  if not session.can_play { return }
+  if not shown.can_play { return }
   if event.ctrl or event.meta or event.alt or event.key.size != 1 { return }
 
-  session.type_letter(letters_of(event.key.upper_ascii()).first() else return)
+  hand.type_letter(letters_of(event.key.upper_ascii()).first() else return)
   event.prevent_default()
   focus_beach()
 }
 
 pub fn press_on_beach(event: KeyEvent) {
-  if not session.can_play { return }
+  if not shown.can_play { return }
 
   // A key that's repeating may have gone down on a button, before that handed the focus back.
   if @listener.press(event, beach_keys) is some(order) and not event.repeat { run(order) }
@@ -106,11 +108,11 @@ pub fn press_on_beach(event: KeyEvent) {
 fn run(order: Order) {
   match order {
     :lay => session.lay_word()
-    :turn => session.turn_draft()
-    :erase => session.erase_letter()
-    :clear => session.clear_draft()
-    :nudge(direction, steps) => session.nudge_draft(direction, steps)
-    :look_at(tide) => session.look_at(tide)
+    :turn => hand.turn()
+    :erase => hand.erase_letter()
+    :clear => hand.erase_word()
+    :nudge(direction, steps) => hand.nudge(direction, steps)
+    :look_at(tide) => shown.look_at(tide)
   }
 
   focus_beach()

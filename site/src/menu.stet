@@ -6,7 +6,9 @@ import ./help { Help }
 import ./input { focus_beach }
 import ./own_night
 import ./session
+import ./shown
 import ./sound
+import ./watching
 
 type Overlay = help | beaches
 
@@ -14,7 +16,7 @@ action start_over() {
   skip if running
 
   detail = "The wall is cleared, and the same letters are dealt again."
-  if session.is_dawn
+  if shown.is_dawn
       or await dialog.confirm("Start this beach over?", detail: detail, accept: "Clear the wall") {
     session.start_over()
   }
@@ -42,7 +44,7 @@ pub view Menu() {
       <Icon name={icons.life_buoy}/>"How to play"
     </button>
     <button class="ghost" on.click={@overlay = :beaches}><Icon name={icons.map}/>"Beaches"</button>
-    <button class="ghost" disabled={session.is_watching} on.click={start_over()}>
+    <button class="ghost" disabled={watching.is_on} on.click={start_over()}>
       <Icon name={icons.rotate_ccw}/>"Start over"
     </button>
     <button

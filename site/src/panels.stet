@@ -3,8 +3,10 @@ import icons { Icon }
 import ./beach { Tide, last_tide }
 import ./campers { camper_in }
 import ./game { words_per_tide }
+import ./hand
 import ./input { focus_beach }
 import ./session
+import ./shown
 import ./tides
 import ./wording
 
@@ -12,16 +14,16 @@ pub view TideTable() {
   <section>
     <h2 id="countdown">
       if tides.is_coming_in {
-        "Here comes tide {session.tide_shown}"
+        "Here comes tide {shown.tide}"
       } else {
-        {wording.countdown(session.game)}
+        {wording.countdown(shown.game)}
       }
     </h2>
     <div class="tides" role="group" aria-label="Tide to preview">
       for tide in 1..=last_tide { <TideButton tide={tide}/> }
     </div>
     <small class="muted">
-      "Blue shows what tide {session.tide_shown} will flood. Pick a later tide to look ahead."
+      "Blue shows what tide {shown.tide} will flood. Pick a later tide to look ahead."
     </small>
   </section>
 }
@@ -29,17 +31,17 @@ pub view TideTable() {
 view TideButton(tide: Tide) {
   <button
     class="plain"
-    aria-pressed={tide == session.tide_shown}
-    disabled={tide <= session.outlook.past}
+    aria-pressed={tide == shown.tide}
+    disabled={tide <= shown.tides_seen}
     on.click={
-      session.look_at(tide)
+      shown.look_at(tide)
       focus_beach()
     }
   >
     "Tide {tide}"
     <span class="pips">
       for word in (tide - 1) * words_per_tide..tide * words_per_tide {
-        <i class.laid={word < session.game.words_laid}></i>
+        <i class.laid={word < shown.game.words_laid}></i>
       }
     </span>
   </button>
@@ -47,9 +49,9 @@ view TideButton(tide: Tide) {
 
 pub view Campers() {
   <ul class="campers" aria-label="Campers">
-    for number, tent in session.game.beach.tents key number {
+    for number, tent in shown.game.beach.tents key number {
       camper = camper_in(number)
-      fate = session.outlook.fate_of(tent)
+      fate = hand.outlook.fate_of(tent)
       <li>
         <span style.color={camper.color}><Icon name={icons.tent}/></span>
         <b>{camper.called}</b>

@@ -3,6 +3,7 @@ import browser
 import ./beach { Beach }
 import ./campers { camper_in }
 import ./grid { all_squares }
+import ./hand
 import ./input
 import ./layout { height, width }
 import ./paint/ground { paint_ground, paint_heights, paint_rocks }
@@ -84,7 +85,7 @@ pub view Picture() {
     height="678"
     role="application"
     tabindex="0"
-    aria-label="The beach. {wording.about_position(session.draft)}"
+    aria-label="The beach. {wording.about_position(hand.draft)}"
     on.pointerdown={input.press(event)}
     on.pointermove={input.drag(event)}
     on.pointerup={input.release(event)}

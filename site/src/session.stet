@@ -1,132 +1,75 @@
-// The game that's being played or watched, and the word that's being spelled.
-import ./beach { Tide, last_tide }
+// The player's actions that reach past the word in hand: moves, hints, beaches and watching.
 import ./coast { Site }
-import ./daily
 import ./game { Move, Refusal }
-import ./grid { Direction, Square }
-import ./outlook { Outlook }
+import ./hand
 import ./own_night
+import ./shown
 import ./sound
-import ./tab_site
-import ./tides
-import ./walkthrough { Walkthrough, walkthrough_of }
-import ./words { Letter }
-import ./draft as drafting
-
-pub var draft = drafting.fresh(own_night.night.game)
-var tide_picked: Tide = 1
-
-// While a model is watched, the page shows its game in place of the player's own night.
-pub var watching: Walkthrough? = none
-
-pub live is_watching = @watching is not none
-pub live game = @watching?.game() else own_night.night.game
-live tides_seen = @game.floods.size - tides.waiting.size
-pub live objection = @game.objection_to(@draft)
-pub live is_dawn = @tides_seen == last_tide
-pub live has_preview = not tides.is_coming_in and not @is_dawn
-pub live can_play = @has_preview and not @is_watching
-
-// The picked letter, while the spade is free to be used on it.
-pub live letter_to_dig = if @can_play and @draft.word.is_empty() and @game.digs_left > 0 {
-  @game.wall.letter_at(@draft.start)
-} else {
-  none
-}
-
-pub live outlook = Outlook(@game, @draft, @tides_seen)
-
-// The next tide, unless the player is looking further ahead.
-pub live tide_shown: Tide = if @has_preview {
-  max(@tide_picked, @tides_seen + 1)
-} else {
-  min(@tides_seen + 1, last_tide)
-}
-
-pub fn look_at(tide: Tide) { @tide_picked = tide }
-
-pub fn type_letter(letter: Letter) { drafting.type_letter(edit @draft, @game.wall, letter) }
-
-pub fn add_tile(letter: Letter) { drafting.add_tile(edit @draft, @game.wall, letter) }
-
-pub fn erase_letter() { drafting.erase(edit @draft, @game.wall) }
-
-pub fn clear_draft() { @draft.word.clear() }
-
-pub fn turn_draft() { @draft.direction = @draft.direction.turned() }
-
-pub fn move_draft(start: Square) { @draft.start = start }
-
-pub fn nudge_draft(direction: Direction, steps: Int) {
-  drafting.nudge(edit @draft, direction, steps)
-}
+import ./walkthrough { walkthrough_of }
+import ./watching
 
 pub fn lay_word() {
-  if @objection is none { sound.word(@draft.word) }
-  play(:lay(@draft))
-}
-
-pub fn undo() {
-  @draft = own_night.undo() else return
-  own_night.save()
-}
-
-// Returns false if there's no word to suggest.
-pub fn take_hint() -> Bool {
-  @draft = own_night.take_hint() else return false
-  own_night.save()
-  true
+  if hand.objection is none { sound.word(hand.draft.word) }
+  play(:lay(hand.draft))
 }
 
 pub fn swap() { play(:swap) }
 
 // Returns the reason if the picked letter has to stay.
 pub fn dig() -> Refusal? {
-  if @game.objection_to_digging(@draft.start) is some(refusal) { return refusal }
-  play(:dig(@draft.start))
+  if shown.game.objection_to_digging(hand.draft.start) is some(refusal) { return refusal }
+  play(:dig(hand.draft.start))
   none
 }
 
 pub fn turn_in() { play(:turn_in) }
 
-pub fn visit(site: Site) {
-  own_night.visit(site)
-  switch_to(none)
+fn play(move: Move) {
+  // The page is already showing why a move would be refused.
+  if not own_night.play(move) { return }
+  hand.reset()
+  own_night.save()
+}
+
+pub fn undo() {
+  word = own_night.undo() else return
+  hand.hold(word)
+  own_night.save()
+}
+
+// Returns false if there's no word to suggest.
+pub fn take_hint() -> Bool {
+  word = own_night.take_hint() else return false
+  hand.hold(word)
+  own_night.save()
+  true
 }
 
 pub fn start_over() {
   own_night.start_over()
-  switch_to(none)
+  show_own_night()
   own_night.save()
 }
 
-pub fn watch() {
+pub fn visit(site: Site) {
+  own_night.visit(site)
+  show_own_night()
+}
+
+pub fn show_model() {
   if not own_night.night.game.is_over() { return }
   model = walkthrough_of(own_night.site) else return
   own_night.mark_model_watched()
-  switch_to(model)
+  watching.start(model)
+  reset_hand_and_preview()
 }
 
-pub fn watch_next() {
-  if edit @watching is some(shown) { shown.go_on() }
+pub fn show_own_night() {
+  watching.stop()
+  reset_hand_and_preview()
 }
 
-pub fn watch_previous() {
-  if edit @watching is some(shown) { shown.go_back() }
-}
-
-pub fn stop_watching() { switch_to(none) }
-
-// Shows a model, or else the player's own night, with nothing in hand.
-fn switch_to(take model: Walkthrough?) {
-  @watching = model
-  @draft = drafting.fresh(@game)
-  @tide_picked = 1
-}
-
-fn play(move: Move) {
-  // The page is already showing why a move would be refused.
-  if not own_night.play(move) { return }
-  @draft = drafting.fresh(@game)
-  own_night.save()
+fn reset_hand_and_preview() {
+  hand.reset()
+  shown.look_at(1)
 }

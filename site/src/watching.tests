@@ -1,5 +1,4 @@
 // Watching a model, a step at a time.
-import json
 import test_tabs { BrowserTab, css }
 import ./helpers {
   at, bucket_cove, cove_words, four_words, january_4, logbook_of, night_after_laying,
