@@ -59,9 +59,10 @@ pub fn save() {
   }
 }
 
-pub fn visit(site: Site) {
-  load_saved_night(site)
-  @slot.change(book => book.open_and_forget_damage(site))
+// Saves that this is the beach which was last used.
+pub fn mark_visited() {
+  here = @site
+  @slot.change(book => book.open_and_forget_damage(here))
 }
 
 pub fn mark_model_watched() {
@@ -69,14 +70,14 @@ pub fn mark_model_watched() {
   @slot.change(book => book.mark_watched(here))
 }
 
+pub fn load_saved_night(site: Site) {
+  @saved_diary = @logbook.diary_of(site)
+  replace_night(@logbook.resume(site))
+}
+
 // Takes up whatever another tab has played on this beach.
 fn catch_up() {
   if @logbook.has_moved_on(@site, @saved_diary) { load_saved_night(@site) }
-}
-
-fn load_saved_night(site: Site) {
-  @saved_diary = @logbook.diary_of(site)
-  replace_night(@logbook.resume(site))
 }
 
 // Only a move that's made in this tab has its tide shown coming in.

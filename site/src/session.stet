@@ -52,8 +52,9 @@ pub fn start_over() {
 }
 
 pub fn visit(site: Site) {
-  own_night.visit(site)
+  own_night.load_saved_night(site)
   show_own_night()
+  own_night.mark_visited()
 }
 
 pub fn show_model() {
