@@ -11,6 +11,7 @@ import ./menu { Menu }
 import ./own_night
 import ./panels { Campers, TideTable }
 import ./picture { Picture }
+import ./remark { Remark }
 import ./session
 import ./shown
 import ./tides
@@ -19,7 +20,6 @@ import ./wording
 
 const config = site.Config { base: "./" }
 const title = "Vowels Let the Water In"
-const some_were_lost = "Some of your saved nights or scores couldn't be read. The rest are safe."
 
 // Nothing sends the player to sleep but the action that warns them first.
 claim never uses session.turn_in except [controls.turn_in]
@@ -32,40 +32,6 @@ claim never uses logbook.Logbook.save except [
   session.take_hint,
   session.start_over,
 ]
-
-fn warning_about_save() -> Text? {
-  if own_night.is_logbook_unreadable {
-    return "Your saved nights and scores couldn't be read, so this is a fresh start."
-  }
-
-  var warnings = List<Text>()
-  if own_night.logbook.has_lost_entries { warnings.push(some_were_lost) }
-  if own_night.is_cut_short {
-    warnings.push("Part of your saved night couldn't be restored. Your next move will replace it.")
-  }
-
-  if warnings.is_empty() { none } else { warnings.join(" ") }
-}
-
-fn current_remark() -> Text {
-  if watching.walkthrough is some(walkthrough) { return wording.about_step(walkthrough) }
-  if shown.is_dawn {
-    // The page may open on a finished night, and the side panel has the verdict too.
-    if own_night.logbook.has_lost_entries { return some_were_lost }
-    return "Good morning. {wording.verdict(shown.game)}"
-  }
-
-  if tides.is_coming_in { return "Tide {shown.tide} is coming in…" }
-  if hand.is_empty { return warning_about_save() else wording.prompt(shown.game) }
-
-  if hand.objection is some(refusal) { return wording.about_refusal(refusal) }
-  if shown.game.words_laid == 0
-      and own_night.logbook.capped_opening(own_night.site) == hand.draft.word {
-    return wording.about_watched_opening(hand.draft)
-  }
-
-  wording.about_good_draft(hand.draft, shown.game)
-}
 
 view Page() {
   <main
@@ -81,7 +47,7 @@ view Page() {
     </header>
     <div class="table">
       <Picture/>
-      <p class="remark" role="status">{current_remark()}</p>
+      <Remark/>
       if watching.walkthrough is some(walkthrough) {
         <WatchControls walkthrough={walkthrough}/>
       } else if shown.is_dawn {

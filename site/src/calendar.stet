@@ -1,11 +1,12 @@
 // The daily beaches, a month at a time.
 import icons { Icon }
 import time { Date }
-import ./almanac { Progress, can_pick, days_in, first_month, progress_on, stars_in }
+import ./almanac { can_pick, days_in, first_month, progress_on, stars_in }
 import ./daily
 import ./own_night
 import ./panels { Stars }
 import ./session
+import ./wording
 
 const weekdays: [Str; _] = ["Mon", "Tue", "Wed", "Thu", "Fri", "Sat", "Sun"]
 
@@ -13,14 +14,6 @@ const month_names: [Str; _] = [
   "January", "February", "March", "April", "May", "June", "July", "August", "September", "October",
   "November", "December",
 ]
-
-fn about_day(date: Date, progress: Progress) -> Text {
-  match progress {
-    :untouched => "{date}"
-    :begun => "{date}, begun"
-    :scored(stars) => "{date}, {stars} of 3 stars"
-  }
-}
 
 pub view Calendar(today: Date, on.pick: Date) {
   var month = today.year_month()
@@ -64,7 +57,7 @@ view Day(date: Date, is_open: Bool, on.pick) {
   <button
     class="plain day"
     style.grid-column-start={date.day_number() - date.monday().day_number() + 1}
-    aria-label={about_day(date, @progress)}
+    aria-label={wording.about_day(date, @progress)}
     aria-current={daily.name_for(date) == own_night.site.name}
     disabled={not is_open}
     on.click={on.pick()}

@@ -95,9 +95,7 @@ view Rack() {
 }
 
 fn ask_for_hint() {
-  if not session.take_hint() {
-    toasts.show("No short word fits. Try new letters, or sleep till dawn.")
-  }
+  if not session.take_hint() { toasts.show(wording.no_hint_fits) }
 }
 
 fn dig() {
@@ -108,7 +106,7 @@ action turn_in() {
   skip if running
 
   at_risk = shown.game.tents_at_risk().size
-  detail = "You'll lay no more words, and {at_risk.with_noun("dry tent", "dry tents")} will flood."
+  detail = wording.before_sleeping(at_risk)
   if at_risk == 0
       or await dialog.confirm("Sleep till dawn?", detail: detail, accept: "Sleep anyway") {
     session.turn_in()

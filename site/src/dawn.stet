@@ -16,28 +16,21 @@ pub view Dawn() {
     <small>"Dawn at {own_night.site.name}"</small>
     <h2>{wording.verdict(shown.game)}</h2>
     if watching.is_on {
-      <p>"This wall took {shown.game.words_laid} words. Watching isn't scored."</p>
+      <p>{wording.tally_of_model(shown.game.words_laid)}</p>
     } else {
       <div class="award"><Stars count={own_night.logbook.stars_for(own_night.night)}/></div>
       <p>{wording.tally(shown.game.words_laid, own_night.site.par)}</p>
-      if own_night.logbook.docks_a_star(own_night.night) {
-        <p>
-          "You've watched this opening, so it earns two stars at most. Try another first word for three."
-        </p>
-      }
+      if own_night.logbook.docks_a_star(own_night.night) { <p>{wording.star_was_docked}</p> }
     }
     <ul>
       for number, tent in shown.game.beach.tents key number {
         camper = camper_in(number)
         fate = hand.outlook.fate_of(tent)
         <li style.border-color={camper.color}>
-          if fate is :safe {
-            <b>"{camper.called} slept dry."</b>
-            <span>{camper.if_dry}</span>
-          } else {
-            <b class="soaked">"{camper.called} was {wording.about_fate(fate)}."</b>
-            <span>{camper.if_soaked}</span>
-          }
+          <b class.soaked={fate is not :safe}>{wording.how_they_slept(camper.called, fate)}</b>
+          <span>
+            {if fate is :safe { camper.if_dry } else { camper.if_soaked }}
+          </span>
         </li>
       }
     </ul>
@@ -48,9 +41,9 @@ action copy_postcard() {
   skip if running
 
   if await Clipboard.write(postcard(own_night.night)) {
-    toasts.show("Your postcard is ready to paste.", kind: :success)
+    toasts.show(wording.postcard_copied, kind: :success)
   } else {
-    toasts.show("This browser wouldn't copy it.", kind: :error)
+    toasts.show(wording.postcard_not_copied, kind: :error)
   }
 }
 

@@ -9,13 +9,14 @@ import ./session
 import ./shown
 import ./sound
 import ./watching
+import ./wording
 
 type Overlay = help | beaches
 
 action start_over() {
   skip if running
 
-  detail = "The wall is cleared, and the same letters are dealt again."
+  detail = wording.before_starting_over
   if shown.is_dawn
       or await dialog.confirm("Start this beach over?", detail: detail, accept: "Clear the wall") {
     session.start_over()

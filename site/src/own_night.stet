@@ -9,12 +9,12 @@ import ./salvage { read_logbook }
 import ./tab_site
 import ./tides
 import ./wall { Placement }
+import ./wording { SaveWarning }
 
 live slot =
   storage.slot("logbook", Logbook {}, from_text: read_logbook, on.outside_change: catch_up())
 
 pub live logbook = @slot.value
-pub live is_logbook_unreadable = @slot.is_unreadable
 
 pub var night = @logbook.resume(tab_site.to_open(@logbook))
 pub live site = @night.site
@@ -24,7 +24,15 @@ var saved_diary = @logbook.diary_of(@site)
 
 // Each change to the night is saved at once. So the two differ only if a saved move was refused as
 // the night was replayed, and the night stopped there.
-pub live is_cut_short = @night.diary != @saved_diary
+live is_cut_short = @night.diary != @saved_diary
+
+pub fn warnings() -> List<SaveWarning> {
+  if @slot.is_unreadable { return [:unreadable] }
+  var losses = List<SaveWarning>()
+  if @logbook.has_lost_entries { losses.push(:lost_entries) }
+  if @is_cut_short { losses.push(:cut_short) }
+  losses
+}
 
 task remember_site {
   restart on @site.name
@@ -55,7 +63,7 @@ pub fn save() {
     @saved_diary = latest.diary
   } else {
     catch_up()
-    toasts.show("Another tab has played on this beach, so here's how it stands now.")
+    toasts.show(wording.another_tab_played)
   }
 }
 

@@ -14,7 +14,7 @@ pub view TideTable() {
   <section>
     <h2 id="countdown">
       if tides.is_coming_in {
-        "Here comes tide {shown.tide}"
+        {wording.here_comes(shown.tide)}
       } else {
         {wording.countdown(shown.game)}
       }
@@ -22,9 +22,7 @@ pub view TideTable() {
     <div class="tides" role="group" aria-label="Tide to preview">
       for tide in 1..=last_tide { <TideButton tide={tide}/> }
     </div>
-    <small class="muted">
-      "Blue shows what tide {shown.tide} will flood. Pick a later tide to look ahead."
-    </small>
+    <small class="muted">{wording.about_preview(shown.tide)}</small>
   </section>
 }
 

@@ -1,4 +1,8 @@
-// The sentences that the page works out.
+// What the page says: its remarks, warnings, notices and questions, and each sentence that it works
+// out. The views keep only their own labels, and the help and the campers their fixed text.
+import time { Date }
+import ./almanac { Progress }
+import ./beach { Tide }
 import ./campers { camper_in }
 import ./coast { Site }
 import ./game { Game, Refusal, has_stayed_dry, will_flood }
@@ -9,9 +13,29 @@ import ./wall { Misfit, Placement }
 import ./words { text_of }
 
 const all_clear = "The wall will hold! You can sleep till dawn."
+const opening_was_watched = "You've watched this opening, so it earns two stars at most."
+
+pub const star_was_docked = "{opening_was_watched} Try another first word for three."
+pub const no_hint_fits = "No short word fits. Try new letters, or sleep till dawn."
+pub const another_tab_played = "Another tab has played on this beach, so here's how it stands now."
+pub const postcard_copied = "Your postcard is ready to paste."
+pub const postcard_not_copied = "This browser wouldn't copy it."
+pub const before_starting_over = "The wall is cleared, and the same letters are dealt again."
+
+// The page may open on a finished night, so a loss is told at dawn too, in place of the verdict
+// that the side panel has.
+pub table SaveWarning | is_shown_at_dawn: Bool | sentence: Str {
+  unreadable          | false                  | "Your saved nights and scores couldn't be read, so this is a fresh start."
+  lost_entries        | true                   | "Some of your saved nights or scores couldn't be read. The rest are safe."
+  cut_short           | false                  | "Part of your saved night couldn't be restored. Your next move will replace it."
+}
+
+pub fn about_save(warnings: [SaveWarning]) -> Text? {
+  if warnings.is_empty() { none } else { warnings.map(warning => warning.sentence).join(" ") }
+}
 
 pub fn about_watched_opening(draft: Placement) -> Text {
-  "{text_of(draft.word)} fits. You've watched this opening, so it earns two stars at most."
+  "{text_of(draft.word)} fits. {opening_was_watched}"
 }
 
 // A third word can't be undone, so this says what its tide will do.
@@ -64,12 +88,28 @@ pub fn countdown(game: Game) -> Text {
   if words == 1 { "Tide {tide} after this word" } else { "Tide {tide} in {words} words" }
 }
 
+pub fn tide_is_coming(tide: Tide) -> Text { "Tide {tide} is coming in…" }
+
+pub fn here_comes(tide: Tide) -> Text { "Here comes tide {tide}" }
+
+pub fn about_preview(tide: Tide) -> Text {
+  "Blue shows what tide {tide} will flood. Pick a later tide to look ahead."
+}
+
+pub fn before_sleeping(tents_at_risk: Int) -> Text {
+  "You'll lay no more words, and {tents_at_risk.with_noun("dry tent", "dry tents")} will flood."
+}
+
 pub fn about_fate(fate: Fate) -> Text {
   match fate {
     :safe => "safe all night"
     :threatened(tide) => "floods at tide {tide}"
     :soaked(tide) => "soaked by tide {tide}"
   }
+}
+
+pub fn how_they_slept(camper: Str, fate: Fate) -> Text {
+  if fate is :safe { "{camper} slept dry." } else { "{camper} was {about_fate(fate)}." }
 }
 
 pub fn verdict(game: Game) -> Text {
@@ -85,10 +125,14 @@ pub fn verdict(game: Game) -> Text {
   if dry == 0 { "Nobody slept dry." } else { "{dry} of {game.beach.tents.size} slept dry." }
 }
 
+pub fn good_morning(game: Game) -> Text { "Good morning. {verdict(game)}" }
+
 pub fn tally(words: Int, par: Int?) -> Text {
   laid = "You laid {words.with_noun("word", "words")}."
   if par is some(target) { "{laid} Par is {target}, with everyone dry." } else { laid }
 }
+
+pub fn tally_of_model(words: Int) -> Text { "This wall took {words} words. Watching isn't scored." }
 
 // What to do next, for someone who hasn't begun a word.
 pub fn prompt(game: Game) -> Text {
@@ -126,4 +170,12 @@ pub fn about_best(site: Site, best: Score?) -> Text {
   }
 
   if site.par is some(par) { "{tents} tents, par {par}" } else { "{tents} tents, uncharted" }
+}
+
+pub fn about_day(date: Date, progress: Progress) -> Text {
+  match progress {
+    :untouched => "{date}"
+    :begun => "{date}, begun"
+    :scored(stars) => "{date}, {stars} of 3 stars"
+  }
 }
