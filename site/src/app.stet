@@ -11,6 +11,7 @@ import ./menu { Menu }
 import ./own_night
 import ./panels { Campers, TideTable }
 import ./picture { Picture }
+import ./questions
 import ./remark { Remark }
 import ./session
 import ./shown
@@ -22,7 +23,7 @@ const config = site.Config { base: "./" }
 const title = "Vowels Let the Water In"
 
 // Nothing sends the player to sleep but the action that warns them first.
-claim never uses session.turn_in except [controls.turn_in]
+claim never uses session.turn_in except [questions.turn_in]
 claim never uses own_night.play except [session.play]
 
 // Only playing replaces a saved night. Opening the page, looking at a beach or watching never does.

@@ -1,10 +1,10 @@
 // The rack, and the buttons that the game is played with.
 import icons { Icon }
-import widgets/dialog
 import widgets/toasts
 import ./hand
 import ./input { focus_beach }
 import ./own_night
+import ./questions
 import ./session
 import ./shown
 import ./walkthrough { Walkthrough }
@@ -102,26 +102,6 @@ fn dig() {
   if session.dig() is some(refusal) { toasts.show(wording.about_refusal(refusal)) }
 }
 
-action turn_in() {
-  skip if running
-
-  at_risk = shown.game.tents_at_risk().size
-  detail = wording.before_sleeping(at_risk)
-  if at_risk == 0
-      or await dialog.confirm("Sleep till dawn?", detail: detail, accept: "Sleep anyway") {
-    session.turn_in()
-  }
-
-  focus_beach()
-}
-
-// Another tab may move while the question is open, and its count would then be wrong.
-task withdraw_question {
-  restart on own_night.night.diary
-
-  turn_in.stop()
-}
-
 pub view Tools() {
   live is_finished = shown.can_play and shown.game.tents_at_risk().is_empty()
   live hints_left = own_night.night.hints_left()
@@ -153,7 +133,7 @@ pub view Tools() {
       class="sleep"
       class.primary={@is_finished}
       disabled={not shown.can_play}
-      on.click={turn_in()}
+      on.click={questions.turn_in()}
     >
       <Icon name={icons.moon}/>"Sleep till dawn"
     </button>

@@ -1,10 +1,10 @@
 // The buttons that lead away from the game in hand.
 import icons { Icon }
-import widgets/dialog
 import ./chooser { Chooser }
 import ./help { Help }
 import ./input { focus_beach }
 import ./own_night
+import ./questions
 import ./session
 import ./shown
 import ./sound
@@ -12,25 +12,6 @@ import ./watching
 import ./wording
 
 type Overlay = help | beaches
-
-action start_over() {
-  skip if running
-
-  detail = wording.before_starting_over
-  if shown.is_dawn
-      or await dialog.confirm("Start this beach over?", detail: detail, accept: "Clear the wall") {
-    session.start_over()
-  }
-
-  focus_beach()
-}
-
-// Another tab may move while the question is open, and the player wasn't asked about that wall.
-task withdraw_question {
-  restart on own_night.night.diary
-
-  start_over.stop()
-}
 
 pub view Menu() {
   var overlay: Overlay? = none
@@ -45,7 +26,7 @@ pub view Menu() {
       <Icon name={icons.life_buoy}/>"How to play"
     </button>
     <button class="ghost" on.click={@overlay = :beaches}><Icon name={icons.map}/>"Beaches"</button>
-    <button class="ghost" disabled={watching.is_on} on.click={start_over()}>
+    <button class="ghost" disabled={watching.is_on} on.click={questions.start_over()}>
       <Icon name={icons.rotate_ccw}/>"Start over"
     </button>
     <button
