@@ -4,7 +4,6 @@ import widgets/toasts
 import widgets/tooltips
 import ./controls { Hand, Tools, WatchControls }
 import ./dawn { Dawn, MorningChoices }
-import ./hand
 import ./input
 import ./logbook
 import ./menu { Menu }
@@ -15,9 +14,7 @@ import ./questions
 import ./remark { Remark }
 import ./session
 import ./shown
-import ./tides
 import ./watching
-import ./wording
 
 const config = site.Config { base: "./" }
 const title = "Vowels Let the Water In"

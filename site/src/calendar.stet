@@ -5,7 +5,6 @@ import ./almanac { can_pick, days_in, first_month, progress_on, stars_in }
 import ./daily
 import ./own_night
 import ./panels { Stars }
-import ./session
 import ./wording
 
 const weekdays: [Str; _] = ["Mon", "Tue", "Wed", "Thu", "Fri", "Sat", "Sun"]

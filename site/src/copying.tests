@@ -1,5 +1,4 @@
 // The limit on the stars of a night that opens as a watched model does.
-import json
 import test_tabs { BrowserTab, css }
 import ./helpers { across, five_words, four_words, january_4, logbook_of, night_after_sleeping }
 import ./logbook { Score }

@@ -1,7 +1,6 @@
 // What the page keeps and says when its storage is damaged, full or cleared.
 import json
 import test_tabs { BrowserTab, css }
-import ./daily
 import ./game
 import ./helpers { across, bucket_cove, cove_words, down, logbook_of, night_after_sleeping }
 import ./logbook { Logbook }

@@ -1,5 +1,4 @@
 // The spade, as a player uses it.
-import json
 import test_tabs { BrowserTab, css, open_blank_tab }
 import ./grid { Square }
 import ./helpers {

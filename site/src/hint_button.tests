@@ -1,6 +1,5 @@
 // When the Hint button can be pressed, and what it then offers and costs. The search for a word
 // is in hints.tests.
-import json
 import test_tabs { BrowserTab }
 import ./daily
 import ./helpers {

@@ -3,13 +3,9 @@ import icons { Icon }
 import ./chooser { Chooser }
 import ./help { Help }
 import ./input { focus_beach }
-import ./own_night
 import ./questions
-import ./session
-import ./shown
 import ./sound
 import ./watching
-import ./wording
 
 type Overlay = help | beaches
 

@@ -5,7 +5,6 @@ import ./campers { camper_in }
 import ./game { words_per_tide }
 import ./hand
 import ./input { focus_beach }
-import ./session
 import ./shown
 import ./tides
 import ./wording

@@ -12,7 +12,6 @@ import ./paint/shapes { Pen }
 import ./paint/sky { paint_sky }
 import ./paint/tents { Pitch, paint_pitch }
 import ./paint/water { paint_sea }
-import ./session
 import ./staging
 import ./wording
 

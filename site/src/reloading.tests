@@ -1,9 +1,7 @@
 // What comes back after a reload, and which beach a new or a reloaded tab opens on.
-import json
 import random
 import test_tabs { BrowserTab, css }
 import ./coast { sites }
-import ./daily
 import ./helpers { across, cove_words, january_4 }
 import ./logbook { Logbook }
 import ./player {

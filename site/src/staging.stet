@@ -10,7 +10,6 @@ import ./paint/scene { Scene }
 import ./paint/tents { Mood, Pitch }
 import ./paint/tiles { Piece, Standing }
 import ./paint/water { Leak }
-import ./session
 import ./shown
 import ./tides
 import ./wall { Tile }

@@ -1,8 +1,6 @@
 // How tabs that share a logbook follow each other's moves.
-import json
 import test_tabs
 import ./coast { sites }
-import ./daily
 import ./helpers { across, bucket_cove, cove_words, logbook_of, night_after_laying, solutions }
 import ./player {
   countdown, lay, open_game, remark, saved_logbook, spell, store_logbook, visit_beach,
