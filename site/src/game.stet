@@ -25,7 +25,6 @@ pub type Refusal =
   | no_swaps_left
   | no_digs_left
   | nothing_to_dig
-  | breaks_a_word(run: Text)
   | night_is_over
 
 pub type Game {
@@ -130,7 +129,7 @@ fn Game.wall_without(self, hole: Square) -> Wall {
 
   if @digs_left == 0 { fail Refusal.no_digs_left }
   if not @wall.has_letter(hole) { fail Refusal.nothing_to_dig }
-  @wall.without_letter(hole) catch broken { fail Refusal.breaks_a_word(broken.run) }
+  @wall.without_letter(hole) catch misfit { fail Refusal.misfit(misfit) }
 }
 
 pub fn Game.objection_to_digging(self, hole: Square) -> Refusal? {

@@ -89,7 +89,7 @@ test "a tent that's already soaked isn't at risk, and nor is one that no tide re
 test "there's one dig, and one that's refused doesn't spend it" {
   var game = test_game([across(0, 8, "CARTS")], "DMT")
   expect game.play(:dig(each(at(5, 8), at(0, 0), at(4, 4)))) fails Refusal.nothing_to_dig
-  expect game.play(:dig(at(1, 8))) fails Refusal.breaks_a_word("RTS")
+  expect game.play(:dig(at(1, 8))) fails Refusal.misfit(:breaks_a_word("RTS"))
   game.play(:dig(at(4, 8)))
   expect game.wall == wall_of([across(0, 8, "CART")]) and game.words_until_tide() == 2
   expect game.play(:dig(at(3, 8))) fails Refusal.no_digs_left

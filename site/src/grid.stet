@@ -33,7 +33,6 @@ pub fn Square.steps_to(self, other: Square) -> Int {
 
 // Whether two squares share a side. Those that meet only at a corner don't.
 pub fn are_beside(a: Square, b: Square) -> Bool {
-  claim if a.column != b.column and a.row != b.row { not result }
   claim result
     == ((a.row == b.row and a.column - b.column is -1 | 1)
       or (a.column == b.column and a.row - b.row is -1 | 1))
@@ -72,7 +71,20 @@ pub fn Grid.set(edit self, square: Square, take value: T) {
   @cells[square.row][square.column] = value
 }
 
-pub proof fn same_squares_same_grid(a: Grid<u8>, b: Grid<u8>) {
+// So a spec that says what's on every square describes just one grid.
+pub proof fn is_known_by_its_squares(grid: Grid<u8>) {
+  claim every other: Grid<u8> {
+    if every square: Square { other.at(square) == grid.at(square) } { other == grid }
+  }
+
+  prove every other: Grid<u8> {
+    if every square: Square { other.at(square) == grid.at(square) } { other == grid }
+  } by {
+    same_squares_same_grid(other, grid)
+  }
+}
+
+proof fn same_squares_same_grid(a: Grid<u8>, b: Grid<u8>) {
   require every square: Square {
     a.cells[square.row][square.column] == b.cells[square.row][square.column]
   }

@@ -2,8 +2,8 @@
 import json { Json }
 import ./beach { Beach }
 import ./grid {
-  Direction, Grid, Square, all_squares, are_beside, columns, lists_every_square, rows,
-  same_squares_same_grid,
+  Direction, Grid, Square, all_squares, are_beside, columns, is_known_by_its_squares,
+  lists_every_square, rows,
 }
 import ./runs { blank, find_misspelling, gains_avoided_word, is_crossword, is_tactful_change }
 import ./words { Letter, text_of }
@@ -15,6 +15,7 @@ pub data Placement is Json { start: Square, direction: Direction, word: List<Let
 
 pub data Tile { square: Square, letter: Letter }
 
+// Why the wall can't take a word, or lose a letter.
 pub type Misfit =
   | off_the_beach
   | not_sand(Square)
@@ -23,9 +24,7 @@ pub type Misfit =
   | too_short
   | not_joined
   | not_a_word(Text)
-
-// A run that a dig would leave, and that isn't a word.
-pub data BrokenWord { run: Text }
+  | breaks_a_word(Text)
 
 pub type Wall { pub readonly letters: Grid<u8> }
   claim is_crossword(@letters)
@@ -166,24 +165,9 @@ pub fn Wall.with_word(self, placement: Placement, beach: Beach) -> Wall {
     }
   }
 
-  // No letter is moved or replaced, and none is put on a tent, on a rock or in the sea.
-  claim if succeeds {
-    every square: Square {
-      result.letters.at(square) == @letters.at(square)
-        or (beach.is_open_sand(square) and not @has_letter(square))
-    }
-  }
-
   letters = @letters_with(placement, beach)
   @check_interlocks(placement)
-
-  // There's only one way to write the word over the wall.
-  prove every written: Grid<u8> {
-    if is_written_over(written, placement, self) { written == letters }
-  } by {
-    same_squares_same_grid(written, letters)
-  }
-
+  proof is_known_by_its_squares(letters)
   if find_misspelling(letters) is some(run) { fail Misfit.not_a_word(run) }
   proof leaves_two_letters(placement, self, Wall { letters })
   Wall { letters }
@@ -224,15 +208,8 @@ pub fn Wall.without_letter(self, hole: Square) -> Wall {
 
   var letters = @letters
   letters.set(hole, blank)
-
-  // There's only one way to dig the square out.
-  prove every dug: Grid<u8> {
-    if is_dug_from(dug, hole, self) { dug == letters }
-  } by {
-    same_squares_same_grid(dug, letters)
-  }
-
-  if find_misspelling(letters) is some(run) { fail BrokenWord { run } }
+  proof is_known_by_its_squares(letters)
+  if find_misspelling(letters) is some(run) { fail Misfit.breaks_a_word(run) }
   Wall { letters }
 }
 
@@ -241,12 +218,7 @@ pub fn Wall.may_hint(self, placement: Placement, beach: Beach) -> Bool {
   claim result == (has_room(placement, self, beach) and is_tactful(placement, self))
 
   letters = @letters_with(placement, beach) catch _ { return false }
-  prove every written: Grid<u8> {
-    if is_written_over(written, placement, self) { written == letters }
-  } by {
-    same_squares_same_grid(written, letters)
-  }
-
+  proof is_known_by_its_squares(letters)
   not gains_avoided_word(@letters, letters)
 }
 

@@ -47,7 +47,7 @@ test "a dig may leave the wall in pieces, and a word may then touch any of them"
 test "every run that a dig leaves has to be a word, on either side and both ways" {
   built = wall_of([across(0, 8, "CARS"), down(3, 5, "KISS"), across(3, 6, "INTO")])
   for (hole, run) in [(at(1, 8), "RS"), (at(6, 6), "INT"), (at(3, 5), "ISS"), (at(3, 8), "KIS")] {
-    expect built.without_letter(hole) fails BrokenWord { run }
+    expect built.without_letter(hole) fails Misfit.breaks_a_word(run)
   }
 }
 

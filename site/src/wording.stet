@@ -61,7 +61,6 @@ pub fn about_refusal(refusal: Refusal) -> Text {
     :no_swaps_left => "You have no swaps left."
     :no_digs_left => "You've had your dig for tonight."
     :nothing_to_dig => "There's no letter there to dig out."
-    :breaks_a_word(run) => "Digging there would leave {run}, which isn't in the word list."
     :night_is_over => "The night is over."
   }
 }
@@ -75,6 +74,7 @@ fn about_misfit(misfit: Misfit) -> Text {
     :too_short => "A word needs at least two letters."
     :not_joined => "It has to touch a word that's already there."
     :not_a_word(run) => "{run} isn't in the word list."
+    :breaks_a_word(run) => "Digging there would leave {run}, which isn't in the word list."
   }
 }
 
