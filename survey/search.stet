@@ -4,7 +4,6 @@ import /site/src/coast { Site }
 import /site/src/game { Game }
 import /site/src/hints { cost_after, suggest }
 import /site/src/models { longest_model }
-import /site/src/rack { Rack }
 import /site/src/wall { Placement }
 
 // How many walls to keep after each word. A wider search is tried only if the last one failed.
@@ -12,7 +11,7 @@ const widths = [8, 40, 200, 1000]
 
 data Attempt { game: Game, words: List<Placement> = [] }
 
-fn Attempt.new(site: Site) -> Attempt { Attempt { game: Game(site.beach, Rack(site.seed)) } }
+fn Attempt.new(site: Site) -> Attempt { Attempt { game: site.opening_game() } }
 
 fn with_word(take attempt: Attempt, word: Placement) -> Attempt {
   attempt.game.play(:lay(word)) catch _ { panic("a word that was costed can't be laid") }

@@ -1,6 +1,8 @@
 // The beaches that were drawn by hand, from the easiest to the hardest.
 import ./beach { Beach, from_chart }
+import ./game { Game }
 import ./models { model_for }
+import ./rack { Rack }
 import ./wall { Placement }
 
 // The seed deals the letters, and par is how many words a good player needs to keep everyone dry.
@@ -13,6 +15,9 @@ pub data Site {
   model: List<Placement>?,
   beach: Beach,
 }
+
+// The bare beach, with the first letters that it deals.
+pub fn Site.opening_game(self) -> Game { Game(@beach, Rack(@seed)) }
 
 pub fn site_after(site: Site) -> Site? {
   sites.get((try sites.find_where(other => other.name == site.name)) + 1)

@@ -1,12 +1,10 @@
 import ./campers { Camper }
-import ./game { Game }
 import ./helpers { has_only_open_sea, solutions }
-import ./rack { Rack }
 
 test "every tent on every beach can be kept dry within par" {
   index = each(0..sites.size)
   site = sites[index]
-  var game = Game(site.beach, Rack(site.seed))
+  var game = site.opening_game()
   for placement in solutions[index] { game.play(:lay(placement)) }
   game.play(:turn_in)
   expect game.dry_tents() == site.beach.tents
@@ -15,7 +13,7 @@ test "every tent on every beach can be kept dry within par" {
 
 test "with no wall, every tent is flooded" {
   site = sites[each(0..sites.size)]
-  var game = Game(site.beach, Rack(site.seed))
+  var game = site.opening_game()
   game.play(:turn_in)
   expect game.dry_tents() == []
 }

@@ -31,7 +31,7 @@ test "every choice is a move that the game allows" {
 test "following the hints through a daily beach makes no word that they avoid" (day: u16) {
   set_time_limit(120s)
   site = daily.site_for(Date.from_day_number(day))
-  var game = Game(site.beach, Rack(site.seed))
+  var game = site.opening_game()
   for _ in 0..3 {
     hint = suggest(game) else break
     expect avoided_words_made(game, hint) == []
@@ -65,7 +65,7 @@ fn shape_of(placement: Placement) -> Placement {
 
 test "every short word that a hint may lay has a choice of its shape" {
   set_time_limit(240s)
-  var game = Game(bucket_cove.beach, Rack(bucket_cove.seed))
+  var game = bucket_cove.opening_game()
   for placement in cove_words[..2] { game.play(:lay(placement)) }
 
   // This dig cuts SLANTS in two.

@@ -2,14 +2,12 @@ import crc { crc32 }
 import time { Date }
 import ./coast { Site, sites }
 import ./daily
-import ./game { Game }
 import ./helpers { across, avoided_words_made, date_of, days_of, down, four_words }
 import ./hints { suggest }
-import ./rack { Rack }
 
 // A refused word fails the test.
 fn is_sound(site: Site, model: [Placement]) -> Bool {
-  var game = Game(site.beach, Rack(site.seed))
+  var game = site.opening_game()
   for word in model {
     if not avoided_words_made(game, word).is_empty() { return false }
 
@@ -42,7 +40,7 @@ expect line_for("Here", [across(0, 4, "AT"), down(14, 8, "TO")]) == "Here: 1,5>A
 
 // Returns none unless the hints save everyone in nine words.
 fn win_by_hints(site: Site) -> List<Placement>? {
-  var game = Game(site.beach, Rack(site.seed)), laid = List<Placement>()
+  var game = site.opening_game(), laid = List<Placement>()
   while not game.tents_at_risk().is_empty() {
     if laid.size == 9 { return none }
     hint = try suggest(game)

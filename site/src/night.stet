@@ -4,7 +4,7 @@ import json { Json }
 import ./coast { Site }
 import ./game { Game, Move, can_lay, has_stayed_dry, will_flood, words_per_tide }
 import ./hints { suggest }
-import ./rack { Rack, is_balanced }
+import ./rack { is_balanced }
 import ./wall { Placement, is_tactful }
 import ./words { Letter }
 
@@ -40,8 +40,8 @@ pub spec fn replayed(site: Site, moves: [Move]) -> Game? {
   after_move(try replayed(site, moves[..moves.size - 1]), last)
 }
 
-// A claim can't make a call that edits, so `replayed` goes through these two.
-fn at_dusk(site: Site) -> Game? { Game(site.beach, Rack(site.seed)) }
+// A claim can't make a call that edits or may panic, so `replayed` goes through these two.
+fn at_dusk(site: Site) -> Game? { site.opening_game() }
 
 fn after_move(game: Game, move: Move) -> Game? {
   var after = copy game
@@ -57,11 +57,7 @@ pub fn Night.new(take site: Site, take diary: Diary = Diary {}) -> Night {
   // A diary that the game could have written is never cut short.
   claim if replayed(site, diary.moves) is not none { result.diary.moves == diary.moves }
 
-  var night = Night {
-    site,
-    diary: Diary { hints: diary.hints },
-    game: Game(site.beach, Rack(site.seed)),
-  }
+  var night = Night { site, diary: Diary { hints: diary.hints }, game: site.opening_game() }
 
   for at, move in diary.moves {
     invariant night.diary.moves == (old diary.moves)[..at]
@@ -144,31 +140,22 @@ pub fn Night.take_hint(edit self) -> Placement? {
   spec paid = old @diary.hints
   claim identical(@game, old @game) and @diary.moves == old @diary.moves
 
-  // A hint is paid for once, there's no fourth, and getting none costs nothing.
+  // Only someone who's at risk gets one: the search's while any are left, and after that the most
+  // recently paid one that can be laid.
+  claim if not is_anyone_at_risk(@game) {
+    result is none
+  } else if paid.size < 3 {
+    result == suggest(@game)
+  } else {
+    result == paid.last_where(hint => can_lay(@game, hint))
+  }
+
+  // Only a new hint is paid for. It's never a fourth, and never makes a word that hints avoid.
   claim if result is some(hint) and not paid.has(hint) {
-    @diary.hints == paid + [hint] and paid.size < 3
+    @diary.hints == paid + [hint] and paid.size < 3 and is_tactful(hint, @game.wall)
   } else {
     @diary.hints == paid
   }
-
-  // Nobody is given a word that they don't need, or charged for one.
-  claim if not is_anyone_at_risk(@game) { result is none and @diary.hints == paid }
-
-  // A new hint never makes a word that hints avoid.
-  claim if result is some(hint) and not paid.has(hint) { is_tactful(hint, @game.wall) }
-
-  // Once they've run out, a paid hint that can be laid is given again, or else a later one is.
-  claim if is_anyone_at_risk(@game) and paid.size >= 3 {
-    every at, hint in paid {
-      if can_lay(@game, hint) { result is some(given) and paid[at..].has(given) }
-    }
-  }
-
-  // One that's given then can be laid, just as it was first offered.
-  claim if paid.size >= 3 and result is some(hint) { paid.has(hint) and can_lay(@game, hint) }
-
-  // While there are hints left, someone who's at risk gets whatever the search suggests.
-  claim if is_anyone_at_risk(@game) and paid.size < 3 { result == suggest(@game) }
 
   if not @can_hint() { return none }
   if @hints_left() == 0 { return @last_hint() }
