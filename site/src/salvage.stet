@@ -6,6 +6,9 @@ import ./night { Diary }
 // The logbook's fields that have an entry for each site.
 type Section = diaries | bests | stars | watched
 
+// A misshapen section may still have some members that are worth decoding.
+type Shape = sound | misshapen(survivors: List<json.Member>)
+
 // One thing that's kept about a site, as JSON that hasn't been read yet.
 data Entry { name: Text, text: Text }
 
@@ -40,25 +43,23 @@ pub fn read_logbook(text: Str) -> Logbook? {
 }
 
 // Decides what's damage, apart from an entry that won't decode. Decoding alone would take a null
-// section for an empty one, and a night with no list of moves for one that hasn't begun. Returns
-// the members that are worth decoding, and whether anything was left out.
-fn Section.sift(self, stored: json.Doc) -> (List<json.Member>, Bool) {
+// section for an empty one, and a night with no list of moves for one that hasn't begun.
+fn Section.shape_in(self, stored: json.Doc) -> Shape {
   match stored.at(@name).value() {
+    :object(nights) if self == :diaries and not nights.all(has_moves) =>
+      :misshapen(nights.filter(has_moves))
+    :object(_) => :sound
     // An older save lacks some sections, which is no loss.
-    :missing => ([], false)
-    :object(members) => {
-      kept = members.filter(member => self != :diaries or has_moves(member.value))
-      (kept, kept.size < members.count())
-    }
-    else => ([], true)
+    :missing => :sound
+    else => :misshapen([])
   }
 }
 
-fn has_moves(night: json.Node) -> Bool { night.at("moves").as_list() is not none }
+fn has_moves(night: json.Member) -> Bool { night.value.at("moves").as_list() is not none }
 
 fn is_misshapen(text: Str) -> Bool {
   stored = json.parse_with(text, outline_only) catch _ { return false }
-  Section.all.any(section => section.sift(stored).1)
+  Section.all.any(section => section.shape_in(stored) is :misshapen(_))
 }
 
 // Whether this section is reason enough to salvage the text, and not to start afresh.
@@ -74,9 +75,14 @@ fn Section.shows_a_logbook(self, stored: json.Doc) -> Bool {
 
 // Also returns whether anything was lost.
 fn salvage<T: Json + Copy + Owned>(stored: json.Doc, section: Section) -> (Map<Text, T>, Bool) {
-  (members, has_left_out) = section.sift(stored)
+  shape = section.shape_in(stored)
+  members = match shape {
+    :sound => stored.at(section.name).as_object()?.list() else []
+    :misshapen(survivors) => survivors
+  }
+
   kept = readable<T>(members.map(member => Entry { name: member.name, text: member.value.json() }))
-  (kept, has_left_out or kept.size < members.size)
+  (kept, shape is :misshapen(_) or kept.size < members.size)
 }
 
 fn readable<T: Json + Copy + Owned>(entries: [Entry]) -> Map<Text, T> {
