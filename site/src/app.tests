@@ -1,9 +1,38 @@
-// The page as a whole: that it fits its window, and survives random play.
+// The page as a whole: a first night, fitting its window, and random play.
 import test_tabs { BrowserTab, css }
 import ./helpers { at }
-import ./player { open_game, position, touch }
+import ./player {
+  click_square, dawn_stars, open_game, position, remark, spell, touch, wait_out_tide, will_hold,
+}
 
 with test_tabs
+
+test "the first night in README.md goes as it says" {
+  tab = open_game()
+  spell(tab, "SLANTS")
+  expect remark(tab) == "SLANTS fits."
+  for (square, word, said) in [
+    (at(9, 5), "ORDERS", "ORDERS fits."),
+    (at(1, 5), "RELOAD", "RELOAD fits. The tide will follow it."),
+  ] {
+    tab.press("enter")
+    click_square(tab, square)
+    spell(tab, word)
+    expect remark(tab) == said
+  }
+
+  tab.press("enter")
+  wait_out_tide()
+  click_square(tab, at(12, 3))
+  tab.press("space")
+  spell(tab, "AGENTS")
+  expect remark(tab) == "AGENTS fits."
+  tab.press("enter")
+  expect remark(tab) == will_hold
+  tab.click("Sleep till dawn")
+  for _ in 0..3 { wait_out_tide() }
+  expect remark(tab) == "Good morning. Everyone slept dry!" and dawn_stars(tab) == "3 of 3 stars"
+}
 
 test "the beach and the rack fit the window together, and a tap lands on its square" {
   tab = open_game()

@@ -5,6 +5,8 @@ pub fn test_rack(letters: Str) -> Rack {
   Rack { letters: letters_of(letters), dice: random.new(0) }
 }
 
+expect not (consonants + vowels).has(each('J', 'Q', 'Z'))
+
 test "a letter that's wanted twice has to be there twice" {
   rack = test_rack("STTRNDMAEO")
   expect rack.slots_for(letters_of("TOOT")) == [some(1), some(9), none, some(2)]
