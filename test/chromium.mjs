@@ -71,9 +71,13 @@ export async function withTab({ width, height, pixelRatio, hasGpu }, prepare, st
   const profile = mkdtempSync(join(tmpdir(), "chromium-"));
   const graphics = hasGpu ? gpuFlags : ["--disable-gpu"];
   const browser = spawn(findChromium(), [...flags, ...graphics, `--user-data-dir=${profile}`], {
-    stdio: ["ignore", "ignore", "ignore", "pipe", "pipe"],
+    stdio: ["ignore", "ignore", "pipe", "pipe", "pipe"],
     timeout: 300_000,
   });
+
+  // Chromium's helpers outlive it, and may still write to the profile. They share its standard
+  // error, so with that as a pipe, "close" waits for them too.
+  browser.stderr.resume();
   const closed = once(browser, "close");
   const toBrowser = connect(browser);
 
