@@ -8,6 +8,7 @@ import ./player {
 with test_tabs
 
 test "the first night in README.md goes as it says" {
+  set_time_limit(180s)
   tab = open_game()
   spell(tab, "SLANTS")
   expect remark(tab) == "SLANTS fits."

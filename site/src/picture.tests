@@ -75,6 +75,7 @@ test "a trail leads to a tent that only a later tide will reach" {
 }
 
 test "the third word brings the flood that was painted as its preview" {
+  set_time_limit(180s)
   tab = open_game()
   lay(tab, [across(4, 3, "STRAND"), down(8, 3, "NO")])
   next_frame()

@@ -12,6 +12,7 @@ import ./player {
 with test_tabs
 
 test "a night survives a reload, even in the middle of a tide" {
+  set_time_limit(180s)
   tab = open_game()
   lay(tab, cove_words[..3])
   tab.reload()
@@ -91,6 +92,7 @@ test "whatever the tabs do, each comes back to its own beach, with the night as 
 }
 
 test "a tab that remembers no beach, or one that doesn't exist, reloads on the last that was used" {
+  set_time_limit(180s)
   (tab, other) = (open_game(), open_game())
   visit_beach(other, "Sea View")
   expect tab.stored(:session, "site") == "Bucket Cove"

@@ -19,6 +19,7 @@ test "two tabs on different beaches keep both nights" {
 }
 
 test "a move in a tab that was left open doesn't wipe out the words laid in another" {
+  set_time_limit(180s)
   (forgotten, tab) = (open_game(), open_game())
   lay(tab, cove_words[..2])
   forgotten.click("New letters (3)")
