@@ -102,6 +102,7 @@ The browser keeps a *logbook*, with each beach's latest night, best score, stars
 - A tab that still runs an older version can lose newer data when it saves. One from before the spade takes a night with a dig for damage, and one from before the calendar drops the counts of stars and the watched marks.
 - The limit on copying looks only at the first word, so the model's wall can still earn three stars if it's begun another way.
 - Double taps are left as they are, whatever their gap, so the second tap of a slow one in "Beaches" can land on Hint or New letters.
+- After a real graphics reset at a phone's size, some pixels occasionally come back up to three shades in 255 off, which fails slow/graphics_reset.mjs. The cause isn't known.
 - The sounds run during the tests, but nothing checks how they sound.
 
 ## Working on it
